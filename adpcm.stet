@@ -1,0 +1,92 @@
+// The arithmetic of one sample: how it's predicted, and how a four-bit code corrects the guess.
+//
+// The encoder and the decoder both move from sample to sample by `State.after`, and by nothing
+// else.
+
+must not panic
+
+import arrays
+
+pub const step_count = 104
+pub const predictor_count = 16
+
+pub type Code = Int where 0 <= it < 16
+pub type StepIndex = Int where 0 <= it < step_count
+pub type PredictorIndex = Int where 0 <= it < predictor_count
+
+// The distance between the corrections of neighboring codes, in eighths of a sample's unit.
+type Step = Int where 8 <= it <= 61_440
+
+// The step table has eight steps to the octave: 8, 9, … 15, then 16, 18, … 30, up to 61,440.
+const steps: [Step; step_count] = arrays.filled_by(i => (8 + i % 8) << (i / 8))
+
+// How far each code moves along the step table. The codes at the ends stand for the largest
+// corrections, which mean that the step is too small to keep up.
+pub const moves: [i8; 16] = [10, 6, 3, 1, 0, -1, -1, -2, -2, -1, -1, 0, 1, 3, 6, 10]
+
+// A prediction is a weighted sum of the last two samples. The weights are in 64ths.
+pub const weight_bits = 6
+type Weight = Int where -128 <= it <= 128
+pub data Predictor { latest: Weight, earlier: Weight }
+
+// The first three suit noise. Each of the others continues a tone, from the lowest to the highest.
+pub const predictors: [Predictor; predictor_count] = [
+  Predictor { latest: 0, earlier: 0 },
+  Predictor { latest: 60, earlier: 0 },
+  Predictor { latest: 80, earlier: -36 },
+  Predictor { latest: 126, earlier: -63 },
+  Predictor { latest: 122, earlier: -62 },
+  Predictor { latest: 116, earlier: -60 },
+  Predictor { latest: 108, earlier: -60 },
+  Predictor { latest: 98, earlier: -60 },
+  Predictor { latest: 84, earlier: -60 },
+  Predictor { latest: 68, earlier: -60 },
+  Predictor { latest: 50, earlier: -60 },
+  Predictor { latest: 28, earlier: -60 },
+  Predictor { latest: 0, earlier: -60 },
+  Predictor { latest: -36, earlier: -60 },
+  Predictor { latest: -76, earlier: -60 },
+  Predictor { latest: -112, earlier: -60 },
+]
+
+pub fn Predictor.predict(self, latest: i16, earlier: i16) -> Int {
+  (@latest * latest + @earlier * earlier) >> weight_bits
+}
+
+// All that the codec remembers from one sample to the next.
+pub data State { latest: i16, earlier: i16, step: StepIndex }
+
+pub const silence = State { latest: 0, earlier: 0, step: 0 }
+
+// Returns the state once a code has been played. Its `latest` is the code's sample.
+pub inline fn State.after(self, predictor: Predictor, code: Code) -> State {
+  sample = predictor.predict(@latest, @earlier) + correction(code, steps[@step])
+
+  // A sound that overshoots is clipped, since wrapping around would be a loud click.
+  State {
+    latest: i16(sample.clamp(-32_768, 32_767)),
+    earlier: @latest,
+    step: (@step + moves[code]).clamp(0, step_count - 1),
+  }
+}
+
+// Returns the code that comes nearest to a sample.
+pub inline fn State.code_for(self, predictor: Predictor, sample: i16) -> Code {
+  nearest_code(sample - predictor.predict(@latest, @earlier), steps[@step])
+}
+
+// The codes stand for -7.5, -6.5, … 7.5 steps, rounded down. At the smallest step that's each whole
+// number from -8 to 7, so silence stays silent.
+fn correction(code: Code, step: Step) -> Int { ((2 * code - 15) * step) >> 4 }
+
+fn nearest_code(difference: Int, step: Step) -> Code {
+  require -(1 << 20) <= difference <= 1 << 20
+
+  // No other code comes nearer, but for the one unit that rounding down can cost.
+  claim every other: Code {
+    (correction(result, step) - difference).abs()
+      <= (correction(other, step) - difference).abs() + 1
+  }
+
+  ((8 * difference + 4).floor_div(step) + 8).clamp(0, 15)
+}

@@ -1,4 +1,4 @@
-import math { tau }
+import ./sounds { tone }
 
 fn decoded(block: [u8]) -> List<i16> {
   header = Header.read(block)
@@ -55,11 +55,7 @@ test "a blank page is refused" {
 }
 
 test "a higher tone gets a later predictor" {
-  chosen = [0.01, 0.07, 0.16, 0.25, 0.35, 0.45].map(cycles_per_sample => {
-    best_predictor(List.filled_by(samples_per_block, i => {
-      i16((20_000.0 * (tau * cycles_per_sample * F64(i)).sin()).to_int_clamped(-32_768, 32_767))
-    }))
-  })
-
+  chosen =
+    [0.01, 0.07, 0.16, 0.25, 0.35, 0.45].map(pitch => best_predictor(tone(496, pitch, 20_000.0)))
   expect chosen == [3, 5, 9, 12, 14, 15]
 }

@@ -1,0 +1,91 @@
+import ./sounds { medley, signal_to_noise, tone }
+
+fn decoded(sound: Call) -> List<i16> {
+  var out = List.filled(sound.sample_count, i16(0))
+  sound.decode(edit out)
+  out
+}
+
+test "the decoder produces what the encoder reconstructed" (samples: List<i16>) {
+  encoded = encode(samples)
+  expect encoded.reconstructed.size == samples.size
+  expect decoded(encoded.call()) == encoded.reconstructed
+}
+
+test "calls that end at each side of a block's edge" {
+  (size, blocks) = each((0, 0), (1, 1), (495, 1), (496, 1), (497, 2), (992, 2), (993, 3))
+  encoded = encode(medley(size, size))
+  expect encoded.blocks.size == 256 * blocks and encoded.call().block_count() == blocks
+  expect decoded(encoded.call()) == encoded.reconstructed
+}
+
+test "a block decoded alone matches the same block in sequence" (seed: u32) {
+  encoded = encode(medley(1700, seed))
+  in_sequence = decoded(encoded.call())
+  var out = [i16(0); samples_per_block]
+  for number in reverse 0..4 {
+    expected = in_sequence[number * 496..min(number * 496 + 496, 1700)]
+    page = copy encoded.blocks[number * 256..number * 256 + 256]
+    count = decode_block(page, edit out)
+    expect out[..count] == expected
+
+    out.fill(0)
+    expect encoded.call().decode_block(number, edit out) == count
+    expect out[..count] == expected
+  }
+}
+
+test "nothing is written past the last sample" {
+  encoded = encode(medley(5, 1))
+  var out = [i16(77); 500]
+  encoded.call().decode(edit out)
+  expect encoded.call().decode_block(0, edit out) == 5
+    and decode_block(encoded.blocks, edit out) == 5
+  expect out[5..].all(sample => sample == 77)
+}
+
+test "a call that's cut short anywhere is refused, and nothing is played" {
+  blocks = encode(medley(1000, 1)).blocks
+  var out = [i16(77); 1000]
+  for size in 0..blocks.size {
+    cut = Call.new(blocks[..size], 1000)
+    expect cut.decode(edit out) fails BadCall { block: size / 256, reason: :truncated }
+    expect cut.decode_block(2, edit out) fails BadCall { block: 2, reason: :truncated }
+  }
+
+  expect decode_block(blocks[..255], edit out) fails :truncated
+  expect out.all(sample => sample == 77)
+}
+
+test "an impossible header is refused, and the other blocks still play" {
+  encoded = encode(medley(1000, 1))
+  var blocks = copy encoded.blocks, out = [i16(77); 1000]
+
+  // The first is a count of 495, which only a call's last block could have.
+  (at, byte) = each((0, 0xef), (1, 2), (2, 16), (3, 104))
+  blocks[256 + at] = u8(byte)
+  damaged = Call.new(blocks, 1000)
+  expect damaged.decode(edit out) fails BadCall { block: 1, reason: :impossible_header }
+  expect damaged.decode_block(1, edit out) fails BadCall { block: 1, reason: :impossible_header }
+  expect out.all(sample => sample == 77)
+
+  expect damaged.decode_block(2, edit out) == 8
+  expect out[..8] == encoded.reconstructed[992..]
+}
+
+test "silence is stored exactly, and comes back after a loud sound" {
+  quiet = List.filled(1000, i16(0))
+  expect encode(quiet).reconstructed == quiet
+  expect encode(tone(700, 0.03, 30_000.0) + quiet).reconstructed[1000..] == quiet[300..]
+}
+
+test "tones of any pitch and loudness stay clear" {
+  samples = tone(5000, each(0.002, 0.02, 0.1, 0.2, 0.3, 0.4, 0.48), each(50.0, 2000.0, 32_767.0))
+
+  // The first samples are left out, since the step has to grow from silence.
+  expect signal_to_noise(samples[50..], encode(samples).reconstructed[50..]) > 30.0
+}
+
+test "a failure says what went wrong, and where" {
+  expect "{BadCall { block: 3, reason: :truncated }}" == "block 3: the block is cut short"
+}

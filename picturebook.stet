@@ -5,18 +5,28 @@ pub module
 must not panic
 
 import ./block
+import ./book
 import ./call
 
 pub const block_size = block.block_size
 pub const samples_per_block = block.samples_per_block
 
 pub type BadBlock = block.BadBlock
+pub type BadBook = book.BadBook
 pub type BadCall = call.BadCall
+pub type Book = book.Book
 pub type Call = call.Call
 pub type Encoded = call.Encoded
+pub type SampleRate = book.SampleRate
+pub type TooLarge = book.TooLarge
 
 // Encodes one call. The result has its blocks, and the samples that they'll decode to.
 pub fn encode(samples: [i16]) -> Encoded { Encoded.of(samples) }
+
+// Returns the bytes to write to the chip, which `Book.open` reads. The calls are numbered from 0.
+pub fn chip_image(sample_rate: SampleRate, calls: [Encoded]) -> List<u8> fails TooLarge {
+  book.image_of(sample_rate, calls)
+}
 
 // Decodes the block that `bytes` begins with into the start of `out`, and returns how many samples
 // it had. This suits a player that reads a page at a time. If it fails, `out` is untouched.

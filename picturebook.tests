@@ -1,10 +1,4 @@
-import ./sounds { medley, signal_to_noise, tone }
-
-fn decoded(sound: Call) -> List<i16> {
-  var out = List.filled(sound.sample_count, i16(0))
-  sound.decode(edit out)
-  out
-}
+import ./sounds { decoded, medley, signal_to_noise, tone }
 
 test "the decoder produces what the encoder reconstructed" (samples: List<i16>) {
   encoded = encode(samples)

@@ -2,6 +2,13 @@
 
 import math { tau }
 import random
+import ./call { Call }
+
+pub fn decoded(sound: Call) -> List<i16> {
+  var out = List.filled(sound.sample_count, i16(0))
+  sound.decode(edit out)
+  out
+}
 
 pub fn tone(size: Size, cycles_per_sample: F64, amplitude: F64) -> List<i16> {
   List.filled_by(size, i => {

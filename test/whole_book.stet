@@ -1,0 +1,83 @@
+// Checks the rules on the real book, of ten million samples, and times the codec on it.
+
+import error
+import picturebook { Book, samples_per_block }
+import ../demo/animals { button_count }
+import ../demo/voice
+
+fn main() {
+  originals = List.filled_by(button_count, button => animals.call_of(button))
+  total = originals.sum(samples => samples.size)
+  insist(9_500_000 <= total <= 10_500_000, "the calls have {total} samples")
+
+  started = Clock.monotonic()
+  calls = originals.map(samples => picturebook.encode(samples))
+  report("encoding", Clock.monotonic() - started, total)
+
+  image = picturebook.chip_image(voice.sample_rate, calls)
+  insist(1000 * image.size < 265 * 2 * total, "the book takes {image.size} bytes")
+
+  book = Book.open(image)
+  var clarity = List<F64>()
+  for button, original in originals {
+    name = animals.name_of(button)
+    call = book.call(button) else fail error.other("the {name} is missing")
+    var heard = List.filled(call.sample_count, i16(0))
+    call.decode(edit heard)
+    insist(heard == calls[button].reconstructed, "the {name} isn't what the encoder reconstructed")
+
+    var buffer = [i16(0); samples_per_block]
+    for number in reverse 0..call.block_count() {
+      count = call.decode_block(number, edit buffer)
+      start = number * samples_per_block
+      expected = heard[start..min(start + samples_per_block, heard.size)]
+      insist(buffer[..count] == expected, "block {number} of the {name} differs when it's alone")
+    }
+
+    decibels = signal_to_noise(original, heard)
+    insist(decibels >= 20.0, "the noise is only {decibels} dB below the {name}")
+    clarity.push(decibels)
+  }
+
+  clarity.sort_by(decibels => decibels)
+  (worst, median) = (clarity[0].to_fixed(1), clarity[button_count / 2].to_fixed(1))
+  Console.print("signal to noise: {worst} dB at worst, {median} dB at the median")
+  time_decoding(book, total)
+}
+
+fn time_decoding(book: Book, total: Size) {
+  calls = List.filled_by(book.call_count, number => book.call(number) else panic("it's in range"))
+  var out = List.filled(total, i16(0))
+
+  started = Clock.monotonic()
+  for call in calls {
+    for number in 0..call.block_count() { _ = call.decode_block(number, edit out) }
+  }
+
+  halfway = Clock.monotonic()
+  for call in calls { call.decode(edit out) }
+  ended = Clock.monotonic()
+
+  report("decoding a block at a time", halfway - started, total)
+  report("decoding whole calls", ended - halfway, total)
+  insist(out.any(sample => sample != 0), "nothing was decoded")
+}
+
+fn report(work: Str, took: Duration, samples: Size) {
+  each_sample = 1e9 * took.float_seconds() / F64(samples)
+  Console.print("{work}: {took.ms()} ms, {each_sample.to_fixed(2)} ns a sample")
+}
+
+fn signal_to_noise(original: [i16], heard: [i16]) -> F64 {
+  var signal = 0, noise = 0
+  for i, sample in original {
+    signal += Int(sample).pow(2)
+    noise += (Int(sample) - heard[i]).pow(2)
+  }
+
+  10.0 * (F64(signal) / F64(noise)).log10()
+}
+
+fn insist(holds: Bool, problem: LogLine) {
+  if not holds { fail error.other(problem) }
+}

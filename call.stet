@@ -4,6 +4,7 @@ must not panic
 
 import ./adpcm
 import ./block { BadBlock, Header, block_size, samples_per_block }
+import ./lanes { group_size }
 
 // Says which of a call's blocks was refused, counting from 0.
 pub data BadCall { block: Size, reason: BadBlock }
@@ -56,13 +57,51 @@ pub fn Call.decode(self, edit out: [i16]) fails BadCall {
   require out.size >= @sample_count
 
   claim never allocates
+  tested claim same as Call.decode_in_sequence
 
-  for number in 0..@block_count() { _ = @header(number) }
-  for number in 0..@block_count() {
-    header = @header(number)
-    start = number * samples_per_block
-    block.play(header, @blocks[number * block_size..], edit out[start..start + header.count])
+  full_blocks = @sample_count / samples_per_block
+  if full_blocks < group_size { return @decode_in_sequence(edit out) }
+
+  @check_headers()
+
+  // The last group is moved back to end at the last full block, which decodes a few of them twice.
+  for next in 0..full_blocks by group_size {
+    @play_group(min(next, full_blocks - group_size), edit out)
   }
+
+  if full_blocks < @block_count() { @play_in_place(full_blocks, edit out) }
+}
+
+// The plain version of `decode`.
+fn Call.decode_in_sequence(self, edit out: [i16]) fails BadCall {
+  require out.size >= @sample_count
+
+  @check_headers()
+  for number in 0..@block_count() { @play_in_place(number, edit out) }
+}
+
+// Decodes a block into its own part of the whole call's samples.
+fn Call.play_in_place(self, number: Size, edit out: [i16]) fails BadCall {
+  require number < @block_count(), out.size >= @sample_count
+
+  header = @header(number)
+  start = number * samples_per_block
+  block.play(header, @blocks[number * block_size..], edit out[start..start + header.count])
+}
+
+// Does the same for a group of full blocks.
+fn Call.play_group(self, first: Size, edit out: [i16]) fails BadCall {
+  require (first + group_size) * samples_per_block <= @sample_count <= out.size
+
+  end = first + group_size
+  var headers = [@header(end - 1); group_size]
+  for k in 0..group_size - 1 { headers[k] = @header(first + k) }
+  blocks = @blocks[first * block_size..end * block_size]
+  lanes.play(headers, blocks, edit out[first * samples_per_block..end * samples_per_block])
+}
+
+fn Call.check_headers(self) fails BadCall {
+  for number in 0..@block_count() { _ = @header(number) }
 }
 
 // A header is also impossible if its count doesn't fit the block's place in the call.

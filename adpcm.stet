@@ -6,6 +6,7 @@
 must not panic
 
 import arrays
+import hint
 
 pub const step_count = 104
 pub const predictor_count = 16
@@ -60,11 +61,8 @@ pub const silence = State { latest: 0, earlier: 0, step: 0 }
 
 // Returns the state once a code has been played. Its `latest` is the code's sample.
 pub inline fn State.after(self, predictor: Predictor, code: Code) -> State {
-  sample = predictor.predict(@latest, @earlier) + correction(code, steps[@step])
-
-  // A sound that overshoots is clipped, since wrapping around would be a loud click.
   State {
-    latest: i16(sample.clamp(-32_768, 32_767)),
+    latest: clipped(predictor.predict(@latest, @earlier) + correction(code, steps[@step])),
     earlier: @latest,
     step: (@step + moves[code]).clamp(0, step_count - 1),
   }
@@ -73,6 +71,14 @@ pub inline fn State.after(self, predictor: Predictor, code: Code) -> State {
 // Returns the code that comes nearest to a sample.
 pub inline fn State.code_for(self, predictor: Predictor, sample: i16) -> Code {
   nearest_code(sample - predictor.predict(@latest, @earlier), steps[@step])
+}
+
+// A sound that overshoots is clipped, since wrapping around would be a loud click. That's rare, so
+// a branch is faster than `clamp`, which the next sample would have to wait for.
+inline fn clipped(sample: Int) -> i16 {
+  if -32_768 <= sample <= 32_767 { return i16(sample) }
+  hint.cold_path()
+  if sample < 0 { -32_768 } else { 32_767 }
 }
 
 // The codes stand for -7.5, -6.5, … 7.5 steps, rounded down. At the smallest step that's each whole

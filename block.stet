@@ -35,6 +35,16 @@ BadBlock is Shown {
 
 // Reads the header of the block that `bytes` begins with, if the whole block is there.
 pub fn Header.read(bytes: [u8]) -> Header fails BadBlock {
+  claim if bytes.size < 256 {
+    fails :truncated
+  } else if has_possible_header(bytes) {
+    succeeds
+  } else {
+    fails :impossible_header
+  }
+
+  claim if succeeds { result.is_header_of(bytes) }
+
   if bytes.size < block_size { fail :truncated }
   count = SampleCount.of(bytes.load_le16(0)) else fail :impossible_header
   predictor = PredictorIndex.of(bytes[2]) else fail :impossible_header
@@ -51,6 +61,8 @@ pub fn Header.read(bytes: [u8]) -> Header fails BadBlock {
 fn Header.write(self, edit block: [u8]) {
   require block.size == block_size
 
+  claim has_possible_header(block) and @is_header_of(block)
+
   block.store_le16(0, u16(@count))
   block[2] = u8(@predictor)
   block[3] = u8(@start.step)
@@ -60,11 +72,17 @@ fn Header.write(self, edit block: [u8]) {
 
 // Decodes a block, whose header has been read, into exactly as many samples as it has.
 pub fn play(header: Header, block: [u8], edit out: [i16]) {
-  require block.size >= block_size, out.size == header.count
+  require block.size == block_size, out.size == header.count
+  proved require has_possible_header(block) and header.is_header_of(block)
+
+  claim out == sound_of(block)
 
   predictor = predictors[header.predictor]
   var state = header.start
   for i in 0..out.size {
+    invariant state == state_at(block, i)
+    invariant every done in 0..i { out[done] == state_at(block, done + 1).latest }
+
     state = state.after(predictor, code_at(block, i))
     out[i] = state.latest
   }
@@ -82,21 +100,36 @@ fn code_at(block: [u8], i: Size) -> Code {
 pub fn encode(edit state: State, edit samples: [i16]) -> [u8; block_size] {
   require 1 <= samples.size <= samples_per_block
 
+  claim has_possible_header(result) and samples == sound_of(result)
+
+  // Restarting from the header puts the decoder just where the block before left it.
+  claim state_at(result, 0) == old state and state == state_at(result, samples.size)
+
   header = Header { count: samples.size, predictor: best_predictor(samples), start: state }
   predictor = predictors[header.predictor]
   var codes: [Code; samples_per_block] = [0; samples_per_block]
+  spec var trail: List<State> = [state]
   for i in 0..samples.size {
+    invariant trail.size == i + 1 and trail[0] == header.start and trail[i] == state
+    invariant every done in 0..i { trail[done + 1] == trail[done].after(predictor, codes[done]) }
+    invariant every done in 0..i { samples[done] == trail[done + 1].latest }
+
     codes[i] = state.code_for(predictor, samples[i])
     state = state.after(predictor, codes[i])
     samples[i] = state.latest
+    spec trail += [state]
   }
 
   var block = [u8(0); block_size]
   header.write(edit block)
   for i in 0..samples_per_block / 2 {
+    invariant has_possible_header(block) and header.is_header_of(block)
+    invariant every done in 0..2 * i { code_at(block, done) == codes[done] }
+
     block[header_size + i] = u8(codes[2 * i] + 16 * codes[2 * i + 1])
   }
 
+  proof trail_is_followed(block, trail, samples.size)
   block
 }
 
@@ -116,4 +149,62 @@ simd fn best_predictor(samples: [i16]) -> PredictorIndex {
   }
 
   best
+}
+
+// The rest of this file says what a block means, for the claims.
+
+pub spec fn has_possible_header(bytes: [u8]) -> Bool {
+  bytes.size >= 256 and 1 <= count_in(bytes) <= 496 and bytes[2] < 16 and bytes[3] < 104
+}
+
+pub spec fn count_in(bytes: [u8]) -> Int {
+  require bytes.size >= 256
+
+  Int(bytes[0]) + 256 * Int(bytes[1])
+}
+
+spec fn start_in(bytes: [u8]) -> State {
+  require has_possible_header(bytes)
+
+  State {
+    latest: i16.wrap(Int(bytes[4]) + 256 * Int(bytes[5])),
+    earlier: i16.wrap(Int(bytes[6]) + 256 * Int(bytes[7])),
+    step: bytes[3],
+  }
+}
+
+pub spec fn Header.is_header_of(self, bytes: [u8]) -> Bool {
+  require has_possible_header(bytes)
+
+  @count == count_in(bytes) and @predictor == bytes[2] and @start == start_in(bytes)
+}
+
+// The decoder's state once it has played a block's first few codes.
+pub spec fn state_at(block: [u8], played: Int) -> State {
+  require block.size == 256, has_possible_header(block), 0 <= played <= 496
+
+  if played == 0 { return start_in(block) }
+  state_at(block, played - 1).after(predictors[block[2]], code_at(block, played - 1))
+}
+
+// A block's samples, which depend on nothing but its own bytes.
+pub spec fn sound_of(block: [u8]) -> [i16] {
+  require block.size == 256, has_possible_header(block)
+
+  claim result.size == count_in(block)
+
+  range_list(0, count_in(block)).map(i => state_at(block, i + 1).latest)
+}
+
+// States that start at a block's header and follow its codes are the decoder's.
+proof fn trail_is_followed(block: [u8], trail: [State], count: Int) {
+  require block.size == 256, has_possible_header(block), 0 <= count <= 496, count < trail.size
+  require trail[0] == start_in(block)
+  require every i in 0..count {
+    trail[i + 1] == trail[i].after(predictors[block[2]], code_at(block, i))
+  }
+
+  claim every i in 0..=count { trail[i] == state_at(block, i) }
+
+  if count > 0 { trail_is_followed(block, trail, count - 1) }
 }

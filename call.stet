@@ -48,7 +48,7 @@ pub fn Call.decode_block(self, number: Size, edit out: [i16]) -> Size fails BadC
   claim never allocates
 
   header = @header(number)
-  block.play(header, @blocks[number * block_size..], edit out[..header.count])
+  block.play(header, @page(number), edit out[..header.count])
   header.count
 }
 
@@ -86,7 +86,7 @@ fn Call.play_in_place(self, number: Size, edit out: [i16]) fails BadCall {
 
   header = @header(number)
   start = number * samples_per_block
-  block.play(header, @blocks[number * block_size..], edit out[start..start + header.count])
+  block.play(header, @page(number), edit out[start..start + header.count])
 }
 
 // Does the same for a group of full blocks.
@@ -102,6 +102,12 @@ fn Call.play_group(self, first: Size, edit out: [i16]) fails BadCall {
 
 fn Call.check_headers(self) fails BadCall {
   for number in 0..@block_count() { _ = @header(number) }
+}
+
+fn Call.page(self, number: Size) -> [u8] {
+  require (number + 1) * block_size <= @blocks.size
+
+  @blocks[number * block_size..(number + 1) * block_size]
 }
 
 // A header is also impossible if its count doesn't fit the block's place in the call.

@@ -34,8 +34,14 @@ pub fn decode_block(bytes: [u8], edit out: [i16]) -> Size fails BadBlock {
   require out.size >= samples_per_block
 
   claim never allocates
+  claim fails == not block.has_possible_header(bytes)
+  claim if fails {
+    out == old out
+  } else {
+    out == block.sound_of(bytes[..256]) + (old out)[result..]
+  }
 
   header = block.Header.read(bytes)
-  block.play(header, bytes, edit out[..header.count])
+  block.play(header, bytes[..block_size], edit out[..header.count])
   header.count
 }

@@ -3,7 +3,9 @@
 must not panic
 
 import ./adpcm
-import ./block { BadBlock, Header, block_size, samples_per_block }
+import ./block {
+  BadBlock, Header, block_size, count_in, has_possible_header, samples_per_block, sound_of,
+}
 import ./lanes { group_size }
 
 // Says which of a call's blocks was refused, counting from 0.
@@ -18,10 +20,19 @@ pub type Encoded {
   pub readonly blocks: List<u8>,
   pub readonly reconstructed: List<i16>,  // These are the samples that the decoder will produce.
 }
+  claim @blocks.size == blocks_for(@reconstructed.size) * block_size
+  claim every number in 0..blocks_for(@reconstructed.size) {
+    holds_block(@blocks, number, @reconstructed)
+  }
 
 pub fn Encoded.of(samples: [i16]) -> Encoded {
+  claim result.reconstructed.size == samples.size
+
   var blocks = List<u8>(), reconstructed = copy samples, state = adpcm.silence
   for number in 0..blocks_for(samples.size) {
+    invariant blocks.size == number * block_size and reconstructed.size == samples.size
+    invariant every done in 0..number { holds_block(blocks, done, reconstructed) }
+
     start = number * samples_per_block
     end = min(start + samples_per_block, samples.size)
     blocks.extend(block.encode(edit state, edit reconstructed[start..end]))
@@ -46,6 +57,14 @@ pub fn Call.decode_block(self, number: Size, edit out: [i16]) -> Size fails BadC
   require number < @block_count(), out.size >= samples_per_block
 
   claim never allocates
+  claim fails == not is_playable(@blocks, number, @sample_count)
+  claim if fails {
+    out == old out
+  } else {
+    out == sound_of(page_of(@blocks, number)) + (old out)[result..]
+  }
+
+  claim if succeeds { result == count_in(page_of(@blocks, number)) }
 
   header = @header(number)
   block.play(header, @page(number), edit out[..header.count])
@@ -57,6 +76,8 @@ pub fn Call.decode(self, edit out: [i16]) fails BadCall {
   require out.size >= @sample_count
 
   claim never allocates
+  claim fails == not @is_whole()
+  claim if fails { out == old out }
   tested claim same as Call.decode_in_sequence
 
   full_blocks = @sample_count / samples_per_block
@@ -72,12 +93,22 @@ pub fn Call.decode(self, edit out: [i16]) fails BadCall {
   if full_blocks < @block_count() { @play_in_place(full_blocks, edit out) }
 }
 
-// The plain version of `decode`.
-fn Call.decode_in_sequence(self, edit out: [i16]) fails BadCall {
+// The plain version of `decode`. It's slower, and proved.
+pub fn Call.decode_in_sequence(self, edit out: [i16]) fails BadCall {
   require out.size >= @sample_count
 
+  claim fails == not @is_whole()
+  claim if fails { out == old out }
+  claim if succeeds {
+    every number in 0..@block_count() { holds_block(@blocks, number, out[..@sample_count]) }
+  }
+
   @check_headers()
-  for number in 0..@block_count() { @play_in_place(number, edit out) }
+  for number in 0..@block_count() {
+    invariant every done in 0..number { holds_block(@blocks, done, out[..@sample_count]) }
+
+    @play_in_place(number, edit out)
+  }
 }
 
 // Decodes a block into its own part of the whole call's samples.
@@ -101,6 +132,8 @@ fn Call.play_group(self, first: Size, edit out: [i16]) fails BadCall {
 }
 
 fn Call.check_headers(self) fails BadCall {
+  claim fails == not @is_whole()
+
   for number in 0..@block_count() { _ = @header(number) }
 }
 
@@ -114,6 +147,9 @@ fn Call.page(self, number: Size) -> [u8] {
 fn Call.header(self, number: Size) -> Header fails BadCall {
   require number < @block_count()
 
+  claim fails == not is_playable(@blocks, number, @sample_count)
+  claim if succeeds { result.is_header_of(page_of(@blocks, number)) }
+
   start = number * block_size
   if start > @blocks.size { fail BadCall { block: number, reason: :truncated } }
   header = Header.read(@blocks[start..]) catch reason { fail BadCall { block: number, reason } }
@@ -125,3 +161,31 @@ fn Call.header(self, number: Size) -> Header fails BadCall {
 }
 
 pub fn blocks_for(sample_count: Size) -> Size { sample_count.ceil_div(samples_per_block) }
+
+// The rest of this file says what a call means, for the claims.
+
+spec fn page_of(blocks: [u8], number: Int) -> [u8] {
+  require 0 <= number, 256 * number + 256 <= blocks.size
+
+  blocks[256 * number..256 * number + 256]
+}
+
+// Whether a block is all there, with a header that's possible at its place in a call of this
+// length.
+spec fn is_playable(blocks: [u8], number: Int, sample_count: Int) -> Bool {
+  0 <= number
+    and 256 * number + 256 <= blocks.size
+    and has_possible_header(page_of(blocks, number))
+    and count_in(page_of(blocks, number)) == min(sample_count - 496 * number, 496)
+}
+
+spec fn Call.is_whole(self) -> Bool {
+  every number in 0..@block_count() { is_playable(@blocks, number, @sample_count) }
+}
+
+// Whether a block, taken by itself, stands for its own part of a call's samples.
+spec fn holds_block(blocks: [u8], number: Int, samples: [i16]) -> Bool {
+  is_playable(blocks, number, samples.size)
+    and sound_of(page_of(blocks, number))
+      == samples[496 * number..min(496 * number + 496, samples.size)]
+}

@@ -1,0 +1,36 @@
+// Rules that take several calls to state. Each function makes those calls, and is proved to return
+// true for every input.
+
+must not panic
+
+import ./picturebook { Call, block_size, decode_block, encode, samples_per_block }
+
+// Any block of any sound decodes to what the encoder reconstructed, whether it's reached through
+// its call or read as a lone page.
+pub fn a_block_plays_what_was_reconstructed(samples: [i16], number: Size) -> Bool {
+  require number * samples_per_block < samples.size
+
+  claim succeeds and result
+
+  encoded = encode(samples)
+  start = number * samples_per_block
+  expected = encoded.reconstructed[start..min(start + samples_per_block, samples.size)]
+  var in_call = [i16(0); samples_per_block], alone = [i16(0); samples_per_block]
+  count = encoded.call().decode_block(number, edit in_call)
+  count_alone =
+    decode_block(encoded.blocks[number * block_size..(number + 1) * block_size], edit alone)
+  in_call[..count] == expected and alone[..count_alone] == expected
+}
+
+// In any call that plays through, even one that no encoder wrote, a block sounds the same alone.
+pub fn a_block_alone_matches_the_sequence(blocks: [u8], sample_count: Size, number: Size) -> Bool {
+  require number * samples_per_block < sample_count
+
+  claim succeeds and result
+
+  var in_sequence = List.filled(sample_count, i16(0)), alone = [i16(0); samples_per_block]
+  Call.new(blocks, sample_count).decode_in_sequence(edit in_sequence) catch _ { return true }
+  count = decode_block(blocks[number * block_size..(number + 1) * block_size], edit alone)
+  start = number * samples_per_block
+  alone[..count] == in_sequence[start..min(start + samples_per_block, sample_count)]
+}

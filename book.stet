@@ -41,18 +41,41 @@ TooLarge is Shown {
 
 // Returns the image of a book whose calls are numbered from 0, in the order given.
 pub fn image_of(sample_rate: SampleRate, calls: [Encoded]) -> List<u8> fails TooLarge {
+  claim succeeds
+    == (calls.size < 1 << 32 and every number in 0..calls.size {
+      first_page(calls, number) < 1 << 32 and calls[number].reconstructed.size < 1 << 32
+    })
+
+  claim if succeeds {
+    is_book(result) and result.load_le32(4) == sample_rate and result.load_le32(8) == calls.size
+  }
+
+  claim if succeeds {
+    every number in 0..calls.size { holds_call(result, number, calls[number]) }
+  }
+
   var image = copy signature.bytes
   image.put_le32(sample_rate)
   image.put_le32(u32.of(calls.size) else fail TooLarge {})
   var page = directory_pages(calls.size)
-  for encoded in calls {
+  for at, encoded in calls {
+    invariant image.size == entry_at(at) and page == first_page(calls, at)
+    invariant has_preamble(image, sample_rate, calls.size) and lists_calls(image, calls, at)
+
     image.put_le32(u32.of(page) else fail TooLarge {})
     image.put_le32(u32.of(encoded.reconstructed.size) else fail TooLarge {})
     page += blocks_for(encoded.reconstructed.size)
   }
 
   image.grow_to(directory_pages(calls.size) * block_size, 0)
-  for encoded in calls { image.extend(encoded.blocks) }
+  for at, encoded in calls {
+    invariant image.size == first_page(calls, at) * block_size
+    invariant has_preamble(image, sample_rate, calls.size) and lists_calls(image, calls, calls.size)
+    invariant every done in 0..at { holds_call(image, done, calls[done]) }
+
+    image.extend(encoded.blocks)
+  }
+
   image
 }
 
@@ -65,6 +88,12 @@ pub type Book { image: [u8], pub readonly sample_rate: SampleRate, pub readonly 
 // call is ignored, since a chip is usually larger than its book.
 pub fn Book.open(image: [u8]) -> Book fails BadBook {
   claim never allocates
+  claim succeeds == is_book(image)
+  claim if succeeds {
+    result.image == image
+      and result.sample_rate == image.load_le32(4)
+      and result.call_count == image.load_le32(8)
+  }
 
   if image.size < directory_start { fail :truncated }
   if not image.starts_with(signature) { fail :not_a_book }
@@ -75,6 +104,9 @@ pub fn Book.open(image: [u8]) -> Book fails BadBook {
 
   // Each call has to start where the one before it ends, so none can play another's blocks.
   for number in 0..call_count {
+    invariant end == due_at(image, number)
+    invariant every done in 0..number { is_in_place(image, done) }
+
     entry = Entry.read(image, number)
     if entry.start() != end { fail :impossible_directory }
     end = entry.end()
@@ -107,3 +139,62 @@ fn Entry.end(self) -> Int { @start() + blocks_for(@sample_count) * block_size }
 
 fn entry_at(number: Size) -> Int { directory_start + number * entry_size }
 fn directory_pages(call_count: Size) -> Int { entry_at(call_count).ceil_div(block_size) }
+
+// The rest of this file says what an image means, for the claims.
+
+spec fn is_book(image: [u8]) -> Bool {
+  if image.size < 12 or not image.starts_with("MOO1") or image.load_le32(4) == 0 { return false }
+  count = image.load_le32(8)
+  directory_pages(count) * 256 <= image.size
+    and every number in 0..count { is_in_place(image, number) }
+}
+
+spec fn is_in_place(image: [u8], number: Size) -> Bool {
+  require 20 + 8 * number <= image.size
+
+  entry = Entry.read(image, number)
+  entry.start() == due_at(image, number) and entry.end() <= image.size
+}
+
+// Where a call has to start, which is at the end of the directory or of the call before it.
+spec fn due_at(image: [u8], number: Size) -> Int {
+  require 12 + 8 * number <= image.size
+
+  if number == 0 {
+    directory_pages(image.load_le32(8)) * 256
+  } else {
+    Entry.read(image, number - 1).end()
+  }
+}
+
+spec fn holds_call(image: [u8], number: Size, encoded: Encoded) -> Bool {
+  if 20 + 8 * number > image.size { return false }
+  entry = Entry.read(image, number)
+  entry.sample_count == encoded.reconstructed.size
+    and entry.end() <= image.size
+    and image[entry.start()..entry.end()] == encoded.blocks
+}
+
+spec fn has_preamble(image: [u8], sample_rate: u32, count: Int) -> Bool {
+  image.size >= 12
+    and image.starts_with("MOO1")
+    and image.load_le32(4) == sample_rate
+    and image.load_le32(8) == count
+}
+
+// Whether the directory's first few entries are right.
+spec fn lists_calls(image: [u8], calls: [Encoded], count: Size) -> Bool {
+  count <= calls.size and 12 + 8 * count <= image.size and every number in 0..count {
+    Entry.read(image, number).page == first_page(calls, number)
+      and Entry.read(image, number).sample_count == calls[number].reconstructed.size
+  }
+}
+
+spec fn first_page(calls: [Encoded], number: Int) -> Int {
+  require 0 <= number <= calls.size
+
+  claim result >= directory_pages(calls.size)
+
+  if number == 0 { return directory_pages(calls.size) }
+  first_page(calls, number - 1) + blocks_for(calls[number - 1].reconstructed.size)
+}

@@ -3,7 +3,9 @@
 
 must not panic
 
-import ./picturebook { Call, block_size, decode_block, encode, samples_per_block }
+import ./picturebook {
+  Book, Call, Encoded, SampleRate, block_size, chip_image, decode_block, encode, samples_per_block,
+}
 
 // Any block of any sound decodes to what the encoder reconstructed, whether it's reached through
 // its call or read as a lone page.
@@ -33,4 +35,19 @@ pub fn a_block_alone_matches_the_sequence(blocks: [u8], sample_count: Size, numb
   count = decode_block(blocks[number * block_size..(number + 1) * block_size], edit alone)
   start = number * samples_per_block
   alone[..count] == in_sequence[start..min(start + samples_per_block, sample_count)]
+}
+
+// A book always opens, and each number finds the very call that was stored under it.
+pub fn a_number_finds_its_own_call(
+  sample_rate: SampleRate,
+  calls: [Encoded],
+  number: Size,
+) -> Bool {
+  require number < calls.size
+
+  claim succeeds and result
+
+  image = chip_image(sample_rate, calls) catch _ { return true }
+  book = Book.open(image)
+  book.sample_rate == sample_rate and book.call(number) == calls[number].call()
 }

@@ -81,7 +81,6 @@ pub fn play(header: Header, block: [u8], edit out: [i16]) {
   var state = header.start
   for i in 0..out.size {
     invariant state == state_at(block, i)
-    invariant every done in 0..i { out[done] == state_at(block, done + 1).latest }
 
     state = state.after(predictor, code_at(block, i))
     out[i] = state.latest

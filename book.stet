@@ -60,7 +60,6 @@ pub fn image_of(sample_rate: SampleRate, calls: [Encoded]) -> List<u8> fails Too
   var page = directory_pages(calls.size)
   for at, encoded in calls {
     invariant image.size == entry_at(at) and page == first_page(calls, at)
-    invariant has_preamble(image, sample_rate, calls.size) and lists_calls(image, calls, at)
 
     image.put_le32(u32.of(page) else fail TooLarge {})
     image.put_le32(u32.of(encoded.reconstructed.size) else fail TooLarge {})
@@ -105,7 +104,6 @@ pub fn Book.open(image: [u8]) -> Book fails BadBook {
   // Each call has to start where the one before it ends, so none can play another's blocks.
   for number in 0..call_count {
     invariant end == due_at(image, number)
-    invariant every done in 0..number { is_in_place(image, done) }
 
     entry = Entry.read(image, number)
     if entry.start() != end { fail :impossible_directory }

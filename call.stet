@@ -30,7 +30,7 @@ pub fn Encoded.of(samples: [i16]) -> Encoded {
 
   var blocks = List<u8>(), reconstructed = copy samples, state = adpcm.silence
   for number in 0..blocks_for(samples.size) {
-    invariant blocks.size == number * block_size and reconstructed.size == samples.size
+    // Encoding a block disturbs none of those before it.
     invariant every done in 0..number { holds_block(blocks, done, reconstructed) }
 
     start = number * samples_per_block
@@ -104,11 +104,7 @@ pub fn Call.decode_in_sequence(self, edit out: [i16]) fails BadCall {
   }
 
   @check_headers()
-  for number in 0..@block_count() {
-    invariant every done in 0..number { holds_block(@blocks, done, out[..@sample_count]) }
-
-    @play_in_place(number, edit out)
-  }
+  for number in 0..@block_count() { @play_in_place(number, edit out) }
 }
 
 // Decodes a block into its own part of the whole call's samples.

@@ -52,7 +52,7 @@ On the demo's calls, the codec's noise is 46 dB below the sound at the median, a
 | Work | Time | For each sample |
 |-|-|-|
 | Encoding | 150 ms | 15 ns |
-| Decoding a block at a time | 23 ms | 2.3 ns |
+| Decoding a block at a time | 30 ms | 3 ns |
 | Decoding whole calls | 4 ms | 0.4 ns |
 
 ## What's proved

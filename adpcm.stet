@@ -5,9 +5,6 @@
 
 must not panic
 
-import arrays
-import hint
-
 pub const step_count = 104
 pub const predictor_count = 16
 
@@ -19,7 +16,13 @@ pub type PredictorIndex = Int where 0 <= it < predictor_count
 type Step = Int where 8 <= it <= 61_440
 
 // The step table has eight steps to the octave: 8, 9, … 15, then 16, 18, … 30, up to 61,440.
-const steps: [Step; step_count] = arrays.filled_by(i => (8 + i % 8) << (i / 8))
+const steps: [Step; step_count] = step_table()
+
+fn step_table() -> [Step; step_count] {
+  var sizes: [Step; step_count] = [8; step_count]
+  for i in 0..step_count { sizes[i] = (8 + i % 8) << (i / 8) }
+  sizes
+}
 
 // How far each code moves along the step table. The codes at the ends stand for the largest
 // corrections, which mean that the step is too small to keep up.
@@ -73,12 +76,10 @@ pub inline fn State.code_for(self, predictor: Predictor, sample: i16) -> Code {
   nearest_code(sample - predictor.predict(@latest, @earlier), steps[@step])
 }
 
-// A sound that overshoots is clipped, since wrapping around would be a loud click. That's rare, so
-// a branch is faster than `clamp`, which the next sample would have to wait for.
+// A sound that overshoots is clipped, since wrapping around would be a loud click. The next sample
+// waits for this, and decoding with `clamp` here takes a third longer.
 inline fn clipped(sample: Int) -> i16 {
-  if -32_768 <= sample <= 32_767 { return i16(sample) }
-  hint.cold_path()
-  if sample < 0 { -32_768 } else { 32_767 }
+  i16.of(sample) else if sample < 0 { -32_768 } else { 32_767 }
 }
 
 // The codes stand for -7.5, -6.5, … 7.5 steps, rounded down. At the smallest step that's each whole

@@ -3,28 +3,30 @@
 
 must not panic
 
-import arrays
 import ./adpcm { moves, predictors, step_count, weight_bits }
 import ./block { Header, block_size, header_size, samples_per_block }
 
 pub const group_size = 16
 const codes_per_word = 8
-
-type Row = [i32; group_size]
-
-// A move depends only on how far its code is from the middle, so half the table will do, and that
-// fits in a register.
-const outer_moves: [i32; 8] = arrays.filled_by(i => i32(moves[8 + i]))
+const zeros = [i32(0); group_size]
 
 // Decodes a group of full blocks, whose headers have been read.
 pub simd fn play(headers: [Header; group_size], blocks: [u8], edit out: [i16]) {
   require blocks.size == group_size * block_size, out.size == group_size * samples_per_block
 
-  latest_weight: Row = arrays.map(headers, header => i32(predictors[header.predictor].latest))
-  earlier_weight: Row = arrays.map(headers, header => i32(predictors[header.predictor].earlier))
-  var latest: Row = arrays.map(headers, header => i32(header.start.latest))
-  var earlier: Row = arrays.map(headers, header => i32(header.start.earlier))
-  var step: Row = arrays.map(headers, header => i32(header.start.step))
+  // A move depends only on how far its code is from the middle, so half the table will do, and that
+  // fits in a register.
+  var outer_moves = [i32(0); 8]
+  for i in 0..8 { outer_moves[i] = moves[8 + i] }
+
+  var latest_weight = zeros, earlier_weight = zeros, latest = zeros, earlier = zeros, step = zeros
+  for k, header in headers {
+    latest_weight[k] = i32(predictors[header.predictor].latest)
+    earlier_weight[k] = i32(predictors[header.predictor].earlier)
+    latest[k] = header.start.latest
+    earlier[k] = header.start.earlier
+    step[k] = i32(header.start.step)
+  }
 
   for word in 0..samples_per_block / codes_per_word {
     var codes = [u32(0); group_size]

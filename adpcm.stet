@@ -1,7 +1,7 @@
 // The arithmetic of one sample: how it's predicted, and how a four-bit code corrects the guess.
 //
-// The encoder and the decoder both move from sample to sample by `State.after`, and by nothing
-// else.
+// The encoder and the decoder both move from sample to sample by `State.after`. lanes.stet has a
+// vector version of it, which has to change when it does.
 
 must not panic
 

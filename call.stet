@@ -97,6 +97,7 @@ pub fn Call.decode(self, edit out: [i16]) fails BadCall {
 pub fn Call.decode_in_sequence(self, edit out: [i16]) fails BadCall {
   require out.size >= @sample_count
 
+  claim never allocates
   claim fails == not @is_whole()
   claim if fails { out == old out }
   claim if succeeds {

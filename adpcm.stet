@@ -13,10 +13,10 @@ pub type StepIndex = Int where 0 <= it < step_count
 pub type PredictorIndex = Int where 0 <= it < predictor_count
 
 // The distance between the corrections of neighboring codes, in eighths of a sample's unit.
-type Step = Int where 8 <= it <= 61_440
+pub type Step = Int where 8 <= it <= 61_440
 
 // The step table has eight steps to the octave: 8, 9, … 15, then 16, 18, … 30, up to 61,440.
-const steps: [Step; step_count] = step_table()
+pub const steps: [Step; step_count] = step_table()
 
 fn step_table() -> [Step; step_count] {
   var sizes: [Step; step_count] = [8; step_count]
@@ -26,7 +26,8 @@ fn step_table() -> [Step; step_count] {
 
 // How far each code moves along the step table. The codes at the ends stand for the largest
 // corrections, which mean that the step is too small to keep up.
-pub const moves: [i8; 16] = [10, 6, 3, 1, 0, -1, -1, -2, -2, -1, -1, 0, 1, 3, 6, 10]
+pub type Move = i8 where -2 <= it <= 10
+pub const moves: [Move; 16] = [10, 6, 3, 1, 0, -1, -1, -2, -2, -1, -1, 0, 1, 3, 6, 10]
 
 // A prediction is a weighted sum of the last two samples. The weights are in 64ths.
 pub const weight_bits = 6
@@ -78,13 +79,13 @@ pub inline fn State.code_for(self, predictor: Predictor, sample: i16) -> Code {
 
 // A sound that overshoots is clipped, since wrapping around would be a loud click. The next sample
 // waits for this, and decoding with `clamp` here takes a third longer.
-inline fn clipped(sample: Int) -> i16 {
+pub inline fn clipped(sample: Int) -> i16 {
   i16.of(sample) else if sample < 0 { -32_768 } else { 32_767 }
 }
 
 // The codes stand for -7.5, -6.5, … 7.5 steps, rounded down. At the smallest step that's each whole
 // number from -8 to 7, so silence stays silent.
-fn correction(code: Code, step: Step) -> Int { ((2 * code - 15) * step) >> 4 }
+pub fn correction(code: Code, step: Step) -> Int { ((2 * code - 15) * step) >> 4 }
 
 fn nearest_code(difference: Int, step: Step) -> Code {
   require -(1 << 20) <= difference <= 1 << 20

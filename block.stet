@@ -19,6 +19,9 @@ pub const block_size = 256
 pub const header_size = 8
 pub const samples_per_block = 2 * (block_size - header_size)
 
+// Code 8 in both halves of a byte.
+const silent_codes: u8 = 0x88
+
 pub type SampleCount = Int where 1 <= it <= samples_per_block
 pub data Header { count: SampleCount, predictor: PredictorIndex, start: State }
 
@@ -70,21 +73,37 @@ fn Header.write(self, edit block: [u8]) {
   block.store_le16(6, u16.wrap(@start.earlier))
 }
 
-// Decodes a block, whose header has been read, into exactly as many samples as it has.
-pub fn play(header: Header, block: [u8], edit out: [i16]) {
-  require block.size == block_size, out.size == header.count
-  proved require has_possible_header(block) and header.is_header_of(block)
+// Decodes a block, whose header has been read, into exactly as many samples as it has. This is the
+// plain version, which says what single.stet and lanes.stet have to do.
+pub fn play(header: Header, page: [u8], edit out: [i16]) {
+  require page.size == block_size, out.size == header.count
+  proved require has_possible_header(page) and header.is_header_of(page)
 
-  claim out == sound_of(block)
+  claim out == sound_of(page)
 
   predictor = predictors[header.predictor]
   var state = header.start
   for i in 0..out.size {
-    invariant state == state_at(block, i)
+    invariant state == state_at(page, i)
 
-    state = state.after(predictor, code_at(block, i))
+    state = state.after(predictor, code_at(page, i))
     out[i] = state.latest
   }
+}
+
+// Whether a block starts in silence and has only the code that adds nothing, as a rest does.
+pub inline fn is_silent(header: Header, page: [u8]) -> Bool {
+  require page.size == block_size
+
+  if header.start != adpcm.silence { return false }
+  var differences = [u8(0); 64]
+  for at in [header_size, 64, 128, 192] {
+    for k in 0..64 { differences[k] |= page[at + k] ^ silent_codes }
+  }
+
+  var any: u8 = 0
+  for k in 0..64 { any |= differences[k] }
+  any == 0
 }
 
 fn code_at(block: [u8], i: Size) -> Code {

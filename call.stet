@@ -7,6 +7,7 @@ import ./block {
   BadBlock, Header, block_size, count_in, has_possible_header, samples_per_block, sound_of,
 }
 import ./lanes { group_size }
+import ./single
 
 // Says which of a call's blocks was refused, counting from 0.
 pub data BadCall { block: Size, reason: BadBlock }
@@ -58,7 +59,7 @@ pub fn Call.decode_block(self, number: Size, edit out: [i16]) -> Size fails BadC
 
   claim never allocates
   claim fails == not is_playable(@blocks, number, @sample_count)
-  claim if fails {
+  tested claim if fails {
     out == old out
   } else {
     out == sound_of(page_of(@blocks, number)) + (old out)[result..]
@@ -67,7 +68,10 @@ pub fn Call.decode_block(self, number: Size, edit out: [i16]) -> Size fails BadC
   claim if succeeds { result == count_in(page_of(@blocks, number)) }
 
   header = @header(number)
-  block.play(header, @page(number), edit out[..header.count])
+
+  // A player will want the next block soon.
+  for at in 0..block_size by 64 { @blocks.prefetch((number + 1) * block_size + at) }
+  single.play(header, @page(number), edit out[..header.count])
   header.count
 }
 

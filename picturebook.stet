@@ -7,6 +7,7 @@ must not panic
 import ./block
 import ./book
 import ./call
+import ./single
 
 pub const block_size = block.block_size
 pub const samples_per_block = block.samples_per_block
@@ -35,13 +36,13 @@ pub fn decode_block(bytes: [u8], edit out: [i16]) -> Size fails BadBlock {
 
   claim never allocates
   claim fails == not block.has_possible_header(bytes)
-  claim if fails {
+  tested claim if fails {
     out == old out
   } else {
     out == block.sound_of(bytes[..256]) + (old out)[result..]
   }
 
   header = block.Header.read(bytes)
-  block.play(header, bytes[..block_size], edit out[..header.count])
+  single.play(header, bytes[..block_size], edit out[..header.count])
   header.count
 }

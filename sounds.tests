@@ -10,6 +10,29 @@ pub fn decoded(sound: Call) -> List<i16> {
   out
 }
 
+// A block with any header that's possible. Its codes come in runs of small, large or any ones, and
+// its step stays under a ceiling of its own, so that some blocks are clipped early, some late and
+// some never.
+pub fn any_block(count: Size, edit rng: random.Rng) -> List<u8> {
+  ceiling = rng.between(0, 130)
+  peak = (1 << rng.below(16)) - 1
+  var page = List<u8>(), step = min(rng.between(0, ceiling), 103), codes = List<Int>()
+  page.put_le16(u16(count))
+  page.extend([u8(if rng.chance(0.5) { rng.between(3, 5) } else { rng.below(16) }), u8(step)])
+  for _ in 0..2 { page.put_le16(u16.wrap(rng.between(-peak - 1, peak))) }
+  while codes.size < 496 {
+    (nearest, farthest) = [(0, 2), (5, 7), (0, 7), (0, 5)][rng.below(4)]
+    for _ in 0..1 + rng.below(120) {
+      distance = if step > ceiling { rng.below(3) } else { rng.between(nearest, farthest) }
+      codes.push(if rng.chance(0.5) { 8 + distance } else { 7 - distance })
+      step = (step + [-2, -1, -1, 0, 1, 3, 6, 10][distance]).clamp(0, 103)
+    }
+  }
+
+  for i in 0..248 { page.push(u8(codes[2 * i] + 16 * codes[2 * i + 1])) }
+  page
+}
+
 pub fn tone(size: Size, cycles_per_sample: F64, amplitude: F64) -> List<i16> {
   List.filled_by(size, i => {
     i16((amplitude * (tau * cycles_per_sample * F64(i)).sin()).to_int_clamped(-32_768, 32_767))

@@ -1,0 +1,119 @@
+// Decodes one block as fast as its samples can follow each other. `block.play` is the plain
+// version.
+//
+// Vectors work out all of the block's steps first, since those don't depend on its samples. That
+// leaves each sample waiting for nothing but its prediction.
+
+must not panic
+
+import ./adpcm { Predictor, State, clipped, predictors, weight_bits }
+import ./block { Header, block_size, has_possible_header, samples_per_block }
+import ./keys { Correction, Keys, codes_per_word, correction_at }
+
+// Below this many samples, working out the steps first costs more than it saves.
+const fewest_samples = 24
+
+type Sample = Int where -32_768 <= it <= 32_767
+
+// Decodes a block, whose header has been read, into exactly as many samples as it has.
+pub inline fn play(header: Header, page: [u8], edit out: [i16]) {
+  require page.size == block_size, out.size == header.count
+  proved require has_possible_header(page) and header.is_header_of(page)
+
+  tested claim same as block.play
+
+  if out.size < fewest_samples { return block.play(header, page, edit out) }
+  play_by_keys(header, page, edit out)
+}
+
+simd fn play_by_keys(header: Header, page: [u8], edit out: [i16]) {
+  require page.size == block_size, out.size == header.count
+
+  if block.is_silent(header, page) { return out.fill(0) }
+
+  all = keys.of(header.start.step, page)
+  start = header.start
+
+  // The weights of the three lowest tones are so near 128 and -64 that they need no multiplication.
+  done = match header.predictor {
+    3 => play_low_tone(start, all, edit out, (latest, fall) => (fall - latest) >> 6)
+    4 => play_low_tone(start, all, edit out, (latest, fall) => (fall - latest - latest) >> 5)
+    5 => play_low_tone(start, all, edit out, (latest, fall) => (fall - latest - latest) >> 4)
+    else => play_unclipped(header, all, edit out)
+  }
+
+  play_the_rest(header, all, done, edit out)
+}
+
+// Plays whole words of codes until one has to be clipped, and returns how many samples they had.
+// Clipping would take almost as long as the rest of a sample's work, and is seldom needed.
+inline fn play_unclipped(header: Header, all: Keys, edit out: [i16]) -> Size {
+  require out.size <= samples_per_block
+
+  claim result <= out.size
+
+  predictor = predictors[header.predictor]
+  var latest: Sample = header.start.latest, earlier: Sample = header.start.earlier
+  words = out.size / codes_per_word
+  for word in 0..words {
+    for j in 0..codes_per_word {
+      sample = corrected(predictor, latest, earlier, correction_at(all, word, j))
+      out[word * codes_per_word + j] = i16.of(sample) else return word * codes_per_word
+      (latest, earlier) = (sample, latest)
+    }
+  }
+
+  words * codes_per_word
+}
+
+// Does the same for a prediction that carries on the latest fall, and then adds a `bend`.
+inline fn play_low_tone(
+  start: State,
+  all: Keys,
+  edit out: [i16],
+  bend: fn(Int, Int) -> Int,
+) -> Size {
+  require out.size <= samples_per_block
+
+  claim result <= out.size
+
+  var latest: Int = start.latest, fall = Int(start.earlier) - start.latest
+  words = out.size / codes_per_word
+  for word in 0..words {
+    for j in 0..codes_per_word {
+      invariant -32_768 <= latest <= 32_767 and -32_768 <= latest + fall <= 32_767
+
+      turn = bend(latest, fall)
+      straight = fall - correction_at(all, word, j)
+      (latest, fall) = (latest - straight + turn, straight - turn)
+      out[word * codes_per_word + j] = i16.of(latest) else return word * codes_per_word
+    }
+  }
+
+  words * codes_per_word
+}
+
+// Plays the samples that follow those that are done, and clips them.
+inline fn play_the_rest(header: Header, all: Keys, done: Size, edit out: [i16]) {
+  require done <= out.size <= samples_per_block
+
+  predictor = predictors[header.predictor]
+  var latest = header.start.latest, earlier = header.start.earlier
+  for sample in out[..done].last_items(2) { (latest, earlier) = (sample, latest) }
+  for i in done..out.size {
+    correction = correction_at(all, i / codes_per_word, i % codes_per_word)
+    (latest, earlier) = (clipped(corrected(predictor, latest, earlier, correction)), latest)
+    out[i] = latest
+  }
+}
+
+// The prediction plus the correction, in the order that waits least for the latest sample.
+inline fn corrected(
+  predictor: Predictor,
+  latest: Sample,
+  earlier: Sample,
+  correction: Correction,
+) -> Int {
+  known = predictor.earlier * earlier + (correction << weight_bits)
+  (known + predictor.latest * latest) >> weight_bits
+}

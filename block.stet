@@ -14,6 +14,7 @@
 must not panic
 
 import ./adpcm { Code, PredictorIndex, State, StepIndex, predictor_count, predictors }
+import ./fit
 
 pub const block_size = 256
 pub const header_size = 8
@@ -123,7 +124,7 @@ pub fn encode(edit state: State, edit samples: [i16]) -> [u8; block_size] {
   // Restarting from the header puts the decoder just where the block before left it.
   claim state_at(result, 0) == old state and state == state_at(result, samples.size)
 
-  header = Header { count: samples.size, predictor: best_predictor(samples), start: state }
+  header = Header { count: samples.size, predictor: fit.best_predictor(samples), start: state }
   predictor = predictors[header.predictor]
   var codes: [Code; samples_per_block] = [0; samples_per_block]
   spec var trail: List<State> = [state]
@@ -151,8 +152,8 @@ pub fn encode(edit state: State, edit samples: [i16]) -> [u8; block_size] {
   block
 }
 
-// Returns the predictor that would miss the samples by the least.
-simd fn best_predictor(samples: [i16]) -> PredictorIndex {
+// Returns the predictor that would miss the samples by the least, by trying them all.
+pub simd fn best_predictor(samples: [i16]) -> PredictorIndex {
   require samples.size <= samples_per_block
 
   var best: PredictorIndex = 0, least_error = Int.max_value()

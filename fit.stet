@@ -1,0 +1,126 @@
+// Chooses a block's predictor without trying them all. `block.best_predictor` is the plain version.
+//
+// A predictor's error is the sum of the sizes of its misses. Adding up its misses with any choice
+// of signs can only give less, and three sums of samples give that for every predictor. With the
+// signs of the sound itself, it's usually enough to rule out all but two or three.
+
+must not panic
+
+import ./adpcm { PredictorIndex, predictor_count, predictors, weight_bits }
+import ./block { samples_per_block }
+
+// Each sample but the first two is predicted. They're taken in rows, and the last row is moved back
+// to end with the block, so its first few samples are repeats that mustn't count.
+const predicted = samples_per_block - 2
+const row_size = 32
+const rows = predicted.ceil_div(row_size)
+const repeats = rows * row_size - predicted
+const lanes = row_size / 2
+
+// No sample is missed by more than this.
+const largest_miss = 5 * 32_768
+type Miss = u32 where it <= largest_miss
+type LaneError = u32 where it <= 2 * rows * largest_miss
+
+type Sign = i16 where -1 <= it <= 1
+
+// An error times 16, plus its predictor's place, so that the least rank is the one to choose.
+type Rank = u32
+const tried = Rank.max_value()
+
+// Returns the predictor that would miss the samples by the least, or the first of those that tie.
+pub simd fn best_predictor(samples: [i16]) -> PredictorIndex {
+  require samples.size <= samples_per_block
+
+  tested claim same as block.best_predictor
+
+  if samples.size < samples_per_block { return block.best_predictor(samples) }
+
+  var floors = least_possible_ranks(samples), best = tried
+  for _ in 0..predictor_count {
+    var next = tried
+    for k in 0..predictor_count { next = min(next, floors[k]) }
+    if next >= best { break }
+    best = min(best, rank_of(next % 16, samples))
+    for k in 0..predictor_count {
+      floors[k] = if floors[k] == next { tried } else { floors[k] }
+    }
+  }
+
+  best % 16
+}
+
+inline fn rank_of(index: PredictorIndex, samples: [i16]) -> Rank {
+  require samples.size == samples_per_block
+
+  on_latest = i16(predictors[index].latest)
+  on_earlier = i16(predictors[index].earlier)
+  var errors: [LaneError; lanes] = [0; lanes]
+  for row in 0..rows {
+    invariant every k in 0..lanes { errors[k] <= 2 * row * largest_miss }
+
+    var misses: [[Miss; lanes]; 2] = [[0; lanes]; 2]
+    for j in 0..2 {
+      for k in 0..lanes {
+        at = start_of(row) + 2 * k + j
+        weighted = i32(on_earlier) * i32(samples[at]) + i32(on_latest) * i32(samples[at + 1])
+        miss = (i32(samples[at + 2]) - (weighted >> weight_bits)).abs()
+        misses[j][k] = if is_repeat(row, 2 * k) { 0 } else { miss }
+      }
+    }
+
+    for k in 0..lanes { errors[k] += misses[0][k] + misses[1][k] }
+  }
+
+  var error: u32 = 0
+  for k in 0..lanes { error += errors[k] }
+  16 * error + u32(index)
+}
+
+inline fn least_possible_ranks(samples: [i16]) -> [Rank; predictor_count] {
+  require samples.size == samples_per_block
+
+  earlier = signed_sum(samples, 0)
+  latest = signed_sum(samples, 1)
+  now = signed_sum(samples, 2)
+  var ranks = [u32(0); predictor_count]
+  for index, predictor in predictors {
+    miss = now - ((predictor.latest * latest + predictor.earlier * earlier) >> weight_bits)
+
+    // Rounding each prediction down can bring it up to a unit nearer.
+    ranks[index] = u32(16 * max(miss.abs() - samples_per_block, 0) + index)
+  }
+
+  ranks
+}
+
+// Each prediction involves three samples. This adds up the first, second or third of every such
+// three, with the sign of the second.
+inline fn signed_sum(samples: [i16], which: Size) -> Int {
+  require samples.size == samples_per_block, which < 3
+
+  claim result.abs() <= rows * row_size * 32_768
+
+  var sums = [i32(0); lanes]
+  for row in 0..rows {
+    invariant every k in 0..lanes { -65_536 * row <= sums[k] <= 65_536 * row }
+
+    at = start_of(row)
+    var signs: [Sign; row_size] = [0; row_size]
+    for k in 0..row_size {
+      signs[k] = if is_repeat(row, k) { 0 } else { max(min(samples[at + k + 1], 1), -1) }
+    }
+
+    for k in 0..lanes {
+      sums[k] += i32(signs[2 * k]) * i32(samples[at + which + 2 * k])
+        + i32(signs[2 * k + 1]) * i32(samples[at + which + 2 * k + 1])
+    }
+  }
+
+  var sum: i32 = 0
+  for k in 0..lanes { sum += sums[k] }
+  sum
+}
+
+inline fn start_of(row: Size) -> Size { min(row * row_size, predicted - row_size) }
+inline fn is_repeat(row: Size, place: Size) -> Bool { row == rows - 1 and place < repeats }

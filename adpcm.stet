@@ -9,6 +9,8 @@ pub const step_count = 104
 pub const predictor_count = 16
 
 pub type Code = Int where 0 <= it < 16
+pub type Nibble = u8 where it < 16
+pub type Sample = Int where -32_768 <= it <= 32_767
 pub type StepIndex = Int where 0 <= it < step_count
 pub type PredictorIndex = Int where 0 <= it < predictor_count
 
@@ -62,6 +64,9 @@ pub fn Predictor.predict(self, latest: i16, earlier: i16) -> Int {
 pub data State { latest: i16, earlier: i16, step: StepIndex }
 
 pub const silence = State { latest: 0, earlier: 0, step: 0 }
+
+// The code that leaves silence as it is.
+pub const silent_code: Nibble = 8
 
 // Returns the state once a code has been played. Its `latest` is the code's sample.
 pub inline fn State.after(self, predictor: Predictor, code: Code) -> State {

@@ -14,14 +14,12 @@
 must not panic
 
 import ./adpcm { Code, PredictorIndex, State, StepIndex, predictor_count, predictors }
-import ./fit
 
 pub const block_size = 256
 pub const header_size = 8
 pub const samples_per_block = 2 * (block_size - header_size)
 
-// Code 8 in both halves of a byte.
-const silent_codes: u8 = 0x88
+const silent_codes: u8 = 0x11 * adpcm.silent_code
 
 pub type SampleCount = Int where 1 <= it <= samples_per_block
 pub data Header { count: SampleCount, predictor: PredictorIndex, start: State }
@@ -62,7 +60,7 @@ pub fn Header.read(bytes: [u8]) -> Header fails BadBlock {
   Header { count, predictor, start }
 }
 
-fn Header.write(self, edit block: [u8]) {
+pub fn Header.write(self, edit block: [u8]) {
   require block.size == block_size
 
   claim has_possible_header(block) and @is_header_of(block)
@@ -115,7 +113,8 @@ fn code_at(block: [u8], i: Size) -> Code {
 }
 
 // Encodes one block, and replaces each sample with what the decoder will make of it. The state is
-// where the block before left off, and it's moved on to the end of this one.
+// where the block before left off, and it's moved on to the end of this one. This is the plain
+// version, which says what coder.stet has to do.
 pub fn encode(edit state: State, edit samples: [i16]) -> [u8; block_size] {
   require 1 <= samples.size <= samples_per_block
 
@@ -124,7 +123,7 @@ pub fn encode(edit state: State, edit samples: [i16]) -> [u8; block_size] {
   // Restarting from the header puts the decoder just where the block before left it.
   claim state_at(result, 0) == old state and state == state_at(result, samples.size)
 
-  header = Header { count: samples.size, predictor: fit.best_predictor(samples), start: state }
+  header = Header { count: samples.size, predictor: best_predictor(samples), start: state }
   predictor = predictors[header.predictor]
   var codes: [Code; samples_per_block] = [0; samples_per_block]
   spec var trail: List<State> = [state]

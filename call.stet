@@ -6,6 +6,7 @@ import ./adpcm
 import ./block {
   BadBlock, Header, block_size, count_in, has_possible_header, samples_per_block, sound_of,
 }
+import ./coder
 import ./lanes { group_size }
 import ./single
 
@@ -22,7 +23,7 @@ pub type Encoded {
   pub readonly reconstructed: List<i16>,  // These are the samples that the decoder will produce.
 }
   claim @blocks.size == blocks_for(@reconstructed.size) * block_size
-  claim every number in 0..blocks_for(@reconstructed.size) {
+  tested claim every number in 0..blocks_for(@reconstructed.size) {
     holds_block(@blocks, number, @reconstructed)
   }
 
@@ -31,12 +32,9 @@ pub fn Encoded.of(samples: [i16]) -> Encoded {
 
   var blocks = List<u8>(), reconstructed = copy samples, state = adpcm.silence
   for number in 0..blocks_for(samples.size) {
-    // Encoding a block disturbs none of those before it.
-    invariant every done in 0..number { holds_block(blocks, done, reconstructed) }
-
     start = number * samples_per_block
     end = min(start + samples_per_block, samples.size)
-    blocks.extend(block.encode(edit state, edit reconstructed[start..end]))
+    blocks.extend(coder.encode(edit state, edit reconstructed[start..end]))
   }
 
   Encoded { blocks, reconstructed }

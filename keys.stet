@@ -7,7 +7,7 @@
 
 must not panic
 
-import ./adpcm { Move, StepIndex, correction, moves, step_count, steps }
+import ./adpcm { Nibble, StepIndex, correction, moves, step_count, steps }
 import ./block { block_size, header_size }
 
 pub const codes_per_word = 8
@@ -15,14 +15,15 @@ const words = block_size / 4
 const header_words = header_size / 4
 
 // A key is a step's place in its table, times 16, plus a code. Row j has each word's code j.
-pub type Key = u16 where it < 16 * step_count
+pub const key_count = 16 * step_count
+pub type Key = u16 where it < key_count
 pub type Keys = [[Key; words]; codes_per_word]
 
 pub type Correction = Int where -57_600 <= it <= 57_600
-const corrections = correction_table()
+pub const corrections = correction_table()
 
-fn correction_table() -> [Correction; 16 * step_count] {
-  var table: [Correction; 16 * step_count] = [0; 16 * step_count]
+fn correction_table() -> [Correction; key_count] {
+  var table: [Correction; key_count] = [0; key_count]
   for key in 0..table.size { table[key] = correction(key % 16, steps[key / 16]) }
   table
 }
@@ -34,7 +35,6 @@ pub inline fn correction_at(keys: Keys, word: Size, j: Size) -> Correction {
   corrections[keys[j][header_words + word]]
 }
 
-type Nibble = u8 where it < 16
 type Step = i8 where 0 <= it < step_count
 const last_step: Step = step_count - 1
 

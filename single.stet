@@ -6,14 +6,12 @@
 
 must not panic
 
-import ./adpcm { Predictor, State, clipped, predictors, weight_bits }
+import ./adpcm { Predictor, Sample, State, clipped, predictors, weight_bits }
 import ./block { Header, block_size, has_possible_header, samples_per_block }
 import ./keys { Correction, Keys, codes_per_word, correction_at }
 
 // Below this many samples, working out the steps first costs more than it saves.
 const fewest_samples = 24
-
-type Sample = Int where -32_768 <= it <= 32_767
 
 // Decodes a block, whose header has been read, into exactly as many samples as it has.
 pub inline fn play(header: Header, page: [u8], edit out: [i16]) {

@@ -6,9 +6,9 @@ import ./adpcm
 import ./block {
   BadBlock, Header, block_size, count_in, has_possible_header, samples_per_block, sound_of,
 }
-import ./coder
 import ./lanes { group_size }
 import ./single
+import ./stretches
 
 // Says which of a call's blocks was refused, counting from 0.
 pub data BadCall { block: Size, reason: BadBlock }
@@ -23,18 +23,32 @@ pub type Encoded {
   pub readonly reconstructed: List<i16>,  // These are the samples that the decoder will produce.
 }
   claim @blocks.size == blocks_for(@reconstructed.size) * block_size
-  tested claim every number in 0..blocks_for(@reconstructed.size) {
-    holds_block(@blocks, number, @reconstructed)
-  }
 
 pub fn Encoded.of(samples: [i16]) -> Encoded {
   claim result.reconstructed.size == samples.size
+  tested claim same as Encoded.in_sequence
+
+  var blocks = List.filled(blocks_for(samples.size) * block_size, u8(0))
+  var reconstructed = List.filled(samples.size, i16(0))
+  stretches.encode(samples, edit blocks, edit reconstructed)
+  Encoded { blocks, reconstructed }
+}
+
+// The plain version of `of`. It's slower, and proved.
+fn Encoded.in_sequence(samples: [i16]) -> Encoded {
+  claim result.reconstructed.size == samples.size
+  claim every number in 0..blocks_for(samples.size) {
+    holds_block(result.blocks, number, result.reconstructed)
+  }
 
   var blocks = List<u8>(), reconstructed = copy samples, state = adpcm.silence
   for number in 0..blocks_for(samples.size) {
+    // Encoding a block disturbs none of those before it.
+    invariant every done in 0..number { holds_block(blocks, done, reconstructed) }
+
     start = number * samples_per_block
     end = min(start + samples_per_block, samples.size)
-    blocks.extend(coder.encode(edit state, edit reconstructed[start..end]))
+    blocks.extend(block.encode(edit state, edit reconstructed[start..end]))
   }
 
   Encoded { blocks, reconstructed }
@@ -57,9 +71,8 @@ pub fn Call.decode_block(self, number: Size, edit out: [i16]) -> Size fails BadC
 
   claim never allocates
   claim fails == not is_playable(@blocks, number, @sample_count)
-  tested claim if fails {
-    out == old out
-  } else {
+  claim if fails { out == old out }
+  tested claim if succeeds {
     out == sound_of(page_of(@blocks, number)) + (old out)[result..]
   }
 

@@ -36,11 +36,8 @@ pub fn decode_block(bytes: [u8], edit out: [i16]) -> Size fails BadBlock {
 
   claim never allocates
   claim fails == not block.has_possible_header(bytes)
-  tested claim if fails {
-    out == old out
-  } else {
-    out == block.sound_of(bytes[..256]) + (old out)[result..]
-  }
+  claim if fails { out == old out }
+  tested claim if succeeds { out == block.sound_of(bytes[..256]) + (old out)[result..] }
 
   header = block.Header.read(bytes)
   single.play(header, bytes[..block_size], edit out[..header.count])

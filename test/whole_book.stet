@@ -1,9 +1,14 @@
 // Checks the rules on the real book, of ten million samples, and times the codec on it.
 
+import crc
 import error
 import picturebook { Book, samples_per_block }
 import ../demo/animals { button_count }
 import ../demo/voice
+
+// The CRC-32 of the image that the plain encoder makes. Only a built program gives the real encoder
+// threads, so this is what checks it on them. It has to change if an animal does.
+const plain_image_crc = 0x719b_b2d3
 
 fn main() {
   originals = List.filled_by(button_count, button => animals.call_of(button))
@@ -16,6 +21,7 @@ fn main() {
 
   image = picturebook.chip_image(voice.sample_rate, calls)
   insist(1000 * image.size < 265 * 2 * total, "the book takes {image.size} bytes")
+  insist(crc.crc32(0, image) == plain_image_crc, "the image isn't the plain encoder's")
 
   book = Book.open(image)
   var clarity = List<F64>()

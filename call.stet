@@ -6,7 +6,7 @@ import ./adpcm
 import ./block {
   BadBlock, Header, block_size, count_in, has_possible_header, samples_per_block, sound_of,
 }
-import ./lanes { group_size }
+import ./lanes { Member, group_size }
 import ./single
 import ./stretches
 
@@ -95,17 +95,43 @@ pub fn Call.decode(self, edit out: [i16]) fails BadCall {
   claim if fails { out == old out }
   tested claim same as Call.decode_in_sequence
 
-  full_blocks = @sample_count / samples_per_block
-  if full_blocks < group_size { return @decode_in_sequence(edit out) }
-
   @check_headers()
-
-  // The last group is moved back to end at the last full block, which decodes a few of them twice.
-  for next in 0..full_blocks by group_size {
-    @play_group(min(next, full_blocks - group_size), edit out)
+  if @block_count() < lanes.fewest_blocks {
+    for number in 0..@block_count() { @play_alone(number, edit out) }
+    return
   }
 
-  if full_blocks < @block_count() { @play_in_place(full_blocks, edit out) }
+  // Full blocks wait for a group, but a rest is quicker alone.
+  var group = [Member { number: 0, header: @header(0) }; group_size], size: Size = 0
+  for number in 0..@block_count() {
+    invariant size < group_size
+    invariant every k in 0..size { (group[k].number + 1) * samples_per_block <= @sample_count }
+
+    header = @header(number)
+    if header.count < samples_per_block or block.is_silent(header, @page(number)) {
+      @play_alone(number, edit out)
+      continue
+    }
+
+    group[size] = Member { number, header }
+    size += 1
+    if size == group_size {
+      lanes.play(group, @blocks, edit out)
+      size = 0
+    }
+  }
+
+  if size >= lanes.fewest_blocks { return lanes.play(group[..size], @blocks, edit out) }
+  for member in group[..size] { @play_alone(member.number, edit out) }
+}
+
+// Decodes a block into its own part of the whole call's samples.
+fn Call.play_alone(self, number: Size, edit out: [i16]) fails BadCall {
+  require number < @block_count(), out.size >= @sample_count
+
+  header = @header(number)
+  start = number * samples_per_block
+  single.play(header, @page(number), edit out[start..start + header.count])
 }
 
 // The plain version of `decode`. It's slower, and proved.
@@ -123,24 +149,13 @@ pub fn Call.decode_in_sequence(self, edit out: [i16]) fails BadCall {
   for number in 0..@block_count() { @play_in_place(number, edit out) }
 }
 
-// Decodes a block into its own part of the whole call's samples.
+// The plain version of `play_alone`.
 fn Call.play_in_place(self, number: Size, edit out: [i16]) fails BadCall {
   require number < @block_count(), out.size >= @sample_count
 
   header = @header(number)
   start = number * samples_per_block
   block.play(header, @page(number), edit out[start..start + header.count])
-}
-
-// Does the same for a group of full blocks.
-fn Call.play_group(self, first: Size, edit out: [i16]) fails BadCall {
-  require (first + group_size) * samples_per_block <= @sample_count <= out.size
-
-  end = first + group_size
-  var headers = [@header(end - 1); group_size]
-  for k in 0..group_size - 1 { headers[k] = @header(first + k) }
-  blocks = @blocks[first * block_size..end * block_size]
-  lanes.play(headers, blocks, edit out[first * samples_per_block..end * samples_per_block])
 }
 
 fn Call.check_headers(self) fails BadCall {

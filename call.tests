@@ -1,5 +1,5 @@
 import random
-import ./sounds { decoded, medley, tone }
+import ./sounds { any_block, decoded, medley, tone }
 
 // Blocks that no encoder would write: any header that's possible, and random codes. The codes in
 // some blocks are only small ones, so that steps reach both ends of their table.
@@ -47,7 +47,7 @@ fn model(blocks: [u8], restarts: Bool) -> List<i16> {
 }
 
 test "any possible blocks decode as the model says, at each edge of a group" {
-  sample_count = each(1, 15, 16, 17, 32, 33) * 496 + each(0, 1, 495)
+  sample_count = each(1, 3, 4, 15, 16, 17, 31, 32, 33, 35, 36, 64) * 496 + each(0, 1, 495)
   blocks = wild_blocks(sample_count, sample_count)
   expect decoded(Call.new(blocks, sample_count)) == model(blocks, restarts: true)
 }
@@ -56,6 +56,16 @@ test "generated blocks decode as the model says" (seed: u32, extra: u8) {
   sample_count = 16 * 496 + 7 * Int(extra)
   blocks = wild_blocks(sample_count, seed)
   expect decoded(Call.new(blocks, sample_count)) == model(blocks, restarts: true)
+}
+
+test "so do quieter ones, with rests among them" (seed: u32, count: u8) {
+  var rng = random.new(seed), blocks = List<u8>()
+  for _ in 0..count % 80 {
+    rest: List<u8> = [0xf0, 1, u8(rng.below(16)), 0, 0, 0, 0, 0] + List.filled(248, u8(0x88))
+    blocks.append(if rng.chance(0.2) { rest } else { any_block(496, edit rng) })
+  }
+
+  expect decoded(Call.new(blocks, blocks.size / 256 * 496)) == model(blocks, restarts: true)
 }
 
 test "restarting at each block changes nothing that the encoder wrote" {

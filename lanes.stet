@@ -6,55 +6,118 @@ must not panic
 import ./adpcm { moves, predictors, step_count, weight_bits }
 import ./block { Header, block_size, header_size, samples_per_block }
 
-pub const group_size = 16
-const codes_per_word = 8
-const zeros = [i32(0); group_size]
+pub const group_size = 32
 
-// Decodes a group of full blocks, whose headers have been read.
-pub simd fn play(headers: [Header; group_size], blocks: [u8], edit out: [i16]) {
-  require blocks.size == group_size * block_size, out.size == group_size * samples_per_block
+// A group takes as long as this many blocks do one at a time, however few of its lanes are used.
+pub const fewest_blocks = 4
 
-  // A move depends only on how far its code is from the middle, so half the table will do, and that
-  // fits in a register.
-  var outer_moves = [i32(0); 8]
-  for i in 0..8 { outer_moves[i] = moves[8 + i] }
+// A full block of a call, whose header has been read.
+pub data Member { number: Size, header: Header }
 
-  var latest_weight = zeros, earlier_weight = zeros, latest = zeros, earlier = zeros, step = zeros
-  for k, header in headers {
-    latest_weight[k] = i32(predictors[header.predictor].latest)
-    earlier_weight[k] = i32(predictors[header.predictor].earlier)
-    latest[k] = header.start.latest
-    earlier[k] = header.start.earlier
-    step[k] = i32(header.start.step)
+// Blocks are read in tiles of eight words, and each pair of words gives eight samples.
+const codes_per_word = 4
+const words_per_tile = 8
+const samples_per_pair = 2 * codes_per_word
+
+type Weight = i16 where -128 <= it <= 128
+type Step = i16 where 0 <= it < step_count
+
+// The state of each lane's decoder, and its predictor.
+type Lanes {
+  on_latest: [Weight; group_size] = [0; group_size],
+  on_earlier: [Weight; group_size] = [0; group_size],
+  latest: [i16; group_size] = [0; group_size],
+  earlier: [i16; group_size] = [0; group_size],
+  step: [Step; group_size] = [0; group_size],
+}
+
+// Decodes some of a call's blocks, each into its own part of the call's samples.
+pub simd fn play(group: [Member], blocks: [u8], edit out: [i16]) {
+  require 1 <= group.size <= group_size
+  require every k in 0..group.size { (group[k].number + 1) * block_size <= blocks.size }
+  require every k in 0..group.size { (group[k].number + 1) * samples_per_block <= out.size }
+
+  // Lanes that are left over repeat the last block.
+  var lanes = Lanes {}
+  var sources: [Size; group_size] = [0; group_size], targets: [Size; group_size] = [0; group_size]
+  for k in 0..group_size {
+    Member { number, header } = group[min(k, group.size - 1)]
+    (sources[k], targets[k]) = (number * block_size, number * samples_per_block)
+    lanes.on_latest[k] = i16(predictors[header.predictor].latest)
+    lanes.on_earlier[k] = i16(predictors[header.predictor].earlier)
+    (lanes.latest[k], lanes.earlier[k]) = (header.start.latest, header.start.earlier)
+    lanes.step[k] = i16(header.start.step)
   }
 
-  for word in 0..samples_per_block / codes_per_word {
-    var codes = [u32(0); group_size]
-    for k in 0..group_size {
-      codes[k] = blocks.load_le32(k * block_size + header_size + 4 * word)
-    }
-
-    var rows = [[i16(0); group_size]; codes_per_word]
-    for j in 0..codes_per_word {
-      // This is `State.after`, with the step worked out instead of looked up. No number here needs
-      // more than 25 bits, so the wrapping operators only spare the tests for overflow.
+  var words = [[u16(0); group_size]; words_per_tile]
+  for at in 0..samples_per_block by samples_per_pair {
+    word = (header_size + at / 2) / 2
+    if at == 0 or word % words_per_tile == 0 {
+      var by_block = [[u16(0); words_per_tile]; group_size]
       for k in 0..group_size {
-        code = i32((codes[k] >> (4 * j)) & 15)
-        size = (8 | (step[k] & 7)) <<% Int((step[k] >> 3) & 15)
-        weighted = latest_weight[k] *% latest[k] +% earlier_weight[k] *% earlier[k]
-        sample = (weighted >> weight_bits) +% (((2 * code - 15) *% size) >> 4)
-        earlier[k] = latest[k]
-        latest[k] = min(max(sample, -32_768), 32_767)
-        distance = if code < 8 { 7 - code } else { code - 8 }
-        step[k] = min(max(step[k] +% outer_moves[Int(distance & 7)], 0), step_count - 1)
-        rows[j][k] = i16.wrap(latest[k])
+        tile = sources[k] + word / words_per_tile * 2 * words_per_tile
+        for j in 0..words_per_tile { by_block[k][j] = blocks.load_le16(tile + 2 * j) }
       }
+
+      words = transposed(by_block, 0)
     }
 
+    var rows = [[i16(0); group_size]; samples_per_pair]
+    for j in 0..samples_per_pair {
+      lanes.advance(words[(word + j / codes_per_word) % words_per_tile], j % codes_per_word)
+      rows[j] = lanes.latest
+    }
+
+    samples = transposed(rows, 0)
     for k in 0..group_size {
-      for j in 0..codes_per_word {
-        out[k * samples_per_block + word * codes_per_word + j] = rows[j][k]
-      }
+      for j in 0..samples_per_pair { out[targets[k] + at + j] = samples[k][j] }
     }
   }
+}
+
+// This is `State.after` for one code of each lane's word.
+inline fn Lanes.advance(edit self, words: [u16; group_size], place: Size) {
+  require place < codes_per_word
+
+  // A correction is `(2 * code - 15) / 16` of the step's size. It needs 17 bits, so it's worked out
+  // as a sign and the 16 bits below it. The sign is that ratio's whole part, which is -1 or 0.
+  var signs: [Sign; group_size] = [0; group_size], low_bits = [u16(0); group_size]
+  for k in 0..group_size {
+    code_on_top = words[k] <<% (12 - 4 * place)
+    signs[k] = ~(i16.wrap(code_on_top) >> 15)
+    fraction = ((code_on_top <<% 1) & 0xe000) | 0x1000
+    size = u16(8 | (@step[k] & 7)) << Int(@step[k] >> 3)
+    low_bits[k] = u16((u32(fraction) * u32(size)) >> 16) -% (size & u16.wrap(signs[k]))
+    @step[k] = (@step[k] + wide_moves[code_on_top >> 12]).clamp(0, step_count - 1)
+  }
+
+  for k in 0..group_size {
+    weighted = i32(@on_latest[k]) * i32(@latest[k]) + i32(@on_earlier[k]) * i32(@earlier[k])
+    sample = (weighted >> weight_bits) + ((i32(signs[k]) << 16) | i32(low_bits[k]))
+    (@latest[k], @earlier[k]) = (i16(sample.clamp(-32_768, 32_767)), @latest[k])
+  }
+}
+
+type Sign = i16 where -1 <= it <= 0
+type Move = i16 where -2 <= it <= 10
+
+const wide_moves = widened_moves()
+
+fn widened_moves() -> [Move; 16] {
+  var wide: [Move; 16] = [0; 16]
+  for code in 0..16 { wide[code] = moves[code] }
+  wide
+}
+
+// `zero` only fills the result until it's written.
+inline fn transposed<T: Plain, height, width>(
+  rows: [[T; width]; height],
+  zero: T,
+) -> [[T; height]; width] {
+  var columns = [[zero; height]; width]
+  for x in 0..width {
+    for y in 0..height { columns[x][y] = rows[y][x] }
+  }
+
+  columns
 }

@@ -41,11 +41,7 @@ TooLarge is Shown {
 
 // Returns the image of a book whose calls are numbered from 0, in the order given.
 pub fn image_of(sample_rate: SampleRate, calls: [Encoded]) -> List<u8> fails TooLarge {
-  claim succeeds
-    == (calls.size < 1 << 32 and every number in 0..calls.size {
-      first_page(calls, number) < 1 << 32 and calls[number].reconstructed.size < 1 << 32
-    })
-
+  claim succeeds == is_countable(lengths_of(calls))
   claim if succeeds {
     is_book(result) and result.load_le32(4) == sample_rate and result.load_le32(8) == calls.size
   }
@@ -54,27 +50,45 @@ pub fn image_of(sample_rate: SampleRate, calls: [Encoded]) -> List<u8> fails Too
     every number in 0..calls.size { holds_call(result, number, calls[number]) }
   }
 
-  var image = copy signature.bytes
-  image.put_le32(sample_rate)
-  image.put_le32(u32.of(calls.size) else fail TooLarge {})
-  var page = directory_pages(calls.size)
+  lengths = lengths_of(calls)
+  var image = directory_of(sample_rate, lengths)
   for at, encoded in calls {
-    invariant image.size == entry_at(at) and page == first_page(calls, at)
-
-    image.put_le32(u32.of(page) else fail TooLarge {})
-    image.put_le32(u32.of(encoded.reconstructed.size) else fail TooLarge {})
-    page += blocks_for(encoded.reconstructed.size)
-  }
-
-  image.grow_to(directory_pages(calls.size) * block_size, 0)
-  for at, encoded in calls {
-    invariant image.size == first_page(calls, at) * block_size
-    invariant has_preamble(image, sample_rate, calls.size) and lists_calls(image, calls, calls.size)
+    invariant image.size == first_page(lengths, at) * block_size
+    invariant has_preamble(image, sample_rate, calls.size)
+      and lists_calls(image, lengths, calls.size)
     invariant every done in 0..at { holds_call(image, done, calls[done]) }
 
     image.extend(encoded.blocks)
   }
 
+  image
+}
+
+fn lengths_of(calls: [Encoded]) -> List<Size> { calls.map(encoded => encoded.reconstructed.size) }
+
+// Returns a book's directory, in a list that has room for exactly its calls too.
+fn directory_of(sample_rate: SampleRate, lengths: [Size]) -> List<u8> fails TooLarge {
+  claim succeeds == is_countable(lengths)
+  claim if succeeds {
+    result.size == first_page(lengths, 0) * block_size
+      and has_preamble(result, sample_rate, lengths.size)
+      and lists_calls(result, lengths, lengths.size)
+  }
+
+  var image = copy signature.bytes
+  image.put_le32(sample_rate)
+  image.put_le32(u32.of(lengths.size) else fail TooLarge {})
+  var page = directory_pages(lengths.size)
+  for at, length in lengths {
+    invariant image.size == entry_at(at) and page == first_page(lengths, at)
+
+    image.put_le32(u32.of(page) else fail TooLarge {})
+    image.put_le32(u32.of(length) else fail TooLarge {})
+    page += blocks_for(length)
+  }
+
+  image.reserve_exact(page * block_size - image.size)
+  image.grow_to(directory_pages(lengths.size) * block_size, 0)
   image
 }
 
@@ -180,19 +194,25 @@ spec fn has_preamble(image: [u8], sample_rate: u32, count: Int) -> Bool {
     and image.load_le32(8) == count
 }
 
-// Whether the directory's first few entries are right.
-spec fn lists_calls(image: [u8], calls: [Encoded], count: Size) -> Bool {
-  count <= calls.size and 12 + 8 * count <= image.size and every number in 0..count {
-    Entry.read(image, number).page == first_page(calls, number)
-      and Entry.read(image, number).sample_count == calls[number].reconstructed.size
+// Whether the directory's first few entries are right, for calls with these numbers of samples.
+spec fn lists_calls(image: [u8], lengths: [Size], count: Size) -> Bool {
+  count <= lengths.size and 12 + 8 * count <= image.size and every number in 0..count {
+    Entry.read(image, number).page == first_page(lengths, number)
+      and Entry.read(image, number).sample_count == lengths[number]
   }
 }
 
-spec fn first_page(calls: [Encoded], number: Int) -> Int {
-  require 0 <= number <= calls.size
+spec fn is_countable(lengths: [Size]) -> Bool {
+  lengths.size < 1 << 32 and every number in 0..lengths.size {
+    first_page(lengths, number) < 1 << 32 and lengths[number] < 1 << 32
+  }
+}
 
-  claim result >= directory_pages(calls.size)
+spec fn first_page(lengths: [Size], number: Int) -> Int {
+  require 0 <= number <= lengths.size
 
-  if number == 0 { return directory_pages(calls.size) }
-  first_page(calls, number - 1) + blocks_for(calls[number - 1].reconstructed.size)
+  claim result >= directory_pages(lengths.size)
+
+  if number == 0 { return directory_pages(lengths.size) }
+  first_page(lengths, number - 1) + blocks_for(lengths[number - 1])
 }

@@ -10,8 +10,10 @@
 
 must not panic
 
+import parallel
 import ./block { block_size }
 import ./call { Call, Encoded, blocks_for }
+import ./chorus { most_calls }
 
 const signature = "MOO1"
 const directory_start = 12
@@ -62,6 +64,35 @@ pub fn image_of(sample_rate: SampleRate, calls: [Encoded]) -> List<u8> fails Too
   }
 
   image
+}
+
+// Encodes sounds straight into the image of their book, with a chorus of them on each core.
+pub fn encode(sample_rate: SampleRate, sounds: [List<i16>]) -> List<u8> fails TooLarge {
+  tested claim same as encode_one_by_one
+
+  var image = directory_of(sample_rate, sounds.map(samples => samples.size))
+  var bounds: List<Int> = [image.size]
+  for k in 0..sounds.size.ceil_div(most_calls) {
+    invariant bounds.size == k + 1 and bounds[k] == image.size
+    invariant every done in 0..k {
+      0 <= bounds[done] <= bounds[done + 1] <= image.size
+        and bounds[done + 1] - bounds[done] == chorus.size_of(sounds.chunk_up_to(done, most_calls))
+    }
+
+    image.grow_by(chorus.size_of(sounds.chunk_up_to(k, most_calls)), 0)
+    bounds.push(image.size)
+  }
+
+  parallel.parts(edit image, bounds, (k, edit blocks) => {
+    chorus.encode(sounds.chunk_up_to(k, most_calls), edit blocks)
+  })
+
+  image
+}
+
+// The plain version of `encode`.
+fn encode_one_by_one(sample_rate: SampleRate, sounds: [List<i16>]) -> List<u8> fails TooLarge {
+  image_of(sample_rate, sounds.map(samples => Encoded.of(samples)))
 }
 
 fn lengths_of(calls: [Encoded]) -> List<Size> { calls.map(encoded => encoded.reconstructed.size) }

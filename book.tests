@@ -59,3 +59,9 @@ test "a damaged directory is refused" {
   image.store_le32(at, u32(word))
   expect Book.open(image) fails reason
 }
+
+test "a book that's encoded at once is the same, at each edge of a chorus" {
+  count = each(0, 1, 4, 5, 31, 32, 33, 64, 70)
+  sounds = List.filled_by(count, number => medley(500 + 37 * number % 700, number))
+  expect encode(8000, sounds) == encode_one_by_one(8000, sounds)
+}

@@ -110,7 +110,7 @@ fn widened_moves() -> [Move; 16] {
 }
 
 // `zero` only fills the result until it's written.
-inline fn transposed<T: Plain, height, width>(
+pub inline fn transposed<T: Plain, height, width>(
   rows: [[T; width]; height],
   zero: T,
 ) -> [[T; height]; width] {

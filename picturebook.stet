@@ -29,6 +29,12 @@ pub fn chip_image(sample_rate: SampleRate, calls: [Encoded]) -> List<u8> fails T
   book.image_of(sample_rate, calls)
 }
 
+// Returns the same bytes as `chip_image` does for each sound's `encode`. It's several times as fast
+// for many sounds, and needs no memory for their reconstructed samples.
+pub fn encode_book(sample_rate: SampleRate, sounds: [List<i16>]) -> List<u8> fails TooLarge {
+  book.encode(sample_rate, sounds)
+}
+
 // Decodes the block that `bytes` begins with into the start of `out`, and returns how many samples
 // it had. This suits a player that reads a page at a time. If it fails, `out` is untouched.
 pub fn decode_block(bytes: [u8], edit out: [i16]) -> Size fails BadBlock {

@@ -1,5 +1,6 @@
 // Times the life of a book: its calls are encoded and laid out, and then every button is pressed
 // ten times. It prints a checksum of what was stored and heard, so that two builds can be compared.
+// With --one-by-one, it makes the image by `encode` and `chip_image`, and not by `encode_book`.
 
 import error
 import picturebook { Book, Call, samples_per_block }
@@ -13,13 +14,18 @@ const presses_per_button = 10
 type Times { making: Duration = 0s, by_blocks: Duration = 0s, whole: Duration = 0s }
 
 fn main() {
+  is_one_by_one = Env.args().any(arg => arg == "--one-by-one")
   sounds = List.filled_by(button_count, button => animals.call_of(button))
   var rng = random.new(1), times = Times {}, checksum = 0
   var speaker = List.filled(sounds.map(samples => samples.size).max() else 0, i16(0))
   for _ in 0..rounds {
     started = Clock.monotonic()
-    calls = sounds.map(samples => picturebook.encode(samples))
-    image = picturebook.chip_image(voice.sample_rate, calls)
+    image = if is_one_by_one {
+      picturebook.chip_image(voice.sample_rate, sounds.map(samples => picturebook.encode(samples)))
+    } else {
+      picturebook.encode_book(voice.sample_rate, sounds)
+    }
+
     times.making += Clock.monotonic() - started
     for at in 0..image.size by 251 { checksum += image[at] }
 

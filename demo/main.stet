@@ -27,11 +27,11 @@ fn main() -> u8 {
 }
 
 fn make(chip: Path) {
-  calls = List.filled_by(button_count, button => picturebook.encode(animals.call_of(button)))
-  image = picturebook.chip_image(voice.sample_rate, calls)
+  calls = List.filled_by(button_count, button => animals.call_of(button))
+  image = picturebook.encode_book(voice.sample_rate, calls)
   io.save(chip, image)
 
-  samples = calls.sum(call => call.reconstructed.size)
+  samples = calls.sum(call => call.size)
   percent = 100.0 * F64(image.size) / F64(2 * samples)
   Console.print("{calls.size} calls, {samples.with_commas()} samples")
   Console.print("{image.size.with_commas()} bytes, {percent.to_fixed(1)}% of their size")

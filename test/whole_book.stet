@@ -23,6 +23,11 @@ fn main() {
   insist(1000 * image.size < 265 * 2 * total, "the book takes {image.size} bytes")
   insist(crc.crc32(0, image) == plain_image_crc, "the image isn't the plain encoder's")
 
+  restarted = Clock.monotonic()
+  at_once = picturebook.encode_book(voice.sample_rate, originals)
+  report("encoding the book at once", Clock.monotonic() - restarted, total)
+  insist(at_once == image, "the book differs when it's encoded at once")
+
   book = Book.open(image)
   var clarity = List<F64>()
   for button, original in originals {

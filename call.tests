@@ -47,7 +47,7 @@ fn model(blocks: [u8], restarts: Bool) -> List<i16> {
 }
 
 test "any possible blocks decode as the model says, at each edge of a group" {
-  sample_count = each(1, 3, 4, 15, 16, 17, 31, 32, 33, 35, 36, 64) * 496 + each(0, 1, 495)
+  sample_count = each(1, 4, 5, 15, 16, 17, 31, 32, 33, 36, 37, 64) * 496 + each(0, 1, 495)
   blocks = wild_blocks(sample_count, sample_count)
   expect decoded(Call.new(blocks, sample_count)) == model(blocks, restarts: true)
 }

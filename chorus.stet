@@ -26,17 +26,13 @@ pub fn encode(sounds: [List<i16>], edit blocks: [u8]) {
   if together > 0 { encode_together(sounds, together, edit states, edit blocks) }
 
   // What's left is each call's last part of a block, and the ends of the few longest.
-  var start = 0
+  starts = starts_of(sounds)
   for k, samples in sounds {
-    invariant start == size_of(sounds[..k])
-
     for number in min(together, full_blocks(samples))..blocks_for(samples.size) {
       var part = copy samples.chunk_up_to(number, samples_per_block)
-      at = start + number * block_size
+      at = starts[k] + number * block_size
       blocks[at..at + block_size].copy_from(coder.encode(edit states[k], edit part))
     }
-
-    start += blocks_for(samples.size) * block_size
   }
 }
 
@@ -50,6 +46,7 @@ fn encode_together(
   require sounds.size <= most_calls
   proved require blocks.size == size_of(sounds)
 
+  starts = starts_of(sounds)
   var lanes = Lanes {}
   for number in 0..count {
     for k, samples in sounds {
@@ -57,23 +54,42 @@ fn encode_together(
     }
 
     lanes.encode()
-    var start = 0
     for k, samples in sounds {
-      invariant start == size_of(sounds[..k])
-
       if number < full_blocks(samples) {
-        at = start + number * block_size
+        at = starts[k] + number * block_size
         lanes.unload(k, edit states[k], edit blocks[at..at + block_size])
       }
-
-      start += blocks_for(samples.size) * block_size
     }
   }
 }
 
 // How many bytes the sounds' blocks take.
 pub fn size_of(sounds: [List<i16>]) -> Int {
-  sounds.sum(samples => blocks_for(samples.size) * block_size)
+  require sounds.size <= most_calls
+
+  starts_of(sounds)[sounds.size]
+}
+
+// Where each sound's blocks start, and then where the last one's end.
+fn starts_of(sounds: [List<i16>]) -> [Int; most_calls + 1] {
+  require sounds.size <= most_calls
+
+  claim 0 <= result[sounds.size]
+  claim every k in 0..sounds.size {
+    0 <= result[k] and result[k] + blocks_for(sounds[k].size) * block_size <= result[sounds.size]
+  }
+
+  var starts = [0; most_calls + 1]
+  for k, samples in sounds {
+    invariant 0 <= starts[k] <= k << 56
+    invariant every done in 0..k {
+      0 <= starts[done] and starts[done] + blocks_for(sounds[done].size) * block_size <= starts[k]
+    }
+
+    starts[k + 1] = starts[k] + blocks_for(samples.size) * block_size
+  }
+
+  starts
 }
 
 fn full_blocks(samples: [i16]) -> Size { samples.size / samples_per_block }

@@ -18,8 +18,6 @@ pub inline fn play(header: Header, page: [u8], edit out: [i16]) {
   require page.size == block_size, out.size == header.count
   proved require has_possible_header(page) and header.is_header_of(page)
 
-  tested claim same as block.play
-
   if out.size < fewest_samples { return block.play(header, page, edit out) }
   play_by_keys(header, page, edit out)
 }

@@ -11,6 +11,7 @@
 4. Playing a sound allocates nothing.
 5. The two hundred calls take a little over a quarter of their size: under 26.5%.
 6. Each button plays its own animal, and it still sounds like it: in each of the two hundred calls, the codec's noise is at least 20 dB below the sound.
+7. The same sounds always give the same bytes, however they're encoded and on any number of cores.
 
 ## Other rules
 - A call may be empty, and then it has no blocks. A book may have no calls.
@@ -18,4 +19,4 @@
 - Silence is stored exactly, and a sound that overshoots is clipped.
 - A call's last block is padded to 256 bytes. The decoder ignores the padding.
 - An image is refused as a whole if it's cut short, or if its calls don't follow each other exactly. Bytes after the last call are ignored, since a chip is usually larger than its book.
-- The directory's numbers have 32 bits, so `chip_image` refuses a book whose calls, pages or samples in one call can't be counted in that.
+- The directory's numbers have 32 bits, so `chip_image` and `encode_book` refuse a book whose calls, pages or samples in one call can't be counted in that.

@@ -7,9 +7,9 @@ Add it to a program with `stet add PATH/TO/THIS/FOLDER books/picturebook`.
 import books/picturebook { Book, samples_per_block }
 
 fn main() {
-  // The maker encodes each call, and writes the image to the chip.
+  // The maker encodes the calls, and writes the image to the chip.
   buzz = List.filled_by(1200, i => i16(i % 100 * 200 - 10_000))
-  image = picturebook.chip_image(22_050, [picturebook.encode(buzz)])
+  image = picturebook.encode_book(22_050, [buzz])
 
   // The book finds a call by its number, and plays it through one small buffer.
   book = Book.open(image)
@@ -24,6 +24,7 @@ fn main() {
 
 | Call | What it does |
 |-|-|
+| `encode_book(sample_rate, sounds)` | Encodes every call, and returns the chip's image. It gives the same bytes as the next two, and for many calls it takes less time and memory. |
 | `encode(samples)` | Encodes one call. The result has its `blocks`, the `reconstructed` samples that they'll decode to, and `call()` to play them. |
 | `chip_image(sample_rate, calls)` | Returns a directory and the calls' blocks, as one image. |
 | `Book.open(image)` | Checks the directory. A book has a `sample_rate` and a `call_count`. |
@@ -31,10 +32,12 @@ fn main() {
 | `Call.new(blocks, sample_count)` | Makes a call from blocks that you've stored your own way. |
 | `call.decode_block(number, edit out)` | Decodes any one block, and returns how many samples it had. `number` must be below `block_count()`, and `out` must have room for `samples_per_block`. |
 | `decode_block(bytes, edit out)` | Does the same for a lone block, such as a page that you've read from the chip. |
-| `call.decode(edit out)` | Decodes the whole call, sixteen blocks at a time. `out` must have room for its `sample_count`, so check that first if your buffer has a fixed size. |
+| `call.decode(edit out)` | Decodes the whole call, up to thirty-two blocks at a time. `out` must have room for its `sample_count`, so check that first if your buffer has a fixed size. |
 | `call.decode_in_sequence(edit out)` | Does the same a block at a time, which is slower, but proved. |
 
 A block that's cut short or has an impossible header is refused, and the call's other blocks can still be played. There's no checksum, so other damage can spoil the sound of the block that it's in.
+
+`encode` uses up to four cores for a call of more than about 11,000 samples, and `encode_book` uses one for every thirty-two calls. `STET_CORES` limits that, and the bytes are the same on any number. Decoding stays on the caller's thread.
 
 ## The demo
 It synthesizes twenty animals in ten moods each, from a sleepy cow to a baby lion.
@@ -47,23 +50,42 @@ It synthesizes twenty animals in ten moods each, from a sleepy cow to a baby lio
 ## How it works
 Each sample is predicted from the two before it, and a four-bit code corrects the guess by a number of steps. Large codes move up a table of 104 steps, and small ones move down it. A block is 256 bytes: a header of 8, and the codes of up to 496 samples. The header holds all of the decoder's state, and says which of 16 predictors suits the block. The arithmetic is in adpcm.stet, and the formats are at the top of block.stet and book.stet.
 
-On the demo's calls, the codec's noise is 46 dB below the sound at the median, and 25 dB at worst. test/whole_book.stet measures that, and these times for all ten million samples, here on one core of an AMD EPYC:
+On the demo's calls, the codec's noise is 46 dB below the sound at the median, and 25 dB at worst. test/whole_book.stet measures that.
 
-| Work | Time | For each sample |
+## Speed
+Each job has a plain version that says what it has to do, and a fast one that gives the same answers.
+
+| Job | Plain | Fast | How |
+|-|-|-|-|
+| Choosing a predictor | `block.best_predictor` | fit.stet | A floor on each one's error rules most of them out. |
+| Encoding a block | `block.encode` | coder.stet | Tables take the place of the division. |
+| Encoding a call | `Encoded.in_sequence` | stretches.stet | Four stretches start from guesses, and are mended where they join. |
+| Encoding a book | `book.encode_one_by_one` | chorus.stet | Each call has a lane of a vector. |
+| Decoding a block | `block.play` | single.stet, keys.stet | Vectors work out all the steps first. |
+| Decoding a call | `Call.decode_in_sequence` | lanes.stet | Each block has a lane of a vector. |
+
+The tables take 13 KB for decoding, and 130 KB more for encoding.
+
+bench/book.stet makes the demo's image and presses every button ten times, half by blocks and half as whole calls. These are its times for one round, on a shared Intel Xeon with AVX-512, where they drift by a third. Its memory peaks at 33 MB, of which the sounds are 20, or at 58 MB by `encode` and `chip_image`.
+
+| Work | Four cores | One core |
 |-|-|-|
-| Encoding | 150 ms | 15 ns |
-| Decoding a block at a time | 30 ms | 3 ns |
-| Decoding whole calls | 4 ms | 0.4 ns |
+| Making the image by `encode_book` | 9 ms | 25 ms |
+| Making it by `encode` and `chip_image` | 35 ms | 80 ms |
+| A thousand presses, a block at a time | 83 ms | 83 ms |
+| A thousand presses, as whole calls | 24 ms | 24 ms |
+
+    stet build bench/book.stet -o tmp/book && tmp/book            # or tmp/book --one-by-one
+    stet build bench/unusual.stet -o tmp/unusual && tmp/unusual   # tiny, noisy and clipped sounds
 
 ## What's proved
-- Every block of every sound decodes to exactly the samples that the encoder reconstructed, through its call or as a lone block.
-- A block decoded alone matches the same block in `decode_in_sequence`, whoever wrote it.
+- Each block that the plain encoder writes stands for exactly the samples that it reconstructed, and `decode_in_sequence` plays what each block stands for, which depends on that block's bytes alone. `encode`, `encode_book`, `decode` and `decode_block` are the fast versions, so for them this is only tested.
 - A lone block is refused exactly when it's cut short or its header is impossible. In a call, it's also refused if its count doesn't fit its place, and a whole call is refused exactly when one of its blocks is. A refusal writes nothing.
 - An image from `chip_image` always opens, and each number finds the call that was stored under it.
 - Opening a book, finding a call and decoding allocate nothing.
-- No samples or bytes can make the package index out of range, overflow or panic, short of running out of memory. What the table above says that a caller must do is checked on each call, and panics if it's not done.
+- No samples or bytes can make the package index out of range, overflow or panic, short of running out of memory. What the first table says that a caller must do is checked on each call, and panics if it's not done.
 
 ## What's only tested
-- That `call.decode` gives the same samples as `decode_in_sequence`. They're compared with each other and with a slow model of the format, on random blocks, and `decode` with the encoder on the whole book.
+- That each fast version gives the plain one's answers. So it's only tested that `decode` and `decode_block` play exactly what `encode` reconstructed, that `decode_block` matches the same block in sequence, and that `encode_book` gives `chip_image`'s bytes. They're compared on generated sounds and blocks, and `decode` also with a slow model of the format. On the whole book, the image is checked against the CRC of the plain encoder's, and both decoders against what was reconstructed.
 - That the reconstruction sounds like the original, and that the two hundred calls take under 26.5% of their size. Nobody has listened to the animals yet: they were checked by their spectrograms.
 - The demo, which is outside the proofs.

@@ -1,7 +1,8 @@
 // The arithmetic of one sample: how it's predicted, and how a four-bit code corrects the guess.
 //
-// The encoder and the decoder both move from sample to sample by `State.after`. lanes.stet has a
-// vector version of it, which has to change when it does.
+// The plain encoder and decoder both move from sample to sample by `State.after`. The fast ones, in
+// coder.stet, chorus.stet, single.stet, keys.stet and lanes.stet, have their own forms of this
+// arithmetic and rely on the shape of its tables, so they have to change when it does.
 
 must not panic
 
@@ -15,7 +16,7 @@ pub type StepIndex = Int where 0 <= it < step_count
 pub type PredictorIndex = Int where 0 <= it < predictor_count
 
 // The distance between the corrections of neighboring codes, in eighths of a sample's unit.
-pub type Step = Int where 8 <= it <= 61_440
+type Step = Int where 8 <= it <= 61_440
 
 // The step table has eight steps to the octave: 8, 9, … 15, then 16, 18, … 30, up to 61,440.
 pub const steps: [Step; step_count] = step_table()

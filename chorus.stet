@@ -12,7 +12,7 @@ import ./lanes { transposed }
 
 pub const most_calls = 32
 
-// The lanes take as long as this many blocks do one at a time, however few of them are used.
+// The lanes take as long however few of them are used, so fewer calls are quicker alone.
 const fewest_calls = 5
 
 // Fills `blocks` with the blocks of each sound in turn.

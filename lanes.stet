@@ -8,7 +8,7 @@ import ./block { Header, block_size, header_size, samples_per_block }
 
 pub const group_size = 32
 
-// A group takes as long as this many blocks do one at a time, however few of its lanes are used.
+// A group takes as long however few of its lanes are used, so fewer blocks are quicker alone.
 pub const fewest_blocks = 5
 
 // A full block of a call, whose header has been read.

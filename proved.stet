@@ -1,5 +1,5 @@
-// Rules that take several calls to state. Each function makes those calls, and is proved to return
-// true for every input.
+// Rules that take several calls to state. Each function makes those calls, and has to return
+// true for every input. Those that rest on the fast encoder or decoder are only tested so far.
 
 must not panic
 

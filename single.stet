@@ -62,7 +62,8 @@ inline fn play_unclipped(header: Header, all: Keys, edit out: [i16]) -> Size {
   words * codes_per_word
 }
 
-// Does the same for a prediction that carries on the latest fall, and then adds a `bend`.
+// Does the same for a prediction that continues the line through the last two samples, and then
+// adds a `bend`. The fall is how far the latest sample is below the one before it.
 inline fn play_low_tone(
   start: State,
   all: Keys,

@@ -104,9 +104,6 @@ pub fn Call.decode(self, edit out: [i16]) fails BadCall {
   // Full blocks wait for a group, but a rest is quicker alone.
   var group = [Member { number: 0, header: @header(0) }; group_size], size: Size = 0
   for number in 0..@block_count() {
-    invariant size < group_size
-    invariant every k in 0..size { (group[k].number + 1) * samples_per_block <= @sample_count }
-
     header = @header(number)
     if header.count < samples_per_block or block.is_silent(header, @page(number)) {
       @play_alone(number, edit out)

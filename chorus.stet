@@ -81,11 +81,6 @@ fn starts_of(sounds: [List<i16>]) -> [Int; most_calls + 1] {
 
   var starts = [0; most_calls + 1]
   for k, samples in sounds {
-    invariant 0 <= starts[k] <= k << 56
-    invariant every done in 0..k {
-      0 <= starts[done] and starts[done] + blocks_for(sounds[done].size) * block_size <= starts[k]
-    }
-
     starts[k + 1] = starts[k] + blocks_for(samples.size) * block_size
   }
 

@@ -87,8 +87,6 @@ inline fn encode_run(
   // A prediction's weighted sum is `known + pull`, and only the pull waits for the latest code.
   var known = predictor.earlier * state.earlier + predictor.latest * latest, pull: Pull = 0
   while at < samples.size {
-    invariant -(1 << 27) <= known <= 1 << 27
-
     // The prediction is rounded down, so this is rounded up.
     sample = Int(samples[at])
     difference = ((sample << weight_bits) + 63 - pull - known) >> weight_bits

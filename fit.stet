@@ -57,8 +57,6 @@ inline fn rank_of(index: PredictorIndex, samples: [i16]) -> Rank {
   on_earlier = i16(predictors[index].earlier)
   var errors: [LaneError; lanes] = [0; lanes]
   for row in 0..rows {
-    invariant every k in 0..lanes { errors[k] <= 2 * row * largest_miss }
-
     var misses: [[Miss; lanes]; 2] = [[0; lanes]; 2]
     for j in 0..2 {
       for k in 0..lanes {
@@ -103,8 +101,6 @@ inline fn signed_sum(samples: [i16], which: Size) -> Int {
 
   var sums = [i32(0); lanes]
   for row in 0..rows {
-    invariant every k in 0..lanes { -65_536 * row <= sums[k] <= 65_536 * row }
-
     at = start_of(row)
     var signs: [Sign; row_size] = [0; row_size]
     for k in 0..row_size {

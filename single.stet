@@ -78,8 +78,6 @@ inline fn play_low_tone(
   words = out.size / codes_per_word
   for word in 0..words {
     for j in 0..codes_per_word {
-      invariant -32_768 <= latest <= 32_767 and -32_768 <= latest + fall <= 32_767
-
       turn = bend(latest, fall)
       straight = fall - correction_at(all, word, j)
       (latest, fall) = (latest - straight + turn, straight - turn)

@@ -1,6 +1,9 @@
 import ./sounds { decoded, medley }
 
-fn image_with(sizes: [Int]) -> List<u8> {
+// Generated calls try this helper too, and would otherwise ask it for enormous sounds.
+type Length = Int where 0 <= it <= 1000
+
+fn image_with(sizes: [Length]) -> List<u8> {
   image_of(22_050, sizes.map(size => Encoded.of(medley(size, size))))
 }
 

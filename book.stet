@@ -133,6 +133,7 @@ pub type Book { image: [u8], pub readonly sample_rate: SampleRate, pub readonly 
 pub fn Book.open(image: [u8]) -> Book fails BadBook {
   claim never allocates
   claim succeeds == is_book(image)
+  claim if fails reason { is_first_fault(image, reason) }
   claim if succeeds {
     result.image == image
       and result.sample_rate == image.load_le32(4)
@@ -190,6 +191,21 @@ spec fn is_book(image: [u8]) -> Bool {
   count = image.load_le32(8)
   directory_pages(count) * 256 <= image.size
     and every number in 0..count { is_in_place(image, number) }
+}
+
+// Whether a reason fits the first thing that's wrong with an image, reading from its start.
+spec fn is_first_fault(image: [u8], reason: BadBook) -> Bool {
+  if image.size < 12 { return reason is :truncated }
+  if not image.starts_with("MOO1") { return reason is :not_a_book }
+  if image.load_le32(4) == 0 { return reason is :impossible_directory }
+  count = image.load_le32(8)
+  if directory_pages(count) * 256 > image.size { return reason is :truncated }
+  any number in 0..count {
+    is_misplaced = Entry.read(image, number).start() != due_at(image, number)
+    (every before in 0..number { is_in_place(image, before) })
+      and not is_in_place(image, number)
+      and if is_misplaced { reason is :impossible_directory } else { reason is :truncated }
+  }
 }
 
 spec fn is_in_place(image: [u8], number: Size) -> Bool {

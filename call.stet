@@ -71,6 +71,7 @@ pub fn Call.decode_block(self, number: Size, edit out: [i16]) -> Size fails BadC
 
   claim never allocates
   claim fails == not is_playable(@blocks, number, @sample_count)
+  claim if fails bad { bad.block == number and bad.reason == @fault_in(number) }
   claim if fails { out == old out }
   tested claim if succeeds {
     out == sound_of(page_of(@blocks, number)) + (old out)[result..]
@@ -92,6 +93,7 @@ pub fn Call.decode(self, edit out: [i16]) fails BadCall {
 
   claim never allocates
   claim fails == not @is_whole()
+  claim if fails bad { @is_first_fault(bad) }
   claim if fails { out == old out }
   tested claim same as Call.decode_in_sequence
 
@@ -137,6 +139,7 @@ pub fn Call.decode_in_sequence(self, edit out: [i16]) fails BadCall {
 
   claim never allocates
   claim fails == not @is_whole()
+  claim if fails bad { @is_first_fault(bad) }
   claim if fails { out == old out }
   claim if succeeds {
     every number in 0..@block_count() { holds_block(@blocks, number, out[..@sample_count]) }
@@ -157,6 +160,7 @@ fn Call.play_in_place(self, number: Size, edit out: [i16]) fails BadCall {
 
 fn Call.check_headers(self) fails BadCall {
   claim fails == not @is_whole()
+  claim if fails bad { @is_first_fault(bad) }
 
   for number in 0..@block_count() { _ = @header(number) }
 }
@@ -172,6 +176,7 @@ fn Call.header(self, number: Size) -> Header fails BadCall {
   require number < @block_count()
 
   claim fails == not is_playable(@blocks, number, @sample_count)
+  claim if fails bad { bad.block == number and bad.reason == @fault_in(number) }
   claim if succeeds { result.is_header_of(page_of(@blocks, number)) }
 
   start = number * block_size
@@ -205,6 +210,19 @@ spec fn is_playable(blocks: [u8], number: Int, sample_count: Int) -> Bool {
 
 spec fn Call.is_whole(self) -> Bool {
   every number in 0..@block_count() { is_playable(@blocks, number, @sample_count) }
+}
+
+// Why a block that isn't playable is refused.
+spec fn Call.fault_in(self, number: Int) -> BadBlock {
+  if @blocks.size < 256 * number + 256 { :truncated } else { :impossible_header }
+}
+
+// Whether a failure names the first block that isn't playable, and the right reason.
+spec fn Call.is_first_fault(self, bad: BadCall) -> Bool {
+  bad.block < @block_count()
+    and not is_playable(@blocks, bad.block, @sample_count)
+    and bad.reason == @fault_in(bad.block)
+    and every number in 0..bad.block { is_playable(@blocks, number, @sample_count) }
 }
 
 // Whether a block, taken by itself, stands for its own part of a call's samples.

@@ -51,3 +51,15 @@ pub fn a_number_finds_its_own_call(
   book = Book.open(image)
   book.sample_rate == sample_rate and book.call(number) == calls[number].call()
 }
+
+// A book that has lost its end is never called damaged or foreign. If it still opens, then only
+// spare bytes were lost, and every call is as it was.
+pub fn a_cut_book_is_called_truncated(image: [u8], size: Size, number: Int) -> Bool {
+  require size <= image.size
+
+  claim result
+
+  whole = Book.open(image) catch _ { return true }
+  cut = Book.open(image[..size]) catch reason { return reason is :truncated }
+  cut.call(number) == whole.call(number)
+}

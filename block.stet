@@ -105,7 +105,7 @@ pub inline fn is_silent(header: Header, page: [u8]) -> Bool {
   any == 0
 }
 
-fn code_at(block: [u8], i: Size) -> Code {
+pub fn code_at(block: [u8], i: Size) -> Code {
   require block.size >= block_size, i < samples_per_block
 
   byte = block[header_size + i / 2]

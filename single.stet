@@ -24,6 +24,7 @@ pub inline fn play(header: Header, page: [u8], edit out: [i16]) {
 
 simd fn play_by_keys(header: Header, page: [u8], edit out: [i16]) {
   require page.size == block_size, out.size == header.count
+  proved require has_possible_header(page) and header.is_header_of(page)
 
   if block.is_silent(header, page) { return out.fill(0) }
 

@@ -94,14 +94,37 @@ pub fn play(header: Header, page: [u8], edit out: [i16]) {
 pub inline fn is_silent(header: Header, page: [u8]) -> Bool {
   require page.size == block_size
 
+  claim if result {
+    header.start == adpcm.silence and every at in 8..256 { page[at] == 0x88 }
+  }
+
   if header.start != adpcm.silence { return false }
   var differences = [u8(0); 64]
-  for at in [header_size, 64, 128, 192] {
+  for row, at in [header_size, 64, 128, 192] {
+    invariant every done in 0..row {
+      every k in 0..64 { differences[k] != 0 or page[max(64 * done, 8) + k] == 0x88 }
+    }
+
+    spec before = differences
     for k in 0..64 { differences[k] |= page[at + k] ^ silent_codes }
+    prove every k in 0..64 {
+      differences[k] != 0 or (before[k] == 0 and page[at + k] == 0x88)
+    }
   }
 
   var any: u8 = 0
-  for k in 0..64 { any |= differences[k] }
+  for k in 0..64 {
+    invariant every done in 0..k { any != 0 or differences[done] == 0 }
+
+    any |= differences[k]
+  }
+
+  prove every at in 8..256 { any != 0 or page[at] == 0x88 } by {
+    prove any != 0 or page[max(64 * (at / 64), 8) + (at - max(64 * (at / 64), 8))] == 0x88
+    prove any != 0 or differences[at - max(64 * (at / 64), 8)] == 0
+    cases at / 64
+  }
+
   any == 0
 }
 

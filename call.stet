@@ -73,7 +73,7 @@ pub fn Call.decode_block(self, number: Size, edit out: [i16]) -> Size fails BadC
   claim fails == not is_playable(@blocks, number, @sample_count)
   claim if fails bad { bad.block == number and bad.reason == @fault_in(number) }
   claim if fails { out == old out }
-  tested claim if succeeds {
+  claim if succeeds {
     out == sound_of(page_of(@blocks, number)) + (old out)[result..]
   }
 

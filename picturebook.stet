@@ -44,7 +44,7 @@ pub fn decode_block(bytes: [u8], edit out: [i16]) -> Size fails BadBlock {
   claim fails == not block.has_possible_header(bytes)
   claim if fails reason { (reason is :truncated) == (bytes.size < 256) }
   claim if fails { out == old out }
-  tested claim if succeeds { out == block.sound_of(bytes[..256]) + (old out)[result..] }
+  claim if succeeds { out == block.sound_of(bytes[..256]) + (old out)[result..] }
 
   header = block.Header.read(bytes)
   single.play(header, bytes[..block_size], edit out[..header.count])

@@ -28,7 +28,7 @@ pub fn a_block_plays_what_was_reconstructed(samples: [i16], number: Size) -> Boo
 pub fn a_block_alone_matches_the_sequence(blocks: [u8], sample_count: Size, number: Size) -> Bool {
   require number * samples_per_block < sample_count
 
-  tested claim succeeds and result
+  claim succeeds and result
 
   var in_sequence = List.filled(sample_count, i16(0)), alone = [i16(0); samples_per_block]
   Call.new(blocks, sample_count).decode_in_sequence(edit in_sequence) catch _ { return true }

@@ -4,11 +4,13 @@
 // Vectors work out all of the block's steps first, since those don't depend on its samples. That
 // leaves each sample waiting for nothing but its prediction.
 
+part proofs/single
+
 must not panic
 
-import ./adpcm { Predictor, Sample, State, clipped, predictors, weight_bits }
-import ./block { Header, block_size, has_possible_header, samples_per_block }
-import ./keys { Correction, Keys, codes_per_word, correction_at }
+import ./adpcm { Predictor, Sample, clipped, predictors, weight_bits }
+import ./block { Header, block_size, has_possible_header, samples_per_block, sound_of, state_at }
+import ./keys { Correction, Keys, are_keys_of, codes_per_word, correction_at }
 
 // Below this many samples, working out the steps first costs more than it saves.
 const fewest_samples = 24
@@ -18,6 +20,8 @@ pub inline fn play(header: Header, page: [u8], edit out: [i16]) {
   require page.size == block_size, out.size == header.count
   proved require has_possible_header(page) and header.is_header_of(page)
 
+  claim out == sound_of(page)
+
   if out.size < fewest_samples { return block.play(header, page, edit out) }
   play_by_keys(header, page, edit out)
 }
@@ -26,20 +30,25 @@ simd fn play_by_keys(header: Header, page: [u8], edit out: [i16]) {
   require page.size == block_size, out.size == header.count
   proved require has_possible_header(page) and header.is_header_of(page)
 
-  if block.is_silent(header, page) { return out.fill(0) }
+  claim out == sound_of(page)
+
+  if block.is_silent(header, page) {
+    proof rest_is_silent(page, out.size)
+    return out.fill(0)
+  }
 
   all = keys.of(header.start.step, page)
-  start = header.start
 
   // The weights of the three lowest tones are so near 128 and -64 that they need no multiplication.
   done = match header.predictor {
-    3 => play_low_tone(start, all, edit out, (latest, fall) => (fall - latest) >> 6)
-    4 => play_low_tone(start, all, edit out, (latest, fall) => (fall - latest - latest) >> 5)
-    5 => play_low_tone(start, all, edit out, (latest, fall) => (fall - latest - latest) >> 4)
+    3 => play_low_tone(header, all, edit out, (latest, fall) => (fall - latest) >> 6)
+    4 => play_low_tone(header, all, edit out, (latest, fall) => (fall - latest - latest) >> 5)
+    5 => play_low_tone(header, all, edit out, (latest, fall) => (fall - latest - latest) >> 4)
     else => play_unclipped(header, all, edit out)
   }
 
   play_the_rest(header, all, done, edit out)
+  proof keys_give_the_sound(header, page, all, out, out.size)
 }
 
 // Plays whole words of codes until one has to be clipped, and returns how many samples they had.
@@ -47,13 +56,21 @@ simd fn play_by_keys(header: Header, page: [u8], edit out: [i16]) {
 inline fn play_unclipped(header: Header, all: Keys, edit out: [i16]) -> Size {
   require out.size <= samples_per_block
 
-  claim result <= out.size
+  claim result <= out.size and is_played(header, all, out, result)
 
   predictor = predictors[header.predictor]
   var latest: Sample = header.start.latest, earlier: Sample = header.start.earlier
   words = out.size / codes_per_word
   for word in 0..words {
+    invariant is_played(header, all, out, 8 * word)
+    invariant latest == sample_at(header, out, 8 * word - 1)
+      and earlier == sample_at(header, out, 8 * word - 2)
+
     for j in 0..codes_per_word {
+      invariant is_played(header, all, out, 8 * word + j)
+      invariant latest == sample_at(header, out, 8 * word + j - 1)
+        and earlier == sample_at(header, out, 8 * word + j - 2)
+
       sample = corrected(predictor, latest, earlier, correction_at(all, word, j))
       out[word * codes_per_word + j] = i16.of(sample) else return word * codes_per_word
       (latest, earlier) = (sample, latest)
@@ -66,19 +83,33 @@ inline fn play_unclipped(header: Header, all: Keys, edit out: [i16]) -> Size {
 // Does the same for a prediction that continues the line through the last two samples, and then
 // adds a `bend`. The fall is how far the latest sample is below the one before it.
 inline fn play_low_tone(
-  start: State,
+  header: Header,
   all: Keys,
   edit out: [i16],
   bend: fn(Int, Int) -> Int,
 ) -> Size {
   require out.size <= samples_per_block
+  proved require every latest: i16 {
+    every earlier: i16 {
+      predictors[header.predictor].predict(latest, earlier)
+        == 2 * Int(latest) - earlier + bend(latest, Int(earlier) - latest)
+    }
+  }
 
-  claim result <= out.size
+  claim result <= out.size and is_played(header, all, out, result)
 
-  var latest: Int = start.latest, fall = Int(start.earlier) - start.latest
+  var latest: Int = header.start.latest, fall = Int(header.start.earlier) - header.start.latest
   words = out.size / codes_per_word
   for word in 0..words {
+    invariant is_played(header, all, out, 8 * word)
+    invariant latest == sample_at(header, out, 8 * word - 1)
+      and latest + fall == sample_at(header, out, 8 * word - 2)
+
     for j in 0..codes_per_word {
+      invariant is_played(header, all, out, 8 * word + j)
+      invariant latest == sample_at(header, out, 8 * word + j - 1)
+        and latest + fall == sample_at(header, out, 8 * word + j - 2)
+
       turn = bend(latest, fall)
       straight = fall - correction_at(all, word, j)
       (latest, fall) = (latest - straight + turn, straight - turn)
@@ -92,11 +123,20 @@ inline fn play_low_tone(
 // Plays the samples that follow those that are done, and clips them.
 inline fn play_the_rest(header: Header, all: Keys, done: Size, edit out: [i16]) {
   require done <= out.size <= samples_per_block
+  proved require is_played(header, all, out, done)
+
+  claim is_played(header, all, out, out.size)
 
   predictor = predictors[header.predictor]
   var latest = header.start.latest, earlier = header.start.earlier
-  for sample in out[..done].last_items(2) { (latest, earlier) = (sample, latest) }
+  if done >= 1 {
+    (latest, earlier) = (out[done - 1], if done >= 2 { out[done - 2] } else { latest })
+  }
+
   for i in done..out.size {
+    invariant is_played(header, all, out, i)
+    invariant latest == sample_at(header, out, i - 1) and earlier == sample_at(header, out, i - 2)
+
     correction = correction_at(all, i / codes_per_word, i % codes_per_word)
     (latest, earlier) = (clipped(corrected(predictor, latest, earlier, correction)), latest)
     out[i] = latest
@@ -110,6 +150,8 @@ inline fn corrected(
   earlier: Sample,
   correction: Correction,
 ) -> Int {
+  claim result == predictor.predict(i16(latest), i16(earlier)) + correction
+
   known = predictor.earlier * earlier + (correction << weight_bits)
   (known + predictor.latest * latest) >> weight_bits
 }

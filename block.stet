@@ -237,6 +237,22 @@ pub spec fn sound_of(block: [u8]) -> [i16] {
   range_list(0, count_in(block)).map(i => state_at(block, i + 1).latest)
 }
 
+pub spec fn page_of(blocks: [u8], number: Int) -> [u8] {
+  require 0 <= number, 256 * number + 256 <= blocks.size
+
+  blocks[256 * number..256 * number + 256]
+}
+
+// The sample at a place in a row of blocks, or 0 if its block can't be played.
+pub spec fn heard_at(blocks: [u8], at: Int) -> i16 {
+  opaque
+
+  number = at / 496
+  if at < 0 or 256 * number + 256 > blocks.size { return 0 }
+  page = page_of(blocks, number)
+  if has_possible_header(page) { state_at(page, at % 496 + 1).latest } else { 0 }
+}
+
 // States that start at a block's header and follow its codes are the decoder's.
 proof fn trail_is_followed(block: [u8], trail: [State], count: Int) {
   require block.size == 256, has_possible_header(block), 0 <= count <= 496, count < trail.size

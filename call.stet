@@ -4,7 +4,8 @@ must not panic
 
 import ./adpcm
 import ./block {
-  BadBlock, Header, block_size, count_in, has_possible_header, samples_per_block, sound_of,
+  BadBlock, Header, block_size, count_in, has_possible_header, heard_at, page_of, samples_per_block,
+  sound_of,
 }
 import ./lanes { Member, group_size }
 import ./single
@@ -192,12 +193,6 @@ fn Call.header(self, number: Size) -> Header fails BadCall {
 pub fn blocks_for(sample_count: Size) -> Size { sample_count.ceil_div(samples_per_block) }
 
 // The rest of this file says what a call means, for the claims.
-
-spec fn page_of(blocks: [u8], number: Int) -> [u8] {
-  require 0 <= number, 256 * number + 256 <= blocks.size
-
-  blocks[256 * number..256 * number + 256]
-}
 
 // Whether a block is all there, with a header that's possible at its place in a call of this
 // length.

@@ -1,10 +1,15 @@
 // Decodes a group of blocks side by side, one in each lane of a vector. Within a block each sample
 // waits for the one before it, but no block waits for another.
 
+part proofs/lanes
+
 must not panic
 
-import ./adpcm { moves, predictors, step_count, weight_bits }
-import ./block { Header, block_size, header_size, samples_per_block }
+import ./adpcm { Code, Predictor, State, moves, predictors, step_count, weight_bits }
+import ./block {
+  Header, block_size, code_at, has_possible_header, header_size, heard_at, page_of,
+  samples_per_block, state_at,
+}
 
 pub const group_size = 32
 
@@ -22,6 +27,12 @@ const samples_per_pair = 2 * codes_per_word
 type Weight = i16 where -128 <= it <= 128
 type Step = i16 where 0 <= it < step_count
 
+// Where each lane's block is, or where its samples go.
+type Places = [Size; group_size]
+
+// Row j has word j of each lane's tile.
+type Tile = [[u16; group_size]; words_per_tile]
+
 // The state of each lane's decoder, and its predictor.
 type Lanes {
   on_latest: [Weight; group_size] = [0; group_size],
@@ -36,11 +47,20 @@ pub simd fn play(group: [Member], blocks: [u8], edit out: [i16]) {
   require 1 <= group.size <= group_size
   require every k in 0..group.size { (group[k].number + 1) * block_size <= blocks.size }
   require every k in 0..group.size { (group[k].number + 1) * samples_per_block <= out.size }
+  proved require every member in group { member.is_in(blocks) }
+
+  claim every member in group { has_block(out, blocks, member.number) }
+  claim is_no_worse(out, old out, blocks)
 
   // Lanes that are left over repeat the last block.
-  var lanes = Lanes {}
-  var sources: [Size; group_size] = [0; group_size], targets: [Size; group_size] = [0; group_size]
+  var lanes = Lanes {}, sources: Places = [0; group_size], targets: Places = [0; group_size]
+  spec numbers = range_list(0, 32).map(k => Int(group[min(k, group.size - 1)].number))
   for k in 0..group_size {
+    invariant every done in 0..k { lanes.is_at(done, blocks, numbers[done], 0) }
+    invariant every done in 0..k {
+      sources[done] == 256 * numbers[done] and targets[done] == 496 * numbers[done]
+    }
+
     Member { number, header } = group[min(k, group.size - 1)]
     (sources[k], targets[k]) = (number * block_size, number * samples_per_block)
     lanes.on_latest[k] = i16(predictors[header.predictor].latest)
@@ -49,29 +69,94 @@ pub simd fn play(group: [Member], blocks: [u8], edit out: [i16]) {
     lanes.step[k] = i16(header.start.step)
   }
 
-  var words = [[u16(0); group_size]; words_per_tile]
-  for at in 0..samples_per_block by samples_per_pair {
+  var words: Tile = [[0; group_size]; words_per_tile]
+  for pair in 0..samples_per_block / samples_per_pair {
+    invariant every k in 0..32 { lanes.is_at(k, blocks, numbers[k], 8 * pair) }
+    invariant pair == 0 or is_tile(words, blocks, sources, (2 * pair + 2) / 8)
+    invariant every k in 0..32 {
+      every i in targets[k]..targets[k] + 8 * pair { out[i] == heard_at(blocks, i) }
+    }
+
+    invariant is_no_worse(out, old out, blocks)
+
+    at = pair * samples_per_pair
     word = (header_size + at / 2) / 2
     if at == 0 or word % words_per_tile == 0 {
-      var by_block = [[u16(0); words_per_tile]; group_size]
-      for k in 0..group_size {
-        tile = sources[k] + word / words_per_tile * 2 * words_per_tile
-        for j in 0..words_per_tile { by_block[k][j] = blocks.load_le16(tile + 2 * j) }
-      }
-
-      words = transposed(by_block, 0)
+      words = tile_of(blocks, sources, word / words_per_tile)
     }
+
+    prove is_tile(words, blocks, sources, word / 8)
 
     var rows = [[i16(0); group_size]; samples_per_pair]
     for j in 0..samples_per_pair {
+      invariant every k in 0..32 { lanes.is_at(k, blocks, numbers[k], at + j) }
+      invariant every done in 0..j {
+        every k in 0..32 { rows[done][k] == heard_at(blocks, targets[k] + at + done) }
+      }
+
+      spec before = lanes
       lanes.advance(words[(word + j / codes_per_word) % words_per_tile], j % codes_per_word)
+      prove every k in 0..32 {
+        lanes.is_at(k, blocks, numbers[k], at + j + 1)
+          and lanes.latest[k] == heard_at(blocks, targets[k] + at + j)
+      } by {
+        tile_has_the_code(words, blocks, sources, k, numbers[k], pair, j)
+        lane_moves_on(before, lanes, k, blocks, numbers[k], at + j)
+      }
+
       rows[j] = lanes.latest
     }
 
-    samples = transposed(rows, 0)
-    for k in 0..group_size {
-      for j in 0..samples_per_pair { out[targets[k] + at + j] = samples[k][j] }
+    store(transposed(rows, 0), targets, at, edit out, proof_only(blocks))
+  }
+
+  prove every k in 0..group.size { has_block(out, blocks, group[k].number) } by {
+    prove targets[k] == 496 * group[k].number
+  }
+}
+
+// Reads eight words of each lane's block.
+inline fn tile_of(blocks: [u8], sources: Places, tile: Size) -> Tile {
+  require tile < 16, every k in 0..group_size { sources[k] + block_size <= blocks.size }
+
+  claim is_tile(result, blocks, sources, tile)
+
+  var by_block = [[u16(0); words_per_tile]; group_size]
+  for k in 0..group_size {
+    start = sources[k] + tile * 2 * words_per_tile
+    for j in 0..words_per_tile { by_block[k][j] = blocks.load_le16(start + 2 * j) }
+  }
+
+  transposed(by_block, 0)
+}
+
+// Writes eight samples of each lane's block.
+inline fn store(
+  samples: [[i16; samples_per_pair]; group_size],
+  targets: Places,
+  at: Size,
+  edit out: [i16],
+  _blocks: ProofOnly<List<u8>>,
+) {
+  require every k in 0..group_size { targets[k] + at + samples_per_pair <= out.size }
+  proved require every k in 0..32 {
+    every j in 0..8 { samples[k][j] == heard_at(_blocks, targets[k] + at + j) }
+  }
+
+  claim every k in 0..32 {
+    every i in targets[k] + at..targets[k] + at + 8 { out[i] == heard_at(_blocks, i) }
+  }
+
+  claim is_no_worse(out, old out, _blocks)
+
+  for k in 0..group_size {
+    invariant every done in 0..k {
+      every i in targets[done] + at..targets[done] + at + 8 { out[i] == heard_at(_blocks, i) }
     }
+
+    invariant is_no_worse(out, old out, _blocks)
+
+    for j in 0..samples_per_pair { out[targets[k] + at + j] = samples[k][j] }
   }
 }
 
@@ -79,23 +164,53 @@ pub simd fn play(group: [Member], blocks: [u8], edit out: [i16]) {
 inline fn Lanes.advance(edit self, words: [u16; group_size], place: Size) {
   require place < codes_per_word
 
-  // A correction is `(2 * code - 15) / 16` of the step's size. It needs 17 bits, so it's worked out
-  // as a sign and the 16 bits below it. The sign is that ratio's whole part, which is -1 or 0.
+  claim every k in 0..32 {
+    @state(k) == (old self).state(k).after(@predictor(k), code_in(words[k], place))
+  }
+
+  claim @on_latest == old @on_latest and @on_earlier == old @on_earlier
+
   var signs: [Sign; group_size] = [0; group_size], low_bits = [u16(0); group_size]
   for k in 0..group_size {
     code_on_top = words[k] <<% (12 - 4 * place)
-    signs[k] = ~(i16.wrap(code_on_top) >> 15)
-    fraction = ((code_on_top <<% 1) & 0xe000) | 0x1000
-    size = u16(8 | (@step[k] & 7)) << Int(@step[k] >> 3)
-    low_bits[k] = u16((u32(fraction) * u32(size)) >> 16) -% (size & u16.wrap(signs[k]))
+    (signs[k], low_bits[k]) = split_correction(code_on_top, @step[k])
     @step[k] = (@step[k] + wide_moves[code_on_top >> 12]).clamp(0, step_count - 1)
+  }
+
+  prove every k in 0..32 {
+    (words[k] <<% (12 - 4 * place)) >> 12 == code_in(words[k], place)
+  }
+
+  prove every k in 0..32 {
+    65_536 * signs[k] + low_bits[k]
+      == adpcm.correction(code_in(words[k], place), adpcm.steps[old @step[k]])
   }
 
   for k in 0..group_size {
     weighted = i32(@on_latest[k]) * i32(@latest[k]) + i32(@on_earlier[k]) * i32(@earlier[k])
-    sample = (weighted >> weight_bits) + ((i32(signs[k]) << 16) | i32(low_bits[k]))
+    sample = (weighted >> weight_bits) + joined(signs[k], low_bits[k])
     (@latest[k], @earlier[k]) = (i16(sample.clamp(-32_768, 32_767)), @latest[k])
   }
+}
+
+// A correction is `(2 * code - 15) / 16` of the step's size. It needs 17 bits, so it's worked out
+// as a sign and the 16 bits below it. The sign is that ratio's whole part, which is -1 or 0.
+inline fn split_correction(code_on_top: u16, step: Step) -> (Sign, u16) {
+  claim 65_536 * result.0 + result.1 == adpcm.correction(code_on_top >> 12, adpcm.steps[step])
+
+  sign = ~(i16.wrap(code_on_top) >> 15)
+  fraction = ((code_on_top <<% 1) & 0xe000) | 0x1000
+  size = u16(8 | (step & 7)) << Int(step >> 3)
+  prove size == adpcm.steps[step]
+  prove fraction == 4096 * (2 * ((code_on_top >> 12) % 8) + 1)
+  prove sign == if code_on_top >> 12 < 8 { -1 } else { 0 }
+  (sign, u16((u32(fraction) * u32(size)) >> 16) -% (size & u16.wrap(sign)))
+}
+
+inline fn joined(sign: Sign, low_bits: u16) -> i32 {
+  claim result == 65_536 * sign + low_bits
+
+  (i32(sign) << 16) | i32(low_bits)
 }
 
 type Sign = i16 where -1 <= it <= 0
@@ -114,10 +229,36 @@ pub inline fn transposed<T: Plain, height, width>(
   rows: [[T; width]; height],
   zero: T,
 ) -> [[T; height]; width] {
+  claim every x in 0..width {
+    every y in 0..height { identical(result[x][y], rows[y][x]) }
+  }
+
   var columns = [[zero; height]; width]
   for x in 0..width {
     for y in 0..height { columns[x][y] = rows[y][x] }
   }
 
   columns
+}
+
+// The rest of this file says what a group does, for the claims.
+
+// Whether a member's block is there, and begins with its header.
+pub spec fn Member.is_in(self, blocks: [u8]) -> Bool {
+  256 * @number + 256 <= blocks.size
+    and has_possible_header(page_of(blocks, @number))
+    and @header.is_header_of(page_of(blocks, @number))
+}
+
+// Whether a block's part of a call's samples is right.
+pub spec fn has_block(out: [i16], blocks: [u8], number: Int) -> Bool {
+  require 0 <= number
+
+  every i in 496 * number..min(496 * number + 496, out.size) { out[i] == heard_at(blocks, i) }
+}
+
+// Whether each sample that has changed is now right.
+pub spec fn is_no_worse(out: [i16], before: [i16], blocks: [u8]) -> Bool {
+  out.size == before.size
+    and every i in 0..out.size { out[i] == before[i] or out[i] == heard_at(blocks, i) }
 }

@@ -1,5 +1,7 @@
 // A call is one sound, stored as a row of blocks. Every block but the last is full.
 
+part proofs/call
+
 must not panic
 
 import ./adpcm
@@ -7,7 +9,7 @@ import ./block {
   BadBlock, Header, block_size, count_in, has_possible_header, heard_at, page_of, samples_per_block,
   sound_of,
 }
-import ./lanes { Member, group_size }
+import ./lanes { Member, group_size, has_block, is_no_worse }
 import ./single
 import ./stretches
 
@@ -96,17 +98,45 @@ pub fn Call.decode(self, edit out: [i16]) fails BadCall {
   claim fails == not @is_whole()
   claim if fails bad { @is_first_fault(bad) }
   claim if fails { out == old out }
-  tested claim same as Call.decode_in_sequence
+  claim if succeeds { @is_played_into(out, old out) }
 
   @check_headers()
+  @play_in_groups(edit out[..@sample_count])
+  prove every number in 0..@block_count() {
+    holds_block(@blocks, number, out[..@sample_count])
+  } by {
+    block_is_heard(@blocks, number, out[..@sample_count])
+  }
+}
+
+inline fn Call.play_in_groups(self, edit out: [i16]) fails BadCall {
+  require out.size == @sample_count
+  proved require @is_whole()
+
+  claim succeeds and every number in 0..@block_count() { has_block(out, @blocks, number) }
+
   if @block_count() < lanes.fewest_blocks {
-    for number in 0..@block_count() { @play_alone(number, edit out) }
+    for number in 0..@block_count() {
+      invariant every done in 0..number { has_block(out, @blocks, done) }
+
+      @play_alone(number, edit out)
+    }
+
     return
   }
 
   // Full blocks wait for a group, but a rest is quicker alone.
   var group = [Member { number: 0, header: @header(0) }; group_size], size: Size = 0
   for number in 0..@block_count() {
+    invariant size < group_size
+    invariant every k in 0..size {
+      group[k].is_in(@blocks) and 496 * group[k].number + 496 <= out.size
+    }
+
+    invariant every done in 0..number {
+      has_block(out, @blocks, done) or any k in 0..size { group[k].number == done }
+    }
+
     header = @header(number)
     if header.count < samples_per_block or block.is_silent(header, @page(number)) {
       @play_alone(number, edit out)
@@ -122,16 +152,28 @@ pub fn Call.decode(self, edit out: [i16]) fails BadCall {
   }
 
   if size >= lanes.fewest_blocks { return lanes.play(group[..size], @blocks, edit out) }
-  for member in group[..size] { @play_alone(member.number, edit out) }
+  for at in 0..size {
+    invariant every done in 0..@block_count() {
+      has_block(out, @blocks, done) or any k in at..size { group[k].number == done }
+    }
+
+    @play_alone(group[at].number, edit out)
+  }
 }
 
 // Decodes a block into its own part of the whole call's samples.
 fn Call.play_alone(self, number: Size, edit out: [i16]) fails BadCall {
-  require number < @block_count(), out.size >= @sample_count
+  require number < @block_count(), out.size == @sample_count
+
+  claim fails == not is_playable(@blocks, number, @sample_count)
+  claim if succeeds {
+    has_block(out, @blocks, number) and is_no_worse(out, old out, @blocks)
+  }
 
   header = @header(number)
   start = number * samples_per_block
   single.play(header, @page(number), edit out[start..start + header.count])
+  proof block_is_heard(@blocks, number, out)
 }
 
 // The plain version of `decode`. It's slower, and proved.
@@ -142,9 +184,7 @@ pub fn Call.decode_in_sequence(self, edit out: [i16]) fails BadCall {
   claim fails == not @is_whole()
   claim if fails bad { @is_first_fault(bad) }
   claim if fails { out == old out }
-  claim if succeeds {
-    every number in 0..@block_count() { holds_block(@blocks, number, out[..@sample_count]) }
-  }
+  claim if succeeds { @is_played_into(out, old out) }
 
   @check_headers()
   for number in 0..@block_count() { @play_in_place(number, edit out) }
@@ -218,6 +258,14 @@ spec fn Call.is_first_fault(self, bad: BadCall) -> Bool {
     and not is_playable(@blocks, bad.block, @sample_count)
     and bad.reason == @fault_in(bad.block)
     and every number in 0..bad.block { is_playable(@blocks, number, @sample_count) }
+}
+
+// Whether a buffer has the sound of each of a call's blocks in turn, and then what it had before.
+spec fn Call.is_played_into(self, out: [i16], before: [i16]) -> Bool {
+  require @sample_count <= out.size == before.size
+
+  (every number in 0..@block_count() { holds_block(@blocks, number, out[..@sample_count]) })
+    and out[@sample_count..] == before[@sample_count..]
 }
 
 // Whether a block, taken by itself, stands for its own part of a call's samples.

@@ -68,6 +68,14 @@ test "so do quieter ones, with rests among them" (seed: u32, count: u8) {
   expect decoded(Call.new(blocks, blocks.size / 256 * 496)) == model(blocks, restarts: true)
 }
 
+test "the plain decoder follows the model too" (seed: u32, extra: u8) {
+  sample_count = 7 * Int(extra)
+  blocks = wild_blocks(sample_count, seed)
+  var out = List.filled(sample_count, i16(77))
+  Call.new(blocks, sample_count).decode_in_sequence(edit out)
+  expect out == model(blocks, restarts: true)
+}
+
 test "restarting at each block changes nothing that the encoder wrote" {
   encoded = Encoded.of(medley(9000, each(0..4)))
   expect model(encoded.blocks, restarts: false) == encoded.reconstructed

@@ -4,7 +4,8 @@
 must not panic
 
 import ./picturebook {
-  Book, Call, Encoded, SampleRate, block_size, chip_image, decode_block, encode, samples_per_block,
+  BadCall, Book, Call, Encoded, SampleRate, block_size, chip_image, decode_block, encode,
+  samples_per_block,
 }
 
 // Any block of any sound decodes to what the encoder reconstructed, whether it's reached through
@@ -31,10 +32,32 @@ pub fn a_block_alone_matches_the_sequence(blocks: [u8], sample_count: Size, numb
   claim succeeds and result
 
   var in_sequence = List.filled(sample_count, i16(0)), alone = [i16(0); samples_per_block]
-  Call.new(blocks, sample_count).decode_in_sequence(edit in_sequence) catch _ { return true }
+  Call.new(blocks, sample_count).decode(edit in_sequence) catch _ { return true }
   count = decode_block(blocks[number * block_size..(number + 1) * block_size], edit alone)
   start = number * samples_per_block
   alone[..count] == in_sequence[start..min(start + samples_per_block, sample_count)]
+}
+
+// Both ways to decode a whole call write the same samples, or else give the same refusal.
+pub fn both_decoders_agree(blocks: [u8], sample_count: Size, buffer: [i16]) -> Bool {
+  require sample_count <= buffer.size
+
+  claim result
+
+  sound = Call.new(blocks, sample_count)
+  var fast = copy buffer
+  var plain = copy buffer
+  var fast_refusal: BadCall? = none
+  var plain_refusal: BadCall? = none
+  sound.decode(edit fast) catch bad { fast_refusal = bad }
+  sound.decode_in_sequence(edit plain) catch bad { plain_refusal = bad }
+  prove every at in 0..sample_count { fast[at] == plain[at] } by {
+    prove fast_refusal is not none
+      or fast[496 * (at / 496)..min(496 * (at / 496) + 496, sample_count)]
+        == plain[496 * (at / 496)..min(496 * (at / 496) + 496, sample_count)]
+  }
+
+  fast == plain and fast_refusal == plain_refusal
 }
 
 // A book always opens, and each number finds the very call that was stored under it.

@@ -178,11 +178,23 @@ pub fn encode(edit state: State, edit samples: [i16]) -> [u8; block_size] {
 pub simd fn best_predictor(samples: [i16]) -> PredictorIndex {
   require samples.size <= samples_per_block
 
+  claim is_best(result, samples)
+
   var best: PredictorIndex = 0, least_error = Int.max_value()
   for index in 0..predictor_count {
+    invariant if index == 0 {
+      least_error == Int.max_value()
+    } else {
+      best < index and least_error == error_of(best, samples, samples.size)
+    }
+
+    invariant every other in 0..index { rank(best, samples) <= rank(other, samples) }
+
     predictor = predictors[index]
     var error = 0
     for i in 2..samples.size {
+      invariant error == error_of(index, samples, i)
+
       error += (samples[i] - predictor.predict(samples[i - 1], samples[i - 2])).abs()
     }
 
@@ -251,6 +263,27 @@ pub spec fn heard_at(blocks: [u8], at: Int) -> i16 {
   if at < 0 or 256 * number + 256 > blocks.size { return 0 }
   page = page_of(blocks, number)
   if has_possible_header(page) { state_at(page, at % 496 + 1).latest } else { 0 }
+}
+
+// How far a predictor misses the first few samples by, in all. The first two aren't predicted.
+pub spec fn error_of(index: PredictorIndex, samples: [i16], count: Int) -> Int {
+  require count <= max(samples.size, 2)
+
+  claim 0 <= result <= 163_840 * max(count, 0)
+
+  if count <= 2 { return 0 }
+  i = count - 1
+  error_of(index, samples, i)
+    + (samples[i] - predictors[index].predict(samples[i - 1], samples[i - 2])).abs()
+}
+
+// Orders predictors by their error, and those that tie by their place in the table.
+pub spec fn rank(index: PredictorIndex, samples: [i16]) -> Int {
+  16 * error_of(index, samples, samples.size) + index
+}
+
+pub spec fn is_best(index: PredictorIndex, samples: [i16]) -> Bool {
+  every other in 0..16 { rank(index, samples) <= rank(other, samples) }
 }
 
 // States that start at a block's header and follow its codes are the decoder's.

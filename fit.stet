@@ -4,10 +4,12 @@
 // of signs can only give less, and three sums of samples give that for every predictor. With the
 // signs of the sound itself, it's usually enough to rule out all but two or three.
 
+part proofs/fit
+
 must not panic
 
 import ./adpcm { PredictorIndex, predictor_count, predictors, weight_bits }
-import ./block { samples_per_block }
+import ./block { error_of, is_best, rank, samples_per_block }
 
 // Each sample but the first two is predicted. They're taken in rows, and the last row is moved back
 // to end with the block, so its first few samples are repeats that mustn't count.
@@ -32,17 +34,38 @@ const tried = Rank.max_value()
 pub simd fn best_predictor(samples: [i16]) -> PredictorIndex {
   require samples.size <= samples_per_block
 
-  tested claim same as block.best_predictor
+  claim is_best(result, samples)
+  claim same as block.best_predictor
 
   if samples.size < samples_per_block { return block.best_predictor(samples) }
 
   var floors = least_possible_ranks(samples), best = tried
-  for _ in 0..predictor_count {
+  for _pass in 0..predictor_count {
+    invariant best == tried or best == rank(best % 16, samples)
+    invariant every k in 0..16 {
+      if floors[k] == tried { best <= rank(k, samples) } else { is_floor(floors[k], k, samples) }
+    }
+
+    invariant floors.count(floor => floor == tried) >= _pass
+
     var next = tried
-    for k in 0..predictor_count { next = min(next, floors[k]) }
+    for k in 0..predictor_count {
+      invariant every done in 0..k { next <= floors[done] }
+      invariant next == tried or floors[next % 16] == next
+
+      next = min(next, floors[k])
+    }
+
     if next >= best { break }
     best = min(best, rank_of(next % 16, samples))
+    spec before = floors
     for k in 0..predictor_count {
+      invariant every i in 0..16 {
+        floors[i] == if i < k and i == next % 16 { tried } else { before[i] }
+      }
+
+      invariant floors.count(floor => floor == tried) >= _pass + if k > next % 16 { 1 } else { 0 }
+
       floors[k] = if floors[k] == next { tried } else { floors[k] }
     }
   }
@@ -53,10 +76,14 @@ pub simd fn best_predictor(samples: [i16]) -> PredictorIndex {
 inline fn rank_of(index: PredictorIndex, samples: [i16]) -> Rank {
   require samples.size == samples_per_block
 
+  claim result == rank(index, samples)
+
   on_latest = i16(predictors[index].latest)
   on_earlier = i16(predictors[index].earlier)
   var errors: [LaneError; lanes] = [0; lanes]
   for row in 0..rows {
+    invariant errors.sum() == error_of(index, samples, 2 + covered(row, 0))
+
     var misses: [[Miss; lanes]; 2] = [[0; lanes]; 2]
     for j in 0..2 {
       for k in 0..lanes {
@@ -67,7 +94,23 @@ inline fn rank_of(index: PredictorIndex, samples: [i16]) -> Rank {
       }
     }
 
-    for k in 0..lanes { errors[k] += misses[0][k] + misses[1][k] }
+    prove every j in 0..2 {
+      every k in 0..lanes {
+        misses[j][k]
+          == if is_repeat(row, 2 * k) {
+            0
+          } else {
+            miss_at(index, samples, start_of(row) + 2 * k + j)
+          }
+      }
+    }
+
+    for k in 0..lanes {
+      invariant errors.sum() == error_of(index, samples, 2 + covered(row, k))
+
+      proof two_more_misses(index, samples, start_of(row) + 2 * k)
+      errors[k] += misses[0][k] + misses[1][k]
+    }
   }
 
   var error: u32 = 0
@@ -78,11 +121,16 @@ inline fn rank_of(index: PredictorIndex, samples: [i16]) -> Rank {
 inline fn least_possible_ranks(samples: [i16]) -> [Rank; predictor_count] {
   require samples.size == samples_per_block
 
+  claim every index in 0..16 { is_floor(result[index], index, samples) }
+
   earlier = signed_sum(samples, 0)
   latest = signed_sum(samples, 1)
   now = signed_sum(samples, 2)
   var ranks = [u32(0); predictor_count]
   for index, predictor in predictors {
+    invariant every done in 0..index { is_floor(ranks[done], done, samples) }
+
+    proof signed_misses_are_less(index, samples, 494)
     miss = now - ((predictor.latest * latest + predictor.earlier * earlier) >> weight_bits)
 
     // Rounding each prediction down can bring it up to a unit nearer.
@@ -98,9 +146,12 @@ inline fn signed_sum(samples: [i16], which: Size) -> Int {
   require samples.size == samples_per_block, which < 3
 
   claim result.abs() <= rows * row_size * 32_768
+  claim result == signed_total(samples, which, 494)
 
   var sums = [i32(0); lanes]
   for row in 0..rows {
+    invariant sums.sum() == signed_total(samples, which, covered(row, 0))
+
     at = start_of(row)
     var signs: [Sign; row_size] = [0; row_size]
     for k in 0..row_size {
@@ -108,6 +159,9 @@ inline fn signed_sum(samples: [i16], which: Size) -> Int {
     }
 
     for k in 0..lanes {
+      invariant sums.sum() == signed_total(samples, which, covered(row, k))
+
+      proof two_more_terms(samples, which, at + 2 * k)
       sums[k] += i32(signs[2 * k]) * i32(samples[at + which + 2 * k])
         + i32(signs[2 * k + 1]) * i32(samples[at + which + 2 * k + 1])
     }

@@ -11,6 +11,8 @@
 // Numbers are little-endian. A page of zeros and an erased page of 0xff both have impossible
 // headers.
 
+part proofs/block
+
 must not panic
 
 import ./adpcm { Code, PredictorIndex, State, StepIndex, predictor_count, predictors }
@@ -141,6 +143,7 @@ pub fn code_at(block: [u8], i: Size) -> Code {
 pub fn encode(edit state: State, edit samples: [i16]) -> [u8; block_size] {
   require 1 <= samples.size <= samples_per_block
 
+  claim encodes(result, old state, old samples)
   claim has_possible_header(result) and samples == sound_of(result)
 
   // Restarting from the header puts the decoder just where the block before left it.
@@ -149,16 +152,25 @@ pub fn encode(edit state: State, edit samples: [i16]) -> [u8; block_size] {
   header = Header { count: samples.size, predictor: best_predictor(samples), start: state }
   predictor = predictors[header.predictor]
   var codes: [Code; samples_per_block] = [0; samples_per_block]
-  spec var trail: List<State> = [state]
   for i in 0..samples.size {
-    invariant trail.size == i + 1 and trail[0] == header.start and trail[i] == state
-    invariant every done in 0..i { trail[done + 1] == trail[done].after(predictor, codes[done]) }
-    invariant every done in 0..i { samples[done] == trail[done + 1].latest }
+    invariant state == encoder_at(header.start, header.predictor, old samples, i)
+    invariant every at in 0..496 {
+      codes[at]
+        == if at < i { chosen_code(header.start, header.predictor, old samples, at) } else { 0 }
+    }
+
+    invariant every at in 0..samples.size {
+      samples[at]
+        == if at < i {
+          encoder_at(header.start, header.predictor, old samples, at + 1).latest
+        } else {
+          (old samples)[at]
+        }
+    }
 
     codes[i] = state.code_for(predictor, samples[i])
     state = state.after(predictor, codes[i])
     samples[i] = state.latest
-    spec trail += [state]
   }
 
   var block = [u8(0); block_size]
@@ -170,7 +182,7 @@ pub fn encode(edit state: State, edit samples: [i16]) -> [u8; block_size] {
     block[header_size + i] = u8(codes[2 * i] + 16 * codes[2 * i + 1])
   }
 
-  proof trail_is_followed(block, trail, samples.size)
+  proof decoder_follows_encoder(block, header.start, old samples, samples.size)
   block
 }
 
@@ -286,15 +298,31 @@ pub spec fn is_best(index: PredictorIndex, samples: [i16]) -> Bool {
   every other in 0..16 { rank(index, samples) <= rank(other, samples) }
 }
 
-// States that start at a block's header and follow its codes are the decoder's.
-proof fn trail_is_followed(block: [u8], trail: [State], count: Int) {
-  require block.size == 256, has_possible_header(block), 0 <= count <= 496, count < trail.size
-  require trail[0] == start_in(block)
-  require every i in 0..count {
-    trail[i + 1] == trail[i].after(predictors[block[2]], code_at(block, i))
-  }
+// The encoder's state once it has taken a block's first few samples.
+pub spec fn encoder_at(start: State, index: PredictorIndex, samples: [i16], taken: Int) -> State {
+  require 0 <= taken <= samples.size
 
-  claim every i in 0..=count { trail[i] == state_at(block, i) }
+  if taken == 0 { return start }
+  before = encoder_at(start, index, samples, taken - 1)
+  before.after(predictors[index], before.code_for(predictors[index], samples[taken - 1]))
+}
 
-  if count > 0 { trail_is_followed(block, trail, count - 1) }
+// The code that comes nearest to a sample, or 0 in the padding.
+pub spec fn chosen_code(start: State, index: PredictorIndex, samples: [i16], at: Int) -> Code {
+  require 0 <= at
+
+  if at >= samples.size { return 0 }
+  encoder_at(start, index, samples, at).code_for(predictors[index], samples[at])
+}
+
+// Whether this is the block for some samples, from a state. That decides every byte of it.
+pub spec fn encodes(block: [u8], start: State, samples: [i16]) -> Bool {
+  block.size == 256
+    and has_possible_header(block)
+    and count_in(block) == samples.size
+    and start_in(block) == start
+    and is_best(block[2], samples)
+    and every at in 0..496 {
+      code_at(block, at) == chosen_code(start, block[2], samples, at)
+    }
 }

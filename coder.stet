@@ -4,13 +4,18 @@
 // Each code waits for the one before it, so as much as possible is looked up by that code's key:
 // the next step's reciprocal, which saves a division, and the code's pull on the next prediction.
 
+part proofs/coder
+
 must not panic
 
 import ./adpcm {
   Nibble, PredictorIndex, Sample, State, moves, predictor_count, predictors, step_count, steps,
   weight_bits,
 }
-import ./block { Header, block_size, header_size, samples_per_block }
+import ./block {
+  Header, block_size, chosen_code, code_at, encoder_at, encodes, has_possible_header, header_size,
+  samples_per_block, sound_of, state_at,
+}
 import ./fit
 import ./keys { corrections, key_count }
 
@@ -22,26 +27,55 @@ type Codes = [Nibble; samples_per_block]
 pub simd fn encode(edit state: State, edit samples: [i16]) -> [u8; block_size] {
   require 1 <= samples.size <= samples_per_block
 
-  tested claim same as block.encode
+  claim encodes(result, old state, old samples)
+  claim samples == sound_of(result) and state == state_at(result, samples.size)
+  claim same as block.encode
 
   var header = Header { count: samples.size, predictor: 0, start: state }
   var codes: Codes = [0; samples_per_block]
   if state == adpcm.silence and is_all_zero(samples) {
+    proof silence_is_kept(samples, samples.size)
     codes[..samples.size].fill(adpcm.silent_code)
   } else {
     header.predictor = fit.best_predictor(samples)
     encode_samples(header.predictor, edit state, edit samples, edit codes)
   }
 
+  prove Job { start: header.start, index: header.predictor, sound: old samples }.is_at(
+    samples.size, state, samples, codes,
+  )
+
   var page = [u8(0); block_size]
   header.write(edit page)
-  for i in 0..samples_per_block / 2 { page[header_size + i] = codes[2 * i] + 16 * codes[2 * i + 1] }
+  for i in 0..samples_per_block / 2 {
+    invariant has_possible_header(page) and header.is_header_of(page)
+    invariant every done in 0..2 * i { code_at(page, done) == codes[done] }
+
+    page[header_size + i] = codes[2 * i] + 16 * codes[2 * i + 1]
+  }
+
+  proof block.decoder_follows_encoder(page, header.start, old samples, samples.size)
+  prove every other: [u8; 256] {
+    if encodes(other, old state, old samples) { other == page }
+  } by {
+    block.only_one_block_encodes(other, page, old state, old samples)
+  }
+
   page
 }
 
 inline fn is_all_zero(samples: [i16]) -> Bool {
+  claim if result {
+    every sample in samples { sample == 0 }
+  }
+
   var any: i16 = 0
-  for sample in samples { any |= sample }
+  for at, sample in samples {
+    invariant every done in 0..at { any != 0 or samples[done] == 0 }
+
+    any |= sample
+  }
+
   any == 0
 }
 
@@ -52,10 +86,18 @@ inline fn encode_samples(
   edit codes: Codes,
 ) {
   require samples.size <= samples_per_block
+  proved require every code in codes { code == 0 }
+
+  spec job = Job { start: old state, index, sound: old samples }
+
+  claim job.is_at(samples.size, state, samples, codes)
 
   var at: Size = 0
   while at < samples.size {
-    at = encode_run(index, at, edit state, edit samples, edit codes)
+    invariant job.is_at(at, state, samples, codes)
+    decreases samples.size - at
+
+    at = encode_run(index, at, edit state, edit samples, edit codes, proof_only(job))
     if at == samples.size { break }
 
     // This sample is beyond the codes' reach or has to be clipped, so it's done the plain way.
@@ -74,10 +116,13 @@ inline fn encode_run(
   edit state: State,
   edit samples: [i16],
   edit codes: Codes,
+  _job: ProofOnly<Job>,
 ) -> Size {
   require from <= samples.size <= samples_per_block
+  proved require _job.index == index and _job.is_at(from, state, samples, codes)
 
   claim from <= result <= samples.size
+  claim _job.is_at(result, state, samples, codes)
 
   predictor = predictors[index]
   pulls = tables.pulls[index][..]
@@ -87,6 +132,15 @@ inline fn encode_run(
   // A prediction's weighted sum is `known + pull`, and only the pull waits for the latest code.
   var known = predictor.earlier * state.earlier + predictor.latest * latest, pull: Pull = 0
   while at < samples.size {
+    spec now = _job.state_at(at)
+
+    invariant from <= at <= samples.size and _job.is_at(at, now, samples, codes)
+    invariant latest == now.latest
+      and first_key == 16 * now.step
+      and scale == tables.scales[now.step]
+    invariant known + pull == predictor.latest * now.latest + predictor.earlier * now.earlier
+    decreases samples.size - at
+
     // The prediction is rounded down, so this is rounded up.
     sample = Int(samples[at])
     difference = ((sample << weight_bits) + 63 - pull - known) >> weight_bits
@@ -95,6 +149,12 @@ inline fn encode_run(
     if not (0 <= code < 16) { break }
     prediction = sample - difference
     heard = Sample.of(prediction + corrections[key]) else break
+    prove prediction == predictor.predict(now.latest, now.earlier)
+    proof key_is_exact(difference, now.step)
+    prove code == now.code_for(predictor, samples[at])
+    proof tables_follow_the_key(index, now.step, code)
+    prove _job.state_at(at + 1) == now.after(predictor, code)
+    prove heard == _job.state_at(at + 1).latest
     (codes[at], samples[at]) = (u8(code), i16(heard))
 
     known = predictor.earlier * latest + predictor.latest * prediction
@@ -103,8 +163,9 @@ inline fn encode_run(
     at += 1
   }
 
-  for sample in samples[from..at].last_items(2) {
-    (state.latest, state.earlier) = (sample, state.latest)
+  if at > from {
+    state.earlier = if at - from >= 2 { samples[at - 2] } else { state.latest }
+    state.latest = samples[at - 1]
   }
 
   state.step = first_key / 16

@@ -147,7 +147,7 @@ pub fn encode(edit state: State, edit samples: [i16]) -> [u8; block_size] {
   claim has_possible_header(result) and samples == sound_of(result)
 
   // Restarting from the header puts the decoder just where the block before left it.
-  claim state_at(result, 0) == old state and state == state_at(result, samples.size)
+  claim state_at(result, 0) == old state and state == end_of(result)
 
   header = Header { count: samples.size, predictor: best_predictor(samples), start: state }
   predictor = predictors[header.predictor]
@@ -261,6 +261,21 @@ pub spec fn sound_of(block: [u8]) -> [i16] {
   range_list(0, count_in(block)).map(i => state_at(block, i + 1).latest)
 }
 
+// The states that a block starts and ends in. One that can't be played has only silence.
+pub spec fn start_of(block: [u8]) -> State {
+  if has_possible_header(block) { start_in(block) } else { adpcm.silence }
+}
+
+pub spec fn end_of(block: [u8]) -> State {
+  opaque
+
+  if block.size == 256 and has_possible_header(block) {
+    state_at(block, count_in(block))
+  } else {
+    adpcm.silence
+  }
+}
+
 pub spec fn page_of(blocks: [u8], number: Int) -> [u8] {
   require 0 <= number, 256 * number + 256 <= blocks.size
 
@@ -317,6 +332,15 @@ pub spec fn chosen_code(start: State, index: PredictorIndex, samples: [i16], at:
 
 // Whether this is the block for some samples, from a state. That decides every byte of it.
 pub spec fn encodes(block: [u8], start: State, samples: [i16]) -> Bool {
+  opaque
+
+  claim if result {
+    block.size == 256
+      and has_possible_header(block)
+      and count_in(block) == samples.size
+      and start_of(block) == start
+  }
+
   block.size == 256
     and has_possible_header(block)
     and count_in(block) == samples.size

@@ -4,10 +4,10 @@ part proofs/call
 
 must not panic
 
-import ./adpcm
+import ./adpcm { State }
 import ./block {
-  BadBlock, Header, block_size, count_in, has_possible_header, heard_at, page_of, samples_per_block,
-  sound_of,
+  BadBlock, Header, block_size, code_at, count_in, encodes, end_of, has_possible_header, heard_at,
+  start_of, state_at, page_of, samples_per_block, sound_of,
 }
 import ./lanes { Member, group_size, has_block, is_no_worse }
 import ./single
@@ -40,18 +40,24 @@ pub fn Encoded.of(samples: [i16]) -> Encoded {
 // The plain version of `of`. It's slower, and proved.
 fn Encoded.in_sequence(samples: [i16]) -> Encoded {
   claim result.reconstructed.size == samples.size
-  claim every number in 0..blocks_for(samples.size) {
-    holds_block(result.blocks, number, result.reconstructed)
-  }
+  claim is_encoding(result.blocks, adpcm.silence, samples)
+  claim holds_sound(result.blocks, result.reconstructed)
 
   var blocks = List<u8>(), reconstructed = copy samples, state = adpcm.silence
   for number in 0..blocks_for(samples.size) {
     // Encoding a block disturbs none of those before it.
+    invariant blocks.size == 256 * number and reconstructed.size == samples.size
     invariant every done in 0..number { holds_block(blocks, done, reconstructed) }
+    invariant has_encoded(blocks, adpcm.silence, samples, number)
+      and state == state_after(blocks, adpcm.silence, number)
+    invariant every at in 496 * number..samples.size { reconstructed[at] == samples[at] }
 
     start = number * samples_per_block
     end = min(start + samples_per_block, samples.size)
+    prove reconstructed[start..end] == part_of(samples, number)
+    spec before = blocks
     blocks.extend(block.encode(edit state, edit reconstructed[start..end]))
+    proof one_more_block(before, blocks, adpcm.silence, samples, number)
   }
 
   Encoded { blocks, reconstructed }
@@ -264,13 +270,45 @@ spec fn Call.is_first_fault(self, bad: BadCall) -> Bool {
 spec fn Call.is_played_into(self, out: [i16], before: [i16]) -> Bool {
   require @sample_count <= out.size == before.size
 
-  (every number in 0..@block_count() { holds_block(@blocks, number, out[..@sample_count]) })
-    and out[@sample_count..] == before[@sample_count..]
+  holds_sound(@blocks, out[..@sample_count]) and out[@sample_count..] == before[@sample_count..]
 }
 
 // Whether a block, taken by itself, stands for its own part of a call's samples.
-spec fn holds_block(blocks: [u8], number: Int, samples: [i16]) -> Bool {
+pub spec fn holds_block(blocks: [u8], number: Int, samples: [i16]) -> Bool {
   is_playable(blocks, number, samples.size)
     and sound_of(page_of(blocks, number))
       == samples[496 * number..min(496 * number + 496, samples.size)]
+}
+
+pub spec fn holds_sound(blocks: [u8], samples: [i16]) -> Bool {
+  every number in 0..(samples.size + 495) / 496 { holds_block(blocks, number, samples) }
+}
+
+// A block's part of a call's samples.
+pub spec fn part_of(samples: [i16], number: Int) -> [i16] {
+  require 0 <= 496 * number <= samples.size
+
+  samples[496 * number..min(496 * number + 496, samples.size)]
+}
+
+// Where the first few blocks leave off.
+pub spec fn state_after(blocks: [u8], start: State, count: Int) -> State {
+  require 0 <= 256 * count <= blocks.size
+
+  if count == 0 { start } else { end_of(page_of(blocks, count - 1)) }
+}
+
+// Whether each of the first few blocks encodes its part, from where the one before it left off.
+pub spec fn has_encoded(blocks: [u8], start: State, samples: [i16], count: Int) -> Bool {
+  0 <= 256 * count <= blocks.size
+    and 496 * count < samples.size + 496
+    and every number in 0..count {
+      encodes(page_of(blocks, number), state_after(blocks, start, number), part_of(samples, number))
+    }
+}
+
+// Whether these are the blocks for some samples. That decides every byte of them.
+pub spec fn is_encoding(blocks: [u8], start: State, samples: [i16]) -> Bool {
+  count = (samples.size + 495) / 496
+  blocks.size == 256 * count and has_encoded(blocks, start, samples, count)
 }

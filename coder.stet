@@ -13,8 +13,8 @@ import ./adpcm {
   weight_bits,
 }
 import ./block {
-  Header, block_size, chosen_code, code_at, encoder_at, encodes, has_possible_header, header_size,
-  samples_per_block, sound_of, state_at,
+  Header, block_size, chosen_code, code_at, encoder_at, encodes, end_of, has_possible_header,
+  header_size, samples_per_block, sound_of,
 }
 import ./fit
 import ./keys { corrections, key_count }
@@ -28,7 +28,7 @@ pub simd fn encode(edit state: State, edit samples: [i16]) -> [u8; block_size] {
   require 1 <= samples.size <= samples_per_block
 
   claim encodes(result, old state, old samples)
-  claim samples == sound_of(result) and state == state_at(result, samples.size)
+  claim samples == sound_of(result) and state == end_of(result)
   claim same as block.encode
 
   var header = Header { count: samples.size, predictor: 0, start: state }

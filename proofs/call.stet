@@ -13,3 +13,46 @@ proof fn block_is_heard(blocks: [u8], number: Int, out: [i16]) {
     unfold heard_at(blocks, at)
   }
 }
+
+pub proof fn one_more_block(before: [u8], blocks: [u8], start: State, samples: [i16], number: Int) {
+  require has_encoded(before, start, samples, number), 496 * number < samples.size
+  require 256 * number + 256 <= blocks.size, blocks[..256 * number] == before[..256 * number]
+  require encodes(
+    page_of(blocks, number),
+    state_after(before, start, number),
+    part_of(samples, number),
+  )
+
+  claim has_encoded(blocks, start, samples, number + 1)
+
+  prove every done in 0..number { page_of(blocks, done) == page_of(before, done) }
+}
+
+pub proof fn only_one_encoding(a: [u8], b: [u8], start: State, samples: [i16], count: Int) {
+  require has_encoded(a, start, samples, count), has_encoded(b, start, samples, count)
+
+  claim a[..256 * count] == b[..256 * count]
+
+  if count > 0 {
+    only_one_encoding(a, b, start, samples, count - 1)
+    last = count - 1
+    prove last == 0 or page_of(a, last - 1) == page_of(b, last - 1)
+    block.only_one_block_encodes(
+      page_of(a, last),
+      page_of(b, last),
+      state_after(a, start, last),
+      part_of(samples, last),
+    )
+  }
+}
+
+pub proof fn only_one_sound(blocks: [u8], a: [i16], b: [i16]) {
+  require a.size == b.size, holds_sound(blocks, a), holds_sound(blocks, b)
+
+  claim a == b
+
+  prove every at in 0..a.size { a[at] == b[at] } by {
+    prove holds_block(blocks, at / 496, a) and holds_block(blocks, at / 496, b)
+    prove part_of(a, at / 496)[at % 496] == part_of(b, at / 496)[at % 496]
+  }
+}

@@ -26,14 +26,19 @@ pub type Encoded {
   pub readonly reconstructed: List<i16>,  // These are the samples that the decoder will produce.
 }
   claim @blocks.size == blocks_for(@reconstructed.size) * block_size
+  claim holds_sound(@blocks, @reconstructed)
 
 pub fn Encoded.of(samples: [i16]) -> Encoded {
   claim result.reconstructed.size == samples.size
-  tested claim same as Encoded.in_sequence
+  claim is_encoding(result.blocks, adpcm.silence, samples)
+  claim same as Encoded.in_sequence
 
   var blocks = List.filled(blocks_for(samples.size) * block_size, u8(0))
   var reconstructed = List.filled(samples.size, i16(0))
   stretches.encode(samples, edit blocks, edit reconstructed)
+  spec plain = Encoded.in_sequence(samples)
+  proof only_one_encoding(blocks, plain.blocks, adpcm.silence, samples, blocks_for(samples.size))
+  proof only_one_sound(blocks, reconstructed, plain.reconstructed)
   Encoded { blocks, reconstructed }
 }
 
@@ -41,7 +46,6 @@ pub fn Encoded.of(samples: [i16]) -> Encoded {
 fn Encoded.in_sequence(samples: [i16]) -> Encoded {
   claim result.reconstructed.size == samples.size
   claim is_encoding(result.blocks, adpcm.silence, samples)
-  claim holds_sound(result.blocks, result.reconstructed)
 
   var blocks = List<u8>(), reconstructed = copy samples, state = adpcm.silence
   for number in 0..blocks_for(samples.size) {

@@ -13,7 +13,7 @@ import ./picturebook {
 pub fn a_block_plays_what_was_reconstructed(samples: [i16], number: Size) -> Bool {
   require number * samples_per_block < samples.size
 
-  tested claim succeeds and result
+  claim succeeds and result
 
   encoded = encode(samples)
   start = number * samples_per_block

@@ -5,11 +5,17 @@
 // follow the same sound usually fall into step within a few blocks, and from there on the first try
 // is already right.
 
+part proofs/stretches
+
 must not panic
 
 import parallel
 import ./adpcm { State }
-import ./block { Header, block_size, samples_per_block }
+import ./block {
+  Header, block_size, encodes, end_of, has_possible_header, page_of, samples_per_block, sound_of,
+  start_of,
+}
+import ./call { has_encoded, holds_block, holds_sound, is_encoding, part_of, state_after }
 import ./coder
 
 // More stretches than this, or shorter ones, spend more in being redone than they save.
@@ -20,10 +26,14 @@ const fewest_blocks = 12
 pub fn encode(samples: [i16], edit blocks: [u8], edit heard: [i16]) {
   require heard.size == samples.size
   require blocks.size == samples.size.ceil_div(samples_per_block) * block_size
+  proved require is_blank(blocks)
+
+  claim is_encoding(blocks, adpcm.silence, samples) and holds_sound(blocks, heard)
 
   block_count = blocks.size / block_size
   if block_count < 2 * fewest_blocks {
     _ = encode_from(adpcm.silence, samples, edit blocks, edit heard)
+    proof stretch_is_an_encoding(blocks, heard, samples, adpcm.silence)
     return
   }
 
@@ -34,9 +44,32 @@ pub fn encode(samples: [i16], edit blocks: [u8], edit heard: [i16]) {
   for k in 0..count { ends[k] = guess_after(samples.chunk_up_to(k, sample_count)) }
 
   // The first round starts from the guesses, and the second from where the first one ended.
-  for _ in 0..2 {
+  spec cut = Cut { samples, length, count }
+  prove cut.fits(blocks, heard)
+  prove every k in 0..count { is_blank(cut.blocks(blocks, k)) } by {
+    blank_pieces(cut, blocks, heard, k)
+  }
+
+  for _round in 0..2 {
+    invariant every k in 0..count {
+      if _round == 0 { is_blank(cut.blocks(blocks, k)) } else { cut.has(blocks, heard, k, ends[k]) }
+    }
+
+    invariant _round == 0 or first_state(cut.blocks(blocks, 0)) == adpcm.silence
+
     before = copy ends
     parallel.each_index(count, k => {
+      invariant every j in 0..k { cut.has(blocks, heard, j, ends[j]) }
+      invariant every j in k..count {
+        if _round == 0 {
+          is_blank(cut.blocks(blocks, j))
+        } else {
+          cut.has(blocks, heard, j, before[j])
+        }
+      }
+
+      invariant k == 0 or first_state(cut.blocks(blocks, 0)) == adpcm.silence
+
       ends[k] = encode_from(
         if k == 0 { adpcm.silence } else { before[k - 1] },
         samples.chunk_up_to(k, sample_count),
@@ -48,6 +81,11 @@ pub fn encode(samples: [i16], edit blocks: [u8], edit heard: [i16]) {
 
   // If a stretch never fell into step, its end has moved again. Going in order settles that.
   for k in 1..count {
+    invariant every j in 0..count { cut.has(blocks, heard, j, ends[j]) }
+    invariant every j in 0..k {
+      first_state(cut.blocks(blocks, j)) == if j == 0 { adpcm.silence } else { ends[j - 1] }
+    }
+
     ends[k] = encode_from(
       ends[k - 1],
       samples.chunk_up_to(k, sample_count),
@@ -55,6 +93,9 @@ pub fn encode(samples: [i16], edit blocks: [u8], edit heard: [i16]) {
       edit heard.chunk_up_to(k, sample_count),
     ) else ends[k]
   }
+
+  proof stretches_join(cut, blocks, heard, ends)
+  proof stretch_is_an_encoding(blocks, heard, samples, adpcm.silence)
 }
 
 fn guess_after(samples: [i16]) -> State {
@@ -68,8 +109,31 @@ fn encode_from(start: State, samples: [i16], edit blocks: [u8], edit heard: [i16
   require heard.size == samples.size
   require blocks.size == samples.size.ceil_div(samples_per_block) * block_size
 
+  spec was_stretch = is_stretch(old blocks, old heard, samples)
+
+  claim if is_blank(old blocks) or was_stretch {
+    is_stretch(blocks, heard, samples)
+      and (blocks.size == 0 or first_state(blocks) == start)
+      and if result is some(end) {
+        blocks.size == 0 or end == last_state(blocks)
+      } else {
+        not is_blank(old blocks) and last_state(blocks) == last_state(old blocks)
+      }
+  }
+
   var state = start
   for number in 0..blocks.size / block_size {
+    invariant state == state_after(blocks, start, number)
+    invariant every done in 0..number {
+      is_done(blocks, heard, samples, done)
+        and start_of(page_of(blocks, done)) == state_after(blocks, start, done)
+    }
+
+    invariant every left in number..blocks.size / 256 {
+      page_of(blocks, left) == page_of(old blocks, left)
+        and part_of(heard, left) == part_of(old heard, left)
+    }
+
     edit page = blocks.chunk(number, block_size)
     if starts_in(page, state) { return none }
     edit part = heard.chunk_up_to(number, samples_per_block)
@@ -82,6 +146,12 @@ fn encode_from(start: State, samples: [i16], edit blocks: [u8], edit heard: [i16
 
 // A blank page has no header, so it starts in no state.
 fn starts_in(page: [u8], state: State) -> Bool {
+  claim result == (has_possible_header(page) and start_of(page) == state)
+
   header = Header.read(page) catch _ { return false }
   header.start == state
+}
+
+pub spec fn is_blank(blocks: [u8]) -> Bool {
+  every byte in blocks { byte == 0 }
 }

@@ -27,6 +27,7 @@ pub type Encoded {
 }
   claim @blocks.size == blocks_for(@reconstructed.size) * block_size
   claim holds_sound(@blocks, @reconstructed)
+  claim carries_on(@blocks)
 
 pub fn Encoded.of(samples: [i16]) -> Encoded {
   claim result.reconstructed.size == samples.size
@@ -286,6 +287,24 @@ pub spec fn holds_block(blocks: [u8], number: Int, samples: [i16]) -> Bool {
 
 pub spec fn holds_sound(blocks: [u8], samples: [i16]) -> Bool {
   every number in 0..(samples.size + 495) / 496 { holds_block(blocks, number, samples) }
+}
+
+// Whether the first header starts in silence, and each of the others where the block before ends.
+spec fn carries_on(blocks: [u8]) -> Bool {
+  every number in 0..blocks.size / 256 {
+    start_of(page_of(blocks, number)) == state_after(blocks, adpcm.silence, number)
+  }
+}
+
+// The state of a decoder that starts in silence and never restarts, once it has played a call's
+// first few codes. It takes nothing from a header but the predictor.
+pub spec fn played_through(blocks: [u8], played: Int) -> State {
+  require 0 <= played <= 496 * (blocks.size / 256)
+
+  if played == 0 { return adpcm.silence }
+  page = page_of(blocks, (played - 1) / 496)
+  played_through(blocks, played - 1)
+    .after(adpcm.predictors[page[2] % 16], code_at(page, (played - 1) % 496))
 }
 
 // A block's part of a call's samples.

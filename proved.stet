@@ -1,8 +1,9 @@
 // Rules that take several calls to state. Each function makes those calls, and has to return
-// true for every input. Those that rest on the fast encoder or decoder are only tested so far.
+// true for every input.
 
 must not panic
 
+import ./call
 import ./picturebook {
   BadCall, Book, Call, Encoded, SampleRate, block_size, chip_image, decode_block, encode,
   samples_per_block,
@@ -23,6 +24,29 @@ pub fn a_block_plays_what_was_reconstructed(samples: [i16], number: Size) -> Boo
   count_alone =
     decode_block(encoded.blocks[number * block_size..(number + 1) * block_size], edit alone)
   in_call[..count] == expected and alone[..count_alone] == expected
+}
+
+// Any sound decodes, as a whole call, to what the encoder reconstructed.
+pub fn a_call_plays_what_was_reconstructed(samples: [i16]) -> Bool {
+  claim succeeds and result
+
+  encoded = encode(samples)
+  var out = List.filled(samples.size, i16(0))
+  encoded.call().decode(edit out)
+  proof call.only_one_sound(encoded.blocks, out, encoded.reconstructed)
+  out == encoded.reconstructed
+}
+
+// A decoder that played straight through, and never restarted at a header, would give the same
+// samples.
+pub proof fn playing_straight_through_sounds_the_same(samples: [i16]) {
+  spec encoded = encode(samples)
+
+  claim every at in 0..samples.size {
+    call.played_through(encoded.blocks, at + 1).latest == encoded.reconstructed[at]
+  } by {
+    call.restarting_changes_nothing(encoded, at)
+  }
 }
 
 // In any call that plays through, even one that no encoder wrote, a block sounds the same alone.

@@ -56,3 +56,24 @@ pub proof fn only_one_sound(blocks: [u8], a: [i16], b: [i16]) {
     prove part_of(a, at / 496)[at % 496] == part_of(b, at / 496)[at % 496]
   }
 }
+
+// Restarting at a header changes nothing in a call that the encoder wrote.
+pub proof fn restarting_changes_nothing(encoded: Encoded, at: Int) {
+  require 0 <= at < encoded.reconstructed.size
+
+  spec page = page_of(encoded.blocks, at / 496)
+
+  claim has_possible_header(page)
+    and played_through(encoded.blocks, at + 1) == state_at(page, at % 496 + 1)
+  claim played_through(encoded.blocks, at + 1).latest == encoded.reconstructed[at]
+
+  prove holds_block(encoded.blocks, at / 496, encoded.reconstructed)
+  prove part_of(encoded.reconstructed, at / 496)[at % 496] == sound_of(page)[at % 496]
+  if at > 0 {
+    restarting_changes_nothing(encoded, at - 1)
+    prove holds_block(encoded.blocks, (at - 1) / 496, encoded.reconstructed)
+    unfold end_of(page_of(encoded.blocks, (at - 1) / 496))
+  }
+
+  prove played_through(encoded.blocks, at) == state_at(page, at % 496) by { cases at % 496 == 0 }
+}

@@ -1,10 +1,17 @@
 // Encodes several calls side by side, one in each lane of a vector. Within a call each sample waits
 // for the one before it, but no call waits for another.
 
+part proofs/chorus
+
 must not panic
 
-import ./adpcm { PredictorIndex, State, moves, predictors, step_count, weight_bits }
-import ./block { Header, block_size, header_size, samples_per_block }
+import ./adpcm {
+  Code, Predictor, PredictorIndex, State, moves, predictors, step_count, weight_bits,
+}
+import ./block {
+  Header, block_size, chosen_code, code_at, encoder_at, encodes, end_of, has_possible_header,
+  header_size, is_best, samples_per_block,
+}
 import ./call { blocks_for }
 import ./coder
 import ./fit
@@ -111,6 +118,16 @@ type Lanes {
 fn Lanes.load(edit self, k: Size, samples: [i16]) {
   require k < most_calls, samples.size == samples_per_block
 
+  claim @samples[k] == samples and is_best(@predictor[k], samples) and @has_weights(k)
+  claim every other in 0..32 {
+    other == k
+      or (@samples[other] == (old @samples)[other]
+        and @predictor[other] == (old @predictor)[other]
+        and @weights(other) == (old self).weights(other))
+  }
+
+  claim @latest == old @latest and @earlier == old @earlier and @step == old @step
+
   @samples[k].copy_from(samples)
   index = fit.best_predictor(samples)
   @predictor[k] = index
@@ -121,32 +138,77 @@ fn Lanes.load(edit self, k: Size, samples: [i16]) {
 fn Lanes.unload(self, k: Size, edit state: State, edit page: [u8]) {
   require k < most_calls, page.size == block_size
 
-  Header { count: samples_per_block, predictor: @predictor[k], start: state }.write(edit page)
-  for word in 0..words_per_block { page.store_le32(header_size + 4 * word, @words[word][k]) }
+  claim if @has_encoded(k, old state) and is_best(@predictor[k], @samples[k]) {
+    encodes(page, old state, @samples[k]) and state == end_of(page)
+  }
+
+  claim state == @state(k)
+
+  header = Header { count: samples_per_block, predictor: @predictor[k], start: state }
+  header.write(edit page)
+  for word in 0..words_per_block {
+    invariant has_possible_header(page) and header.is_header_of(page)
+    invariant every done in 0..word { page.load_le32(8 + 4 * done) == @words[done][k] }
+
+    page.store_le32(header_size + 4 * word, @words[word][k])
+  }
+
+  prove every at in 0..496 { code_at(page, at) == code_in(@words[at / 8][k], at % 8) } by {
+    word_has_the_code(page, at / 8, at % 8)
+  }
+
+  proof if @has_encoded(k, state) and is_best(@predictor[k], @samples[k]) {
+    prove encodes(page, state, @samples[k]) by { unfold encodes(page, state, @samples[k]) }
+    block.decoder_follows_encoder(page, state, @samples[k], 496)
+    unfold end_of(page)
+  }
+
   state = State { latest: i16(@latest[k]), earlier: i16(@earlier[k]), step: @step[k] }
 }
 
 // This is `State.code_for` and `State.after`, for a block in every lane.
 simd fn Lanes.encode(edit self) {
+  claim every k in 0..32 {
+    if @has_weights(k) { @has_encoded(k, (old self).state(k)) }
+  }
+
+  claim @samples == old @samples and @predictor == old @predictor
+  claim @on_latest == old @on_latest and @on_earlier == old @on_earlier
+
+  spec was = self
   var latest = copy @latest, earlier = copy @earlier, step = copy @step
   for word in 0..words_per_block {
-    var by_call = [[i16(0); codes_per_word]; most_calls]
-    for k in 0..most_calls {
-      for j in 0..codes_per_word { by_call[k][j] = @samples[k][word * codes_per_word + j] }
+    invariant every k in 0..32 {
+      if was.has_weights(k) {
+        state_in(latest, earlier, step, k) == was.state_at(k, 8 * word)
+      }
     }
 
-    rows = transposed(by_call, 0)
+    invariant every done in 0..word {
+      every k in 0..32 {
+        if was.has_weights(k) { was.is_word(k, done, @words[done][k], 8) }
+      }
+    }
+
+    rows = @rows(word)
     var codes = [u32(0); most_calls]
     for j in 0..codes_per_word {
-      for k in 0..most_calls {
-        prediction = (@on_latest[k] * latest[k] + @on_earlier[k] * earlier[k]) >> weight_bits
-        code = nearest_code(i32(rows[j][k]) - prediction, step[k])
-        size = (8 | (step[k] & 7)) << Int(step[k] >> 3)
-        heard = prediction + (((2 * code - 15) * size) >> 4)
-        (latest[k], earlier[k]) = (heard.clamp(-32_768, 32_767), latest[k])
-        move = outer_moves[(if code < 8 { 7 - code } else { code }) & 7]
-        step[k] = (step[k] + move).clamp(0, step_count - 1)
-        codes[k] |= u32(code) << (4 * j)
+      invariant every k in 0..32 {
+        if was.has_weights(k) {
+          state_in(latest, earlier, step, k) == was.state_at(k, 8 * word + j)
+            and was.is_word(k, word, codes[k], j)
+        }
+      }
+
+      spec before = (latest, earlier, step, codes)
+      @encode_row(rows[j], j, edit latest, edit earlier, edit step, edit codes)
+      prove every k in 0..32 {
+        if was.has_weights(k) {
+          state_in(latest, earlier, step, k) == was.state_at(k, 8 * word + j + 1)
+            and was.is_word(k, word, codes[k], j + 1)
+        }
+      } by {
+        one_more_code(was, k, word, j, before.3[k])
       }
     }
 
@@ -156,10 +218,77 @@ simd fn Lanes.encode(edit self) {
   (@latest, @earlier, @step) = (latest, earlier, step)
 }
 
+// Returns the samples for a word of codes. Row j has each lane's sample j.
+inline fn Lanes.rows(self, word: Size) -> [[i16; most_calls]; codes_per_word] {
+  require word < words_per_block
+
+  claim every j in 0..8 {
+    every k in 0..32 { result[j][k] == @samples[k][8 * word + j] }
+  }
+
+  var by_call = [[i16(0); codes_per_word]; most_calls]
+  for k in 0..most_calls {
+    for j in 0..codes_per_word { by_call[k][j] = @samples[k][word * codes_per_word + j] }
+  }
+
+  transposed(by_call, 0)
+}
+
+// Encodes one sample in each lane, as code j of its word.
+inline fn Lanes.encode_row(
+  self,
+  row: [i16; most_calls],
+  j: Size,
+  edit latest: [Sample; most_calls],
+  edit earlier: [Sample; most_calls],
+  edit step: [Step; most_calls],
+  edit codes: [u32; most_calls],
+) {
+  require j < codes_per_word
+
+  claim every k in 0..32 {
+    before = state_in(old latest, old earlier, old step, k)
+    code = before.code_for(@weights(k), row[k])
+    state_in(latest, earlier, step, k) == before.after(@weights(k), code)
+      and codes[k] == with_code((old codes)[k], code, j)
+  }
+
+  for k in 0..most_calls {
+    invariant every done in 0..k {
+      before = state_in(old latest, old earlier, old step, done)
+      code = before.code_for(@weights(done), row[done])
+      state_in(latest, earlier, step, done) == before.after(@weights(done), code)
+        and codes[done] == with_code((old codes)[done], code, j)
+    }
+
+    invariant every left in k..32 {
+      latest[left] == (old latest)[left]
+        and earlier[left] == (old earlier)[left]
+        and step[left] == (old step)[left]
+        and codes[left] == (old codes)[left]
+    }
+
+    prediction = (@on_latest[k] * latest[k] + @on_earlier[k] * earlier[k]) >> weight_bits
+    code = nearest_code(i32(row[k]) - prediction, step[k])
+    size = (8 | (step[k] & 7)) << Int(step[k] >> 3)
+    prove size == adpcm.steps[step[k]]
+    heard = prediction + (((2 * code - 15) * size) >> 4)
+    (latest[k], earlier[k]) = (heard.clamp(-32_768, 32_767), latest[k])
+    move = outer_moves[(if code < 8 { 7 - code } else { code }) & 7]
+    prove move == moves[code]
+    step[k] = (step[k] + move).clamp(0, step_count - 1)
+    codes[k] |= u32(code) << (4 * j)
+  }
+}
+
 // A step's size is a number from 8 to 15 times a power of two, so dividing by it takes a shift and
 // one of eight reciprocals. Twelve bits of those are exact for any quotient that's a code.
 inline fn nearest_code(difference: i32, step: Step) -> i32 {
   require -(1 << 18) <= difference <= 1 << 18
+
+  claim result == ((8 * Int(difference) + 4).floor_div(adpcm.steps[step]) + 8).clamp(0, 15) by {
+    cases step
+  }
 
   shifted = (8 * difference + 4) >> Int(step >> 3)
   (((shifted + 8 * (8 | (step & 7))) * reciprocals[step & 7]) >> 12).clamp(0, 15)

@@ -12,7 +12,7 @@ import ./block {
   Header, block_size, chosen_code, code_at, encoder_at, encodes, end_of, has_possible_header,
   header_size, is_best, samples_per_block,
 }
-import ./call { blocks_for }
+import ./call { blocks_for, has_encoded, is_encoding, part_of, state_after }
 import ./coder
 import ./fit
 import ./lanes { transposed }
@@ -27,6 +27,10 @@ pub fn encode(sounds: [List<i16>], edit blocks: [u8]) {
   require sounds.size <= most_calls
   proved require blocks.size == size_of(sounds)
 
+  claim every k in 0..sounds.size {
+    is_encoding(blocks_of(blocks, sounds, k), adpcm.silence, sounds[k])
+  }
+
   lengths = sounds.map(samples => full_blocks(samples)).sorted()
   together = lengths.get(lengths.size - fewest_calls) else 0
   var states = [adpcm.silence; most_calls]
@@ -35,10 +39,34 @@ pub fn encode(sounds: [List<i16>], edit blocks: [u8]) {
   // What's left is each call's last part of a block, and the ends of the few longest.
   starts = starts_of(sounds)
   for k, samples in sounds {
+    invariant every j in 0..sounds.size {
+      has_reached(
+        blocks,
+        sounds,
+        j,
+        if j < k { blocks_for(sounds[j].size) } else { min(together, sounds[j].size / 496) },
+        states[j],
+      )
+    }
+
     for number in min(together, full_blocks(samples))..blocks_for(samples.size) {
+      invariant has_reached(blocks, sounds, k, number, states[k])
+      invariant every j in 0..sounds.size {
+        j == k
+          or has_reached(
+            blocks,
+            sounds,
+            j,
+            if j < k { blocks_for(sounds[j].size) } else { min(together, sounds[j].size / 496) },
+            states[j],
+          )
+      }
+
+      spec (before, start) = (blocks, states[k])
       var part = copy samples.chunk_up_to(number, samples_per_block)
       at = starts[k] + number * block_size
       blocks[at..at + block_size].copy_from(coder.encode(edit states[k], edit part))
+      proof block_is_added(before, blocks, sounds, k, number, start)
     }
   }
 }
@@ -52,19 +80,70 @@ fn encode_together(
 ) {
   require sounds.size <= most_calls
   proved require blocks.size == size_of(sounds)
+  proved require every state in states { state == adpcm.silence }
+
+  claim every k in 0..sounds.size {
+    has_reached(blocks, sounds, k, min(count, sounds[k].size / 496), states[k])
+  }
 
   starts = starts_of(sounds)
   var lanes = Lanes {}
   for number in 0..count {
+    invariant every k in 0..sounds.size {
+      has_reached(blocks, sounds, k, min(number, sounds[k].size / 496), states[k])
+    }
+
+    invariant every k in 0..sounds.size {
+      number > sounds[k].size / 496 or lanes.state(k) == states[k]
+    }
+
+    spec idle = lanes
     for k, samples in sounds {
+      invariant lanes.latest == idle.latest
+        and lanes.earlier == idle.earlier
+        and lanes.step == idle.step
+      invariant every j in 0..k {
+        if number < sounds[j].size / 496 {
+          lanes.samples[j] == part_of(sounds[j], number)
+            and is_best(lanes.predictor[j], lanes.samples[j])
+            and lanes.has_weights(j)
+        }
+      }
+
       if number < full_blocks(samples) { lanes.load(k, samples.chunk(number, samples_per_block)) }
     }
 
     lanes.encode()
+    spec block_starts = states
+    prove every j in 0..sounds.size {
+      if number < sounds[j].size / 496 {
+        lanes.samples[j] == part_of(sounds[j], number)
+          and is_best(lanes.predictor[j], lanes.samples[j])
+          and lanes.has_encoded(j, block_starts[j])
+      }
+    }
+
     for k, samples in sounds {
+      invariant every j in 0..sounds.size {
+        has_reached(
+          blocks,
+          sounds,
+          j,
+          min(if j < k { number + 1 } else { number }, sounds[j].size / 496),
+          states[j],
+        )
+      }
+
+      invariant every j in 0..sounds.size {
+        states[j]
+          == if j < k and number < sounds[j].size / 496 { lanes.state(j) } else { block_starts[j] }
+      }
+
       if number < full_blocks(samples) {
         at = starts[k] + number * block_size
+        spec before = blocks
         lanes.unload(k, edit states[k], edit blocks[at..at + block_size])
+        proof block_is_added(before, blocks, sounds, k, number, block_starts[k])
       }
     }
   }
@@ -73,6 +152,8 @@ fn encode_together(
 // How many bytes the sounds' blocks take.
 pub fn size_of(sounds: [List<i16>]) -> Int {
   require sounds.size <= most_calls
+
+  claim result == bytes_before(sounds, sounds.size)
 
   starts_of(sounds)[sounds.size]
 }
@@ -85,6 +166,8 @@ fn starts_of(sounds: [List<i16>]) -> [Int; most_calls + 1] {
   claim every k in 0..sounds.size {
     0 <= result[k] and result[k] + blocks_for(sounds[k].size) * block_size <= result[sounds.size]
   }
+
+  claim every k in 0..=sounds.size { result[k] == bytes_before(sounds, k) }
 
   var starts = [0; most_calls + 1]
   for k, samples in sounds {
@@ -306,4 +389,21 @@ fn upper_half_of_moves() -> [Move; 8] {
   var half: [Move; 8] = [0; 8]
   for i in 0..8 { half[i] = moves[8 + i] }
   half
+}
+
+// The rest of this file says where each sound's blocks are, for the claims.
+
+pub spec fn bytes_before(sounds: [List<i16>], count: Int) -> Int {
+  require 0 <= count <= sounds.size
+
+  claim result >= 0
+
+  if count == 0 { return 0 }
+  bytes_before(sounds, count - 1) + 256 * ((sounds[count - 1].size + 495) / 496)
+}
+
+pub spec fn blocks_of(blocks: [u8], sounds: [List<i16>], k: Int) -> [u8] {
+  require 0 <= k < sounds.size
+
+  blocks[min(bytes_before(sounds, k), blocks.size)..min(bytes_before(sounds, k + 1), blocks.size)]
 }

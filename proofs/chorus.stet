@@ -99,3 +99,66 @@ proof fn word_has_the_code(page: [u8], word: Int, j: Int) {
 
   cases j
 }
+
+// Whether a sound's first few blocks are written, and leave off in this state.
+spec fn has_reached(blocks: [u8], sounds: [List<i16>], k: Int, count: Int, state: State) -> Bool {
+  require 0 <= k < sounds.size
+
+  own = blocks_of(blocks, sounds, k)
+  has_encoded(own, adpcm.silence, sounds[k], count)
+    and state == state_after(own, adpcm.silence, count)
+}
+
+pub proof fn sounds_are_in_order(sounds: [List<i16>], count: Int) {
+  require 0 <= count <= sounds.size
+
+  claim every k in 0..=count { bytes_before(sounds, k) <= bytes_before(sounds, count) }
+
+  if count > 0 { sounds_are_in_order(sounds, count - 1) }
+}
+
+// Writing one sound's next block disturbs none of the others.
+proof fn block_is_added(
+  before: [u8],
+  blocks: [u8],
+  sounds: [List<i16>],
+  k: Int,
+  number: Int,
+  start: State,
+) {
+  require 0 <= k < sounds.size, 0 <= 496 * number < sounds[k].size
+  require before.size == blocks.size == bytes_before(sounds, sounds.size)
+  require has_reached(before, sounds, k, number, start)
+
+  spec at = bytes_before(sounds, k) + 256 * number
+
+  require at + 256 <= blocks.size, encodes(blocks[at..at + 256], start, part_of(sounds[k], number))
+  require blocks[..at] == before[..at], blocks[at + 256..] == before[at + 256..]
+
+  claim has_reached(blocks, sounds, k, number + 1, end_of(blocks[at..at + 256]))
+  claim every j in 0..sounds.size {
+    j == k or blocks_of(blocks, sounds, j) == blocks_of(before, sounds, j)
+  }
+
+  sounds_are_in_order(sounds, sounds.size)
+  sounds_are_in_order(sounds, k)
+  prove at + 256 <= bytes_before(sounds, k + 1) <= blocks.size
+  prove block.page_of(blocks_of(blocks, sounds, k), number) == blocks[at..at + 256]
+  call.one_more_block(
+    blocks_of(before, sounds, k),
+    blocks_of(blocks, sounds, k),
+    adpcm.silence,
+    sounds[k],
+    number,
+  )
+  prove every j in 0..k { blocks_of(blocks, sounds, j) == blocks_of(before, sounds, j) } by {
+    prove bytes_before(sounds, j + 1) <= at
+  }
+
+  prove every j in k + 1..sounds.size {
+    blocks_of(blocks, sounds, j) == blocks_of(before, sounds, j)
+  } by {
+    sounds_are_in_order(sounds, j)
+    prove bytes_before(sounds, k + 1) <= bytes_before(sounds, j)
+  }
+}

@@ -8,12 +8,15 @@
 // Numbers are four bytes, little-endian. A page is as long as a block, and the directory is padded
 // with zeros to a whole number of them, so no block crosses from one page to the next.
 
+part proofs/book
+
 must not panic
 
 import parallel
+import ./adpcm
 import ./block { block_size }
-import ./call { Call, Encoded, blocks_for }
-import ./chorus { most_calls }
+import ./call { Call, Encoded, blocks_for, is_encoding }
+import ./chorus { blocks_of, bytes_before, most_calls }
 
 const signature = "MOO1"
 const directory_start = 12
@@ -52,12 +55,13 @@ pub fn image_of(sample_rate: SampleRate, calls: [Encoded]) -> List<u8> fails Too
     every number in 0..calls.size { holds_call(result, number, calls[number]) }
   }
 
+  claim if succeeds { is_laid_out(result, sample_rate, lengths_of(calls)) }
+
   lengths = lengths_of(calls)
   var image = directory_of(sample_rate, lengths)
   for at, encoded in calls {
     invariant image.size == first_page(lengths, at) * block_size
-    invariant has_preamble(image, sample_rate, calls.size)
-      and lists_calls(image, lengths, calls.size)
+    invariant has_directory(image, sample_rate, lengths)
     invariant every done in 0..at { holds_call(image, done, calls[done]) }
 
     image.extend(encoded.blocks)
@@ -68,42 +72,72 @@ pub fn image_of(sample_rate: SampleRate, calls: [Encoded]) -> List<u8> fails Too
 
 // Encodes sounds straight into the image of their book, with a chorus of them on each core.
 pub fn encode(sample_rate: SampleRate, sounds: [List<i16>]) -> List<u8> fails TooLarge {
-  tested claim same as encode_one_by_one
+  claim succeeds == is_countable(sizes_of(sounds))
+  claim if succeeds { is_book(result) and is_image_of(result, sample_rate, sounds) }
+  claim same as encode_one_by_one
 
-  var image = directory_of(sample_rate, sounds.map(samples => samples.size))
+  lengths = sizes_of(sounds)
+  var image = directory_of(sample_rate, lengths)
   var bounds: List<Int> = [image.size]
   for k in 0..sounds.size.ceil_div(most_calls) {
     invariant bounds.size == k + 1 and bounds[k] == image.size
+    invariant has_directory(image, sample_rate, lengths)
+    invariant every done in 0..=k {
+      bounds[done] == 256 * first_page(lengths, min(32 * done, sounds.size))
+    }
+
     invariant every done in 0..k {
       0 <= bounds[done] <= bounds[done + 1] <= image.size
         and bounds[done + 1] - bounds[done] == chorus.size_of(sounds.chunk_up_to(done, most_calls))
     }
 
+    proof chorus_has_its_pages(sounds, k, min(32, sounds.size - 32 * k))
     image.grow_by(chorus.size_of(sounds.chunk_up_to(k, most_calls)), 0)
     bounds.push(image.size)
   }
 
+  proof pages_are_in_order(lengths, lengths.size)
+  spec blank = image
   parallel.parts(edit image, bounds, (k, edit blocks) => {
+    invariant image[..bounds[0]] == blank[..bounds[0]]
+    invariant every number in 0..min(32 * k, sounds.size) { has_call(image, sounds, number) }
+
+    spec before = image
     chorus.encode(sounds.chunk_up_to(k, most_calls), edit blocks)
+    proof chorus_is_added(before, blocks, sounds, k)
   })
+
+  prove is_image_of(image, sample_rate, sounds)
+  proof laid_out_is_a_book(image, sample_rate, lengths)
+  proof if encode_one_by_one(sample_rate, sounds) returns plain {
+    only_one_image(image, plain, sample_rate, sounds)
+  }
 
   image
 }
 
 // The plain version of `encode`.
 fn encode_one_by_one(sample_rate: SampleRate, sounds: [List<i16>]) -> List<u8> fails TooLarge {
-  image_of(sample_rate, sounds.map(samples => Encoded.of(samples)))
+  claim succeeds == is_countable(sizes_of(sounds))
+  claim if succeeds { is_image_of(result, sample_rate, sounds) }
+
+  calls = sounds.map(samples => Encoded.of(samples))
+  prove lengths_of(calls) == sizes_of(sounds)
+  image_of(sample_rate, calls)
 }
 
-fn lengths_of(calls: [Encoded]) -> List<Size> { calls.map(encoded => encoded.reconstructed.size) }
+pub fn sizes_of(sounds: [List<i16>]) -> List<Size> { sounds.map(samples => samples.size) }
+
+pub fn lengths_of(calls: [Encoded]) -> List<Size> {
+  calls.map(encoded => encoded.reconstructed.size)
+}
 
 // Returns a book's directory, in a list that has room for exactly its calls too.
 fn directory_of(sample_rate: SampleRate, lengths: [Size]) -> List<u8> fails TooLarge {
   claim succeeds == is_countable(lengths)
   claim if succeeds {
     result.size == first_page(lengths, 0) * block_size
-      and has_preamble(result, sample_rate, lengths.size)
-      and lists_calls(result, lengths, lengths.size)
+      and has_directory(result, sample_rate, lengths)
   }
 
   var image = copy signature.bytes
@@ -234,6 +268,34 @@ spec fn holds_call(image: [u8], number: Size, encoded: Encoded) -> Bool {
     and image[entry.start()..entry.end()] == encoded.blocks
 }
 
+// Whether this is the image for some sounds. That decides every byte of it.
+pub spec fn is_image_of(image: [u8], sample_rate: u32, sounds: [List<i16>]) -> Bool {
+  is_laid_out(image, sample_rate, sizes_of(sounds))
+    and every number in 0..sounds.size { has_call(image, sounds, number) }
+}
+
+spec fn has_call(image: [u8], sounds: [List<i16>], number: Int) -> Bool {
+  require 0 <= number < sounds.size
+
+  start = 256 * first_page(sizes_of(sounds), number)
+  end = 256 * first_page(sizes_of(sounds), number + 1)
+  end <= image.size and is_encoding(image[start..end], adpcm.silence, sounds[number])
+}
+
+// Whether an image has the directory for calls of these lengths, and just enough room for them.
+spec fn is_laid_out(image: [u8], sample_rate: u32, lengths: [Size]) -> Bool {
+  has_directory(image, sample_rate, lengths)
+    and image.size == 256 * first_page(lengths, lengths.size)
+}
+
+spec fn has_directory(image: [u8], sample_rate: u32, lengths: [Size]) -> Bool {
+  end = 256 * directory_pages(lengths.size)
+  end <= image.size
+    and has_preamble(image, sample_rate, lengths.size)
+    and lists_calls(image, lengths, lengths.size)
+    and every at in 12 + 8 * lengths.size..end { image[at] == 0 }
+}
+
 spec fn has_preamble(image: [u8], sample_rate: u32, count: Int) -> Bool {
   image.size >= 12
     and image.starts_with("MOO1")
@@ -249,7 +311,7 @@ spec fn lists_calls(image: [u8], lengths: [Size], count: Size) -> Bool {
   }
 }
 
-spec fn is_countable(lengths: [Size]) -> Bool {
+pub spec fn is_countable(lengths: [Size]) -> Bool {
   lengths.size < 1 << 32 and every number in 0..lengths.size {
     first_page(lengths, number) < 1 << 32 and lengths[number] < 1 << 32
   }

@@ -26,12 +26,17 @@ pub fn encode(samples: [i16]) -> Encoded { Encoded.of(samples) }
 
 // Returns the bytes to write to the chip, which `Book.open` reads. The calls are numbered from 0.
 pub fn chip_image(sample_rate: SampleRate, calls: [Encoded]) -> List<u8> fails TooLarge {
+  claim succeeds == book.is_countable(book.lengths_of(calls))
+
   book.image_of(sample_rate, calls)
 }
 
 // Returns the same bytes as `chip_image` does for each sound's `encode`. It's several times as fast
 // for many sounds, and needs no memory for their reconstructed samples.
 pub fn encode_book(sample_rate: SampleRate, sounds: [List<i16>]) -> List<u8> fails TooLarge {
+  claim succeeds == book.is_countable(book.sizes_of(sounds))
+  claim if succeeds { book.is_image_of(result, sample_rate, sounds) }
+
   book.encode(sample_rate, sounds)
 }
 

@@ -3,10 +3,11 @@
 
 must not panic
 
+import ./book
 import ./call
 import ./picturebook {
   BadCall, Book, Call, Encoded, SampleRate, block_size, chip_image, decode_block, encode,
-  samples_per_block,
+  encode_book, samples_per_block,
 }
 
 // Any block of any sound decodes to what the encoder reconstructed, whether it's reached through
@@ -95,8 +96,52 @@ pub fn a_number_finds_its_own_call(
   claim succeeds and result
 
   image = chip_image(sample_rate, calls) catch _ { return true }
-  book = Book.open(image)
-  book.sample_rate == sample_rate and book.call(number) == calls[number].call()
+  opened = Book.open(image)
+  opened.sample_rate == sample_rate and opened.call(number) == calls[number].call()
+}
+
+// Encoding a book at once gives the same bytes as encoding its calls one by one.
+pub fn both_encoders_agree(sample_rate: SampleRate, sounds: [List<i16>]) -> Bool {
+  claim succeeds and result
+
+  calls = sounds.map(samples => encode(samples))
+  prove book.lengths_of(calls) == book.sizes_of(sounds)
+  at_once = encode_book(sample_rate, sounds) catch _ {
+    _ = chip_image(sample_rate, calls) catch _ { return true }
+    return false
+  }
+
+  one_by_one = chip_image(sample_rate, calls)
+  proof book.only_one_image(at_once, one_by_one, sample_rate, sounds)
+  at_once == one_by_one
+}
+
+// From the maker's sounds to the reader's ear: the book opens, whatever follows it on the chip, and
+// each button plays what the encoder reconstructed of its own sound.
+pub fn a_button_plays_its_own_sound(
+  sample_rate: SampleRate,
+  sounds: [List<i16>],
+  spare: [u8],
+  number: Size,
+) -> Bool {
+  require number < sounds.size
+
+  claim succeeds and result
+
+  image = encode_book(sample_rate, sounds) catch _ { return true }
+  encoded = encode(sounds[number])
+  spec stored = image
+  chip = image + spare
+  proof book.chip_holds_the_call(stored, spare, sample_rate, sounds, number, encoded)
+  opened = Book.open(chip)
+  found = opened.call(number) else return false
+  var out = List.filled(found.sample_count, i16(0))
+  found.decode(edit out)
+  proof call.only_one_sound(encoded.blocks, out, encoded.reconstructed)
+  opened.sample_rate == sample_rate
+    and opened.call_count == sounds.size
+    and found == encoded.call()
+    and out == encoded.reconstructed
 }
 
 // A book that has lost its end is never called damaged or foreign. If it still opens, then only

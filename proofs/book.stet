@@ -1,0 +1,155 @@
+// Why the choruses fill in the image that encoding the calls one by one would give.
+
+part of book
+
+proof fn pages_are_in_order(lengths: [Size], count: Int) {
+  require 0 <= count <= lengths.size
+
+  claim every number in 0..=count { first_page(lengths, number) <= first_page(lengths, count) }
+
+  if count > 0 { pages_are_in_order(lengths, count - 1) }
+}
+
+// A chorus puts its sounds where the directory says that they are.
+proof fn chorus_has_its_pages(sounds: [List<i16>], k: Int, count: Int) {
+  require 0 <= 32 * k < sounds.size, 0 <= count <= min(32, sounds.size - 32 * k)
+
+  spec lengths = sizes_of(sounds)
+  spec own = sounds[32 * k..min(32 * k + 32, sounds.size)]
+
+  claim every j in 0..=count {
+    256 * first_page(lengths, 32 * k + j)
+      == 256 * first_page(lengths, 32 * k) + bytes_before(own, j)
+  }
+
+  if count > 0 { chorus_has_its_pages(sounds, k, count - 1) }
+}
+
+proof fn chorus_is_added(before: [u8], blocks: [u8], sounds: [List<i16>], k: Int) {
+  require 0 <= 32 * k < sounds.size
+
+  spec lengths = sizes_of(sounds)
+  spec next = min(32 * k + 32, sounds.size)
+  spec own = sounds[32 * k..next]
+  spec start = 256 * first_page(lengths, 32 * k)
+  spec end = 256 * first_page(lengths, next)
+
+  require start <= end <= before.size, blocks.size == end - start
+  require every number in 0..32 * k { has_call(before, sounds, number) }
+  require every j in 0..own.size {
+    is_encoding(blocks_of(blocks, own, j), adpcm.silence, own[j])
+  }
+
+  spec image = before[..start] + blocks + before[end..]
+
+  claim every number in 0..next { has_call(image, sounds, number) }
+
+  pages_are_in_order(lengths, 32 * k)
+  pages_are_in_order(lengths, next)
+  chorus_has_its_pages(sounds, k, own.size)
+  prove every number in 0..32 * k { has_call(image, sounds, number) } by {
+    prove first_page(lengths, number + 1) <= first_page(lengths, 32 * k)
+    prove image[256 * first_page(lengths, number)..256 * first_page(lengths, number + 1)]
+      == before[256 * first_page(lengths, number)..256 * first_page(lengths, number + 1)]
+  }
+
+  prove every number in 32 * k..next { has_call(image, sounds, number) } by {
+    j = number - 32 * k
+    prove 256 * first_page(lengths, number) == start + bytes_before(own, j)
+    prove 256 * first_page(lengths, number + 1) == start + bytes_before(own, j + 1) <= end
+    prove image[256 * first_page(lengths, number)..256 * first_page(lengths, number + 1)]
+      == blocks_of(blocks, own, j)
+  }
+}
+
+proof fn laid_out_is_a_book(image: [u8], sample_rate: SampleRate, lengths: [Size]) {
+  require is_laid_out(image, sample_rate, lengths)
+
+  claim is_book(image)
+
+  pages_are_in_order(lengths, lengths.size)
+}
+
+proof fn only_one_directory(a: [u8], b: [u8], sample_rate: u32, lengths: [Size]) {
+  require has_directory(a, sample_rate, lengths), has_directory(b, sample_rate, lengths)
+
+  claim every at in 0..256 * directory_pages(lengths.size) { a[at] == b[at] }
+
+  prove every word in 0..3 + 2 * lengths.size {
+    a.load_le32(4 * word) == b.load_le32(4 * word)
+  } by {
+    if word >= 3 {
+      prove Entry.read(a, (word - 3) / 2) == Entry.read(b, (word - 3) / 2)
+    }
+  }
+
+  prove every at in 0..12 + 8 * lengths.size { a[at] == b[at] } by {
+    prove a.load_le32(4 * (at / 4)) == b.load_le32(4 * (at / 4))
+    cases at % 4
+  }
+}
+
+proof fn first_calls_are_the_same(
+  a: [u8],
+  b: [u8],
+  sample_rate: u32,
+  sounds: [List<i16>],
+  count: Int,
+) {
+  require is_image_of(a, sample_rate, sounds),
+    is_image_of(b, sample_rate, sounds),
+    0 <= count <= sounds.size
+
+  spec lengths = sizes_of(sounds)
+  spec end = 256 * first_page(lengths, count)
+
+  claim end <= a.size and a[..end] == b[..end]
+
+  if count == 0 {
+    only_one_directory(a, b, sample_rate, lengths)
+  } else {
+    first_calls_are_the_same(a, b, sample_rate, sounds, count - 1)
+    start = 256 * first_page(lengths, count - 1)
+    prove has_call(a, sounds, count - 1) and has_call(b, sounds, count - 1)
+    call.only_one_encoding(
+      a[start..end],
+      b[start..end],
+      adpcm.silence,
+      sounds[count - 1],
+      (end - start) / 256,
+    )
+  }
+}
+
+pub proof fn only_one_image(a: [u8], b: [u8], sample_rate: u32, sounds: [List<i16>]) {
+  require is_image_of(a, sample_rate, sounds), is_image_of(b, sample_rate, sounds)
+
+  claim a == b
+
+  first_calls_are_the_same(a, b, sample_rate, sounds, sounds.size)
+}
+
+pub proof fn chip_holds_the_call(
+  image: [u8],
+  spare: [u8],
+  sample_rate: SampleRate,
+  sounds: [List<i16>],
+  number: Size,
+  encoded: Encoded,
+) {
+  require is_image_of(image, sample_rate, sounds),
+    number < sounds.size,
+    image.size + spare.size <= 1 << 48
+  require is_encoding(encoded.blocks, adpcm.silence, sounds[number]),
+    encoded.reconstructed.size == sounds[number].size
+
+  claim is_book(image + spare) and has_preamble(image + spare, sample_rate, sounds.size)
+  claim holds_call(image + spare, number, encoded)
+
+  lengths = sizes_of(sounds)
+  pages_are_in_order(lengths, lengths.size)
+  prove every n in 0..sounds.size { Entry.read(image + spare, n) == Entry.read(image, n) }
+  prove has_call(image, sounds, number)
+  own = image[256 * first_page(lengths, number)..256 * first_page(lengths, number + 1)]
+  call.only_one_encoding(own, encoded.blocks, adpcm.silence, sounds[number], own.size / 256)
+}

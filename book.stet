@@ -166,6 +166,7 @@ pub type Book { image: [u8], pub readonly sample_rate: SampleRate, pub readonly 
 // call is ignored, since a chip is usually larger than its book.
 pub fn Book.open(image: [u8]) -> Book fails BadBook {
   claim never allocates
+  claim terminates
   claim succeeds == is_book(image)
   claim if fails reason { is_first_fault(image, reason) }
   claim if succeeds {
@@ -197,6 +198,8 @@ pub fn Book.open(image: [u8]) -> Book fails BadBook {
 // Finds a call in constant time. It's none if the book has no call with that number.
 pub fn Book.call(self, number: Int) -> Call? {
   claim never allocates
+  claim terminates
+  claim (result is none) == (number < 0 or number >= @call_count)
 
   if not (0 <= number < @call_count) { return none }
   entry = Entry.read(@image, number)

@@ -84,6 +84,7 @@ pub fn Call.decode_block(self, number: Size, edit out: [i16]) -> Size fails BadC
   require number < @block_count(), out.size >= samples_per_block
 
   claim never allocates
+  claim terminates
   claim fails == not is_playable(@blocks, number, @sample_count)
   claim if fails bad { bad.block == number and bad.reason == @fault_in(number) }
   claim if fails { out == old out }
@@ -106,6 +107,7 @@ pub fn Call.decode(self, edit out: [i16]) fails BadCall {
   require out.size >= @sample_count
 
   claim never allocates
+  claim terminates
   claim fails == not @is_whole()
   claim if fails bad { @is_first_fault(bad) }
   claim if fails { out == old out }
@@ -192,6 +194,7 @@ pub fn Call.decode_in_sequence(self, edit out: [i16]) fails BadCall {
   require out.size >= @sample_count
 
   claim never allocates
+  claim terminates
   claim fails == not @is_whole()
   claim if fails bad { @is_first_fault(bad) }
   claim if fails { out == old out }

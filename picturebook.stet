@@ -46,6 +46,7 @@ pub fn decode_block(bytes: [u8], edit out: [i16]) -> Size fails BadBlock {
   require out.size >= samples_per_block
 
   claim never allocates
+  claim terminates
   claim fails == not block.has_possible_header(bytes)
   claim if fails reason { (reason is :truncated) == (bytes.size < 256) }
   claim if fails { out == old out }

@@ -155,3 +155,16 @@ pub fn a_cut_book_is_called_truncated(image: [u8], size: Size, number: Int) -> B
   cut = Book.open(image[..size]) catch reason { return reason is :truncated }
   cut.call(number) == whole.call(number)
 }
+
+// Any two hundred calls, of five million to a billion samples in all, are accepted and take under
+// 26.5% of their size.
+pub proof fn two_hundred_calls_fit(sample_rate: SampleRate, sounds: [List<i16>]) {
+  spec lengths = book.sizes_of(sounds)
+
+  require sounds.size == 200, 5_000_000 <= lengths.sum() <= 1_000_000_000
+
+  claim 1000 * encode_book(sample_rate, sounds).size < 265 * 2 * lengths.sum()
+
+  book.pages_hold_the_samples(lengths, 200)
+  book.pages_are_in_order(lengths, 200)
+}

@@ -2,7 +2,7 @@
 
 part of book
 
-proof fn pages_are_in_order(lengths: [Size], count: Int) {
+pub proof fn pages_are_in_order(lengths: [Size], count: Int) {
   require 0 <= count <= lengths.size
 
   claim every number in 0..=count { first_page(lengths, number) <= first_page(lengths, count) }
@@ -152,4 +152,13 @@ pub proof fn chip_holds_the_call(
   prove has_call(image, sounds, number)
   own = image[256 * first_page(lengths, number)..256 * first_page(lengths, number + 1)]
   call.only_one_encoding(own, encoded.blocks, adpcm.silence, sounds[number], own.size / 256)
+}
+
+pub proof fn pages_hold_the_samples(lengths: [Size], count: Int) {
+  require 0 <= count <= lengths.size
+
+  claim 496 * (first_page(lengths, count) - directory_pages(lengths.size))
+    <= lengths[..count].sum() + 495 * count
+
+  if count > 0 { pages_hold_the_samples(lengths, count - 1) }
 }

@@ -86,27 +86,12 @@ pub fn encode(sample_rate: SampleRate, sounds: [List<i16>]) -> List<u8> fails To
       bounds[done] == 256 * first_page(lengths, min(32 * done, sounds.size))
     }
 
-    invariant every done in 0..k {
-      0 <= bounds[done] <= bounds[done + 1] <= image.size
-        and bounds[done + 1] - bounds[done] == chorus.size_of(sounds.chunk_up_to(done, most_calls))
-    }
-
     proof chorus_has_its_pages(sounds, k, min(32, sounds.size - 32 * k))
     image.grow_by(chorus.size_of(sounds.chunk_up_to(k, most_calls)), 0)
     bounds.push(image.size)
   }
 
-  proof pages_are_in_order(lengths, lengths.size)
-  spec blank = image
-  parallel.parts(edit image, bounds, (k, edit blocks) => {
-    invariant image[..bounds[0]] == blank[..bounds[0]]
-    invariant every number in 0..min(32 * k, sounds.size) { has_call(image, sounds, number) }
-
-    spec before = image
-    chorus.encode(sounds.chunk_up_to(k, most_calls), edit blocks)
-    proof chorus_is_added(before, blocks, sounds, k)
-  })
-
+  encode_choruses(sounds, bounds, edit image)
   prove is_image_of(image, sample_rate, sounds)
   proof laid_out_is_a_book(image, sample_rate, lengths)
   proof if encode_one_by_one(sample_rate, sounds) returns plain {
@@ -114,6 +99,29 @@ pub fn encode(sample_rate: SampleRate, sounds: [List<i16>]) -> List<u8> fails To
   }
 
   image
+}
+
+// Fills in the calls of an image, given where each chorus starts.
+inline fn encode_choruses(sounds: [List<i16>], bounds: [Int], edit image: [u8]) {
+  proved require are_bounds_of(bounds, sounds) and bounds[bounds.size - 1] == image.size
+
+  claim every at in 0..bounds[0] { image[at] == (old image)[at] }
+  claim every number in 0..sounds.size { has_call(image, sounds, number) }
+
+  prove every k in 1..bounds.size { 0 <= bounds[k - 1] <= bounds[k] <= image.size } by {
+    pages_are_in_order(sizes_of(sounds), sounds.size)
+    pages_are_in_order(sizes_of(sounds), min(32 * k, sounds.size))
+  }
+
+  parallel.parts(edit image, bounds, (k, edit blocks) => {
+    invariant every at in 0..bounds[0] { image[at] == (old image)[at] }
+    invariant every number in 0..min(32 * k, sounds.size) { has_call(image, sounds, number) }
+
+    spec before = image
+    proof chorus_has_its_pages(sounds, k, min(32, sounds.size - 32 * k))
+    chorus.encode(sounds.chunk_up_to(k, most_calls), edit blocks)
+    proof chorus_is_added(before, blocks, sounds, k)
+  })
 }
 
 // The plain version of `encode`.
@@ -278,6 +286,8 @@ pub spec fn is_image_of(image: [u8], sample_rate: u32, sounds: [List<i16>]) -> B
 }
 
 spec fn has_call(image: [u8], sounds: [List<i16>], number: Int) -> Bool {
+  opaque
+
   require 0 <= number < sounds.size
 
   start = 256 * first_page(sizes_of(sounds), number)

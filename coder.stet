@@ -199,6 +199,7 @@ type Tables {
   next_first_keys: [FirstKey; key_count] = [0; key_count],
   pulls: [[Pull; key_count]; predictor_count] = [[0; key_count]; predictor_count],
 }
+  claim every key in 0..key_count { @has_key(key) }
 
 const tables = make_tables()
 
@@ -211,10 +212,17 @@ fn make_tables() -> Tables {
   }
 
   for key in 0..key_count {
+    invariant every done in 0..key { made.has_key(done) }
+
     next = (key / 16 + moves[key % 16]).clamp(0, step_count - 1)
     made.next_scales[key] = made.scales[next]
     made.next_first_keys[key] = u16(16 * next)
     for index, predictor in predictors {
+      invariant every done in 0..key { made.has_key(done) }
+      invariant every other in 0..index {
+        made.pulls[other][key] == predictors[other].latest * corrections[key]
+      }
+
       made.pulls[index][key] = i32(predictor.latest * corrections[key])
     }
   }

@@ -25,8 +25,6 @@ pub type Correction = Int where -57_600 <= it <= 57_600
 pub const corrections = correction_table()
 
 fn correction_table() -> [Correction; key_count] {
-  claim every key in 0..key_count { result[key] == correction(key % 16, steps[key / 16]) }
-
   var table: [Correction; key_count] = [0; key_count]
   for key in 0..table.size { table[key] = correction(key % 16, steps[key / 16]) }
   table

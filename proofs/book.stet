@@ -10,6 +10,13 @@ pub proof fn pages_are_in_order(lengths: [Size], count: Int) {
   if count > 0 { pages_are_in_order(lengths, count - 1) }
 }
 
+// Whether these are the places where each chorus starts, and then where the last one ends.
+spec fn are_bounds_of(bounds: [Int], sounds: [List<i16>]) -> Bool {
+  bounds.size == (sounds.size + 31) / 32 + 1 and every k in 0..bounds.size {
+    bounds[k] == 256 * first_page(sizes_of(sounds), min(32 * k, sounds.size))
+  }
+}
+
 // A chorus puts its sounds where the directory says that they are.
 proof fn chorus_has_its_pages(sounds: [List<i16>], k: Int, count: Int) {
   require 0 <= 32 * k < sounds.size, 0 <= count <= min(32, sounds.size - 32 * k)

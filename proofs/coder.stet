@@ -43,6 +43,17 @@ proof fn key_is_exact(difference: Int, step: adpcm.StepIndex) {
   cases step
 }
 
+spec fn Tables.has_key(self, key: Int) -> Bool {
+  require 0 <= key < key_count
+
+  next = (key / 16 + moves[key % 16]).clamp(0, 103)
+  @next_first_keys[key] == 16 * next
+    and @next_scales[key] == @scales[next]
+    and every index in 0..16 {
+      @pulls[index][key] == predictors[index].latest * corrections[key]
+    }
+}
+
 proof fn tables_follow_the_key(index: PredictorIndex, step: adpcm.StepIndex, code: adpcm.Code) {
   spec key = 16 * step + code
   spec next = (step + moves[code]).clamp(0, 103)
@@ -50,4 +61,6 @@ proof fn tables_follow_the_key(index: PredictorIndex, step: adpcm.StepIndex, cod
   claim corrections[key] == adpcm.correction(code, steps[step])
   claim tables.pulls[index][key] == predictors[index].latest * corrections[key]
   claim tables.next_first_keys[key] == 16 * next and tables.next_scales[key] == tables.scales[next]
+
+  prove tables.has_key(key)
 }

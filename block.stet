@@ -107,11 +107,7 @@ pub inline fn is_silent(header: Header, page: [u8]) -> Bool {
       every k in 0..64 { differences[k] != 0 or page[max(64 * done, 8) + k] == 0x88 }
     }
 
-    spec before = differences
     for k in 0..64 { differences[k] |= page[at + k] ^ silent_codes }
-    prove every k in 0..64 {
-      differences[k] != 0 or (before[k] == 0 and page[at + k] == 0x88)
-    }
   }
 
   var any: u8 = 0
@@ -119,12 +115,6 @@ pub inline fn is_silent(header: Header, page: [u8]) -> Bool {
     invariant every done in 0..k { any != 0 or differences[done] == 0 }
 
     any |= differences[k]
-  }
-
-  prove every at in 8..256 { any != 0 or page[at] == 0x88 } by {
-    prove any != 0 or page[max(64 * (at / 64), 8) + (at - max(64 * (at / 64), 8))] == 0x88
-    prove any != 0 or differences[at - max(64 * (at / 64), 8)] == 0
-    cases at / 64
   }
 
   any == 0
@@ -176,9 +166,6 @@ pub fn encode(edit state: State, edit samples: [i16]) -> [u8; block_size] {
   var block = [u8(0); block_size]
   header.write(edit block)
   for i in 0..samples_per_block / 2 {
-    invariant has_possible_header(block) and header.is_header_of(block)
-    invariant every done in 0..2 * i { code_at(block, done) == codes[done] }
-
     block[header_size + i] = u8(codes[2 * i] + 16 * codes[2 * i + 1])
   }
 
@@ -199,8 +186,6 @@ pub simd fn best_predictor(samples: [i16]) -> PredictorIndex {
     } else {
       best < index and least_error == error_of(best, samples, samples.size)
     }
-
-    invariant every other in 0..index { rank(best, samples) <= rank(other, samples) }
 
     predictor = predictors[index]
     var error = 0

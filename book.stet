@@ -82,9 +82,6 @@ pub fn encode(sample_rate: SampleRate, sounds: [List<i16>]) -> List<u8> fails To
   for k in 0..sounds.size.ceil_div(most_calls) {
     invariant bounds.size == k + 1 and bounds[k] == image.size
     invariant has_directory(image, sample_rate, lengths)
-    invariant every done in 0..=k {
-      bounds[done] == 256 * first_page(lengths, min(32 * done, sounds.size))
-    }
 
     proof chorus_has_its_pages(sounds, k, min(32, sounds.size - 32 * k))
     image.grow_by(chorus.size_of(sounds.chunk_up_to(k, most_calls)), 0)
@@ -92,7 +89,6 @@ pub fn encode(sample_rate: SampleRate, sounds: [List<i16>]) -> List<u8> fails To
   }
 
   encode_choruses(sounds, bounds, edit image)
-  prove is_image_of(image, sample_rate, sounds)
   proof laid_out_is_a_book(image, sample_rate, lengths)
   proof if encode_one_by_one(sample_rate, sounds) returns plain {
     only_one_image(image, plain, sample_rate, sounds)
@@ -108,12 +104,14 @@ inline fn encode_choruses(sounds: [List<i16>], bounds: [Int], edit image: [u8]) 
   claim every at in 0..bounds[0] { image[at] == (old image)[at] }
   claim every number in 0..sounds.size { has_call(image, sounds, number) }
 
+  // The parts are in order, since the calls are.
   prove every k in 1..bounds.size { 0 <= bounds[k - 1] <= bounds[k] <= image.size } by {
     pages_are_in_order(sizes_of(sounds), sounds.size)
     pages_are_in_order(sizes_of(sounds), min(32 * k, sounds.size))
   }
 
   parallel.parts(edit image, bounds, (k, edit blocks) => {
+    // A chorus disturbs neither the directory nor the calls before its own.
     invariant every at in 0..bounds[0] { image[at] == (old image)[at] }
     invariant every number in 0..min(32 * k, sounds.size) { has_call(image, sounds, number) }
 

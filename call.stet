@@ -59,7 +59,6 @@ fn Encoded.in_sequence(samples: [i16]) -> Encoded {
 
     start = number * samples_per_block
     end = min(start + samples_per_block, samples.size)
-    prove reconstructed[start..end] == part_of(samples, number)
     spec before = blocks
     blocks.extend(block.encode(edit state, edit reconstructed[start..end]))
     proof one_more_block(before, blocks, adpcm.silence, samples, number)
@@ -129,11 +128,7 @@ inline fn Call.play_in_groups(self, edit out: [i16]) fails BadCall {
   claim succeeds and every number in 0..@block_count() { has_block(out, @blocks, number) }
 
   if @block_count() < lanes.fewest_blocks {
-    for number in 0..@block_count() {
-      invariant every done in 0..number { has_block(out, @blocks, done) }
-
-      @play_alone(number, edit out)
-    }
+    for number in 0..@block_count() { @play_alone(number, edit out) }
 
     return
   }
@@ -141,11 +136,7 @@ inline fn Call.play_in_groups(self, edit out: [i16]) fails BadCall {
   // Full blocks wait for a group, but a rest is quicker alone.
   var group = [Member { number: 0, header: @header(0) }; group_size], size: Size = 0
   for number in 0..@block_count() {
-    invariant size < group_size
-    invariant every k in 0..size {
-      group[k].is_in(@blocks) and 496 * group[k].number + 496 <= out.size
-    }
-
+    // Each block so far has been played, or is waiting.
     invariant every done in 0..number {
       has_block(out, @blocks, done) or any k in 0..size { group[k].number == done }
     }
@@ -186,7 +177,6 @@ fn Call.play_alone(self, number: Size, edit out: [i16]) fails BadCall {
   header = @header(number)
   start = number * samples_per_block
   single.play(header, @page(number), edit out[start..start + header.count])
-  proof block_is_heard(@blocks, number, out)
 }
 
 // The plain version of `decode`. It's slower, and proved.

@@ -39,16 +39,6 @@ pub fn encode(sounds: [List<i16>], edit blocks: [u8]) {
   // What's left is each call's last part of a block, and the ends of the few longest.
   starts = starts_of(sounds)
   for k, samples in sounds {
-    invariant every j in 0..sounds.size {
-      has_reached(
-        blocks,
-        sounds,
-        j,
-        if j < k { blocks_for(sounds[j].size) } else { min(together, sounds[j].size / 496) },
-        states[j],
-      )
-    }
-
     for number in min(together, full_blocks(samples))..blocks_for(samples.size) {
       invariant has_reached(blocks, sounds, k, number, states[k])
       invariant every j in 0..sounds.size {
@@ -90,18 +80,10 @@ fn encode_together(
   var lanes = Lanes {}
   for number in 0..count {
     invariant every k in 0..sounds.size {
-      has_reached(blocks, sounds, k, min(number, sounds[k].size / 496), states[k])
-    }
-
-    invariant every k in 0..sounds.size {
       number > sounds[k].size / 496 or lanes.state(k) == states[k]
     }
 
-    spec idle = lanes
     for k, samples in sounds {
-      invariant lanes.latest == idle.latest
-        and lanes.earlier == idle.earlier
-        and lanes.step == idle.step
       invariant every j in 0..k {
         if number < sounds[j].size / 496 {
           lanes.samples[j] == part_of(sounds[j], number)
@@ -241,9 +223,7 @@ fn Lanes.unload(self, k: Size, edit state: State, edit page: [u8]) {
   }
 
   proof if @has_encoded(k, state) and is_best(@predictor[k], @samples[k]) {
-    prove encodes(page, state, @samples[k]) by { unfold encodes(page, state, @samples[k]) }
     block.decoder_follows_encoder(page, state, @samples[k], 496)
-    unfold end_of(page)
   }
 
   state = State { latest: i16(@latest[k]), earlier: i16(@earlier[k]), step: @step[k] }
@@ -261,12 +241,6 @@ simd fn Lanes.encode(edit self) {
   spec was = self
   var latest = copy @latest, earlier = copy @earlier, step = copy @step
   for word in 0..words_per_block {
-    invariant every k in 0..32 {
-      if was.has_weights(k) {
-        state_in(latest, earlier, step, k) == was.state_at(k, 8 * word)
-      }
-    }
-
     invariant every done in 0..word {
       every k in 0..32 {
         if was.has_weights(k) { was.is_word(k, done, @words[done][k], 8) }
@@ -369,9 +343,7 @@ inline fn Lanes.encode_row(
 inline fn nearest_code(difference: i32, step: Step) -> i32 {
   require -(1 << 18) <= difference <= 1 << 18
 
-  claim result == ((8 * Int(difference) + 4).floor_div(adpcm.steps[step]) + 8).clamp(0, 15) by {
-    cases step
-  }
+  claim result == ((8 * Int(difference) + 4).floor_div(adpcm.steps[step]) + 8).clamp(0, 15)
 
   shifted = (8 * difference + 4) >> Int(step >> 3)
   (((shifted + 8 * (8 | (step & 7))) * reciprocals[step & 7]) >> 12).clamp(0, 15)

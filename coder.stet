@@ -47,12 +47,7 @@ pub simd fn encode(edit state: State, edit samples: [i16]) -> [u8; block_size] {
 
   var page = [u8(0); block_size]
   header.write(edit page)
-  for i in 0..samples_per_block / 2 {
-    invariant has_possible_header(page) and header.is_header_of(page)
-    invariant every done in 0..2 * i { code_at(page, done) == codes[done] }
-
-    page[header_size + i] = codes[2 * i] + 16 * codes[2 * i + 1]
-  }
+  for i in 0..samples_per_block / 2 { page[header_size + i] = codes[2 * i] + 16 * codes[2 * i + 1] }
 
   proof block.decoder_follows_encoder(page, header.start, old samples, samples.size)
   prove every other: [u8; 256] {
@@ -70,11 +65,7 @@ inline fn is_all_zero(samples: [i16]) -> Bool {
   }
 
   var any: i16 = 0
-  for at, sample in samples {
-    invariant every done in 0..at { any != 0 or samples[done] == 0 }
-
-    any |= sample
-  }
+  for sample in samples { any |= sample }
 
   any == 0
 }
@@ -154,7 +145,6 @@ inline fn encode_run(
     prove code == now.code_for(predictor, samples[at])
     proof tables_follow_the_key(index, now.step, code)
     prove _job.state_at(at + 1) == now.after(predictor, code)
-    prove heard == _job.state_at(at + 1).latest
     (codes[at], samples[at]) = (u8(code), i16(heard))
 
     known = predictor.earlier * latest + predictor.latest * prediction
@@ -212,17 +202,10 @@ fn make_tables() -> Tables {
   }
 
   for key in 0..key_count {
-    invariant every done in 0..key { made.has_key(done) }
-
     next = (key / 16 + moves[key % 16]).clamp(0, step_count - 1)
     made.next_scales[key] = made.scales[next]
     made.next_first_keys[key] = u16(16 * next)
     for index, predictor in predictors {
-      invariant every done in 0..key { made.has_key(done) }
-      invariant every other in 0..index {
-        made.pulls[other][key] == predictors[other].latest * corrections[key]
-      }
-
       made.pulls[index][key] = i32(predictor.latest * corrections[key])
     }
   }

@@ -58,14 +58,7 @@ pub simd fn best_predictor(samples: [i16]) -> PredictorIndex {
 
     if next >= best { break }
     best = min(best, rank_of(next % 16, samples))
-    spec before = floors
     for k in 0..predictor_count {
-      invariant every i in 0..16 {
-        floors[i] == if i < k and i == next % 16 { tried } else { before[i] }
-      }
-
-      invariant floors.count(floor => floor == tried) >= _pass + if k > next % 16 { 1 } else { 0 }
-
       floors[k] = if floors[k] == next { tried } else { floors[k] }
     }
   }
@@ -108,7 +101,6 @@ inline fn rank_of(index: PredictorIndex, samples: [i16]) -> Rank {
     for k in 0..lanes {
       invariant errors.sum() == error_of(index, samples, 2 + covered(row, k))
 
-      proof two_more_misses(index, samples, start_of(row) + 2 * k)
       errors[k] += misses[0][k] + misses[1][k]
     }
   }
@@ -128,8 +120,6 @@ inline fn least_possible_ranks(samples: [i16]) -> [Rank; predictor_count] {
   now = signed_sum(samples, 2)
   var ranks = [u32(0); predictor_count]
   for index, predictor in predictors {
-    invariant every done in 0..index { is_floor(ranks[done], done, samples) }
-
     proof signed_misses_are_less(index, samples, 494)
     miss = now - ((predictor.latest * latest + predictor.earlier * earlier) >> weight_bits)
 
@@ -161,7 +151,6 @@ inline fn signed_sum(samples: [i16], which: Size) -> Int {
     for k in 0..lanes {
       invariant sums.sum() == signed_total(samples, which, covered(row, k))
 
-      proof two_more_terms(samples, which, at + 2 * k)
       sums[k] += i32(signs[2 * k]) * i32(samples[at + which + 2 * k])
         + i32(signs[2 * k + 1]) * i32(samples[at + which + 2 * k + 1])
     }

@@ -58,26 +58,11 @@ pub inline fn of(first_step: StepIndex, block: [u8]) -> Keys {
   for round in 0..6 {
     invariant every k in 0..words { runs.covers(block, k, 1 << round) }
 
-    spec before = runs
     runs.join(1 << round)
-    prove every k in 0..words { runs.covers(block, k, 2 * (1 << round)) } by {
-      joined_runs_cover(block, before, runs, k, 1 << round)
-    }
   }
 
-  starts = shifted(runs.low, 1)
-  prove every k in header_words..words { starts[k] == step_at(block, k, 0) } by {
-    prove runs.covers(block, k - 1, 64)
-  }
-
-  keys = keys_from(starts, codes)
-  prove every i in 0..496 {
-    keys[i % 8][2 + i / 8] == 16 * state_at(block, i).step + code_at(block, i)
-  } by {
-    word_is_a_run(block, codes, 2 + i / 8, i % 8)
-  }
-
-  keys
+  // Every run now reaches back to the header, so it ends at `low`, where the next word starts.
+  keys_from(shifted(runs.low, 1), codes)
 }
 
 inline fn codes_of(block: [u8]) -> Codes {
@@ -119,18 +104,6 @@ inline fn Runs.of_words(first_step: StepIndex, codes: Codes) -> Runs {
     }
 
     for k in 0..words {
-      invariant every done in 0..k {
-        total[done] == total_of(codes, done, j + 1)
-          and low[done] == moved(0, codes, done, j + 1)
-          and high[done] == moved(103, codes, done, j + 1)
-      }
-
-      invariant every left in k..words {
-        total[left] == total_of(codes, left, j)
-          and low[left] == moved(0, codes, left, j)
-          and high[left] == moved(103, codes, left, j)
-      }
-
       move = moves[codes[j][k]]
       total[k] = total[k].saturating_add(move)
       low[k] = (low[k] + move).clamp(0, last_step)
@@ -178,11 +151,6 @@ inline fn keys_from(starts: [Step; words], codes: Codes) -> Keys {
   var step = starts, keys: Keys = [[0; words]; codes_per_word]
   for j in 0..codes_per_word {
     invariant every k in 0..words { step[k] == moved(starts[k], codes, k, j) }
-    invariant every done in 0..j {
-      every k in 0..words {
-        keys[done][k] == 16 * moved(starts[k], codes, k, done) + codes[done][k]
-      }
-    }
 
     for k in 0..words { keys[j][k] = (u16(step[k]) << 4) + u16(codes[j][k]) }
     for k in 0..words { step[k] = (step[k] + moves[codes[j][k]]).clamp(0, last_step) }

@@ -77,8 +77,6 @@ pub simd fn play(group: [Member], blocks: [u8], edit out: [i16]) {
       every i in targets[k]..targets[k] + 8 * pair { out[i] == heard_at(blocks, i) }
     }
 
-    invariant is_no_worse(out, old out, blocks)
-
     at = pair * samples_per_pair
     word = (header_size + at / 2) / 2
     if at == 0 or word % words_per_tile == 0 {
@@ -150,12 +148,6 @@ inline fn store(
   claim is_no_worse(out, old out, _blocks)
 
   for k in 0..group_size {
-    invariant every done in 0..k {
-      every i in targets[done] + at..targets[done] + at + 8 { out[i] == heard_at(_blocks, i) }
-    }
-
-    invariant is_no_worse(out, old out, _blocks)
-
     for j in 0..samples_per_pair { out[targets[k] + at + j] = samples[k][j] }
   }
 }
@@ -177,15 +169,6 @@ inline fn Lanes.advance(edit self, words: [u16; group_size], place: Size) {
     @step[k] = (@step[k] + wide_moves[code_on_top >> 12]).clamp(0, step_count - 1)
   }
 
-  prove every k in 0..32 {
-    (words[k] <<% (12 - 4 * place)) >> 12 == code_in(words[k], place)
-  }
-
-  prove every k in 0..32 {
-    65_536 * signs[k] + low_bits[k]
-      == adpcm.correction(code_in(words[k], place), adpcm.steps[old @step[k]])
-  }
-
   for k in 0..group_size {
     weighted = i32(@on_latest[k]) * i32(@latest[k]) + i32(@on_earlier[k]) * i32(@earlier[k])
     sample = (weighted >> weight_bits) + joined(signs[k], low_bits[k])
@@ -202,8 +185,6 @@ inline fn split_correction(code_on_top: u16, step: Step) -> (Sign, u16) {
   fraction = ((code_on_top <<% 1) & 0xe000) | 0x1000
   size = u16(8 | (step & 7)) << Int(step >> 3)
   prove size == adpcm.steps[step]
-  prove fraction == 4096 * (2 * ((code_on_top >> 12) % 8) + 1)
-  prove sign == if code_on_top >> 12 < 8 { -1 } else { 0 }
   (sign, u16((u32(fraction) * u32(size)) >> 16) -% (size & u16.wrap(sign)))
 }
 

@@ -35,6 +35,8 @@ pub fn chip_image(sample_rate: SampleRate, calls: [Encoded]) -> List<u8> fails T
 // for many sounds, and needs no memory for their reconstructed samples.
 pub fn encode_book(sample_rate: SampleRate, sounds: [List<i16>]) -> List<u8> fails TooLarge {
   claim succeeds == book.is_countable(book.sizes_of(sounds))
+  claim never panics
+  claim terminates
   claim if succeeds { book.is_image_of(result, sample_rate, sounds) }
 
   book.encode(sample_rate, sounds)

@@ -76,11 +76,6 @@ pub fn both_decoders_agree(blocks: [u8], sample_count: Size, buffer: [i16]) -> B
   var plain_refusal: BadCall? = none
   sound.decode(edit fast) catch bad { fast_refusal = bad }
   sound.decode_in_sequence(edit plain) catch bad { plain_refusal = bad }
-  prove every at in 0..sample_count { fast[at] == plain[at] } by {
-    prove fast_refusal is not none
-      or fast[496 * (at / 496)..min(496 * (at / 496) + 496, sample_count)]
-        == plain[496 * (at / 496)..min(496 * (at / 496) + 496, sample_count)]
-  }
 
   fast == plain and fast_refusal == plain_refusal
 }

@@ -33,7 +33,6 @@ pub fn encode(samples: [i16], edit blocks: [u8], edit heard: [i16]) {
   block_count = blocks.size / block_size
   if block_count < 2 * fewest_blocks {
     _ = encode_from(adpcm.silence, samples, edit blocks, edit heard)
-    proof stretch_is_an_encoding(blocks, heard, samples, adpcm.silence)
     return
   }
 
@@ -43,14 +42,12 @@ pub fn encode(samples: [i16], edit blocks: [u8], edit heard: [i16]) {
   var ends = [adpcm.silence; most_stretches]
   for k in 0..count { ends[k] = guess_after(samples.chunk_up_to(k, sample_count)) }
 
-  // The first round starts from the guesses, and the second from where the first one ended.
   spec cut = Cut { samples, length, count }
-  prove cut.fits(blocks, heard)
-  prove every k in 0..count { is_blank(cut.blocks(blocks, k)) } by {
-    blank_pieces(cut, blocks, heard, k)
-  }
 
+  // The first round starts from the guesses, and the second from where the first one ended.
   for _round in 0..2 {
+    // However bad its guess was, a stretch is a true encoding from that state, and its end is
+    // known.
     invariant every k in 0..count {
       if _round == 0 { is_blank(cut.blocks(blocks, k)) } else { cut.has(blocks, heard, k, ends[k]) }
     }
@@ -82,6 +79,8 @@ pub fn encode(samples: [i16], edit blocks: [u8], edit heard: [i16]) {
   // If a stretch never fell into step, its end has moved again. Going in order settles that.
   for k in 1..count {
     invariant every j in 0..count { cut.has(blocks, heard, j, ends[j]) }
+
+    // Those before this one start from their true states.
     invariant every j in 0..k {
       first_state(cut.blocks(blocks, j)) == if j == 0 { adpcm.silence } else { ends[j - 1] }
     }

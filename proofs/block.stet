@@ -17,11 +17,8 @@ pub proof fn only_one_block_encodes(a: [u8], b: [u8], start: State, samples: [i1
 
   claim a == b
 
-  prove a[2] == b[2]
   prove every at in 8..256 { a[at] == b[at] } by {
     prove code_at(a, 2 * (at - 8)) == code_at(b, 2 * (at - 8))
     prove code_at(a, 2 * (at - 8) + 1) == code_at(b, 2 * (at - 8) + 1)
   }
-
-  prove every at in 0..8 { a[at] == b[at] } by { cases at }
 }

@@ -51,30 +51,16 @@ proof fn chorus_is_added(before: [u8], blocks: [u8], sounds: [List<i16>], k: Int
 
   claim every number in 0..next { has_call(image, sounds, number) }
 
-  pages_are_in_order(lengths, 32 * k)
   pages_are_in_order(lengths, next)
   chorus_has_its_pages(sounds, k, own.size)
-  prove every number in 0..32 * k { has_call(image, sounds, number) } by {
-    prove first_page(lengths, number + 1) <= first_page(lengths, 32 * k)
-    prove image[256 * first_page(lengths, number)..256 * first_page(lengths, number + 1)]
-      == before[256 * first_page(lengths, number)..256 * first_page(lengths, number + 1)]
-  }
 
-  prove every number in 32 * k..next { has_call(image, sounds, number) } by {
-    j = number - 32 * k
-    prove 256 * first_page(lengths, number) == start + bytes_before(own, j)
-    prove 256 * first_page(lengths, number + 1) == start + bytes_before(own, j + 1) <= end
-    prove image[256 * first_page(lengths, number)..256 * first_page(lengths, number + 1)]
-      == blocks_of(blocks, own, j)
-  }
+  prove every number in 32 * k..next { has_call(image, sounds, number) }
 }
 
 proof fn laid_out_is_a_book(image: [u8], sample_rate: SampleRate, lengths: [Size]) {
   require is_laid_out(image, sample_rate, lengths)
 
   claim is_book(image)
-
-  pages_are_in_order(lengths, lengths.size)
 }
 
 proof fn only_one_directory(a: [u8], b: [u8], sample_rate: u32, lengths: [Size]) {
@@ -82,17 +68,8 @@ proof fn only_one_directory(a: [u8], b: [u8], sample_rate: u32, lengths: [Size])
 
   claim every at in 0..256 * directory_pages(lengths.size) { a[at] == b[at] }
 
-  prove every word in 0..3 + 2 * lengths.size {
-    a.load_le32(4 * word) == b.load_le32(4 * word)
-  } by {
-    if word >= 3 {
-      prove Entry.read(a, (word - 3) / 2) == Entry.read(b, (word - 3) / 2)
-    }
-  }
-
   prove every at in 0..12 + 8 * lengths.size { a[at] == b[at] } by {
     prove a.load_le32(4 * (at / 4)) == b.load_le32(4 * (at / 4))
-    cases at % 4
   }
 }
 
@@ -154,8 +131,6 @@ pub proof fn chip_holds_the_call(
   claim holds_call(image + spare, number, encoded)
 
   lengths = sizes_of(sounds)
-  pages_are_in_order(lengths, lengths.size)
-  prove every n in 0..sounds.size { Entry.read(image + spare, n) == Entry.read(image, n) }
   prove has_call(image, sounds, number)
   own = image[256 * first_page(lengths, number)..256 * first_page(lengths, number + 1)]
   call.only_one_encoding(own, encoded.blocks, adpcm.silence, sounds[number], own.size / 256)

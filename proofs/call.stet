@@ -6,12 +6,6 @@ proof fn block_is_heard(blocks: [u8], number: Int, out: [i16]) {
   require is_playable(blocks, number, out.size)
 
   claim has_block(out, blocks, number) == holds_block(blocks, number, out)
-
-  prove every at in 496 * number..min(496 * number + 496, out.size) {
-    heard_at(blocks, at) == sound_of(page_of(blocks, number))[at - 496 * number]
-  } by {
-    unfold heard_at(blocks, at)
-  }
 }
 
 pub proof fn one_more_block(before: [u8], blocks: [u8], start: State, samples: [i16], number: Int) {
@@ -24,8 +18,6 @@ pub proof fn one_more_block(before: [u8], blocks: [u8], start: State, samples: [
   )
 
   claim has_encoded(blocks, start, samples, number + 1)
-
-  prove every done in 0..number { page_of(blocks, done) == page_of(before, done) }
 }
 
 pub proof fn only_one_encoding(a: [u8], b: [u8], start: State, samples: [i16], count: Int) {
@@ -36,7 +28,6 @@ pub proof fn only_one_encoding(a: [u8], b: [u8], start: State, samples: [i16], c
   if count > 0 {
     only_one_encoding(a, b, start, samples, count - 1)
     last = count - 1
-    prove last == 0 or page_of(a, last - 1) == page_of(b, last - 1)
     block.only_one_block_encodes(
       page_of(a, last),
       page_of(b, last),
@@ -53,7 +44,6 @@ pub proof fn only_one_sound(blocks: [u8], a: [i16], b: [i16]) {
 
   prove every at in 0..a.size { a[at] == b[at] } by {
     prove holds_block(blocks, at / 496, a) and holds_block(blocks, at / 496, b)
-    prove part_of(a, at / 496)[at % 496] == part_of(b, at / 496)[at % 496]
   }
 }
 
@@ -68,12 +58,11 @@ pub proof fn restarting_changes_nothing(encoded: Encoded, at: Int) {
   claim played_through(encoded.blocks, at + 1).latest == encoded.reconstructed[at]
 
   prove holds_block(encoded.blocks, at / 496, encoded.reconstructed)
-  prove part_of(encoded.reconstructed, at / 496)[at % 496] == sound_of(page)[at % 496]
   if at > 0 {
     restarting_changes_nothing(encoded, at - 1)
     prove holds_block(encoded.blocks, (at - 1) / 496, encoded.reconstructed)
     unfold end_of(page_of(encoded.blocks, (at - 1) / 496))
   }
 
-  prove played_through(encoded.blocks, at) == state_at(page, at % 496) by { cases at % 496 == 0 }
+  prove played_through(encoded.blocks, at) == state_at(page, at % 496)
 }

@@ -96,8 +96,6 @@ proof fn word_has_the_code(page: [u8], word: Int, j: Int) {
   require page.size == 256, 0 <= word < 62, 0 <= j < 8
 
   claim code_at(page, 8 * word + j) == code_in(page.load_le32(8 + 4 * word), j)
-
-  cases j
 }
 
 // Whether a sound's first few blocks are written, and leave off in this state.
@@ -140,10 +138,7 @@ proof fn block_is_added(
     j == k or blocks_of(blocks, sounds, j) == blocks_of(before, sounds, j)
   }
 
-  sounds_are_in_order(sounds, sounds.size)
   sounds_are_in_order(sounds, k)
-  prove at + 256 <= bytes_before(sounds, k + 1) <= blocks.size
-  prove block.page_of(blocks_of(blocks, sounds, k), number) == blocks[at..at + 256]
   call.one_more_block(
     blocks_of(before, sounds, k),
     blocks_of(blocks, sounds, k),
@@ -151,14 +146,4 @@ proof fn block_is_added(
     sounds[k],
     number,
   )
-  prove every j in 0..k { blocks_of(blocks, sounds, j) == blocks_of(before, sounds, j) } by {
-    prove bytes_before(sounds, j + 1) <= at
-  }
-
-  prove every j in k + 1..sounds.size {
-    blocks_of(blocks, sounds, j) == blocks_of(before, sounds, j)
-  } by {
-    sounds_are_in_order(sounds, j)
-    prove bytes_before(sounds, k + 1) <= bytes_before(sounds, j)
-  }
 }

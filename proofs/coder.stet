@@ -61,6 +61,4 @@ proof fn tables_follow_the_key(index: PredictorIndex, step: adpcm.StepIndex, cod
   claim corrections[key] == adpcm.correction(code, steps[step])
   claim tables.pulls[index][key] == predictors[index].latest * corrections[key]
   claim tables.next_first_keys[key] == 16 * next and tables.next_scales[key] == tables.scales[next]
-
-  prove tables.has_key(key)
 }

@@ -30,24 +30,6 @@ spec fn signed_total(samples: [i16], which: Int, count: Int) -> Int {
   signed_total(samples, which, count - 1) + signed(samples[count - 1 + which], samples[count])
 }
 
-proof fn two_more_misses(index: PredictorIndex, samples: [i16], at: Int) {
-  require 0 <= at, at + 4 <= samples.size
-
-  claim error_of(index, samples, at + 4)
-    == error_of(index, samples, at + 2)
-      + miss_at(index, samples, at)
-      + miss_at(index, samples, at + 1)
-}
-
-proof fn two_more_terms(samples: [i16], which: Int, at: Int) {
-  require 0 <= which < 3, 0 <= at, at + 4 <= samples.size
-
-  claim signed_total(samples, which, at + 2)
-    == signed_total(samples, which, at)
-      + signed(samples[at + which], samples[at + 1])
-      + signed(samples[at + 1 + which], samples[at + 2])
-}
-
 // In 64ths, with 63 of them to spare for rounding each prediction.
 proof fn signed_misses_are_less(index: PredictorIndex, samples: [i16], count: Int) {
   require 0 <= count, count + 2 <= samples.size
@@ -59,8 +41,5 @@ proof fn signed_misses_are_less(index: PredictorIndex, samples: [i16], count: In
   claim (64 * signed_total(samples, 2, count) - weighted).abs()
     <= 64 * error_of(index, samples, count + 2) + 63 * count
 
-  if count > 0 {
-    signed_misses_are_less(index, samples, count - 1)
-    cases samples[count] > 0, samples[count] < 0
-  }
+  if count > 0 { signed_misses_are_less(index, samples, count - 1) }
 }

@@ -80,11 +80,3 @@ proof fn word_is_a_run(block: [u8], codes: Codes, k: Int, count: Int) {
 
   if count > 0 { word_is_a_run(block, codes, k, count - 1) }
 }
-
-proof fn joined_runs_cover(block: [u8], runs: Runs, joined: Runs, k: Int, length: Int) {
-  require block.size == 256, has_possible_header(block), 0 <= k < 64, length >= 1
-  require runs.covers(block, k, length), k < length or runs.covers(block, k - length, length)
-  require joined.is_join_of(runs, k, if k >= length { k - length } else { k })
-
-  claim joined.covers(block, k, 2 * length)
-}

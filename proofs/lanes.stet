@@ -59,11 +59,6 @@ proof fn tile_has_the_code(
 
   claim code_in(words[(4 + 2 * pair + j / 4) % 8][k], j % 4)
     == code_at(page_of(blocks, number), 8 * pair + j)
-
-  prove words[(4 + 2 * pair + j / 4) % 8][k]
-    == blocks.load_le16(256 * number + 8 + 4 * pair + 2 * (j / 4))
-
-  cases j
 }
 
 proof fn lane_moves_on(
@@ -81,6 +76,4 @@ proof fn lane_moves_on(
 
   claim after.is_at(k, blocks, number, played + 1)
   claim after.latest[k] == heard_at(blocks, 496 * number + played)
-
-  unfold heard_at(blocks, 496 * number + played)
 }

@@ -39,7 +39,6 @@ proof fn keys_give_the_sound(header: Header, page: [u8], all: Keys, out: [i16], 
     prove all[i % 8][2 + i / 8] == 16 * state_at(page, i).step + block.code_at(page, i)
     prove correction_at(all, i / 8, i % 8)
       == adpcm.correction(block.code_at(page, i), adpcm.steps[state_at(page, i).step])
-    prove state_at(page, count).latest == out[i]
   }
 }
 

@@ -53,12 +53,6 @@ spec fn Cut.has(self, blocks: [u8], heard: [i16], k: Int, end: State) -> Bool {
     and end == last_state(@blocks(blocks, k))
 }
 
-proof fn blank_pieces(cut: Cut, blocks: [u8], heard: [i16], k: Int) {
-  require is_blank(blocks)
-
-  claim is_blank(cut.blocks(blocks, k))
-}
-
 proof fn stretch_is_an_encoding(blocks: [u8], heard: [i16], samples: [i16], start: State) {
   require is_stretch(blocks, heard, samples), blocks.size == 0 or first_state(blocks) == start
 
@@ -73,12 +67,6 @@ proof fn two_stretches_join(blocks: [u8], heard: [i16], samples: [i16], first: I
 
   claim is_stretch(blocks, heard, samples)
   claim last_state(blocks) == last_state(blocks[256 * first..])
-
-  prove every n in 0..first {
-    page_of(blocks, n) == page_of(blocks[..256 * first], n)
-      and part_of(heard, n) == part_of(heard[..496 * first], n)
-      and part_of(samples, n) == part_of(samples[..496 * first], n)
-  }
 
   prove every n in first..blocks.size / 256 {
     page_of(blocks, n) == page_of(blocks[256 * first..], n - first)
@@ -103,11 +91,7 @@ proof fn first_stretches_join(cut: Cut, blocks: [u8], heard: [i16], ends: [State
   if count > 1 {
     first_stretches_join(cut, blocks, heard, ends, count - 1)
     first = (count - 1) * cut.length
-    prove 0 < first < blocks.size / 256 and size == first + cut.length
     prove joined[256 * first..] == cut.blocks(blocks, count - 1)
-    prove heard[..sample_count][496 * first..] == piece(heard, count - 1, 496 * cut.length)
-    prove cut.samples[..sample_count][496 * first..]
-      == piece(cut.samples, count - 1, 496 * cut.length)
     two_stretches_join(joined, heard[..sample_count], cut.samples[..sample_count], first)
   }
 }

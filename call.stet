@@ -6,8 +6,8 @@ must not panic
 
 import ./adpcm { State }
 import ./block {
-  BadBlock, Header, block_size, code_at, count_in, encodes, end_of, has_possible_header, heard_at,
-  start_of, state_at, page_of, samples_per_block, sound_of,
+  BadBlock, Header, block_size, code_at, count_in, encodes, end_of, has_possible_header, page_of,
+  samples_per_block, sound_of, start_of, state_at,
 }
 import ./lanes { Member, group_size, has_block, is_no_worse }
 import ./single
@@ -43,7 +43,7 @@ pub fn Encoded.of(samples: [i16]) -> Encoded {
   Encoded { blocks, reconstructed }
 }
 
-// The plain version of `of`. It's slower, and proved.
+// The plain version of `of`, which says what stretches.stet has to do.
 fn Encoded.in_sequence(samples: [i16]) -> Encoded {
   claim result.reconstructed.size == samples.size
   claim is_encoding(result.blocks, adpcm.silence, samples)
@@ -102,6 +102,9 @@ pub fn Call.decode_block(self, number: Size, edit out: [i16]) -> Size fails BadC
 }
 
 // Decodes the whole call into the start of `out`. If it fails, `out` is untouched.
+//
+// It doesn't claim `same as decode_in_sequence`, since every program that calls it would then have
+// to prove the `require`.
 pub fn Call.decode(self, edit out: [i16]) fails BadCall {
   require out.size >= @sample_count
 
@@ -121,6 +124,7 @@ pub fn Call.decode(self, edit out: [i16]) fails BadCall {
   }
 }
 
+// Decodes a call whose headers have all been checked, into exactly as many samples as it has.
 inline fn Call.play_in_groups(self, edit out: [i16]) fails BadCall {
   require out.size == @sample_count
   proved require @is_whole()
@@ -129,7 +133,6 @@ inline fn Call.play_in_groups(self, edit out: [i16]) fails BadCall {
 
   if @block_count() < lanes.fewest_blocks {
     for number in 0..@block_count() { @play_alone(number, edit out) }
-
     return
   }
 
@@ -179,7 +182,7 @@ fn Call.play_alone(self, number: Size, edit out: [i16]) fails BadCall {
   single.play(header, @page(number), edit out[start..start + header.count])
 }
 
-// The plain version of `decode`. It's slower, and proved.
+// The plain version of `decode`. It's slower, and proved.stet shows that the two agree.
 pub fn Call.decode_in_sequence(self, edit out: [i16]) fails BadCall {
   require out.size >= @sample_count
 
@@ -278,6 +281,7 @@ pub spec fn holds_block(blocks: [u8], number: Int, samples: [i16]) -> Bool {
       == samples[496 * number..min(496 * number + 496, samples.size)]
 }
 
+// Whether every block does.
 pub spec fn holds_sound(blocks: [u8], samples: [i16]) -> Bool {
   every number in 0..(samples.size + 495) / 496 { holds_block(blocks, number, samples) }
 }

@@ -13,8 +13,8 @@ import ./adpcm {
   weight_bits,
 }
 import ./block {
-  Header, block_size, chosen_code, code_at, encoder_at, encodes, end_of, has_possible_header,
-  header_size, samples_per_block, sound_of,
+  Header, block_size, chosen_code, encoder_at, encodes, end_of, header_size, samples_per_block,
+  sound_of,
 }
 import ./fit
 import ./keys { corrections, key_count }
@@ -41,15 +41,16 @@ pub simd fn encode(edit state: State, edit samples: [i16]) -> [u8; block_size] {
     encode_samples(header.predictor, edit state, edit samples, edit codes)
   }
 
-  prove Job { start: header.start, index: header.predictor, sound: old samples }.is_at(
-    samples.size, state, samples, codes,
-  )
+  spec job = Job { start: header.start, index: header.predictor, sound: old samples }
+  prove job.is_at(samples.size, state, samples, codes)
 
   var page = [u8(0); block_size]
   header.write(edit page)
   for i in 0..samples_per_block / 2 { page[header_size + i] = codes[2 * i] + 16 * codes[2 * i + 1] }
 
   proof block.decoder_follows_encoder(page, header.start, old samples, samples.size)
+
+  // No other block fits the model, so this is the one that the plain encoder writes.
   prove every other: [u8; 256] {
     if encodes(other, old state, old samples) { other == page }
   } by {
@@ -66,7 +67,6 @@ inline fn is_all_zero(samples: [i16]) -> Bool {
 
   var any: i16 = 0
   for sample in samples { any |= sample }
-
   any == 0
 }
 

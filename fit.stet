@@ -46,6 +46,7 @@ pub simd fn best_predictor(samples: [i16]) -> PredictorIndex {
       if floors[k] == tried { best <= rank(k, samples) } else { is_floor(floors[k], k, samples) }
     }
 
+    // Each pass tries another predictor, so if the loop runs out, all have been tried.
     invariant floors.count(floor => floor == tried) >= _pass
 
     var next = tried

@@ -128,7 +128,7 @@ inline fn tile_of(blocks: [u8], sources: Places, tile: Size) -> Tile {
   transposed(by_block, 0)
 }
 
-// Writes eight samples of each lane's block.
+// Writes eight samples of each lane's block. Spare lanes write the last block's samples again.
 inline fn store(
   samples: [[i16; samples_per_pair]; group_size],
   targets: Places,

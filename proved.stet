@@ -1,4 +1,4 @@
-// Rules that take several calls to state. Each function makes those calls, and has to return
+// Rules that take several calls to state. Each function makes those calls, and most have to return
 // true for every input.
 
 must not panic
@@ -152,14 +152,15 @@ pub fn a_cut_book_is_called_truncated(image: [u8], size: Size, number: Int) -> B
 }
 
 // Any two hundred calls, of five million to a billion samples in all, are accepted and take under
-// 26.5% of their size.
-pub proof fn two_hundred_calls_fit(sample_rate: SampleRate, sounds: [List<i16>]) {
-  spec lengths = book.sizes_of(sounds)
+// 26.5% of their size. This returns the size of their image.
+pub fn two_hundred_calls_fit(sample_rate: SampleRate, sounds: [List<i16>]) -> Size {
+  spec total = book.sizes_of(sounds).sum()
 
-  require sounds.size == 200, 5_000_000 <= lengths.sum() <= 1_000_000_000
+  require sounds.size == 200
 
-  claim 1000 * encode_book(sample_rate, sounds).size < 265 * 2 * lengths.sum()
+  claim if 5_000_000 <= total <= 1_000_000_000 { succeeds and 1000 * result < 265 * 2 * total }
 
-  book.pages_hold_the_samples(lengths, 200)
-  book.pages_are_in_order(lengths, 200)
+  proof book.pages_hold_the_samples(book.sizes_of(sounds), 200)
+  proof book.pages_are_in_order(book.sizes_of(sounds), 200)
+  encode_book(sample_rate, sounds).size
 }

@@ -15,7 +15,7 @@ import ./block {
   Header, block_size, encodes, end_of, has_possible_header, page_of, samples_per_block, sound_of,
   start_of,
 }
-import ./call { has_encoded, holds_block, holds_sound, is_encoding, part_of, state_after }
+import ./call { holds_sound, is_encoding, part_of, state_after }
 import ./coder
 
 // More stretches than this, or shorter ones, spend more in being redone than they save.
@@ -108,6 +108,7 @@ fn encode_from(start: State, samples: [i16], edit blocks: [u8], edit heard: [i16
   require heard.size == samples.size
   require blocks.size == samples.size.ceil_div(samples_per_block) * block_size
 
+  // That's only sound if the blocks are blank, or are all there from an earlier try.
   spec was_stretch = is_stretch(old blocks, old heard, samples)
 
   claim if is_blank(old blocks) or was_stretch {
@@ -151,6 +152,6 @@ fn starts_in(page: [u8], state: State) -> Bool {
   header.start == state
 }
 
-pub spec fn is_blank(blocks: [u8]) -> Bool {
+spec fn is_blank(blocks: [u8]) -> Bool {
   every byte in blocks { byte == 0 }
 }

@@ -32,6 +32,7 @@ proof fn chorus_has_its_pages(sounds: [List<i16>], k: Int, count: Int) {
   if count > 0 { chorus_has_its_pages(sounds, k, count - 1) }
 }
 
+// Filling in one chorus's part of the image gives its calls, and keeps those before them.
 proof fn chorus_is_added(before: [u8], blocks: [u8], sounds: [List<i16>], k: Int) {
   require 0 <= 32 * k < sounds.size
 
@@ -113,6 +114,7 @@ pub proof fn only_one_image(a: [u8], b: [u8], sample_rate: u32, sounds: [List<i1
   first_calls_are_the_same(a, b, sample_rate, sounds, sounds.size)
 }
 
+// Spare bytes after an image change neither its directory nor its calls.
 pub proof fn chip_holds_the_call(
   image: [u8],
   spare: [u8],
@@ -136,6 +138,7 @@ pub proof fn chip_holds_the_call(
   call.only_one_encoding(own, encoded.blocks, adpcm.silence, sounds[number], own.size / 256)
 }
 
+// Each call wastes less than a block.
 pub proof fn pages_hold_the_samples(lengths: [Size], count: Int) {
   require 0 <= count <= lengths.size
 

@@ -57,7 +57,8 @@ pub fn image_of(sample_rate: SampleRate, calls: [Encoded]) -> List<u8> fails Too
 
   claim if succeeds { is_laid_out(result, sample_rate, lengths_of(calls)) }
 
-  lengths = lengths_of(calls)
+  lengths: List<Size> = calls.map(encoded => encoded.reconstructed.size)
+  prove lengths == lengths_of(calls)
   var image = directory_of(sample_rate, lengths)
   for at, encoded in calls {
     invariant image.size == first_page(lengths, at) * block_size
@@ -76,7 +77,8 @@ pub fn encode(sample_rate: SampleRate, sounds: [List<i16>]) -> List<u8> fails To
   claim if succeeds { is_book(result) and is_image_of(result, sample_rate, sounds) }
   claim same as encode_one_by_one
 
-  lengths = sizes_of(sounds)
+  lengths: List<Size> = sounds.map(samples => samples.size)
+  prove lengths == sizes_of(sounds)
   var image = directory_of(sample_rate, lengths)
   var bounds: List<Int> = [image.size]
   for k in 0..sounds.size.ceil_div(most_calls) {
@@ -132,12 +134,6 @@ fn encode_one_by_one(sample_rate: SampleRate, sounds: [List<i16>]) -> List<u8> f
   image_of(sample_rate, calls)
 }
 
-pub fn sizes_of(sounds: [List<i16>]) -> List<Size> { sounds.map(samples => samples.size) }
-
-pub fn lengths_of(calls: [Encoded]) -> List<Size> {
-  calls.map(encoded => encoded.reconstructed.size)
-}
-
 // Returns a book's directory, in a list that has room for exactly its calls too.
 fn directory_of(sample_rate: SampleRate, lengths: [Size]) -> List<u8> fails TooLarge {
   claim succeeds == is_countable(lengths)
@@ -152,6 +148,9 @@ fn directory_of(sample_rate: SampleRate, lengths: [Size]) -> List<u8> fails TooL
   var page = directory_pages(lengths.size)
   for at, length in lengths {
     invariant image.size == entry_at(at) and page == first_page(lengths, at)
+
+    // Adding an entry disturbs nothing before it.
+    invariant has_preamble(image, sample_rate, lengths.size) and lists_calls(image, lengths, at)
 
     image.put_le32(u32.of(page) else fail TooLarge {})
     image.put_le32(u32.of(length) else fail TooLarge {})
@@ -227,54 +226,86 @@ fn Entry.end(self) -> Int { @start() + blocks_for(@sample_count) * block_size }
 fn entry_at(number: Size) -> Int { directory_start + number * entry_size }
 fn directory_pages(call_count: Size) -> Int { entry_at(call_count).ceil_div(block_size) }
 
-// The rest of this file says what an image means, for the claims.
+// The rest of this file says what an image means, for the claims. It calls none of the code above,
+// so the two check each other. A program that imports the package couldn't prove these claims if it
+// did, since it can't assume that our code returns.
 
 spec fn is_book(image: [u8]) -> Bool {
-  if image.size < 12 or not image.starts_with("MOO1") or image.load_le32(4) == 0 { return false }
-  count = image.load_le32(8)
-  directory_pages(count) * 256 <= image.size
+  if image.size < 12 or image[..4] != "MOO1" or number_at(image, 4) == 0 { return false }
+  count = number_at(image, 8)
+  pages_to_list(count) * 256 <= image.size
     and every number in 0..count { is_in_place(image, number) }
 }
 
 // Whether a reason fits the first thing that's wrong with an image, reading from its start.
 spec fn is_first_fault(image: [u8], reason: BadBook) -> Bool {
   if image.size < 12 { return reason is :truncated }
-  if not image.starts_with("MOO1") { return reason is :not_a_book }
-  if image.load_le32(4) == 0 { return reason is :impossible_directory }
-  count = image.load_le32(8)
-  if directory_pages(count) * 256 > image.size { return reason is :truncated }
+  if image[..4] != "MOO1" { return reason is :not_a_book }
+  if number_at(image, 4) == 0 { return reason is :impossible_directory }
+  count = number_at(image, 8)
+  if pages_to_list(count) * 256 > image.size { return reason is :truncated }
   any number in 0..count {
-    is_misplaced = Entry.read(image, number).start() != due_at(image, number)
+    is_misplaced = start_at(image, number) != due_at(image, number)
     (every before in 0..number { is_in_place(image, before) })
       and not is_in_place(image, number)
       and if is_misplaced { reason is :impossible_directory } else { reason is :truncated }
   }
 }
 
-spec fn is_in_place(image: [u8], number: Size) -> Bool {
-  require 20 + 8 * number <= image.size
+spec fn is_in_place(image: [u8], number: Int) -> Bool {
+  require 0 <= number, 20 + 8 * number <= image.size
 
-  entry = Entry.read(image, number)
-  entry.start() == due_at(image, number) and entry.end() <= image.size
+  start_at(image, number) == due_at(image, number) and end_at(image, number) <= image.size
 }
 
 // Where a call has to start, which is at the end of the directory or of the call before it.
-spec fn due_at(image: [u8], number: Size) -> Int {
-  require 12 + 8 * number <= image.size
+spec fn due_at(image: [u8], number: Int) -> Int {
+  require 0 <= number, 12 + 8 * number <= image.size
 
-  if number == 0 {
-    directory_pages(image.load_le32(8)) * 256
-  } else {
-    Entry.read(image, number - 1).end()
-  }
+  if number == 0 { pages_to_list(number_at(image, 8)) * 256 } else { end_at(image, number - 1) }
 }
+
+spec fn number_at(image: [u8], at: Int) -> Int {
+  require 0 <= at, at + 4 <= image.size
+
+  Int(image[at])
+    + 0x100 * Int(image[at + 1])
+    + 0x1_0000 * Int(image[at + 2])
+    + 0x100_0000 * Int(image[at + 3])
+}
+
+// What the directory says of a call: where it starts, how many samples it has, and where it ends.
+spec fn start_at(image: [u8], number: Int) -> Int {
+  require 0 <= number, 20 + 8 * number <= image.size
+
+  256 * number_at(image, 12 + 8 * number)
+}
+
+spec fn length_at(image: [u8], number: Int) -> Int {
+  require 0 <= number, 20 + 8 * number <= image.size
+
+  number_at(image, 16 + 8 * number)
+}
+
+spec fn end_at(image: [u8], number: Int) -> Int {
+  require 0 <= number, 20 + 8 * number <= image.size
+
+  start_at(image, number) + 256 * ((length_at(image, number) + 495) / 496)
+}
+
+spec fn pages_to_list(call_count: Int) -> Int { (12 + 8 * call_count + 255) / 256 }
 
 spec fn holds_call(image: [u8], number: Size, encoded: Encoded) -> Bool {
   if 20 + 8 * number > image.size { return false }
-  entry = Entry.read(image, number)
-  entry.sample_count == encoded.reconstructed.size
-    and entry.end() <= image.size
-    and image[entry.start()..entry.end()] == encoded.blocks
+  length_at(image, number) == encoded.reconstructed.size
+    and end_at(image, number) <= image.size
+    and image[start_at(image, number)..end_at(image, number)] == encoded.blocks
+}
+
+pub spec fn sizes_of(sounds: [List<i16>]) -> [Int] { sounds.map(samples => samples.size) }
+
+pub spec fn lengths_of(calls: [Encoded]) -> [Int] {
+  calls.map(encoded => encoded.reconstructed.size)
 }
 
 // Whether this is the image for some sounds. That decides every byte of it.
@@ -294,13 +325,13 @@ spec fn has_call(image: [u8], sounds: [List<i16>], number: Int) -> Bool {
 }
 
 // Whether an image has the directory for calls of these lengths, and just enough room for them.
-spec fn is_laid_out(image: [u8], sample_rate: u32, lengths: [Size]) -> Bool {
+spec fn is_laid_out(image: [u8], sample_rate: u32, lengths: [Int]) -> Bool {
   has_directory(image, sample_rate, lengths)
     and image.size == 256 * first_page(lengths, lengths.size)
 }
 
-spec fn has_directory(image: [u8], sample_rate: u32, lengths: [Size]) -> Bool {
-  end = 256 * directory_pages(lengths.size)
+spec fn has_directory(image: [u8], sample_rate: u32, lengths: [Int]) -> Bool {
+  end = 256 * pages_to_list(lengths.size)
   end <= image.size
     and has_preamble(image, sample_rate, lengths.size)
     and lists_calls(image, lengths, lengths.size)
@@ -309,30 +340,30 @@ spec fn has_directory(image: [u8], sample_rate: u32, lengths: [Size]) -> Bool {
 
 spec fn has_preamble(image: [u8], sample_rate: u32, count: Int) -> Bool {
   image.size >= 12
-    and image.starts_with("MOO1")
-    and image.load_le32(4) == sample_rate
-    and image.load_le32(8) == count
+    and image[..4] == "MOO1"
+    and number_at(image, 4) == sample_rate
+    and number_at(image, 8) == count
 }
 
 // Whether the directory's first few entries are right, for calls with these numbers of samples.
-spec fn lists_calls(image: [u8], lengths: [Size], count: Size) -> Bool {
+spec fn lists_calls(image: [u8], lengths: [Int], count: Int) -> Bool {
   count <= lengths.size and 12 + 8 * count <= image.size and every number in 0..count {
-    Entry.read(image, number).page == first_page(lengths, number)
-      and Entry.read(image, number).sample_count == lengths[number]
+    start_at(image, number) == 256 * first_page(lengths, number)
+      and length_at(image, number) == lengths[number]
   }
 }
 
-pub spec fn is_countable(lengths: [Size]) -> Bool {
+pub spec fn is_countable(lengths: [Int]) -> Bool {
   lengths.size < 1 << 32 and every number in 0..lengths.size {
     first_page(lengths, number) < 1 << 32 and lengths[number] < 1 << 32
   }
 }
 
-spec fn first_page(lengths: [Size], number: Int) -> Int {
+spec fn first_page(lengths: [Int], number: Int) -> Int {
   require 0 <= number <= lengths.size
 
-  claim result >= directory_pages(lengths.size)
+  claim result >= pages_to_list(lengths.size)
 
-  if number == 0 { return directory_pages(lengths.size) }
-  first_page(lengths, number - 1) + blocks_for(lengths[number - 1])
+  if number == 0 { return pages_to_list(lengths.size) }
+  first_page(lengths, number - 1) + (max(lengths[number - 1], 0) + 495) / 496
 }

@@ -2,7 +2,7 @@
 
 part of book
 
-pub proof fn pages_are_in_order(lengths: [Size], count: Int) {
+pub proof fn pages_are_in_order(lengths: [Int], count: Int) {
   require 0 <= count <= lengths.size
 
   claim every number in 0..=count { first_page(lengths, number) <= first_page(lengths, count) }
@@ -58,19 +58,19 @@ proof fn chorus_is_added(before: [u8], blocks: [u8], sounds: [List<i16>], k: Int
   prove every number in 32 * k..next { has_call(image, sounds, number) }
 }
 
-proof fn laid_out_is_a_book(image: [u8], sample_rate: SampleRate, lengths: [Size]) {
+proof fn laid_out_is_a_book(image: [u8], sample_rate: SampleRate, lengths: [Int]) {
   require is_laid_out(image, sample_rate, lengths)
 
   claim is_book(image)
 }
 
-proof fn only_one_directory(a: [u8], b: [u8], sample_rate: u32, lengths: [Size]) {
+proof fn only_one_directory(a: [u8], b: [u8], sample_rate: u32, lengths: [Int]) {
   require has_directory(a, sample_rate, lengths), has_directory(b, sample_rate, lengths)
 
-  claim every at in 0..256 * directory_pages(lengths.size) { a[at] == b[at] }
+  claim every at in 0..256 * pages_to_list(lengths.size) { a[at] == b[at] }
 
   prove every at in 0..12 + 8 * lengths.size { a[at] == b[at] } by {
-    prove a.load_le32(4 * (at / 4)) == b.load_le32(4 * (at / 4))
+    prove number_at(a, 4 * (at / 4)) == number_at(b, 4 * (at / 4))
   }
 }
 
@@ -139,10 +139,10 @@ pub proof fn chip_holds_the_call(
 }
 
 // Each call wastes less than a block.
-pub proof fn pages_hold_the_samples(lengths: [Size], count: Int) {
-  require 0 <= count <= lengths.size
+pub proof fn pages_hold_the_samples(lengths: [Int], count: Int) {
+  require 0 <= count <= lengths.size, every length in lengths { length >= 0 }
 
-  claim 496 * (first_page(lengths, count) - directory_pages(lengths.size))
+  claim 496 * (first_page(lengths, count) - pages_to_list(lengths.size))
     <= lengths[..count].sum() + 495 * count
 
   if count > 0 { pages_hold_the_samples(lengths, count - 1) }

@@ -1,0 +1,33 @@
+#!/bin/sh
+# A program that imports the package has to prove some of its claims again, by stricter rules than
+# the package's own proof has. This checks that it can. Run it from the project's top.
+set -e
+
+package=$PWD
+folder=$(mktemp -d)
+trap 'rm -rf "$folder"' EXIT
+
+stet new "$folder/reader" tool empty
+cd "$folder/reader"
+stet add "$package" books/picturebook
+rm -f src/main.tests
+cat > src/main.stet <<'END'
+import books/picturebook { Book, samples_per_block }
+
+fn main() {
+  sound = List.filled(Random.below(5000), i16(7))
+  image = picturebook.encode_book(22_050, [sound])
+  _ = picturebook.chip_image(22_050, [picturebook.encode(sound)])
+  call = Book.open(image).call(0) else return
+
+  // Nothing here proves that the buffers are long enough, and a caller shouldn't have to.
+  var out = List.filled(Random.below(5000), i16(0)), buffer = [i16(0); samples_per_block]
+  call.decode(edit out)
+  call.decode_in_sequence(edit out)
+  _ = call.decode_block(Random.below(3), edit out)
+  _ = picturebook.decode_block(image, edit buffer)
+}
+END
+
+stet prove --fresh
+stet prove deps

@@ -33,7 +33,7 @@ fn main() {
 | `call.decode_block(number, edit out)` | Decodes any one block, and returns how many samples it had. `number` must be below `block_count()`, and `out` must have room for `samples_per_block`. |
 | `decode_block(bytes, edit out)` | Does the same for a lone block, such as a page that you've read from the chip. |
 | `call.decode(edit out)` | Decodes the whole call, up to thirty-two blocks at a time. `out` must have room for its `sample_count`, so check that first if your buffer has a fixed size. |
-| `call.decode_in_sequence(edit out)` | Does the same a block at a time, which is slower, but proved. |
+| `call.decode_in_sequence(edit out)` | Does the same a block at a time, which is slower. |
 
 A block that's cut short or has an impossible header is refused, and the call's other blocks can still be played. There's no checksum, so other damage can spoil the sound of the block that it's in.
 
@@ -79,13 +79,24 @@ bench/book.stet makes the demo's image and presses every button ten times, half 
     stet build bench/unusual.stet -o tmp/unusual && tmp/unusual   # tiny, noisy and clipped sounds
 
 ## What's proved
-- Each block that the plain encoder writes stands for exactly the samples that it reconstructed, and `decode_in_sequence` plays what each block stands for, which depends on that block's bytes alone. `encode`, `encode_book`, `decode` and `decode_block` are the fast versions, so for them this is only tested.
-- A lone block is refused exactly when it's cut short or its header is impossible. In a call, it's also refused if its count doesn't fit its place, and a whole call is refused exactly when one of its blocks is. A refusal writes nothing.
-- An image from `chip_image` always opens, and each number finds the call that was stored under it.
-- Opening a book, finding a call and decoding allocate nothing.
-- No samples or bytes can make the package index out of range, overflow or panic, short of running out of memory. What the first table says that a caller must do is checked on each call, and panics if it's not done.
+These hold for every input, of the calls in the first table. The rules that take several calls to state are in proved.stet, and the longer arguments are in proofs/.
+
+- **What's played is what was reconstructed.** That holds for `decode`, `decode_in_sequence` and both `decode_block`s, and none of them writes past the last sample.
+- **A block sounds the same alone as in sequence,** even in a call that no encoder wrote, since its samples depend on its own bytes alone. In an encoded call, each header also carries on from the block before, so a decoder that never restarted would give the same samples.
+- **Each button plays its own sound.** An image from `encode_book` opens, whatever follows it on the chip, and each number finds the call that `encode` makes of that sound. One from `chip_image` opens too, and each number finds the call that was stored under it. Any other number finds none.
+- **The same sounds give the same bytes.** `encode` gives the plain encoder's blocks, with the predictor that misses by the least, and `encode_book` gives `chip_image`'s image. They refuse a book exactly when its directory can't count it.
+- **A bad block is refused, and nothing is written.** A lone block is refused exactly when it's cut short or its header is impossible. In a call, it's also refused if its count doesn't fit its place, and a whole call is refused exactly when one of its blocks is. A `BadCall` names the block that was asked for, or a whole call's first bad one. The reason is `truncated` exactly when that block isn't all there.
+- **A bad image is refused,** with the `BadBook` for the first thing that's wrong with it. A good image that's cut short either plays as before or is called `truncated`.
+- **The book fits.** Any two hundred calls, of five million to a billion samples in all, take under 26.5% of their size.
+- **Opening a book, finding a call and decoding allocate nothing, and always end.**
+- **No samples or bytes can make the package index out of range, overflow or panic,** short of running out of memory. What the first table says that a caller must do is checked on each call, and panics if it's not done.
+
+The proofs stop at the source. They take it that the compiler's vector code does what the loops say, and that a parallel loop gives a plain loop's result. The claims also share some definitions with the code: the tables and the arithmetic of one sample in adpcm.stet, and where a code sits in its byte. So every version is proved to agree with those, but not that they're the format described here.
+
+A program that imports the package proves some of this again, so its first `stet prove` takes about a minute. slow/importer.sh checks that it passes. The gate doesn't run that, so run it after you change a claim.
 
 ## What's only tested
-- That each fast version gives the plain one's answers. So it's only tested that `decode` and `decode_block` play exactly what `encode` reconstructed, that `decode_block` matches the same block in sequence, and that `encode_book` gives `chip_image`'s bytes. They're compared on generated sounds and blocks, and `decode` also with a slow model of the format. On the whole book, the image is checked against the CRC of the plain encoder's, and both decoders against what was reconstructed.
-- That the reconstruction sounds like the original, and that the two hundred calls take under 26.5% of their size. Nobody has listened to the animals yet: they were checked by their spectrograms.
-- The demo, which is outside the proofs.
+- That those shared definitions follow the format. The decoders are compared with a slow model that shares nothing with them, there are samples and blocks worked by hand, and the whole book's CRC is fixed.
+- That real builds keep the rules. The scripts in test/ encode and play the whole book on this machine's cores and vectors, and again on one to three cores without AVX-512.
+- That the reconstruction sounds like the original, and that silence is stored exactly. Nobody has listened to the animals yet: they were checked by their spectrograms.
+- The demo, which is outside the proofs, and that its calls have about ten million samples.

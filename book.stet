@@ -58,7 +58,6 @@ pub fn image_of(sample_rate: SampleRate, calls: [Encoded]) -> List<u8> fails Too
   claim if succeeds { is_laid_out(result, sample_rate, lengths_of(calls)) }
 
   lengths: List<Size> = calls.map(encoded => encoded.reconstructed.size)
-  prove lengths == lengths_of(calls)
   var image = directory_of(sample_rate, lengths)
   for at, encoded in calls {
     invariant image.size == first_page(lengths, at) * block_size
@@ -78,7 +77,6 @@ pub fn encode(sample_rate: SampleRate, sounds: [List<i16>]) -> List<u8> fails To
   claim same as encode_one_by_one
 
   lengths: List<Size> = sounds.map(samples => samples.size)
-  prove lengths == sizes_of(sounds)
   var image = directory_of(sample_rate, lengths)
   var bounds: List<Int> = [image.size]
   for k in 0..sounds.size.ceil_div(most_calls) {
@@ -107,14 +105,13 @@ inline fn encode_choruses(sounds: [List<i16>], bounds: [Int], edit image: [u8]) 
   claim every number in 0..sounds.size { has_call(image, sounds, number) }
 
   // The parts are in order, since the calls are.
-  prove every k in 1..bounds.size { 0 <= bounds[k - 1] <= bounds[k] <= image.size } by {
-    pages_are_in_order(sizes_of(sounds), sounds.size)
-    pages_are_in_order(sizes_of(sounds), min(32 * k, sounds.size))
-  }
+  prove every k in 1..bounds.size { 0 <= bounds[k - 1] <= bounds[k] <= image.size }
 
   parallel.parts(edit image, bounds, (k, edit blocks) => {
-    // A chorus disturbs neither the directory nor the calls before its own.
+    // A chorus doesn't disturb the directory.
     invariant every at in 0..bounds[0] { image[at] == (old image)[at] }
+
+    // Nor the calls before its own.
     invariant every number in 0..min(32 * k, sounds.size) { has_call(image, sounds, number) }
 
     spec before = image

@@ -59,9 +59,7 @@ fn Encoded.in_sequence(samples: [i16]) -> Encoded {
 
     start = number * samples_per_block
     end = min(start + samples_per_block, samples.size)
-    spec before = blocks
     blocks.extend(block.encode(edit state, edit reconstructed[start..end]))
-    proof one_more_block(before, blocks, adpcm.silence, samples, number)
   }
 
   Encoded { blocks, reconstructed }

@@ -71,6 +71,7 @@ pub simd fn play(group: [Member], blocks: [u8], edit out: [i16]) {
 
   var words: Tile = [[0; group_size]; words_per_tile]
   for pair in 0..samples_per_block / samples_per_pair {
+    // Each lane is where the plain decoder would be in its block.
     invariant every k in 0..32 { lanes.is_at(k, blocks, numbers[k], 8 * pair) }
     invariant pair == 0 or is_tile(words, blocks, sources, (2 * pair + 2) / 8)
     invariant every k in 0..32 {

@@ -52,7 +52,6 @@ proof fn chorus_is_added(before: [u8], blocks: [u8], sounds: [List<i16>], k: Int
 
   claim every number in 0..next { has_call(image, sounds, number) }
 
-  pages_are_in_order(lengths, next)
   chorus_has_its_pages(sounds, k, own.size)
 
   prove every number in 32 * k..next { has_call(image, sounds, number) }
@@ -95,7 +94,6 @@ proof fn first_calls_are_the_same(
   } else {
     first_calls_are_the_same(a, b, sample_rate, sounds, count - 1)
     start = 256 * first_page(lengths, count - 1)
-    prove has_call(a, sounds, count - 1) and has_call(b, sounds, count - 1)
     call.only_one_encoding(
       a[start..end],
       b[start..end],
@@ -133,7 +131,6 @@ pub proof fn chip_holds_the_call(
   claim holds_call(image + spare, number, encoded)
 
   lengths = sizes_of(sounds)
-  prove has_call(image, sounds, number)
   own = image[256 * first_page(lengths, number)..256 * first_page(lengths, number + 1)]
   call.only_one_encoding(own, encoded.blocks, adpcm.silence, sounds[number], own.size / 256)
 }

@@ -84,7 +84,7 @@ These hold for every input, of the calls in the first table. The rules that take
 - **What's played is what was reconstructed.** That holds for `decode`, `decode_in_sequence` and both `decode_block`s, and none of them writes past the last sample.
 - **A block sounds the same alone as in sequence,** even in a call that no encoder wrote, since its samples depend on its own bytes alone. In an encoded call, each header also carries on from the block before, so a decoder that never restarted would give the same samples.
 - **Each button plays its own sound.** An image from `encode_book` opens, whatever follows it on the chip, and each number finds the call that `encode` makes of that sound. One from `chip_image` opens too, and each number finds the call that was stored under it. Any other number finds none.
-- **The same sounds give the same bytes.** `encode` gives the plain encoder's blocks, with the predictor that misses by the least, and `encode_book` gives `chip_image`'s image. They refuse a book exactly when its directory can't count it.
+- **The same sounds give the same bytes.** `encode` gives the plain encoder's blocks, with the predictor that misses by the least, and `encode_book` gives `chip_image`'s image. Those last two refuse a book exactly when its directory can't count it.
 - **A bad block is refused, and nothing is written.** A lone block is refused exactly when it's cut short or its header is impossible. In a call, it's also refused if its count doesn't fit its place, and a whole call is refused exactly when one of its blocks is. A `BadCall` names the block that was asked for, or a whole call's first bad one. The reason is `truncated` exactly when that block isn't all there.
 - **A bad image is refused,** with the `BadBook` for the first thing that's wrong with it. A good image that's cut short either plays as before or is called `truncated`.
 - **The book fits.** Any two hundred calls, of five million to a billion samples in all, take under 26.5% of their size.

@@ -80,6 +80,11 @@ test "tones of any pitch and loudness stay clear" {
   expect signal_to_noise(samples[50..], encode(samples).reconstructed[50..]) > 30.0
 }
 
+test "a hum that ends one sample into a block doesn't end in a click" {
+  heard = encode(List.filled(497, i16(20_000))).reconstructed
+  expect 19_900 <= heard[496] <= 20_100
+}
+
 test "a failure says what went wrong, and where" {
   expect "{BadCall { block: 3, reason: :truncated }}" == "block 3: the block is cut short"
 }

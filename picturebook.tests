@@ -80,6 +80,25 @@ test "tones of any pitch and loudness stay clear" {
   expect signal_to_noise(samples[50..], encode(samples).reconstructed[50..]) > 30.0
 }
 
+type Hertz = Int where 0 <= it <= 11_025
+type Loudness = Int where 0 <= it <= 32_767
+
+// An average hides a click, so this looks at each sample, once the step has grown from silence.
+test "no sample of a steady tone is off by a tenth of its loudness, wherever the tone ends" (
+  pitch: Hertz,
+  loudness: Loudness,
+  delay: u8,
+  tail: u8,
+) {
+  wave = tone(256 + 2 * 496, F64(pitch) / 22_050.0, F64(loudness))[delay..]
+  for size in [497, 498, 499, 500, 501 + Int(tail), 992] {
+    heard = encode(wave[..size]).reconstructed
+    for at in 100..size {
+      expect (Int(heard[at]) - wave[at]).abs() <= loudness / 10 + 1
+    }
+  }
+}
+
 test "a hum that ends one sample into a block doesn't end in a click" {
   heard = encode(List.filled(497, i16(20_000))).reconstructed
   expect 19_900 <= heard[496] <= 20_100

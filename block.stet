@@ -139,7 +139,7 @@ pub fn encode(edit state: State, edit samples: [i16]) -> [u8; block_size] {
   // Restarting from the header puts the decoder just where the block before left it.
   claim state_at(result, 0) == old state and state == end_of(result)
 
-  header = Header { count: samples.size, predictor: best_predictor(samples), start: state }
+  header = Header { count: samples.size, predictor: best_predictor(state, samples), start: state }
   predictor = predictors[header.predictor]
   var codes: [Code; samples_per_block] = [0; samples_per_block]
   for i in 0..samples.size {
@@ -173,24 +173,24 @@ pub fn encode(edit state: State, edit samples: [i16]) -> [u8; block_size] {
   block
 }
 
-// Returns the predictor that would miss the samples by the least, by trying them all.
-pub simd fn best_predictor(samples: [i16]) -> PredictorIndex {
+// Returns the predictor that would miss a block's samples by the least, by trying them all.
+pub simd fn best_predictor(start: State, samples: [i16]) -> PredictorIndex {
   require samples.size <= samples_per_block
 
-  claim is_best(result, samples)
+  claim is_best(result, start, samples)
 
   var best: PredictorIndex = 0, least_error = Int.max_value()
   for index in 0..predictor_count {
     invariant if index == 0 {
       least_error == Int.max_value()
     } else {
-      best < index and least_error == error_of(best, samples, samples.size)
+      best < index and least_error == error_of(best, start, samples, samples.size)
     }
 
     predictor = predictors[index]
-    var error = 0
+    var error = opening_error(index, start, samples)
     for i in 2..samples.size {
-      invariant error == error_of(index, samples, i)
+      invariant error == error_of(index, start, samples, min(i, samples.size))
 
       error += (samples[i] - predictor.predict(samples[i - 1], samples[i - 2])).abs()
     }
@@ -199,6 +199,24 @@ pub simd fn best_predictor(samples: [i16]) -> PredictorIndex {
   }
 
   best
+}
+
+// How far a predictor misses a block's first two samples by. Those are predicted from the state
+// that it starts in, and they may be all that a call's last block has.
+pub inline fn opening_error(index: PredictorIndex, start: State, samples: [i16]) -> Int {
+  claim result == error_of(index, start, samples, min(samples.size, 2))
+
+  predictor = predictors[index]
+  var error = 0
+  if samples.size >= 1 {
+    error += (samples[0] - predictor.predict(start.latest, start.earlier)).abs()
+  }
+
+  if samples.size >= 2 {
+    error += (samples[1] - predictor.predict(samples[0], start.latest)).abs()
+  }
+
+  error
 }
 
 // The rest of this file says what a block means, for the claims.
@@ -277,25 +295,33 @@ pub spec fn heard_at(blocks: [u8], at: Int) -> i16 {
   if has_possible_header(page) { state_at(page, at % 496 + 1).latest } else { 0 }
 }
 
-// How far a predictor misses the first few samples by, in all. The first two aren't predicted.
-pub spec fn error_of(index: PredictorIndex, samples: [i16], count: Int) -> Int {
-  require count <= max(samples.size, 2)
+// One of a block's samples, or one of the two before it.
+spec fn known_at(start: State, samples: [i16], at: Int) -> i16 {
+  require -2 <= at < samples.size
+
+  if at == -2 { start.earlier } else if at == -1 { start.latest } else { samples[at] }
+}
+
+// How far a predictor misses a block's first few samples by, in all.
+pub spec fn error_of(index: PredictorIndex, start: State, samples: [i16], count: Int) -> Int {
+  require count <= samples.size
 
   claim 0 <= result <= 163_840 * max(count, 0)
 
-  if count <= 2 { return 0 }
+  if count <= 0 { return 0 }
   i = count - 1
-  error_of(index, samples, i)
-    + (samples[i] - predictors[index].predict(samples[i - 1], samples[i - 2])).abs()
+  guess =
+    predictors[index].predict(known_at(start, samples, i - 1), known_at(start, samples, i - 2))
+  error_of(index, start, samples, i) + (samples[i] - guess).abs()
 }
 
 // Orders predictors by their error, and those that tie by their place in the table.
-pub spec fn rank(index: PredictorIndex, samples: [i16]) -> Int {
-  16 * error_of(index, samples, samples.size) + index
+pub spec fn rank(index: PredictorIndex, start: State, samples: [i16]) -> Int {
+  16 * error_of(index, start, samples, samples.size) + index
 }
 
-pub spec fn is_best(index: PredictorIndex, samples: [i16]) -> Bool {
-  every other in 0..16 { rank(index, samples) <= rank(other, samples) }
+pub spec fn is_best(index: PredictorIndex, start: State, samples: [i16]) -> Bool {
+  every other in 0..16 { rank(index, start, samples) <= rank(other, start, samples) }
 }
 
 // The encoder's state once it has taken a block's first few samples.
@@ -330,7 +356,7 @@ pub spec fn encodes(block: [u8], start: State, samples: [i16]) -> Bool {
     and has_possible_header(block)
     and count_in(block) == samples.size
     and start_in(block) == start
-    and is_best(block[2], samples)
+    and is_best(block[2], start, samples)
     and every at in 0..496 {
       code_at(block, at) == chosen_code(start, block[2], samples, at)
     }

@@ -55,7 +55,8 @@ test "a blank page is refused" {
 }
 
 test "a higher tone gets a later predictor" {
-  chosen =
-    [0.01, 0.07, 0.16, 0.25, 0.35, 0.45].map(pitch => best_predictor(tone(496, pitch, 20_000.0)))
+  chosen = [0.01, 0.07, 0.16, 0.25, 0.35, 0.45].map(
+    pitch => best_predictor(adpcm.silence, tone(496, pitch, 20_000.0))
+  )
   expect chosen == [3, 5, 9, 12, 14, 15]
 }

@@ -87,12 +87,14 @@ fn encode_together(
       invariant every j in 0..k {
         if number < sounds[j].size / 496 {
           lanes.samples[j] == part_of(sounds[j], number)
-            and is_best(lanes.predictor[j], lanes.samples[j])
+            and is_best(lanes.predictor[j], states[j], lanes.samples[j])
             and lanes.has_weights(j)
         }
       }
 
-      if number < full_blocks(samples) { lanes.load(k, samples.chunk(number, samples_per_block)) }
+      if number < full_blocks(samples) {
+        lanes.load(k, states[k], samples.chunk(number, samples_per_block))
+      }
     }
 
     lanes.encode()
@@ -100,7 +102,7 @@ fn encode_together(
     prove every j in 0..sounds.size {
       if number < sounds[j].size / 496 {
         lanes.samples[j] == part_of(sounds[j], number)
-          and is_best(lanes.predictor[j], lanes.samples[j])
+          and is_best(lanes.predictor[j], block_starts[j], lanes.samples[j])
           and lanes.has_encoded(j, block_starts[j])
       }
     }
@@ -180,10 +182,10 @@ type Lanes {
   step: [Step; most_calls] = [0; most_calls],
 }
 
-fn Lanes.load(edit self, k: Size, samples: [i16]) {
+fn Lanes.load(edit self, k: Size, start: State, samples: [i16]) {
   require k < most_calls, samples.size == samples_per_block
 
-  claim @samples[k] == samples and is_best(@predictor[k], samples) and @has_weights(k)
+  claim @samples[k] == samples and is_best(@predictor[k], start, samples) and @has_weights(k)
   claim every other in 0..32 {
     other == k
       or (@samples[other] == (old @samples)[other]
@@ -194,7 +196,7 @@ fn Lanes.load(edit self, k: Size, samples: [i16]) {
   claim @latest == old @latest and @earlier == old @earlier and @step == old @step
 
   @samples[k].copy_from(samples)
-  index = fit.best_predictor(samples)
+  index = fit.best_predictor(start, samples)
   @predictor[k] = index
   (@on_latest[k], @on_earlier[k]) = (i32(predictors[index].latest), i32(predictors[index].earlier))
 }
@@ -203,7 +205,7 @@ fn Lanes.load(edit self, k: Size, samples: [i16]) {
 fn Lanes.unload(self, k: Size, edit state: State, edit page: [u8]) {
   require k < most_calls, page.size == block_size
 
-  claim if @has_encoded(k, old state) and is_best(@predictor[k], @samples[k]) {
+  claim if @has_encoded(k, old state) and is_best(@predictor[k], old state, @samples[k]) {
     encodes(page, old state, @samples[k]) and state == end_of(page)
   }
 
@@ -222,7 +224,7 @@ fn Lanes.unload(self, k: Size, edit state: State, edit page: [u8]) {
     word_has_the_code(page, at / 8, at % 8)
   }
 
-  proof if @has_encoded(k, state) and is_best(@predictor[k], @samples[k]) {
+  proof if @has_encoded(k, state) and is_best(@predictor[k], state, @samples[k]) {
     block.decoder_follows_encoder(page, state, @samples[k], 496)
   }
 

@@ -37,7 +37,7 @@ pub simd fn encode(edit state: State, edit samples: [i16]) -> [u8; block_size] {
     proof silence_is_kept(samples, samples.size)
     codes[..samples.size].fill(adpcm.silent_code)
   } else {
-    header.predictor = fit.best_predictor(samples)
+    header.predictor = fit.best_predictor(state, samples)
     encode_samples(header.predictor, edit state, edit samples, edit codes)
   }
 

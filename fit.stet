@@ -8,11 +8,12 @@ part proofs/fit
 
 must not panic
 
-import ./adpcm { PredictorIndex, predictor_count, predictors, weight_bits }
-import ./block { error_of, is_best, rank, samples_per_block }
+import ./adpcm { PredictorIndex, State, predictor_count, predictors, weight_bits }
+import ./block { error_of, is_best, opening_error, rank, samples_per_block }
 
-// Each sample but the first two is predicted. They're taken in rows, and the last row is moved back
-// to end with the block, so its first few samples are repeats that mustn't count.
+// Each sample but the first two is predicted from within the block. Those are taken in rows, and
+// the last row is moved back to end with the block, so its first few are repeats that mustn't
+// count.
 const predicted = samples_per_block - 2
 const row_size = 32
 const rows = predicted.ceil_div(row_size)
@@ -31,19 +32,23 @@ type Rank = u32
 const tried = Rank.max_value()
 
 // Returns the predictor that would miss the samples by the least, or the first of those that tie.
-pub simd fn best_predictor(samples: [i16]) -> PredictorIndex {
+pub simd fn best_predictor(start: State, samples: [i16]) -> PredictorIndex {
   require samples.size <= samples_per_block
 
-  claim is_best(result, samples)
+  claim is_best(result, start, samples)
   claim same as block.best_predictor
 
-  if samples.size < samples_per_block { return block.best_predictor(samples) }
+  if samples.size < samples_per_block { return block.best_predictor(start, samples) }
 
-  var floors = least_possible_ranks(samples), best = tried
+  var floors = least_possible_ranks(samples, proof_only(start)), best = tried
   for _pass in 0..predictor_count {
-    invariant best == tried or best == rank(best % 16, samples)
+    invariant best == tried or best == rank(best % 16, start, samples)
     invariant every k in 0..16 {
-      if floors[k] == tried { best <= rank(k, samples) } else { is_floor(floors[k], k, samples) }
+      if floors[k] == tried {
+        best <= rank(k, start, samples)
+      } else {
+        is_floor(floors[k], k, start, samples)
+      }
     }
 
     // Each pass tries another predictor, so if the loop runs out, all have been tried.
@@ -58,7 +63,7 @@ pub simd fn best_predictor(samples: [i16]) -> PredictorIndex {
     }
 
     if next >= best { break }
-    best = min(best, rank_of(next % 16, samples))
+    best = min(best, rank_of(next % 16, start, samples))
     for k in 0..predictor_count {
       floors[k] = if floors[k] == next { tried } else { floors[k] }
     }
@@ -67,16 +72,17 @@ pub simd fn best_predictor(samples: [i16]) -> PredictorIndex {
   best % 16
 }
 
-inline fn rank_of(index: PredictorIndex, samples: [i16]) -> Rank {
+inline fn rank_of(index: PredictorIndex, start: State, samples: [i16]) -> Rank {
   require samples.size == samples_per_block
 
-  claim result == rank(index, samples)
+  claim result == rank(index, start, samples)
 
   on_latest = i16(predictors[index].latest)
   on_earlier = i16(predictors[index].earlier)
+  opening = opening_error(index, start, samples)
   var errors: [LaneError; lanes] = [0; lanes]
   for row in 0..rows {
-    invariant errors.sum() == error_of(index, samples, 2 + covered(row, 0))
+    invariant opening + errors.sum() == error_of(index, start, samples, 2 + covered(row, 0))
 
     var misses: [[Miss; lanes]; 2] = [[0; lanes]; 2]
     for j in 0..2 {
@@ -100,7 +106,7 @@ inline fn rank_of(index: PredictorIndex, samples: [i16]) -> Rank {
     }
 
     for k in 0..lanes {
-      invariant errors.sum() == error_of(index, samples, 2 + covered(row, k))
+      invariant opening + errors.sum() == error_of(index, start, samples, 2 + covered(row, k))
 
       errors[k] += misses[0][k] + misses[1][k]
     }
@@ -108,20 +114,23 @@ inline fn rank_of(index: PredictorIndex, samples: [i16]) -> Rank {
 
   var error: u32 = 0
   for k in 0..lanes { error += errors[k] }
-  16 * error + u32(index)
+  16 * (u32(opening) + error) + u32(index)
 }
 
-inline fn least_possible_ranks(samples: [i16]) -> [Rank; predictor_count] {
+inline fn least_possible_ranks(
+  samples: [i16],
+  _start: ProofOnly<State>,
+) -> [Rank; predictor_count] {
   require samples.size == samples_per_block
 
-  claim every index in 0..16 { is_floor(result[index], index, samples) }
+  claim every index in 0..16 { is_floor(result[index], index, _start, samples) }
 
   earlier = signed_sum(samples, 0)
   latest = signed_sum(samples, 1)
   now = signed_sum(samples, 2)
   var ranks = [u32(0); predictor_count]
   for index, predictor in predictors {
-    proof signed_misses_are_less(index, samples, 494)
+    proof signed_misses_are_less(index, _start, samples, 494)
     miss = now - ((predictor.latest * latest + predictor.earlier * earlier) >> weight_bits)
 
     // Rounding each prediction down can bring it up to a unit nearer.

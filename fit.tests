@@ -1,12 +1,12 @@
 import random
 import ./sounds { medley, tone }
 
-fn expect_plain_choice(samples: [i16]) {
-  expect best_predictor(samples) == block.best_predictor(samples)
+fn expect_plain_choice(samples: [i16], start: State = adpcm.silence) {
+  expect best_predictor(start, samples) == block.best_predictor(start, samples)
 }
 
-test "generated sounds get the predictor that trying them all finds" (seed: u32) {
-  expect_plain_choice(medley(496, seed))
+test "generated sounds get the predictor that trying them all finds" (start: State, seed: u32) {
+  expect_plain_choice(medley(496, seed), start)
 }
 
 test "so do tones of every pitch, down to ones that rounding decides" {
@@ -32,7 +32,9 @@ test "so do sounds that only jump between the extremes" (seed: u32, odds: u8) {
   }))
 }
 
-test "no predictor's error is below its floor" (seed: u32) {
+test "no predictor's error is below its floor" (start: State, seed: u32) {
   samples = medley(496, seed)
-  for index, floor in least_possible_ranks(samples) { expect floor <= rank_of(index, samples) }
+  for index, floor in least_possible_ranks(samples, proof_only(start)) {
+    expect floor <= rank_of(index, start, samples)
+  }
 }

@@ -27,7 +27,7 @@ spec fn Job.is_at(self, taken: Int, state: State, samples: [i16], codes: Codes) 
 proof fn silence_is_kept(samples: [i16], count: Int) {
   require 0 <= count <= samples.size, every sample in samples { sample == 0 }
 
-  claim block.error_of(0, samples, count) == 0
+  claim block.error_of(0, adpcm.silence, samples, count) == 0
   claim every i in 0..=count { encoder_at(adpcm.silence, 0, samples, i) == adpcm.silence }
 
   if count > 0 { silence_is_kept(samples, count - 1) }

@@ -7,8 +7,8 @@ spec fn covered(row: Int, lane: Int) -> Int {
   if row < 15 { 32 * row + 2 * lane } else if row == 15 { max(462 + 2 * lane, 480) } else { 494 }
 }
 
-spec fn is_floor(floor: Int, index: PredictorIndex, samples: [i16]) -> Bool {
-  floor % 16 == index and floor <= rank(index, samples)
+spec fn is_floor(floor: Int, index: PredictorIndex, start: State, samples: [i16]) -> Bool {
+  floor % 16 == index and floor <= rank(index, start, samples)
 }
 
 // The miss in predicting from the two samples that start here.
@@ -31,7 +31,7 @@ spec fn signed_total(samples: [i16], which: Int, count: Int) -> Int {
 }
 
 // In 64ths, with 63 of them to spare for rounding each prediction.
-proof fn signed_misses_are_less(index: PredictorIndex, samples: [i16], count: Int) {
+proof fn signed_misses_are_less(index: PredictorIndex, start: State, samples: [i16], count: Int) {
   require 0 <= count, count + 2 <= samples.size
 
   spec predictor = predictors[index]
@@ -39,7 +39,7 @@ proof fn signed_misses_are_less(index: PredictorIndex, samples: [i16], count: In
     + predictor.earlier * signed_total(samples, 0, count)
 
   claim (64 * signed_total(samples, 2, count) - weighted).abs()
-    <= 64 * error_of(index, samples, count + 2) + 63 * count
+    <= 64 * error_of(index, start, samples, count + 2) + 63 * count
 
-  if count > 0 { signed_misses_are_less(index, samples, count - 1) }
+  if count > 0 { signed_misses_are_less(index, start, samples, count - 1) }
 }

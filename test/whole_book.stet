@@ -7,8 +7,9 @@ import ../demo/animals { button_count }
 import ../demo/voice
 
 // The CRC-32 of the image that the plain encoder makes. Only a built program gives the real encoder
-// threads, so this is what checks it on them. It has to change if an animal does.
-const plain_image_crc = 0x719b_b2d3
+// threads, so this is what checks it on them. It has to change if an animal does, or if that
+// encoder's choices do.
+const plain_image_crc = 0x7615_5e78
 
 fn main() {
   originals = List.filled_by(button_count, button => animals.call_of(button))

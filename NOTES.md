@@ -1,8 +1,12 @@
 # Notes
 
 ## Open questions about the spec
-- Must damage inside a block be noticed? The spec only asks for truncated blocks and impossible headers to be refused, so there's no checksum. A flipped bit can spoil the rest of its own block, and no other.
-- How good must it sound? The spec gives no figure, so rule 6 sets one.
+- Must damage inside a block be noticed? The spec only asks for truncated blocks and impossible headers to be refused, so there's no checksum, and each of these plays without warning. A checksum for each block and for the directory would catch them, if it covered the block's place and book too, but it would change the format.
+  - One flipped bit in a header can turn a quiet block into 22 ms at full volume. So can a write that stops partway through a page and leaves the rest erased.
+  - A new book that's half written over an old one can play the old one's sounds.
+  - A flipped bit in the directory can change the sample rate, or lose the last calls.
+- How good must it sound? The spec gives no figure, so rule 6 sets one for the two hundred calls. Sounds with sharp edges fall far short of it: the noise is only 5 to 14 dB below a sawtooth or a square wave, and a lone click vanishes. An encoder that looked ahead could do better in the same format, but would be slower.
+- Should `call.decode` refuse a call that's too long for its buffer? It panics, since the buffer is the caller's to check. But the length comes from the chip, so a player that has a fixed buffer and skips that check breaks rule 3. Playing by blocks is safe.
 
 ## Rules that must always hold
 1. The book plays exactly the samples that the encoder reconstructed as it went.
@@ -15,8 +19,10 @@
 
 ## Other rules
 - A call may be empty, and then it has no blocks. A book may have no calls.
-- Each call is encoded as if silence came before it, so one that opens at full volume takes about a dozen samples to catch up.
-- Silence is stored exactly, and a sound that overshoots is clipped.
+- A sudden leap to full volume takes about a dozen samples to catch up with. That includes a call that opens loudly, since each is encoded as if silence came before it.
+- A steady sound stays clear to its last sample, whatever its length.
+- A silent call is stored exactly. A sound that stops dead can ring for about a hundred samples, and the silence after that is exact.
+- A sound that overshoots is clipped.
 - A call's last block is padded to 256 bytes. The decoder ignores the padding.
 - An image is refused as a whole if it's cut short, or if its calls don't follow each other exactly. Bytes after the last call are ignored, since a chip is usually larger than its book.
 - The directory's numbers have 32 bits, so `chip_image` and `encode_book` refuse a book whose calls, pages or samples in one call can't be counted in that.

@@ -35,7 +35,7 @@ fn main() {
 | `call.decode(edit out)` | Decodes the whole call, up to thirty-two blocks at a time. `out` must have room for its `sample_count`, so check that first if your buffer has a fixed size. |
 | `call.decode_in_sequence(edit out)` | Does the same a block at a time, which is slower. |
 
-A block that's cut short or has an impossible header is refused, and the call's other blocks can still be played. There's no checksum, so other damage can spoil the sound of the block that it's in.
+A block that's cut short or has an impossible header is refused, and the call's other blocks can still be played. There's no checksum, so other damage goes unnoticed. It can turn a block into noise at full volume, or change the book's sample rate, so read a chip back after you write it.
 
 `encode` uses up to four cores for a call of more than about 11,000 samples, and `encode_book` uses one for every thirty-two calls. `STET_CORES` limits that, and the bytes are the same on any number. Decoding stays on the caller's thread.
 
@@ -50,7 +50,7 @@ It synthesizes twenty animals in ten moods each, from a sleepy cow to a baby lio
 ## How it works
 Each sample is predicted from the two before it, and a four-bit code corrects the guess by a number of steps. Large codes move up a table of 104 steps, and small ones move down it. A block is 256 bytes: a header of 8, and the codes of up to 496 samples. The header holds all of the decoder's state, and says which of 16 predictors suits the block. The arithmetic is in adpcm.stet, and the formats are at the top of block.stet and book.stet.
 
-On the demo's calls, the codec's noise is 46 dB below the sound at the median, and 25 dB at worst. test/whole_book.stet measures that.
+On the demo's calls, the codec's noise is 46 dB below the sound at the median, and 25 dB at worst. test/whole_book.stet measures that. Sounds with sharp edges do much worse, since the step takes a few samples to grow: for a square wave or a sawtooth it's 5 to 14 dB.
 
 ## Speed
 Each job has a plain version that says what it has to do, and a fast one that gives the same answers.
@@ -84,9 +84,10 @@ These hold for every input, of the calls in the first table. The rules that take
 - **What's played is what was reconstructed.** That holds for `decode`, `decode_in_sequence` and both `decode_block`s, and none of them writes past the last sample.
 - **A block sounds the same alone as in sequence,** even in a call that no encoder wrote, since its samples depend on its own bytes alone. In an encoded call, each header also carries on from the block before, so a decoder that never restarted would give the same samples.
 - **Each button plays its own sound.** An image from `encode_book` opens, whatever follows it on the chip, and each number finds the call that `encode` makes of that sound. One from `chip_image` opens too, and each number finds the call that was stored under it. Any other number finds none.
-- **The same sounds give the same bytes.** `encode` gives the plain encoder's blocks, with the predictor that misses by the least, and `encode_book` gives `chip_image`'s image. Those last two refuse a book exactly when its directory can't count it.
+- **The same sounds give the same bytes.** `encode` gives the plain encoder's blocks, and `encode_book` gives `chip_image`'s image. A book is refused as `TooLarge` exactly when its directory can't count it.
+- **Each block has the predictor that misses its original samples by the least,** in all. That doesn't say how near the reconstruction comes, which is only tested.
 - **A bad block is refused, and nothing is written.** A lone block is refused exactly when it's cut short or its header is impossible. In a call, it's also refused if its count doesn't fit its place, and a whole call is refused exactly when one of its blocks is. A `BadCall` names the block that was asked for, or a whole call's first bad one. The reason is `truncated` exactly when that block isn't all there.
-- **A bad image is refused,** with the `BadBook` for the first thing that's wrong with it. A good image that's cut short either plays as before or is called `truncated`.
+- **An image is refused exactly when it isn't a book, has an impossible directory or is too short for its calls.** The `BadBook` names the first thing that's wrong. Opening reads no block. A good image that's cut short either plays as before or is called `truncated`.
 - **The book fits.** Any two hundred calls, of five million to a billion samples in all, take under 26.5% of their size.
 - **Opening a book, finding a call and decoding allocate nothing, and always end.**
 - **No samples or bytes can make the package index out of range, overflow or panic,** short of running out of memory. What the first table says that a caller must do is checked on each call, and panics if it's not done.
@@ -98,5 +99,5 @@ A program that imports the package proves some of this again, so its first `stet
 ## What's only tested
 - That those shared definitions follow the format. The decoders are compared with a slow model that shares nothing with them, there are samples and blocks worked by hand, and the whole book's CRC is fixed.
 - That real builds keep the rules. The scripts in test/ encode and play the whole book on this machine's cores and vectors, and again on one to three cores without AVX-512.
-- That the reconstruction sounds like the original, and that silence is stored exactly. Nobody has listened to the animals yet: they were checked by their spectrograms.
+- That the reconstruction sounds like the original, that a steady tone of any length has no click, and that a silent call is stored exactly. Nobody has listened to the animals yet: they were checked by their spectrograms.
 - The demo, which is outside the proofs, and that its calls have about ten million samples.

@@ -117,6 +117,8 @@ inline fn encode_choruses(sounds: [List<i16>], bounds: [Int], edit image: [u8]) 
     spec before = image
     proof chorus_has_its_pages(sounds, k, min(32, sounds.size - 32 * k))
     chorus.encode(sounds.chunk_up_to(k, most_calls), edit blocks)
+
+    // Its part of the image is just where the directory puts its calls.
     proof chorus_is_added(before, blocks, sounds, k)
   })
 }

@@ -56,6 +56,7 @@ pub simd fn play(group: [Member], blocks: [u8], edit out: [i16]) {
   var lanes = Lanes {}, sources: Places = [0; group_size], targets: Places = [0; group_size]
   spec numbers = range_list(0, 32).map(k => Int(group[min(k, group.size - 1)].number))
   for k in 0..group_size {
+    // Each lane so far starts where its block's header says.
     invariant every done in 0..k { lanes.is_at(done, blocks, numbers[done], 0) }
     invariant every done in 0..k {
       sources[done] == 256 * numbers[done] and targets[done] == 496 * numbers[done]

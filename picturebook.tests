@@ -106,3 +106,61 @@ test "a hum that ends one sample into a block doesn't end in a click" {
 test "a failure says what went wrong, and where" {
   expect "{BadCall { block: 3, reason: :truncated }}" == "block 3: the block is cut short"
 }
+
+// README's buzz.
+fn buzz() -> List<i16> { List.filled_by(1200, i => i16(i % 100 * 200 - 10_000)) }
+
+// A chip whose only call is the buzz, and is otherwise erased. Byte 17 is part of the call's
+// length.
+fn buzz_chip(byte_17: u8? = none) -> List<u8> {
+  var chip = encode_book(22_050, [buzz()])
+  chip.grow_to(4096, 0xff)
+  if byte_17 is some(byte) { chip[17] = byte }
+  chip
+}
+
+type Decoder = fast | plain
+
+fn Decoder.play(self, sound: Call, edit out: [i16]) {
+  match self {
+    :fast => sound.decode(edit out)
+    :plain => sound.decode_in_sequence(edit out)
+  }
+}
+
+// Why a call isn't played into a buffer of this size, which has to be left as it was.
+fn Decoder.refusal(self, sound: Call, room: u16) -> BadCall? {
+  var out = List.filled(room, i16(77))
+  @play(sound, edit out) catch bad {
+    expect out.all(sample => sample == 77)
+    return bad
+  }
+
+  none
+}
+
+test "a call that the chip makes too long is refused for that, before its bad block" {
+  (decoder, chip) = (each(Decoder.all), buzz_chip(byte_17: 0x0c))
+  sound = try Book.open(chip).call(0)
+  expect "{try decoder.refusal(sound, 2000)}"
+    == "the call has 3248 samples, but there's room for only 2000"
+  expect "{try decoder.refusal(sound, 3248)}" == "block 2: the block's header is impossible"
+}
+
+test "a call is refused by a buffer that's one sample short, and then plays into one that fits" {
+  (decoder, chip) = (each(Decoder.all), buzz_chip())
+  sound = try Book.open(chip).call(0)
+  expect "{try decoder.refusal(sound, 1199)}"
+    == "the call has 1200 samples, but there's room for only 1199"
+
+  var out = [i16(77); 1200]
+  decoder.play(sound, edit out)
+  expect out == encode(buzz()).reconstructed
+}
+
+test "an empty buffer has room for only an empty call" {
+  (decoder, chip) = (each(Decoder.all), buzz_chip())
+  expect "{try decoder.refusal(try Book.open(chip).call(0), 0)}"
+    == "the call has 1200 samples, but there's room for only 0"
+  expect decoder.refusal(encode([]).call(), 0) is none
+}

@@ -65,8 +65,6 @@ pub fn a_block_alone_matches_the_sequence(blocks: [u8], sample_count: Size, numb
 
 // Both ways to decode a whole call write the same samples, or else give the same refusal.
 pub fn both_decoders_agree(blocks: [u8], sample_count: Size, buffer: [i16]) -> Bool {
-  require sample_count <= buffer.size
-
   claim result
 
   sound = Call.new(blocks, sample_count)
@@ -78,6 +76,19 @@ pub fn both_decoders_agree(blocks: [u8], sample_count: Size, buffer: [i16]) -> B
   sound.decode_in_sequence(edit plain) catch bad { plain_refusal = bad }
 
   fast == plain and fast_refusal == plain_refusal
+}
+
+// A player that checks nothing for itself survives any chip, with any buffer. A call is either
+// refused with nothing written, or it fits and nothing is written past it.
+pub fn any_buffer_is_safe_on_any_chip(chip: [u8], button: Int, buffer: [i16]) -> Bool {
+  claim never panics
+  claim result
+
+  opened = Book.open(chip) catch _ { return true }
+  found = opened.call(button) else return true
+  var out = copy buffer
+  found.decode(edit out) catch _ { return out == buffer }
+  found.sample_count <= buffer.size and out[found.sample_count..] == buffer[found.sample_count..]
 }
 
 // A book always opens, and each number finds the very call that was stored under it.

@@ -6,12 +6,11 @@
   - A new book that's half written over an old one can play the old one's sounds.
   - A flipped bit in the directory can change the sample rate, or lose the last calls.
 - How good must it sound? The spec gives no figure, so rule 6 sets one for the two hundred calls. Sounds with sharp edges fall far short of it: the noise is only 5 to 14 dB below a sawtooth or a square wave, and a lone click vanishes. An encoder that looked ahead could do better in the same format, but would be slower.
-- Should `call.decode` refuse a call that's too long for its buffer? It panics, since the buffer is the caller's to check. But the length comes from the chip, so a player that has a fixed buffer and skips that check breaks rule 3. Playing by blocks is safe.
 
 ## Rules that must always hold
 1. The book plays exactly the samples that the encoder reconstructed as it went.
 2. A block sounds the same whether I start at it or play up to it.
-3. A block that's cut short, or has an impossible header, is refused and nothing of it is played. No bytes on the chip can crash the player.
+3. A block that's cut short, or has an impossible header, is refused and nothing of it is played. So is a call that's too long for my buffer, and a refusal writes nothing into it. No bytes on the chip can crash the player, whatever buffer it brings for a whole call.
 4. Playing a sound allocates nothing.
 5. The two hundred calls take a little over a quarter of their size: under 26.5%.
 6. Each button plays its own animal, and it still sounds like it: in each of the two hundred calls, the codec's noise is at least 20 dB below the sound.

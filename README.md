@@ -32,10 +32,20 @@ fn main() {
 | `Call.new(blocks, sample_count)` | Makes a call from blocks that you've stored your own way. |
 | `call.decode_block(number, edit out)` | Decodes any one block, and returns how many samples it had. `number` must be below `block_count()`, and `out` must have room for `samples_per_block`. |
 | `decode_block(bytes, edit out)` | Does the same for a lone block, such as a page that you've read from the chip. |
-| `call.decode(edit out)` | Decodes the whole call, up to thirty-two blocks at a time. `out` must have room for its `sample_count`, so check that first if your buffer has a fixed size. |
+| `call.decode(edit out)` | Decodes the whole call, up to thirty-two blocks at a time. It refuses a call that has more samples than `out` has room for. |
 | `call.decode_in_sequence(edit out)` | Does the same a block at a time, which is slower. |
 
-A block that's cut short or has an impossible header is refused, and the call's other blocks can still be played. There's no checksum, so other damage goes unnoticed. It can turn a block into noise at full volume, or change the book's sample rate, so read a chip back after you write it.
+A call's methods refuse with a `BadCall`, which has a `block` and a `reason`. They leave `out` untouched, and what's good in the call can still be played.
+
+| `reason` | When | Example of its text |
+|-|-|-|
+| `:truncated` | The block isn't all there. | block 2: the block is cut short |
+| `:impossible_header` | Its header is impossible. | block 2: the block's header is impossible |
+| `:too_long(sample_count, room)` | The whole call doesn't fit in `out`, even if it has a bad block too. `block` is the first that doesn't fit. | the call has 3248 samples, but there's room for only 2000 |
+
+Those are the cases of `CallFault`. A lone block is refused with a `BadBlock`, which has only the first two.
+
+There's no checksum, so other damage goes unnoticed. It can turn a block into noise at full volume, or change the book's sample rate, so read a chip back after you write it.
 
 `encode` uses up to four cores for a call of more than about 11,000 samples, and `encode_book` uses one for every thirty-two calls. `STET_CORES` limits that, and the bytes are the same on any number. Decoding stays on the caller's thread.
 
@@ -86,7 +96,8 @@ These hold for every input, of the calls in the first table. The rules that take
 - **Each button plays its own sound.** An image from `encode_book` opens, whatever follows it on the chip, and each number finds the call that `encode` makes of that sound. One from `chip_image` opens too, and each number finds the call that was stored under it. Any other number finds none.
 - **The same sounds give the same bytes.** `encode` gives the plain encoder's blocks, and `encode_book` gives `chip_image`'s image. A book is refused as `TooLarge` exactly when its directory can't count it.
 - **Each block has the predictor that misses its original samples by the least,** in all. That doesn't say how near the reconstruction comes, which is only tested.
-- **A bad block is refused, and nothing is written.** A lone block is refused exactly when it's cut short or its header is impossible. In a call, it's also refused if its count doesn't fit its place, and a whole call is refused exactly when one of its blocks is. A `BadCall` names the block that was asked for, or a whole call's first bad one. The reason is `truncated` exactly when that block isn't all there.
+- **A bad block is refused, and nothing is written.** A lone block is refused exactly when it's cut short or its header is impossible. In a call, it's also refused if its count doesn't fit its place, and a whole call that fits its buffer is refused exactly when one of its blocks is. A `BadCall` names the block that was asked for, or a whole call's first bad one. The reason is `truncated` exactly when that block isn't all there.
+- **A whole call is refused as `too_long` exactly when it doesn't fit its buffer, and nothing is written.** The refusal has the call's length and the buffer's.
 - **An image is refused exactly when it isn't a book, has an impossible directory or is too short for its calls.** The `BadBook` names the first thing that's wrong. Opening reads no block. A good image that's cut short either plays as before or is called `truncated`.
 - **The book fits.** Any two hundred calls, of five million to a billion samples in all, take under 26.5% of their size.
 - **Opening a book, finding a call and decoding allocate nothing, and always end.**

@@ -13,11 +13,33 @@ import ./lanes { Member, group_size, has_block, is_no_worse }
 import ./single
 import ./stretches
 
-// Says which of a call's blocks was refused, counting from 0.
-pub data BadCall { block: Size, reason: BadBlock }
+// Says which of a call's blocks was refused, counting from 0. In a call that's too long for its
+// buffer, that's the first one that doesn't fit.
+pub data BadCall { block: Size, reason: CallFault }
 
 BadCall is Shown {
-  fn text(self) -> Text { "block {@block}: {@reason}" }
+  fn text(self) -> Text {
+    if @reason is :too_long(_, _) { "{@reason}" } else { "block {@block}: {@reason}" }
+  }
+}
+
+// The first two are a `BadBlock`'s reasons, which are all that a lone block can be refused for.
+pub type CallFault = truncated | impossible_header | too_long(sample_count: Size, room: Size)
+
+CallFault is Shown {
+  fn text(self) -> Text {
+    match self {
+      :truncated => BadBlock.truncated.text()
+      :impossible_header => BadBlock.impossible_header.text()
+      :too_long(sample_count, room) =>
+        "the call has {sample_count} samples, but there's room for only {room}"
+    }
+  }
+}
+
+table fault_of(reason: BadBlock) -> CallFault {
+  :truncated         => :truncated
+  :impossible_header => :impossible_header
 }
 
 // A call as the encoder made it.
@@ -99,20 +121,16 @@ pub fn Call.decode_block(self, number: Size, edit out: [i16]) -> Size fails BadC
   header.count
 }
 
-// Decodes the whole call into the start of `out`. If it fails, `out` is untouched.
-//
-// It doesn't claim `same as decode_in_sequence`, since every program that calls it would then have
-// to prove the `require`.
+// Decodes the whole call into the start of `out`, if it fits. If it fails, `out` is untouched.
 pub fn Call.decode(self, edit out: [i16]) fails BadCall {
-  require out.size >= @sample_count
-
   claim never allocates
   claim terminates
-  claim fails == not @is_whole()
-  claim if fails bad { @is_first_fault(bad) }
+  claim fails == (@sample_count > out.size or not @is_whole())
+  claim if fails bad { @is_refusal_for(out.size, bad) }
   claim if fails { out == old out }
   claim if succeeds { @is_played_into(out, old out) }
 
+  @check_room(out.size)
   @check_headers()
   @play_in_groups(edit out[..@sample_count])
   prove every number in 0..@block_count() {
@@ -182,15 +200,14 @@ fn Call.play_alone(self, number: Size, edit out: [i16]) fails BadCall {
 
 // The plain version of `decode`. It's slower, and proved.stet shows that the two agree.
 pub fn Call.decode_in_sequence(self, edit out: [i16]) fails BadCall {
-  require out.size >= @sample_count
-
   claim never allocates
   claim terminates
-  claim fails == not @is_whole()
-  claim if fails bad { @is_first_fault(bad) }
+  claim fails == (@sample_count > out.size or not @is_whole())
+  claim if fails bad { @is_refusal_for(out.size, bad) }
   claim if fails { out == old out }
   claim if succeeds { @is_played_into(out, old out) }
 
+  @check_room(out.size)
   @check_headers()
   for number in 0..@block_count() { @play_in_place(number, edit out) }
 }
@@ -202,6 +219,13 @@ fn Call.play_in_place(self, number: Size, edit out: [i16]) fails BadCall {
   header = @header(number)
   start = number * samples_per_block
   block.play(header, @page(number), edit out[start..start + header.count])
+}
+
+// The call's length comes from the chip, so a buffer that's too short isn't the caller's mistake.
+fn Call.check_room(self, room: Size) fails BadCall {
+  if @sample_count > room {
+    fail BadCall { block: room / samples_per_block, reason: :too_long(@sample_count, room) }
+  }
 }
 
 fn Call.check_headers(self) fails BadCall {
@@ -227,7 +251,10 @@ fn Call.header(self, number: Size) -> Header fails BadCall {
 
   start = number * block_size
   if start > @blocks.size { fail BadCall { block: number, reason: :truncated } }
-  header = Header.read(@blocks[start..]) catch reason { fail BadCall { block: number, reason } }
+  header = Header.read(@blocks[start..]) catch reason {
+    fail BadCall { block: number, reason: fault_of(reason) }
+  }
+
   if header.count != min(@sample_count - number * samples_per_block, samples_per_block) {
     fail BadCall { block: number, reason: :impossible_header }
   }
@@ -253,7 +280,7 @@ spec fn Call.is_whole(self) -> Bool {
 }
 
 // Why a block that isn't playable is refused.
-spec fn Call.fault_in(self, number: Int) -> BadBlock {
+spec fn Call.fault_in(self, number: Int) -> CallFault {
   if @blocks.size < 256 * number + 256 { :truncated } else { :impossible_header }
 }
 
@@ -263,6 +290,12 @@ spec fn Call.is_first_fault(self, bad: BadCall) -> Bool {
     and not is_playable(@blocks, bad.block, @sample_count)
     and bad.reason == @fault_in(bad.block)
     and every number in 0..bad.block { is_playable(@blocks, number, @sample_count) }
+}
+
+// Whether a failure is the right one for a whole call. Being too long comes before any bad block.
+spec fn Call.is_refusal_for(self, room: Size, bad: BadCall) -> Bool {
+  if @sample_count <= room { return @is_first_fault(bad) }
+  bad.reason == :too_long(@sample_count, room) and 496 * bad.block <= room < 496 * bad.block + 496
 }
 
 // Whether a buffer has the sound of each of a call's blocks in turn, and then what it had before.

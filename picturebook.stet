@@ -17,6 +17,7 @@ pub type BadBook = book.BadBook
 pub type BadCall = call.BadCall
 pub type Book = book.Book
 pub type Call = call.Call
+pub type CallFault = call.CallFault
 pub type Encoded = call.Encoded
 pub type SampleRate = book.SampleRate
 pub type TooLarge = book.TooLarge

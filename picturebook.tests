@@ -164,3 +164,10 @@ test "an empty buffer has room for only an empty call" {
     == "the call has 1200 samples, but there's room for only 0"
   expect decoder.refusal(encode([]).call(), 0) is none
 }
+
+test "a call that's too long has a reason of its own, and names the first block that doesn't fit" {
+  (decoder, encoded) = (each(Decoder.all), encode(buzz()))
+  (room, number) = each((0, 0), (495, 0), (496, 1), (1199, 2))
+  expect decoder.refusal(encoded.call(), u16(room))
+    == BadCall { block: number, reason: :too_long(1200, room) }
+}

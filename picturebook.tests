@@ -171,3 +171,52 @@ test "a call that's too long has a reason of its own, and names the first block 
   expect decoder.refusal(encoded.call(), u16(room))
     == BadCall { block: number, reason: :too_long(1200, room) }
 }
+
+// Why a block isn't played into a buffer, which has to be left as it was.
+fn block_refusal(sound: Call, number: Int) -> BadCall? {
+  var out = [i16(77); samples_per_block]
+  _ = sound.decode_block(number, edit out) catch bad {
+    expect out.all(sample => sample == 77)
+    return bad
+  }
+
+  none
+}
+
+test "a block that the chip leaves out of a call is refused" {
+  chip = buzz_chip(byte_17: 0x00)
+  sound = try Book.open(chip).call(0)
+  expect "{try block_refusal(sound, 2)}" == "block 2: the call has no such block"
+  expect "{try block_refusal(sound, 0)}" == "block 0: the block's header is impossible"
+}
+
+test "any number past a call's last block is refused, and the last block still plays" {
+  (number, chip) = (each(3, 4_294_967_295, Int.max_value()), buzz_chip())
+  sound = try Book.open(chip).call(0)
+  expect "{try block_refusal(sound, number)}" == "block {number}: the call has no such block"
+
+  var out = [i16(77); samples_per_block]
+  expect sound.decode_block(2, edit out) == 208
+  expect out[..208] == encode(buzz()).reconstructed[992..]
+}
+
+test "an empty call has no first block" {
+  expect "{try block_refusal(encode([]).call(), 0)}" == "block 0: the call has no such block"
+}
+
+test "a player that asks for the last block survives a chip that makes the call empty" {
+  var chip = buzz_chip(byte_17: 0x00)
+  chip[16] = 0
+  sound = try Book.open(chip).call(0)
+  expect "{try block_refusal(sound, sound.block_count() - 1)}"
+    == "block -1: the call has no such block"
+}
+
+test "a call has no block past its length, even if its bytes go on" {
+  encoded = encode(buzz())
+  sound = Call.new(encoded.blocks, 992)
+  var out = [i16(77); samples_per_block]
+  expect sound.decode_block(1, edit out) == 496
+  expect out == encoded.reconstructed[496..992]
+  expect "{try block_refusal(sound, 2)}" == "block 2: the call has no such block"
+}

@@ -91,6 +91,21 @@ pub fn any_buffer_is_safe_on_any_chip(chip: [u8], button: Int, buffer: [i16]) ->
   found.sample_count <= buffer.size and out[found.sample_count..] == buffer[found.sample_count..]
 }
 
+// So does one that asks for any block. It's either refused with nothing written, or it's one of the
+// call's own.
+pub fn any_block_is_safe_on_any_chip(chip: [u8], button: Int, number: Int, buffer: [i16]) -> Bool {
+  require buffer.size >= samples_per_block
+
+  claim never panics
+  claim result
+
+  opened = Book.open(chip) catch _ { return true }
+  found = opened.call(button) else return true
+  var out = copy buffer
+  count = found.decode_block(number, edit out) catch _ { return out == buffer }
+  0 <= number < found.block_count() and out[count..] == buffer[count..]
+}
+
 // A book always opens, and each number finds the very call that was stored under it.
 pub fn a_number_finds_its_own_call(
   sample_rate: SampleRate,

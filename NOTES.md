@@ -10,7 +10,7 @@
 ## Rules that must always hold
 1. The book plays exactly the samples that the encoder reconstructed as it went.
 2. A block sounds the same whether I start at it or play up to it.
-3. A block that's cut short, or has an impossible header, is refused and nothing of it is played. So is a call that's too long for my buffer, and a refusal writes nothing into it. No bytes on the chip can crash the player, whatever buffer it brings for a whole call.
+3. A block that's cut short, or has an impossible header, is refused and nothing of it is played. So is a block that the call doesn't have, and a call that's too long for my buffer. A refusal writes nothing into my buffer. No bytes on the chip can crash the player, whatever buffer it brings for a whole call, and whichever block it asks for.
 4. Playing a sound allocates nothing.
 5. The two hundred calls take a little over a quarter of their size: under 26.5%.
 6. Each button plays its own animal, and it still sounds like it: in each of the two hundred calls, the codec's noise is at least 20 dB below the sound.

@@ -30,7 +30,7 @@ fn main() {
 | `Book.open(image)` | Checks the directory. A book has a `sample_rate` and a `call_count`. |
 | `book.call(number)` | Finds a call in constant time, or returns none. A call has a `sample_count` and a `block_count()`. |
 | `Call.new(blocks, sample_count)` | Makes a call from blocks that you've stored your own way. |
-| `call.decode_block(number, edit out)` | Decodes any one block, and returns how many samples it had. `number` must be below `block_count()`, and `out` must have room for `samples_per_block`. |
+| `call.decode_block(number, edit out)` | Decodes any one block, and returns how many samples it had. It refuses a `number` that the call has no block for. `out` must have room for `samples_per_block`. |
 | `decode_block(bytes, edit out)` | Does the same for a lone block, such as a page that you've read from the chip. |
 | `call.decode(edit out)` | Decodes the whole call, up to thirty-two blocks at a time. It refuses a call that has more samples than `out` has room for. |
 | `call.decode_in_sequence(edit out)` | Does the same a block at a time, which is slower. |
@@ -41,6 +41,7 @@ A call's methods refuse with a `BadCall`, which has a `block` and a `reason`. Th
 |-|-|-|
 | `:truncated` | The block isn't all there. | block 2: the block is cut short |
 | `:impossible_header` | Its header is impossible. | block 2: the block's header is impossible |
+| `:no_such_block` | Its number is negative, or `block_count()` or more, even if the call's bytes go on. | block 2: the call has no such block |
 | `:too_long(sample_count, room)` | The whole call doesn't fit in `out`, even if it has a bad block too. `block` is the first that doesn't fit. | the call has 3248 samples, but there's room for only 2000 |
 
 Those are the cases of `CallFault`. A lone block is refused with a `BadBlock`, which has only the first two.
@@ -96,12 +97,12 @@ These hold for every input, of the calls in the first table. The rules that take
 - **Each button plays its own sound.** An image from `encode_book` opens, whatever follows it on the chip, and each number finds the call that `encode` makes of that sound. One from `chip_image` opens too, and each number finds the call that was stored under it. Any other number finds none.
 - **The same sounds give the same bytes.** `encode` gives the plain encoder's blocks, and `encode_book` gives `chip_image`'s image. A book is refused as `TooLarge` exactly when its directory can't count it.
 - **Each block has the predictor that misses its original samples by the least,** in all. That doesn't say how near the reconstruction comes, which is only tested.
-- **A bad block is refused, and nothing is written.** A lone block is refused exactly when it's cut short or its header is impossible. In a call, it's also refused if its count doesn't fit its place, and a whole call that fits its buffer is refused exactly when one of its blocks is. A `BadCall` names the block that was asked for, or a whole call's first bad one. The reason is `truncated` exactly when that block isn't all there.
+- **A bad block is refused, and nothing is written.** A lone block is refused exactly when it's cut short or its header is impossible. In a call, it's also refused if its count doesn't fit its place, and a whole call that fits its buffer is refused exactly when one of its blocks is. A `BadCall` names the block that was asked for, or a whole call's first bad one. The reason is `no_such_block` exactly when the call's length leaves no place for that block, and otherwise `truncated` exactly when it isn't all there.
 - **A whole call is refused as `too_long` exactly when it doesn't fit its buffer, and nothing is written.** The refusal has the call's length and the buffer's.
 - **An image is refused exactly when it isn't a book, has an impossible directory or is too short for its calls.** The `BadBook` names the first thing that's wrong. Opening reads no block. A good image that's cut short either plays as before or is called `truncated`.
 - **The book fits.** Any two hundred calls, of five million to a billion samples in all, take under 26.5% of their size.
 - **Opening a book, finding a call and decoding allocate nothing, and always end.**
-- **No samples or bytes can make the package index out of range, overflow or panic,** short of running out of memory. What the first table says that a caller must do is checked on each call, and panics if it's not done.
+- **No samples or bytes can make the package index out of range, overflow or panic,** short of running out of memory. That holds whatever buffer a player brings for a whole call, and whichever block it asks for. Giving either `decode_block` a buffer of under `samples_per_block` is the caller's mistake, which is checked on each call, and panics.
 
 The proofs stop at the source. They take it that the compiler's vector code does what the loops say, and that a parallel loop gives a plain loop's result. The claims also share some definitions with the code: the tables and the arithmetic of one sample in adpcm.stet, and where a code sits in its byte. So every version is proved to agree with those, but not that they're the format described here.
 
@@ -111,4 +112,5 @@ A program that imports the package proves some of this again, so its first `stet
 - That those shared definitions follow the format. The decoders are compared with a slow model that shares nothing with them, there are samples and blocks worked by hand, and the whole book's CRC is fixed.
 - That real builds keep the rules. The scripts in test/ encode and play the whole book on this machine's cores and vectors, and again on one to three cores without AVX-512.
 - That the reconstruction sounds like the original, that a steady tone of any length has no click, and that a silent call is stored exactly. Nobody has listened to the animals yet: they were checked by their spectrograms.
+- The text of each refusal.
 - The demo, which is outside the proofs, and that its calls have about ten million samples.

@@ -15,7 +15,7 @@ import ./stretches
 
 // Says which of a call's blocks was refused, counting from 0. In a call that's too long for its
 // buffer, that's the first one that doesn't fit.
-pub data BadCall { block: Size, reason: CallFault }
+pub data BadCall { block: Int, reason: CallFault }
 
 BadCall is Shown {
   fn text(self) -> Text {
@@ -24,13 +24,18 @@ BadCall is Shown {
 }
 
 // The first two are a `BadBlock`'s reasons, which are all that a lone block can be refused for.
-pub type CallFault = truncated | impossible_header | too_long(sample_count: Size, room: Size)
+pub type CallFault =
+  | truncated
+  | impossible_header
+  | no_such_block
+  | too_long(sample_count: Size, room: Size)
 
 CallFault is Shown {
   fn text(self) -> Text {
     match self {
       :truncated => BadBlock.truncated.text()
       :impossible_header => BadBlock.impossible_header.text()
+      :no_such_block => "the call has no such block"
       :too_long(sample_count, room) =>
         "the call has {sample_count} samples, but there's room for only {room}"
     }
@@ -99,8 +104,11 @@ pub fn Call.block_count(self) -> Size { blocks_for(@sample_count) }
 
 // Decodes one block into the start of `out`, and returns how many samples it had. They belong at
 // `number * samples_per_block` in the call. If it fails, `out` is untouched.
-pub fn Call.decode_block(self, number: Size, edit out: [i16]) -> Size fails BadCall {
-  require number < @block_count(), out.size >= samples_per_block
+//
+// It takes any number, since the chip decides which blocks there are. Even `block_count() - 1` is
+// negative if the call is empty.
+pub fn Call.decode_block(self, number: Int, edit out: [i16]) -> Size fails BadCall {
+  require out.size >= samples_per_block
 
   claim never allocates
   claim terminates
@@ -113,6 +121,7 @@ pub fn Call.decode_block(self, number: Size, edit out: [i16]) -> Size fails BadC
 
   claim if succeeds { result == count_in(page_of(@blocks, number)) }
 
+  if not (0 <= number < @block_count()) { fail BadCall { block: number, reason: :no_such_block } }
   header = @header(number)
 
   // A player will want the next block soon.
@@ -281,12 +290,13 @@ spec fn Call.is_whole(self) -> Bool {
 
 // Why a block that isn't playable is refused.
 spec fn Call.fault_in(self, number: Int) -> CallFault {
+  if number < 0 or 496 * number >= @sample_count { return :no_such_block }
   if @blocks.size < 256 * number + 256 { :truncated } else { :impossible_header }
 }
 
 // Whether a failure names the first block that isn't playable, and the right reason.
 spec fn Call.is_first_fault(self, bad: BadCall) -> Bool {
-  bad.block < @block_count()
+  0 <= bad.block < @block_count()
     and not is_playable(@blocks, bad.block, @sample_count)
     and bad.reason == @fault_in(bad.block)
     and every number in 0..bad.block { is_playable(@blocks, number, @sample_count) }

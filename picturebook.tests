@@ -220,3 +220,10 @@ test "a call has no block past its length, even if its bytes go on" {
   expect out == encoded.reconstructed[496..992]
   expect "{try block_refusal(sound, 2)}" == "block 2: the call has no such block"
 }
+
+test "a block that the call doesn't have isn't mistaken for one that's cut short" {
+  blocks = encode(buzz()).blocks
+  cut = Call.new(blocks[..512], 1200)
+  expect block_refusal(cut, 2) == BadCall { block: 2, reason: :truncated }
+  expect block_refusal(cut, 3) == BadCall { block: 3, reason: :no_such_block }
+}

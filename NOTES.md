@@ -1,11 +1,7 @@
 # Notes
 
 ## Open questions about the spec
-- Must damage inside a block be noticed? The spec only asks for truncated blocks and impossible headers to be refused, so there's no checksum, and each of these plays without warning. A checksum for each block and for the directory would catch them, if it covered the block's place and book too, but it would change the format.
-  - One flipped bit in a header can turn a quiet block into 22 ms at full volume. So can a write that stops partway through a page and leaves the rest erased.
-  - A new book that's half written over an old one can play the old one's sounds.
-  - A flipped bit in the directory can change the sample rate, or lose the last calls.
-- How good must it sound? The spec gives no figure, so rule 6 sets one for the two hundred calls. Sounds with sharp edges fall far short of it: the noise is only 5 to 14 dB below a sawtooth or a square wave, and a lone click vanishes. An encoder that looked ahead could do better in the same format, but would be slower.
+There are none.
 
 ## Rules that must always hold
 1. The book plays exactly the samples that the encoder reconstructed as it went.
@@ -13,7 +9,7 @@
 3. A block that's cut short, or has an impossible header, is refused and nothing of it is played. So is a block that the call doesn't have, and a call that's too long for my buffer. A refusal writes nothing into my buffer. No bytes on the chip can crash the player, whatever buffer it brings for a whole call, and whichever block it asks for.
 4. Playing a sound allocates nothing.
 5. The two hundred calls take a little over a quarter of their size: under 26.5%.
-6. Each button plays its own animal, and it still sounds like it: in each of the two hundred calls, the codec's noise is at least 20 dB below the sound.
+6. Each button plays its own animal, and it still sounds like it: in each of the two hundred calls, the codec's noise is at least 20 dB below the sound. That floor is for those calls alone.
 7. The same sounds always give the same bytes, however they're encoded and on any number of cores.
 
 ## Other rules
@@ -22,6 +18,9 @@
 - A steady sound stays clear to its last sample, whatever its length.
 - A silent call is stored exactly. A sound that stops dead can ring for about a hundred samples, and the silence after that is exact.
 - A sound that overshoots is clipped.
+- A lone click vanishes.
 - A call's last block is padded to 256 bytes. The decoder ignores the padding.
 - An image is refused as a whole if it's cut short, or if its calls don't follow each other exactly. Bytes after the last call are ignored, since a chip is usually larger than its book.
+- With no checksum, a write that stops partway through a page can play as 22 ms at full volume, and a new book that's half written over an old one can play the old one's sounds. A flipped bit in the directory can lose the last calls.
 - The directory's numbers have 32 bits, so `chip_image` and `encode_book` refuse a book whose calls, pages or samples in one call can't be counted in that.
+- The demo's `press` writes to whichever file is named as its WAV, even the chip's own.

@@ -12,7 +12,16 @@ cd "$folder/reader"
 stet add "$package" books/picturebook
 rm -f src/main.tests
 cat > src/main.stet <<'END'
-import books/picturebook { Book, samples_per_block }
+import books/picturebook { Book, CallFault, samples_per_block }
+
+// A player can tell each refusal from the others without reading its text.
+fn advice_for(reason: CallFault) -> Text {
+  match reason {
+    :truncated | :impossible_header => "write the chip again"
+    :no_such_block => "start at another block"
+    :too_long(sample_count, room) => "find room for {sample_count - room} more samples"
+  }
+}
 
 fn main() {
   sound = List.filled(Random.below(5000), i16(7))
@@ -25,6 +34,11 @@ fn main() {
   call.decode(edit out)
   call.decode_in_sequence(edit out)
   _ = call.decode_block(Random.below(3), edit out)
+  _ = call.decode_block(Random.below(9) - 1, edit buffer) catch bad {
+    Console.print(advice_for(bad.reason))
+    return
+  }
+
   _ = picturebook.decode_block(image, edit buffer)
 }
 END

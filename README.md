@@ -97,7 +97,7 @@ These hold for every input, of the calls in the first table. The rules that take
 - **Each button plays its own sound.** An image from `encode_book` opens, whatever follows it on the chip, and each number finds the call that `encode` makes of that sound. One from `chip_image` opens too, and each number finds the call that was stored under it. Any other number finds none.
 - **The same sounds give the same bytes.** `encode` gives the plain encoder's blocks, and `encode_book` gives `chip_image`'s image. A book is refused as `TooLarge` exactly when its directory can't count it.
 - **Each block has the predictor that misses its original samples by the least,** in all. That doesn't say how near the reconstruction comes, which is only tested.
-- **A bad block is refused, and nothing is written.** A lone block is refused exactly when it's cut short or its header is impossible. In a call, it's also refused if its count doesn't fit its place, and a whole call that fits its buffer is refused exactly when one of its blocks is. A `BadCall` names the block that was asked for, or a whole call's first bad one. The reason is `no_such_block` exactly when the call's length leaves no place for that block, and otherwise `truncated` exactly when it isn't all there.
+- **A bad block is refused, and nothing is written.** A lone block is refused exactly when it's cut short or its header is impossible. In a call, it's also refused if the call has no such block or its count doesn't fit its place, and a whole call that fits its buffer is refused exactly when one of its blocks is. The `BadCall` names the block that was asked for, or that call's first bad one. The reason is `no_such_block` exactly when the call's length leaves no place for that block, and otherwise `truncated` exactly when it isn't all there.
 - **A whole call is refused as `too_long` exactly when it doesn't fit its buffer, and nothing is written.** The refusal has the call's length and the buffer's.
 - **An image is refused exactly when it isn't a book, has an impossible directory or is too short for its calls.** The `BadBook` names the first thing that's wrong. Opening reads no block. A good image that's cut short either plays as before or is called `truncated`.
 - **The book fits.** Any two hundred calls, of five million to a billion samples in all, take under 26.5% of their size.

@@ -7,6 +7,7 @@ must not panic
 import ./block
 import ./book
 import ./call
+import ./hush
 import ./single
 
 pub const block_size = block.block_size
@@ -19,8 +20,13 @@ pub type Book = book.Book
 pub type Call = call.Call
 pub type CallFault = call.CallFault
 pub type Encoded = call.Encoded
+pub type HushLevel = hush.HushLevel
 pub type SampleRate = book.SampleRate
 pub type TooLarge = book.TooLarge
+
+// Returns a sound in which each block's worth of samples is all zeros, if none of them was further
+// from zero than `level`. The other samples are as they were.
+pub fn hushed(samples: [i16], level: HushLevel) -> List<i16> { hush.hushed(samples, level) }
 
 // Encodes one call. The result has its blocks, and the samples that they'll decode to.
 pub fn encode(samples: [i16]) -> Encoded { Encoded.of(samples) }

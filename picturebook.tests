@@ -1,4 +1,4 @@
-import ./sounds { decoded, medley, signal_to_noise, tone }
+import ./sounds { buzz, decoded, medley, signal_to_noise, tone }
 
 test "the decoder produces what the encoder reconstructed" (samples: List<i16>) {
   encoded = encode(samples)
@@ -106,9 +106,6 @@ test "a hum that ends one sample into a block doesn't end in a click" {
 test "a failure says what went wrong, and where" {
   expect "{BadCall { block: 3, reason: :truncated }}" == "block 3: the block is cut short"
 }
-
-// README's buzz.
-fn buzz() -> List<i16> { List.filled_by(1200, i => i16(i % 100 * 200 - 10_000)) }
 
 // A chip whose only call is the buzz, and is otherwise erased. Byte 17 is part of the call's
 // length.

@@ -33,6 +33,15 @@ pub fn any_block(count: Size, edit rng: random.Rng) -> List<u8> {
   page
 }
 
+// README's buzz.
+pub fn buzz() -> List<i16> { List.filled_by(1200, i => i16(i % 100 * 200 - 10_000)) }
+
+pub fn buzz_with_hiss() -> List<i16> {
+  buzz()[..992] + List.filled_by(4960, i => i16(if i % 2 == 0 { 20 } else { -20 }))
+}
+
+pub fn zeros(size: Size) -> List<i16> { List.filled(size, i16(0)) }
+
 pub fn tone(size: Size, cycles_per_sample: F64, amplitude: F64) -> List<i16> {
   List.filled_by(size, i => {
     i16((amplitude * (tau * cycles_per_sample * F64(i)).sin()).to_int_clamped(-32_768, 32_767))

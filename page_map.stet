@@ -1,0 +1,95 @@
+// A packed book's map says which of its blocks have pages, and where those are. It takes the blocks
+// in groups of 32, of which the last may be short:
+//
+//   8 bytes a group  the page that its stored blocks start at, and then its flags
+//   4 bytes          the page that another group would start at, which is where the image ends
+//
+// Numbers are four bytes, little-endian, and pages count from the image's start. Bit k of the
+// flags, from the lowest, is 1 if the group's block k is stored. It's 0 if that block is silent, or
+// past the book's last. So a stored block's page is its group's, plus the number of ones below its
+// bit. The first group starts where the directory ends, and each other where the one before ends.
+//
+// Since no group can start at page 0, a map that's been zeroed is never taken for silence.
+
+must not panic
+
+const blocks_per_group = 32
+const group_size = 8
+const end_size = 4
+
+pub fn size_for(block_count: Size) -> Size {
+  block_count.ceil_div(blocks_per_group) * group_size + end_size
+}
+
+// Returns the map that gives each kept block the next page, from `first_page` on.
+pub fn of(kept: [Bool], first_page: Size) -> List<u8> {
+  proved require first_page + kept_before(kept, kept.size) < 1 << 32
+
+  var map = List<u8>(), page = first_page
+  for group in 0..kept.size.ceil_div(blocks_per_group) {
+    flags = flags_of(kept.chunk_up_to(group, blocks_per_group))
+    map.put_le32(u32(page))
+    map.put_le32(flags)
+    page += ones_below(flags, blocks_per_group)
+  }
+
+  map.put_le32(u32(page))
+  map
+}
+
+fn flags_of(kept: [Bool]) -> u32 {
+  require kept.size <= blocks_per_group
+
+  var flags: u32 = 0
+  for k, is_kept in kept {
+    if is_kept { flags |= u32(1) << k }
+  }
+
+  flags
+}
+
+// Whether a map gives out each page from `first_page` to its end once, to blocks that the book has.
+pub fn is_possible(map: [u8], block_count: Size, first_page: Size) -> Bool {
+  require map.size == size_for(block_count)
+
+  if map.load_le32(0) != first_page { return false }
+  for group in 0..block_count.ceil_div(blocks_per_group) {
+    at = group * group_size
+    (page, flags, next) = (map.load_le32(at), map.load_le32(at + 4), map.load_le32(at + 8))
+    stored = ones_below(flags, min(block_count - group * blocks_per_group, blocks_per_group))
+    if stored != ones_below(flags, blocks_per_group) or next != page + stored { return false }
+  }
+
+  true
+}
+
+// Finds a block's page in constant time. It's none if the block is silent.
+pub inline fn find(map: [u8], block: Size) -> Size? {
+  require (block / blocks_per_group + 1) * group_size <= map.size
+
+  (at, k) = (block / blocks_per_group * group_size, block % blocks_per_group)
+  flags = map.load_le32(at + 4)
+  if ((flags >> k) & 1) == 0 { return none }
+  map.load_le32(at) + ones_below(flags, k)
+}
+
+// How many pages the image has, with its directory.
+pub fn page_count(map: [u8]) -> Size {
+  require map.size >= end_size
+
+  map.load_le32(map.size - end_size)
+}
+
+inline fn ones_below(flags: u32, bit: Size) -> Int {
+  require bit <= 32
+
+  (u64(flags) & ((u64(1) << bit) - 1)).count_ones()
+}
+
+// The rest of this file says what a map means, for the claims.
+
+pub spec fn kept_before(kept: [Bool], block: Int) -> Int {
+  require 0 <= block <= kept.size
+
+  kept[..block].count(is_kept => is_kept)
+}

@@ -120,6 +120,21 @@ pub inline fn is_silent(header: Header, page: [u8]) -> Bool {
   any == 0
 }
 
+// Whether a block can be played, and all of its samples are zero. Unlike `is_silent`, this finds
+// every such block, even one that's short or that starts from the end of a sound.
+pub fn plays_only_zeros(page: [u8]) -> Bool {
+  require page.size == block_size
+
+  header = Header.read(page) catch _ { return false }
+  var state = header.start
+  for i in 0..header.count {
+    state = state.after(predictors[header.predictor], code_at(page, i))
+    if state.latest != 0 { return false }
+  }
+
+  true
+}
+
 pub fn code_at(block: [u8], i: Size) -> Code {
   require block.size >= block_size, i < samples_per_block
 

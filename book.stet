@@ -7,8 +7,10 @@
 //
 // Numbers are four bytes, little-endian. A page is as long as a block, and the directory is padded
 // with zeros to a whole number of them, so no block crosses from one page to the next.
+//
+// That's a plain image. packed.stet has the other kind.
 
-part proofs/book
+part packed, proofs/book
 
 must not panic
 

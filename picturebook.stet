@@ -19,6 +19,7 @@ pub type BadCall = call.BadCall
 pub type Book = book.Book
 pub type Call = call.Call
 pub type CallFault = call.CallFault
+pub type ChipTooSmall = book.ChipTooSmall
 pub type Encoded = call.Encoded
 pub type HushLevel = hush.HushLevel
 pub type SampleRate = book.SampleRate
@@ -47,6 +48,20 @@ pub fn encode_book(sample_rate: SampleRate, sounds: [List<i16>]) -> List<u8> fai
   claim if succeeds { book.is_image_of(result, sample_rate, sounds) }
 
   book.encode(sample_rate, sounds)
+}
+
+// Returns an image that plays just as `chip_image`'s does, but has no page for a silent block. It's
+// refused if it has more than `chip_size` bytes.
+pub fn packed_chip_image(sample_rate: SampleRate, calls: [Encoded], chip_size: Int) -> List<u8>
+    fails TooLarge | ChipTooSmall {
+  book.pack(book.image_of(sample_rate, calls), chip_size)
+}
+
+// Returns the same bytes as `packed_chip_image` does for each sound's `encode`, and saves time and
+// memory as `encode_book` does.
+pub fn encode_packed_book(sample_rate: SampleRate, sounds: [List<i16>], chip_size: Int) -> List<u8>
+    fails TooLarge | ChipTooSmall {
+  book.pack(book.encode(sample_rate, sounds), chip_size)
 }
 
 // Decodes the block that `bytes` begins with into the start of `out`, and returns how many samples

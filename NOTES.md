@@ -22,7 +22,7 @@ There are none.
 - A sound that overshoots is clipped.
 - A lone click vanishes.
 - A call's last block is padded to 256 bytes. The decoder ignores the padding.
-- An image is refused as a whole if it's cut short, or if its calls don't follow each other exactly. So is a packed one whose directory skips a page, gives one to two blocks, or gives one to a block that the book doesn't have. Bytes after the last call are ignored, since a chip is usually larger than its book.
-- With no checksum, a write that stops partway through a page can play as 22 ms at full volume, and a new book that's half written over an old one can play the old one's sounds. A flipped bit in a plain directory can lose the last calls. In a packed one, it can lengthen or shorten the silence that ends a call.
+- An image is refused as a whole if it's cut short, or if its calls don't follow each other exactly. So is a packed one whose calls' lengths don't add up to its total, or whose directory skips a page, gives one to two blocks, or gives one to a block that the book doesn't have. Bytes after the last call are ignored, since a chip is usually larger than its book.
+- With no checksum, a write that stops partway through a page can play as 22 ms at full volume, and a new book that's half written over an old one can play the old one's sounds. A flipped bit in a plain directory can lose the last calls.
 - The directory's numbers have 32 bits, so `chip_image` and `encode_book` refuse a book whose calls, pages or samples in one call can't be counted in that. A packed directory counts the silent blocks too, so packing refuses those books as well, before it looks at the chip's size.
 - The demo's `press` writes to whichever file is named as its WAV, even the chip's own.

@@ -279,6 +279,21 @@ pub spec fn sound_of(block: [u8]) -> [i16] {
   range_list(0, count_in(block)).map(i => state_at(block, i + 1).latest)
 }
 
+// A byte of a rest, which is the plainest block that plays this many zeros.
+pub spec fn rest_byte(count: Int, at: Int) -> u8 {
+  require 1 <= count <= 496
+
+  if at == 0 {
+    u8(count % 256)
+  } else if at == 1 {
+    u8(count / 256)
+  } else if at < 8 {
+    0
+  } else {
+    0x88
+  }
+}
+
 // The states that a block starts and ends in. One that can't be played has only silence.
 pub spec fn start_of(block: [u8]) -> State {
   if has_possible_header(block) { start_in(block) } else { adpcm.silence }

@@ -19,6 +19,7 @@ import ./adpcm
 import ./block { block_size }
 import ./call { Call, Encoded, blocks_for, is_encoding }
 import ./chorus { blocks_of, bytes_before, most_calls }
+import ./page_map { number_at }
 
 const signature = "MOO1"
 const directory_start = 12
@@ -164,17 +165,27 @@ fn directory_of(sample_rate: SampleRate, lengths: [Size]) -> List<u8> fails TooL
 }
 
 // A book that's ready to play. It borrows the image.
-pub type Book { image: [u8], pub readonly sample_rate: SampleRate, pub readonly call_count: u32 }
+pub type Book {
+  image: [u8],
+  map: [u8]?,  // Only a packed book has one.
+  pub readonly sample_rate: SampleRate,
+  pub readonly call_count: u32,
+}
   claim entry_at(@call_count) <= @image.size
-  claim every number in 0..@call_count { Entry.read(@image, number).end() <= @image.size }
+  claim if @map is none {
+    every number in 0..@call_count { Entry.read(@image, number).end() <= @image.size }
+  }
 
 // Checks the directory, and that every call is there, but reads no block. Whatever follows the last
 // call is ignored, since a chip is usually larger than its book.
 pub fn Book.open(image: [u8]) -> Book fails BadBook {
   claim never allocates
   claim terminates
-  claim succeeds == is_book(image)
-  claim if fails reason { is_first_fault(image, reason) }
+  claim succeeds == if is_packed(image) { packed_fault(image) is none } else { is_book(image) }
+  claim if fails reason {
+    if is_packed(image) { packed_fault(image) == reason } else { is_first_fault(image, reason) }
+  }
+
   claim if succeeds {
     result.image == image
       and result.sample_rate == image.load_le32(4)
@@ -182,7 +193,8 @@ pub fn Book.open(image: [u8]) -> Book fails BadBook {
   }
 
   if image.size < directory_start { fail :truncated }
-  if not image.starts_with(signature) { fail :not_a_book }
+  is_plain = image.starts_with(signature)
+  if not is_plain and not image.starts_with(packed_signature) { fail :not_a_book }
   sample_rate = SampleRate.of(image.load_le32(4)) else fail :impossible_directory
   call_count = image.load_le32(8)
   var end = directory_pages(call_count) * block_size
@@ -195,10 +207,12 @@ pub fn Book.open(image: [u8]) -> Book fails BadBook {
     entry = Entry.read(image, number)
     if entry.start() != end { fail :impossible_directory }
     end = entry.end()
-    if end > image.size { fail :truncated }
+    if is_plain and end > image.size { fail :truncated }
   }
 
-  Book { image, sample_rate, call_count }
+  if is_plain { return Book { image, map: none, sample_rate, call_count } }
+  block_count = end / block_size - directory_pages(call_count)
+  Book { image, map: checked_map(image, call_count, block_count), sample_rate, call_count }
 }
 
 // Finds a call in constant time. It's none if the book has no call with that number.
@@ -209,7 +223,9 @@ pub fn Book.call(self, number: Int) -> Call? {
 
   if not (0 <= number < @call_count) { return none }
   entry = Entry.read(@image, number)
-  Call.new(@image[entry.start()..entry.end()], entry.sample_count)
+  map = @map else return Call.new(@image[entry.start()..entry.end()], entry.sample_count)
+  first_block = entry.page - directory_pages(@call_count)
+  call.packed(@image[..page_map.page_count(map) * block_size], map, first_block, entry.sample_count)
 }
 
 type Entry { page: u32, sample_count: u32 }
@@ -264,15 +280,6 @@ spec fn due_at(image: [u8], number: Int) -> Int {
   require 0 <= number, 12 + 8 * number <= image.size
 
   if number == 0 { pages_to_list(number_at(image, 8)) * 256 } else { end_at(image, number - 1) }
-}
-
-spec fn number_at(image: [u8], at: Int) -> Int {
-  require 0 <= at, at + 4 <= image.size
-
-  Int(image[at])
-    + 0x100 * Int(image[at + 1])
-    + 0x1_0000 * Int(image[at + 2])
-    + 0x100_0000 * Int(image[at + 3])
 }
 
 // What the directory says of a call: where it starts, how many samples it has, and where it ends.

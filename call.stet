@@ -10,6 +10,7 @@ import ./block {
   samples_per_block, sound_of, start_of, state_at,
 }
 import ./lanes { Member, group_size, has_block, is_no_worse }
+import ./page_map
 import ./single
 import ./stretches
 
@@ -94,11 +95,22 @@ fn Encoded.in_sequence(samples: [i16]) -> Encoded {
 
 pub fn Encoded.call(self) -> Call { Call.new(@blocks, @reconstructed.size) }
 
-// A call that can be played. It borrows its blocks, and checks each one as it's decoded.
-pub type Call { blocks: [u8], pub readonly sample_count: Size }
+// A call that can be played. It borrows its pages, and checks each one as it's decoded.
+pub type Call { pages: [u8], packing: Packing?, pub readonly sample_count: Size }
+
+// A plain call has a page for each block, in order. A packed call's pages are its book's whole
+// image, where it finds its own by the book's map.
+type Packing { map: [u8], first_block: Size }
 
 // Knowing the call's length lets it notice blocks that are missing altogether.
-pub fn Call.new(blocks: [u8], sample_count: Size) -> Call { Call { blocks, sample_count } }
+pub fn Call.new(blocks: [u8], sample_count: Size) -> Call {
+  Call { pages: blocks, packing: none, sample_count }
+}
+
+// Makes a call whose blocks are those of a packed book, from `first_block` on.
+pub fn packed(image: [u8], map: [u8], first_block: Size, sample_count: Size) -> Call {
+  Call { pages: image, packing: Packing { map, first_block }, sample_count }
+}
 
 pub fn Call.block_count(self) -> Size { blocks_for(@sample_count) }
 
@@ -112,21 +124,26 @@ pub fn Call.decode_block(self, number: Int, edit out: [i16]) -> Size fails BadCa
 
   claim never allocates
   claim terminates
-  claim fails == not is_playable(@blocks, number, @sample_count)
+  claim fails == not is_playable(@blocks(), number, @sample_count)
   claim if fails bad { bad.block == number and bad.reason == @fault_in(number) }
   claim if fails { out == old out }
   claim if succeeds {
-    out == sound_of(page_of(@blocks, number)) + (old out)[result..]
+    out == sound_of(page_of(@blocks(), number)) + (old out)[result..]
   }
 
-  claim if succeeds { result == count_in(page_of(@blocks, number)) }
+  claim if succeeds { result == count_in(page_of(@blocks(), number)) }
 
   if not (0 <= number < @block_count()) { fail BadCall { block: number, reason: :no_such_block } }
-  header = @header(number)
+  place = @place_of(number) else {
+    out[..@samples_in(number)].fill(0)
+    return @samples_in(number)
+  }
+
+  header = @header(number, place)
 
   // A player will want the next block soon.
-  for at in 0..block_size by 64 { @blocks.prefetch((number + 1) * block_size + at) }
-  single.play(header, @page(number), edit out[..header.count])
+  for at in 0..block_size by 64 { @pages.prefetch((place + 1) * block_size + at) }
+  single.play(header, @page(place), edit out[..header.count])
   header.count
 }
 
@@ -143,9 +160,9 @@ pub fn Call.decode(self, edit out: [i16]) fails BadCall {
   @check_headers()
   @play_in_groups(edit out[..@sample_count])
   prove every number in 0..@block_count() {
-    holds_block(@blocks, number, out[..@sample_count])
+    holds_block(@blocks(), number, out[..@sample_count])
   } by {
-    block_is_heard(@blocks, number, out[..@sample_count])
+    block_is_heard(@blocks(), number, out[..@sample_count])
   }
 }
 
@@ -154,7 +171,7 @@ inline fn Call.play_in_groups(self, edit out: [i16]) fails BadCall {
   require out.size == @sample_count
   proved require @is_whole()
 
-  claim succeeds and every number in 0..@block_count() { has_block(out, @blocks, number) }
+  claim succeeds and every number in 0..@block_count() { has_block(out, @blocks(), number) }
 
   if @block_count() < lanes.fewest_blocks {
     for number in 0..@block_count() { @play_alone(number, edit out) }
@@ -162,31 +179,39 @@ inline fn Call.play_in_groups(self, edit out: [i16]) fails BadCall {
   }
 
   // Full blocks wait for a group, but a rest is quicker alone.
-  var group = [Member { number: 0, header: @header(0) }; group_size], size: Size = 0
+  var group = [lanes.no_member; group_size], size: Size = 0
   for number in 0..@block_count() {
     // Each block so far has been played, or is waiting.
     invariant every done in 0..number {
-      has_block(out, @blocks, done) or any k in 0..size { group[k].number == done }
+      has_block(out, @blocks(), done) or any k in 0..size { group[k].number == done }
     }
 
-    header = @header(number)
-    if header.count < samples_per_block or block.is_silent(header, @page(number)) {
+    place = @place_of(number) else {
       @play_alone(number, edit out)
       continue
     }
 
-    group[size] = Member { number, header }
+    header = @header(number, place)
+    if header.count < samples_per_block or block.is_silent(header, @page(place)) {
+      @play_alone(number, edit out)
+      continue
+    }
+
+    group[size] = Member { number, place, header }
     size += 1
     if size == group_size {
-      lanes.play(group, @blocks, edit out)
+      lanes.play(group, @pages, edit out, proof_only(@blocks()))
       size = 0
     }
   }
 
-  if size >= lanes.fewest_blocks { return lanes.play(group[..size], @blocks, edit out) }
+  if size >= lanes.fewest_blocks {
+    return lanes.play(group[..size], @pages, edit out, proof_only(@blocks()))
+  }
+
   for at in 0..size {
     invariant every done in 0..@block_count() {
-      has_block(out, @blocks, done) or any k in at..size { group[k].number == done }
+      has_block(out, @blocks(), done) or any k in at..size { group[k].number == done }
     }
 
     @play_alone(group[at].number, edit out)
@@ -197,14 +222,15 @@ inline fn Call.play_in_groups(self, edit out: [i16]) fails BadCall {
 fn Call.play_alone(self, number: Size, edit out: [i16]) fails BadCall {
   require number < @block_count(), out.size == @sample_count
 
-  claim fails == not is_playable(@blocks, number, @sample_count)
+  claim fails == not is_playable(@blocks(), number, @sample_count)
   claim if succeeds {
-    has_block(out, @blocks, number) and is_no_worse(out, old out, @blocks)
+    has_block(out, @blocks(), number) and is_no_worse(out, old out, @blocks())
   }
 
-  header = @header(number)
   start = number * samples_per_block
-  single.play(header, @page(number), edit out[start..start + header.count])
+  place = @place_of(number) else return out[start..start + @samples_in(number)].fill(0)
+  header = @header(number, place)
+  single.play(header, @page(place), edit out[start..start + header.count])
 }
 
 // The plain version of `decode`. It's slower, and proved.stet shows that the two agree.
@@ -225,9 +251,10 @@ pub fn Call.decode_in_sequence(self, edit out: [i16]) fails BadCall {
 fn Call.play_in_place(self, number: Size, edit out: [i16]) fails BadCall {
   require number < @block_count(), out.size >= @sample_count
 
-  header = @header(number)
   start = number * samples_per_block
-  block.play(header, @page(number), edit out[start..start + header.count])
+  place = @place_of(number) else return out[start..start + @samples_in(number)].fill(0)
+  header = @header(number, place)
+  block.play(header, @page(place), edit out[start..start + header.count])
 }
 
 // The call's length comes from the chip, so a buffer that's too short isn't the caller's mistake.
@@ -241,30 +268,47 @@ fn Call.check_headers(self) fails BadCall {
   claim fails == not @is_whole()
   claim if fails bad { @is_first_fault(bad) }
 
-  for number in 0..@block_count() { _ = @header(number) }
+  for number in 0..@block_count() {
+    if @place_of(number) is some(place) { _ = @header(number, place) }
+  }
 }
 
-fn Call.page(self, number: Size) -> [u8] {
-  require (number + 1) * block_size <= @blocks.size
+// Which of the pages has a block. It's none for a silent block that packing left out.
+inline fn Call.place_of(self, number: Size) -> Size? {
+  require number < @block_count()
 
-  @blocks[number * block_size..(number + 1) * block_size]
+  packing = @packing else return number
+  page_map.find(packing.map, packing.first_block + number)
+}
+
+fn Call.samples_in(self, number: Size) -> Size {
+  require number < @block_count()
+
+  min(@sample_count - number * samples_per_block, samples_per_block)
+}
+
+fn Call.page(self, place: Size) -> [u8] {
+  require (place + 1) * block_size <= @pages.size
+
+  @pages[place * block_size..(place + 1) * block_size]
 }
 
 // A header is also impossible if its count doesn't fit the block's place in the call.
-fn Call.header(self, number: Size) -> Header fails BadCall {
+fn Call.header(self, number: Size, place: Size) -> Header fails BadCall {
   require number < @block_count()
+  proved require @place_at(number) == place
 
-  claim fails == not is_playable(@blocks, number, @sample_count)
+  claim fails == not is_playable(@blocks(), number, @sample_count)
   claim if fails bad { bad.block == number and bad.reason == @fault_in(number) }
-  claim if succeeds { result.is_header_of(page_of(@blocks, number)) }
+  claim if succeeds { result.is_header_of(page_of(@blocks(), number)) }
 
-  start = number * block_size
-  if start > @blocks.size { fail BadCall { block: number, reason: :truncated } }
-  header = Header.read(@blocks[start..]) catch reason {
+  start = place * block_size
+  if start > @pages.size { fail BadCall { block: number, reason: :truncated } }
+  header = Header.read(@pages[start..]) catch reason {
     fail BadCall { block: number, reason: fault_of(reason) }
   }
 
-  if header.count != min(@sample_count - number * samples_per_block, samples_per_block) {
+  if header.count != @samples_in(number) {
     fail BadCall { block: number, reason: :impossible_header }
   }
 
@@ -274,6 +318,24 @@ fn Call.header(self, number: Size) -> Header fails BadCall {
 pub fn blocks_for(sample_count: Size) -> Size { sample_count.ceil_div(samples_per_block) }
 
 // The rest of this file says what a call means, for the claims.
+
+// A call's blocks in a row. A packed call means the same as a plain one that has a rest in place of
+// each block that was left out.
+pub spec fn Call.blocks(self) -> [u8] {
+  if @packing is none { return @pages }
+  range_list(0, 256 * ((@sample_count + 495) / 496)).map(at => @byte_of(at / 256, at % 256))
+}
+
+spec fn Call.byte_of(self, number: Int, at: Int) -> u8 {
+  place = @place_at(number) else return block.rest_byte(min(@sample_count - 496 * number, 496), at)
+  @pages[256 * place + at]
+}
+
+spec fn Call.place_at(self, number: Int) -> Int? {
+  packing = @packing else return number
+  if not page_map.is_stored(packing.map, packing.first_block + number) { return none }
+  page_map.page_at(packing.map, packing.first_block + number)
+}
 
 // Whether a block is all there, with a header that's possible at its place in a call of this
 // length.
@@ -285,21 +347,21 @@ spec fn is_playable(blocks: [u8], number: Int, sample_count: Int) -> Bool {
 }
 
 spec fn Call.is_whole(self) -> Bool {
-  every number in 0..@block_count() { is_playable(@blocks, number, @sample_count) }
+  every number in 0..@block_count() { is_playable(@blocks(), number, @sample_count) }
 }
 
 // Why a block that isn't playable is refused.
 spec fn Call.fault_in(self, number: Int) -> CallFault {
   if number < 0 or 496 * number >= @sample_count { return :no_such_block }
-  if @blocks.size < 256 * number + 256 { :truncated } else { :impossible_header }
+  if @blocks().size < 256 * number + 256 { :truncated } else { :impossible_header }
 }
 
 // Whether a failure names the first block that isn't playable, and the right reason.
 spec fn Call.is_first_fault(self, bad: BadCall) -> Bool {
   0 <= bad.block < @block_count()
-    and not is_playable(@blocks, bad.block, @sample_count)
+    and not is_playable(@blocks(), bad.block, @sample_count)
     and bad.reason == @fault_in(bad.block)
-    and every number in 0..bad.block { is_playable(@blocks, number, @sample_count) }
+    and every number in 0..bad.block { is_playable(@blocks(), number, @sample_count) }
 }
 
 // Whether a failure is the right one for a whole call. Being too long comes before any bad block.
@@ -312,7 +374,7 @@ spec fn Call.is_refusal_for(self, room: Size, bad: BadCall) -> Bool {
 spec fn Call.is_played_into(self, out: [i16], before: [i16]) -> Bool {
   require @sample_count <= out.size == before.size
 
-  holds_sound(@blocks, out[..@sample_count]) and out[@sample_count..] == before[@sample_count..]
+  holds_sound(@blocks(), out[..@sample_count]) and out[@sample_count..] == before[@sample_count..]
 }
 
 // Whether a block, taken by itself, stands for its own part of a call's samples.

@@ -16,8 +16,15 @@ pub const group_size = 32
 // A group takes as long however few of its lanes are used, so fewer blocks are quicker alone.
 pub const fewest_blocks = 5
 
-// A full block of a call, whose header has been read.
-pub data Member { number: Size, header: Header }
+// A full block of a call, whose header has been read. Its `place` says which page it's on.
+pub data Member { number: Size, place: Size, header: Header }
+
+// This only fills a group until it's written.
+pub const no_member = Member {
+  number: 0,
+  place: 0,
+  header: Header { count: samples_per_block, predictor: 0, start: adpcm.silence },
+}
 
 // Blocks are read in tiles of eight words, and each pair of words gives eight samples.
 const codes_per_word = 4
@@ -43,11 +50,11 @@ type Lanes {
 }
 
 // Decodes some of a call's blocks, each into its own part of the call's samples.
-pub simd fn play(group: [Member], blocks: [u8], edit out: [i16]) {
+pub simd fn play(group: [Member], pages: [u8], edit out: [i16], blocks: ProofOnly<List<u8>>) {
   require 1 <= group.size <= group_size
-  require every k in 0..group.size { (group[k].number + 1) * block_size <= blocks.size }
+  require every k in 0..group.size { (group[k].place + 1) * block_size <= pages.size }
   require every k in 0..group.size { (group[k].number + 1) * samples_per_block <= out.size }
-  proved require every member in group { member.is_in(blocks) }
+  proved require every member in group { member.is_in(pages, blocks) }
 
   claim every member in group { has_block(out, blocks, member.number) }
   claim is_no_worse(out, old out, blocks)
@@ -55,15 +62,16 @@ pub simd fn play(group: [Member], blocks: [u8], edit out: [i16]) {
   // Lanes that are left over repeat the last block.
   var lanes = Lanes {}, sources: Places = [0; group_size], targets: Places = [0; group_size]
   spec numbers = range_list(0, 32).map(k => Int(group[min(k, group.size - 1)].number))
+  spec places = range_list(0, 32).map(k => Int(group[min(k, group.size - 1)].place))
   for k in 0..group_size {
     // Each lane so far starts where its block's header says.
     invariant every done in 0..k { lanes.is_at(done, blocks, numbers[done], 0) }
     invariant every done in 0..k {
-      sources[done] == 256 * numbers[done] and targets[done] == 496 * numbers[done]
+      sources[done] == 256 * places[done] and targets[done] == 496 * numbers[done]
     }
 
-    Member { number, header } = group[min(k, group.size - 1)]
-    (sources[k], targets[k]) = (number * block_size, number * samples_per_block)
+    Member { number, place, header } = group[min(k, group.size - 1)]
+    (sources[k], targets[k]) = (place * block_size, number * samples_per_block)
     lanes.on_latest[k] = i16(predictors[header.predictor].latest)
     lanes.on_earlier[k] = i16(predictors[header.predictor].earlier)
     (lanes.latest[k], lanes.earlier[k]) = (header.start.latest, header.start.earlier)
@@ -74,7 +82,7 @@ pub simd fn play(group: [Member], blocks: [u8], edit out: [i16]) {
   for pair in 0..samples_per_block / samples_per_pair {
     // Each lane is where the plain decoder would be in its block.
     invariant every k in 0..32 { lanes.is_at(k, blocks, numbers[k], 8 * pair) }
-    invariant pair == 0 or is_tile(words, blocks, sources, (2 * pair + 2) / 8)
+    invariant pair == 0 or is_tile(words, pages, sources, (2 * pair + 2) / 8)
     invariant every k in 0..32 {
       every i in targets[k]..targets[k] + 8 * pair { out[i] == heard_at(blocks, i) }
     }
@@ -82,10 +90,10 @@ pub simd fn play(group: [Member], blocks: [u8], edit out: [i16]) {
     at = pair * samples_per_pair
     word = (header_size + at / 2) / 2
     if at == 0 or word % words_per_tile == 0 {
-      words = tile_of(blocks, sources, word / words_per_tile)
+      words = tile_of(pages, sources, word / words_per_tile)
     }
 
-    prove is_tile(words, blocks, sources, word / 8)
+    prove is_tile(words, pages, sources, word / 8)
 
     var rows = [[i16(0); group_size]; samples_per_pair]
     for j in 0..samples_per_pair {
@@ -100,14 +108,14 @@ pub simd fn play(group: [Member], blocks: [u8], edit out: [i16]) {
         lanes.is_at(k, blocks, numbers[k], at + j + 1)
           and lanes.latest[k] == heard_at(blocks, targets[k] + at + j)
       } by {
-        tile_has_the_code(words, blocks, sources, k, numbers[k], pair, j)
+        tile_has_the_code(words, pages, sources, k, places[k], pair, j)
         lane_moves_on(before, lanes, k, blocks, numbers[k], at + j)
       }
 
       rows[j] = lanes.latest
     }
 
-    store(transposed(rows, 0), targets, at, edit out, proof_only(blocks))
+    store(transposed(rows, 0), targets, at, edit out, blocks)
   }
 
   prove every k in 0..group.size { has_block(out, blocks, group[k].number) } by {
@@ -226,9 +234,11 @@ pub inline fn transposed<T: Plain, height, width>(
 
 // The rest of this file says what a group does, for the claims.
 
-// Whether a member's block is there, and begins with its header.
-pub spec fn Member.is_in(self, blocks: [u8]) -> Bool {
+// Whether a member's block is there, is on its page, and begins with its header.
+pub spec fn Member.is_in(self, pages: [u8], blocks: [u8]) -> Bool {
   256 * @number + 256 <= blocks.size
+    and 256 * @place + 256 <= pages.size
+    and page_of(pages, @place) == page_of(blocks, @number)
     and has_possible_header(page_of(blocks, @number))
     and @header.is_header_of(page_of(blocks, @number))
 }

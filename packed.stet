@@ -3,6 +3,7 @@
 //   bytes 0 to 3    "MOOP"
 //   bytes 4 to 11   the samples per second, and how many calls there are, as in the plain image
 //   8 bytes a call  its entry in the plain image, unchanged
+//   4 bytes         the sum of the entries' numbers of samples, modulo 2^32
 //   the map         which blocks have pages, and where, as page_map.stet describes
 //   zeros           up to a whole number of pages, which ends the directory
 //   a page a block  each block that isn't silent, in order
@@ -16,9 +17,8 @@
 
 part of book
 
-import ./page_map
-
 const packed_signature = "MOOP"
+const total_size = 4
 
 pub data ChipTooSmall { needed: Size, chip_size: Int }
 
@@ -44,6 +44,7 @@ pub fn pack(plain: [u8], chip_size: Int) -> List<u8> fails TooLarge | ChipTooSma
   var image = copy packed_signature.bytes
   image.reserve_exact(needed - image.size)
   image.extend(plain[image.size..entry_at(call_count)])
+  image.put_le32(total_of_lengths(plain, call_count))
   image.extend(page_map.of(kept, first_stored))
   image.grow_to(first_stored * block_size, 0)
   for number, is_kept in kept {
@@ -53,6 +54,93 @@ pub fn pack(plain: [u8], chip_size: Int) -> List<u8> fails TooLarge | ChipTooSma
   image
 }
 
+// Returns an image's map, if that's possible and all of its pages are there.
+fn checked_map(image: [u8], call_count: u32, block_count: Size) -> [u8] fails BadBook {
+  start = entry_at(call_count) + total_size
+  map = image.slice(start, start + page_map.size_for(block_count)) else fail :truncated
+  total = image.load_le32(entry_at(call_count))
+  if total != total_of_lengths(image, call_count) { fail :impossible_directory }
+  first_stored = packed_directory_pages(call_count, block_count)
+  if not page_map.is_possible(map, block_count, first_stored) { fail :impossible_directory }
+  if page_map.page_count(map) * block_size > image.size { fail :truncated }
+  map
+}
+
+// A silent block has no header to check its call's length against. So without this total, damage
+// to an entry could change that length unnoticed, and damage to the count could lose whole calls.
+fn total_of_lengths(image: [u8], call_count: u32) -> u32 {
+  require entry_at(call_count) <= image.size
+
+  var total: u32 = 0
+  for number in 0..call_count { total = total +% Entry.read(image, number).sample_count }
+  total
+}
+
 fn packed_directory_pages(call_count: u32, block_count: Size) -> Size {
-  (entry_at(call_count) + page_map.size_for(block_count)).ceil_div(block_size)
+  (entry_at(call_count) + total_size + page_map.size_for(block_count)).ceil_div(block_size)
+}
+
+// The rest of this file says what a packed image means, for the claims.
+
+spec fn is_packed(image: [u8]) -> Bool { image.size >= 12 and image[..4] == "MOOP" }
+
+// The first thing that's wrong with a packed image, reading from its start.
+spec fn packed_fault(image: [u8]) -> BadBook? {
+  require is_packed(image)
+
+  if number_at(image, 4) == 0 { return :impossible_directory }
+  count = number_at(image, 8)
+  if pages_to_list(count) * 256 > image.size { return :truncated }
+  if not has_calls_in_order(image) { return :impossible_directory }
+  if map_end(image) > image.size { return :truncated }
+  if number_at(image, 12 + 8 * count) != samples_before(image, count) % (1 << 32) {
+    return :impossible_directory
+  }
+
+  if not page_map.is_map(map_in(image), blocks_in(image), (map_end(image) + 255) / 256) {
+    return :impossible_directory
+  }
+
+  if 256 * page_map.end_page(map_in(image)) > image.size { :truncated } else { none }
+}
+
+spec fn has_entries(image: [u8]) -> Bool {
+  image.size >= 12 and 12 + 8 * number_at(image, 8) <= image.size
+}
+
+spec fn has_calls_in_order(image: [u8]) -> Bool {
+  has_entries(image)
+    and every number in 0..number_at(image, 8) { start_at(image, number) == due_at(image, number) }
+}
+
+spec fn samples_before(image: [u8], number: Int) -> Int {
+  require 0 <= number, 12 + 8 * number <= image.size
+
+  claim result >= 0
+
+  if number == 0 {
+    0
+  } else {
+    samples_before(image, number - 1) + length_at(image, number - 1)
+  }
+}
+
+// How many blocks a book has, silent or not.
+spec fn blocks_in(image: [u8]) -> Int {
+  require has_entries(image)
+
+  count = number_at(image, 8)
+  max(due_at(image, count) / 256 - pages_to_list(count), 0)
+}
+
+spec fn map_end(image: [u8]) -> Int {
+  require has_entries(image)
+
+  16 + 8 * number_at(image, 8) + 8 * ((blocks_in(image) + 31) / 32) + 4
+}
+
+spec fn map_in(image: [u8]) -> [u8] {
+  require has_entries(image), map_end(image) <= image.size
+
+  image[16 + 8 * number_at(image, 8)..map_end(image)]
 }

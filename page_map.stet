@@ -93,3 +93,72 @@ pub spec fn kept_before(kept: [Bool], block: Int) -> Int {
 
   kept[..block].count(is_kept => is_kept)
 }
+
+pub spec fn is_stored(map: [u8], block: Int) -> Bool {
+  require 0 <= block, 8 * (block / 32) + 8 <= map.size
+
+  has_bit(flags_at(map, block / 32), block % 32)
+}
+
+// A stored block's page.
+pub spec fn page_at(map: [u8], block: Int) -> Int {
+  require 0 <= block, 8 * (block / 32) + 8 <= map.size
+
+  start_at(map, block / 32) + bits_below(flags_at(map, block / 32), block % 32)
+}
+
+spec fn start_at(map: [u8], group: Int) -> Int {
+  require 0 <= group, 8 * group + 4 <= map.size
+
+  number_at(map, 8 * group)
+}
+
+spec fn flags_at(map: [u8], group: Int) -> u32 {
+  require 0 <= group, 8 * group + 8 <= map.size
+
+  u32(number_at(map, 8 * group + 4))
+}
+
+spec fn has_bit(flags: u32, bit: Int) -> Bool {
+  require 0 <= bit < 32
+
+  ((flags >> bit) & 1) == 1
+}
+
+spec fn bits_below(flags: u32, bit: Int) -> Int {
+  require 0 <= bit <= 32
+
+  if bit == 0 { 0 } else { bits_below(flags, bit - 1) + Int(has_bit(flags, bit - 1)) }
+}
+
+// Whether each group starts where the one before it ends, and has no flag past the last block.
+pub spec fn is_map(map: [u8], block_count: Int, first_page: Int) -> Bool {
+  groups = (block_count + 31) / 32
+  block_count >= 0
+    and map.size == 8 * groups + 4
+    and start_at(map, 0) == first_page
+    and every group in 0..groups { is_group(map, group, min(block_count - 32 * group, 32)) }
+}
+
+spec fn is_group(map: [u8], group: Int, block_count: Int) -> Bool {
+  require 0 <= group, 8 * group + 12 <= map.size, 0 <= block_count <= 32
+
+  stored = bits_below(flags_at(map, group), block_count)
+  stored == bits_below(flags_at(map, group), 32)
+    and start_at(map, group + 1) == start_at(map, group) + stored
+}
+
+pub spec fn end_page(map: [u8]) -> Int {
+  require map.size >= 4
+
+  number_at(map, map.size - 4)
+}
+
+pub spec fn number_at(image: [u8], at: Int) -> Int {
+  require 0 <= at, at + 4 <= image.size
+
+  Int(image[at])
+    + 0x100 * Int(image[at + 1])
+    + 0x1_0000 * Int(image[at + 2])
+    + 0x100_0000 * Int(image[at + 3])
+}

@@ -1,4 +1,4 @@
-import ./sounds { buzz, decoded, medley, signal_to_noise, tone }
+import ./sounds { Decoder, block_refusal, buzz, decoded, medley, signal_to_noise, tone }
 
 test "the decoder produces what the encoder reconstructed" (samples: List<i16>) {
   encoded = encode(samples)
@@ -116,26 +116,6 @@ fn buzz_chip(byte_17: u8? = none) -> List<u8> {
   chip
 }
 
-type Decoder = fast | plain
-
-fn Decoder.play(self, sound: Call, edit out: [i16]) {
-  match self {
-    :fast => sound.decode(edit out)
-    :plain => sound.decode_in_sequence(edit out)
-  }
-}
-
-// Why a call isn't played into a buffer of this size, which has to be left as it was.
-fn Decoder.refusal(self, sound: Call, room: u16) -> BadCall? {
-  var out = List.filled(room, i16(77))
-  @play(sound, edit out) catch bad {
-    expect out.all(sample => sample == 77)
-    return bad
-  }
-
-  none
-}
-
 test "a call that the chip makes too long is refused for that, before its bad block" {
   (decoder, chip) = (each(Decoder.all), buzz_chip(byte_17: 0x0c))
   sound = try Book.open(chip).call(0)
@@ -167,17 +147,6 @@ test "a call that's too long has a reason of its own, and names the first block 
   (room, number) = each((0, 0), (495, 0), (496, 1), (1199, 2))
   expect decoder.refusal(encoded.call(), u16(room))
     == BadCall { block: number, reason: :too_long(1200, room) }
-}
-
-// Why a block isn't played into a buffer, which has to be left as it was.
-fn block_refusal(sound: Call, number: Int) -> BadCall? {
-  var out = [i16(77); samples_per_block]
-  _ = sound.decode_block(number, edit out) catch bad {
-    expect out.all(sample => sample == 77)
-    return bad
-  }
-
-  none
 }
 
 test "a block that the chip leaves out of a call is refused" {

@@ -2,12 +2,44 @@
 
 import math { tau }
 import random
-import ./call { Call }
+import ./block { samples_per_block }
+import ./call { BadCall, Call }
 
 pub fn decoded(sound: Call) -> List<i16> {
   var out = List.filled(sound.sample_count, i16(0))
   sound.decode(edit out)
   out
+}
+
+pub type Decoder = fast | plain
+
+pub fn Decoder.play(self, sound: Call, edit out: [i16]) {
+  match self {
+    :fast => sound.decode(edit out)
+    :plain => sound.decode_in_sequence(edit out)
+  }
+}
+
+// Why a call isn't played into a buffer of this size, which has to be left as it was.
+pub fn Decoder.refusal(self, sound: Call, room: u16) -> BadCall? {
+  var out = List.filled(room, i16(77))
+  @play(sound, edit out) catch bad {
+    expect out.all(sample => sample == 77)
+    return bad
+  }
+
+  none
+}
+
+// Why a block isn't played into a buffer, which has to be left as it was.
+pub fn block_refusal(sound: Call, number: Int) -> BadCall? {
+  var out = [i16(77); samples_per_block]
+  _ = sound.decode_block(number, edit out) catch bad {
+    expect out.all(sample => sample == 77)
+    return bad
+  }
+
+  none
 }
 
 // A block with any header that's possible. Its codes come in runs of small, large or any ones, and

@@ -10,7 +10,7 @@ import ./voice
 // Makes the chip for a picture book of two hundred animal calls, and plays it.
 type Command =
   | list  // name the animal behind each button
-  | make(chip: cli.File)  // synthesize the calls, and save the chip's image
+  | make(chip: cli.File, bytes: Size?)  // save the calls' image, packed if given the chip's size
   | press(chip: cli.File, button: Button, wav: cli.File)  // play a button into a WAV file
 
 Command is cli.Cli
@@ -19,16 +19,20 @@ fn main() -> u8 {
   command = cli.read<Command>("demo") catch e { return cli.report(e) }
   match command {
     :list => for button in 0..button_count { Console.print("{button} {animals.name_of(button)}") }
-    :make(chip) => make(chip.path())
+    :make(chip, bytes) => make(chip.path(), bytes)
     :press(chip, button, wav) => press(chip.path(), button, wav.path())
   }
 
   0
 }
 
-fn make(chip: Path) {
+fn make(chip: Path, chip_size: Size?) {
   calls = List.filled_by(button_count, button => animals.call_of(button))
-  image = picturebook.encode_book(voice.sample_rate, calls)
+  image = match chip_size {
+    some(size) => picturebook.encode_packed_book(voice.sample_rate, calls, size)
+    none => picturebook.encode_book(voice.sample_rate, calls)
+  }
+
   io.save(chip, image)
 
   samples = calls.sum(call => call.size)

@@ -2,8 +2,8 @@
 
 import crc
 import error
-import picturebook { Book, samples_per_block }
-import ../demo/animals { button_count }
+import picturebook { Book, Encoded, samples_per_block }
+import ../demo/animals { Button, button_count }
 import ../demo/voice
 
 // The CRC-32 of the image that the plain encoder makes. Only a built program gives the real encoder
@@ -33,18 +33,8 @@ fn main() {
   var clarity = List<F64>()
   for button, original in originals {
     name = animals.name_of(button)
-    call = book.call(button) else fail error.other("the {name} is missing")
-    var heard = List.filled(call.sample_count, i16(0))
-    call.decode(edit heard)
-    insist(heard == calls[button].reconstructed, "the {name} isn't what the encoder reconstructed")
-
-    var buffer = [i16(0); samples_per_block]
-    for number in reverse 0..call.block_count() {
-      count = call.decode_block(number, edit buffer)
-      start = number * samples_per_block
-      expected = heard[start..min(start + samples_per_block, heard.size)]
-      insist(buffer[..count] == expected, "block {number} of the {name} differs when it's alone")
-    }
+    heard = calls[button].reconstructed
+    check_button(book, button, heard)
 
     decibels = signal_to_noise(original, heard)
     insist(decibels >= 20.0, "the noise is only {decibels} dB below the {name}")
@@ -55,6 +45,39 @@ fn main() {
   (worst, median) = (clarity[0].to_fixed(1), clarity[button_count / 2].to_fixed(1))
   Console.print("signal to noise: {worst} dB at worst, {median} dB at the median")
   time_decoding(book, total)
+  check_packed(originals, calls, total)
+}
+
+fn check_packed(originals: [List<i16>], calls: [Encoded], total: Size) {
+  started = Clock.monotonic()
+  image = picturebook.encode_packed_book(voice.sample_rate, originals, 4_194_304)
+  report("encoding the packed book", Clock.monotonic() - started, total)
+  one_by_one = picturebook.packed_chip_image(voice.sample_rate, calls, image.size)
+  insist(image == one_by_one, "the packed book differs when it's encoded at once")
+  insist(image.size <= 4_030_720, "the packed book takes {image.size} bytes")
+
+  stored = image.size / 256 - image.load_le32(16 + 8 * button_count)
+  insist(stored == 15_646, "the packed book has pages for {stored} blocks")
+
+  book = Book.open(image)
+  for button, encoded in calls { check_button(book, button, encoded.reconstructed) }
+  time_decoding(book, total)
+}
+
+fn check_button(book: Book, button: Button, reconstructed: [i16]) {
+  name = animals.name_of(button)
+  call = book.call(button) else fail error.other("the {name} is missing")
+  var heard = List.filled(call.sample_count, i16(0))
+  call.decode(edit heard)
+  insist(heard == reconstructed, "the {name} isn't what the encoder reconstructed")
+
+  var buffer = [i16(0); samples_per_block]
+  for number in reverse 0..call.block_count() {
+    count = call.decode_block(number, edit buffer)
+    start = number * samples_per_block
+    expected = heard[start..min(start + samples_per_block, heard.size)]
+    insist(buffer[..count] == expected, "block {number} of the {name} differs when it's alone")
+  }
 }
 
 fn time_decoding(book: Book, total: Size) {

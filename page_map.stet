@@ -11,6 +11,8 @@
 //
 // Since no group can start at page 0, a map that's been zeroed is never taken for silence.
 
+part proofs/page_map
+
 must not panic
 
 const blocks_per_group = 32
@@ -25,23 +27,37 @@ pub fn size_for(block_count: Size) -> Size {
 pub fn of(kept: [Bool], first_page: Size) -> List<u8> {
   proved require first_page + kept_before(kept, kept.size) < 1 << 32
 
+  claim is_map_of(result, kept, first_page)
+
   var map = List<u8>(), page = first_page
   for group in 0..kept.size.ceil_div(blocks_per_group) {
+    invariant map.size == 8 * group
+    invariant page == first_page + kept_before(kept, min(32 * group, kept.size))
+    invariant every done in 0..group { has_group(map, kept, first_page, done) }
+
     flags = flags_of(kept.chunk_up_to(group, blocks_per_group))
+    proof flags_count_the_kept(flags, kept, group, 32)
+    proof kept_are_in_order(kept, kept.size)
     map.put_le32(u32(page))
     map.put_le32(flags)
     page += ones_below(flags, blocks_per_group)
   }
 
   map.put_le32(u32(page))
+  proof groups_make_the_map(map, kept, first_page)
   map
 }
 
 fn flags_of(kept: [Bool]) -> u32 {
   require kept.size <= blocks_per_group
 
+  claim every bit in 0..32 { has_bit(result, bit) == (bit < kept.size and kept[bit]) }
+
   var flags: u32 = 0
   for k, is_kept in kept {
+    invariant every bit in 0..32 { has_bit(flags, bit) == (bit < k and kept[bit]) }
+
+    proof one_bit_is_set(flags, k)
     if is_kept { flags |= u32(1) << k }
   }
 
@@ -52,8 +68,12 @@ fn flags_of(kept: [Bool]) -> u32 {
 pub fn is_possible(map: [u8], block_count: Size, first_page: Size) -> Bool {
   require map.size == size_for(block_count)
 
+  claim result == is_map(map, block_count, first_page)
+
   if map.load_le32(0) != first_page { return false }
   for group in 0..block_count.ceil_div(blocks_per_group) {
+    invariant every done in 0..group { is_group(map, done, min(block_count - 32 * done, 32)) }
+
     at = group * group_size
     (page, flags, next) = (map.load_le32(at), map.load_le32(at + 4), map.load_le32(at + 8))
     stored = ones_below(flags, min(block_count - group * blocks_per_group, blocks_per_group))
@@ -67,6 +87,9 @@ pub fn is_possible(map: [u8], block_count: Size, first_page: Size) -> Bool {
 pub inline fn find(map: [u8], block: Size) -> Size? {
   require (block / blocks_per_group + 1) * group_size <= map.size
 
+  claim (result is not none) == is_stored(map, block)
+  claim if result is some(page) { page == page_at(map, block) }
+
   (at, k) = (block / blocks_per_group * group_size, block % blocks_per_group)
   flags = map.load_le32(at + 4)
   if ((flags >> k) & 1) == 0 { return none }
@@ -77,12 +100,17 @@ pub inline fn find(map: [u8], block: Size) -> Size? {
 pub fn page_count(map: [u8]) -> Size {
   require map.size >= end_size
 
+  claim result == end_page(map)
+
   map.load_le32(map.size - end_size)
 }
 
 inline fn ones_below(flags: u32, bit: Size) -> Int {
   require bit <= 32
 
+  claim result == bits_below(flags, bit)
+
+  proof ones_are_counted(flags, bit)
   (u64(flags) & ((u64(1) << bit) - 1)).count_ones()
 }
 
@@ -91,7 +119,9 @@ inline fn ones_below(flags: u32, bit: Size) -> Int {
 pub spec fn kept_before(kept: [Bool], block: Int) -> Int {
   require 0 <= block <= kept.size
 
-  kept[..block].count(is_kept => is_kept)
+  claim 0 <= result <= block
+
+  if block == 0 { 0 } else { kept_before(kept, block - 1) + Int(kept[block - 1]) }
 }
 
 pub spec fn is_stored(map: [u8], block: Int) -> Bool {
@@ -128,6 +158,8 @@ spec fn has_bit(flags: u32, bit: Int) -> Bool {
 spec fn bits_below(flags: u32, bit: Int) -> Int {
   require 0 <= bit <= 32
 
+  claim 0 <= result <= bit
+
   if bit == 0 { 0 } else { bits_below(flags, bit - 1) + Int(has_bit(flags, bit - 1)) }
 }
 
@@ -146,6 +178,16 @@ spec fn is_group(map: [u8], group: Int, block_count: Int) -> Bool {
   stored = bits_below(flags_at(map, group), block_count)
   stored == bits_below(flags_at(map, group), 32)
     and start_at(map, group + 1) == start_at(map, group) + stored
+}
+
+// Whether a map gives each kept block the next page, and the others none.
+pub spec fn is_map_of(map: [u8], kept: [Bool], first_page: Int) -> Bool {
+  is_map(map, kept.size, first_page)
+    and end_page(map) == first_page + kept_before(kept, kept.size)
+    and every block in 0..kept.size {
+      is_stored(map, block) == kept[block]
+        and page_at(map, block) == first_page + kept_before(kept, block)
+    }
 }
 
 pub spec fn end_page(map: [u8]) -> Int {

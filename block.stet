@@ -125,10 +125,16 @@ pub inline fn is_silent(header: Header, page: [u8]) -> Bool {
 pub fn plays_only_zeros(page: [u8]) -> Bool {
   require page.size == block_size
 
+  claim result == has_only_zeros(page)
+
   header = Header.read(page) catch _ { return false }
   var state = header.start
   for i in 0..header.count {
+    invariant state == state_at(page, i)
+    invariant every done in 0..i { sound_of(page)[done] == 0 }
+
     state = state.after(predictors[header.predictor], code_at(page, i))
+    prove sound_of(page)[i] == state.latest
     if state.latest != 0 { return false }
   }
 
@@ -277,6 +283,12 @@ pub spec fn sound_of(block: [u8]) -> [i16] {
   claim result.size == count_in(block)
 
   range_list(0, count_in(block)).map(i => state_at(block, i + 1).latest)
+}
+
+pub spec fn has_only_zeros(block: [u8]) -> Bool {
+  require block.size == 256
+
+  has_possible_header(block) and every i in 0..count_in(block) { sound_of(block)[i] == 0 }
 }
 
 // A byte of a rest, which is the plainest block that plays this many zeros.

@@ -10,7 +10,7 @@
 //
 // That's a plain image. packed.stet has the other kind.
 
-part packed, proofs/book
+part packed, proofs/book, proofs/packed
 
 must not panic
 
@@ -175,6 +175,9 @@ pub type Book {
   claim if @map is none {
     every number in 0..@call_count { Entry.read(@image, number).end() <= @image.size }
   }
+  claim if @map is some(map) {
+    is_packed_book(@image) and @call_count == number_at(@image, 8) and map == map_in(@image)
+  }
 
 // Checks the directory, and that every call is there, but reads no block. Whatever follows the last
 // call is ignored, since a chip is usually larger than its book.
@@ -202,7 +205,8 @@ pub fn Book.open(image: [u8]) -> Book fails BadBook {
 
   // Each call has to start where the one before it ends, so none can play another's blocks.
   for number in 0..call_count {
-    invariant end == due_at(image, number)
+    invariant end == due_at(image, number) and end >= 256 * pages_to_list(call_count)
+    invariant every done in 0..number { start_at(image, done) == due_at(image, done) }
 
     entry = Entry.read(image, number)
     if entry.start() != end { fail :impossible_directory }
@@ -224,6 +228,7 @@ pub fn Book.call(self, number: Int) -> Call? {
   if not (0 <= number < @call_count) { return none }
   entry = Entry.read(@image, number)
   map = @map else return Call.new(@image[entry.start()..entry.end()], entry.sample_count)
+  proof packed_call_has_its_pages(@image, number)
   first_block = entry.page - directory_pages(@call_count)
   call.packed(@image[..page_map.page_count(map) * block_size], map, first_block, entry.sample_count)
 }

@@ -97,6 +97,9 @@ pub fn Encoded.call(self) -> Call { Call.new(@blocks, @reconstructed.size) }
 
 // A call that can be played. It borrows its pages, and checks each one as it's decoded.
 pub type Call { pages: [u8], packing: Packing?, pub readonly sample_count: Size }
+  claim if @packing is some(packing) {
+    has_pages(@pages, packing.map, packing.first_block, @sample_count)
+  }
 
 // A plain call has a page for each block, in order. A packed call's pages are its book's whole
 // image, where it finds its own by the book's map.
@@ -109,6 +112,8 @@ pub fn Call.new(blocks: [u8], sample_count: Size) -> Call {
 
 // Makes a call whose blocks are those of a packed book, from `first_block` on.
 pub fn packed(image: [u8], map: [u8], first_block: Size, sample_count: Size) -> Call {
+  proved require has_pages(image, map, first_block, sample_count)
+
   Call { pages: image, packing: Packing { map, first_block }, sample_count }
 }
 
@@ -228,7 +233,13 @@ fn Call.play_alone(self, number: Size, edit out: [i16]) fails BadCall {
   }
 
   start = number * samples_per_block
-  place = @place_of(number) else return out[start..start + @samples_in(number)].fill(0)
+  place = @place_of(number) else {
+    out[start..start + @samples_in(number)].fill(0)
+    prove holds_block(@blocks(), number, out)
+    proof block_is_heard(@blocks(), number, out)
+    return
+  }
+
   header = @header(number, place)
   single.play(header, @page(place), edit out[start..start + header.count])
 }
@@ -244,12 +255,24 @@ pub fn Call.decode_in_sequence(self, edit out: [i16]) fails BadCall {
 
   @check_room(out.size)
   @check_headers()
-  for number in 0..@block_count() { @play_in_place(number, edit out) }
+  for number in 0..@block_count() {
+    invariant every done in 0..number { holds_block(@blocks(), done, out[..@sample_count]) }
+    invariant out[@sample_count..] == (old out)[@sample_count..]
+
+    @play_in_place(number, edit out)
+  }
 }
 
 // The plain version of `play_alone`.
 fn Call.play_in_place(self, number: Size, edit out: [i16]) fails BadCall {
   require number < @block_count(), out.size >= @sample_count
+
+  spec end = min(496 * number + 496, @sample_count)
+
+  claim fails == not is_playable(@blocks(), number, @sample_count)
+  claim if succeeds {
+    out == (old out)[..496 * number] + sound_of(page_of(@blocks(), number)) + (old out)[end..]
+  }
 
   start = number * samples_per_block
   place = @place_of(number) else return out[start..start + @samples_in(number)].fill(0)
@@ -277,7 +300,14 @@ fn Call.check_headers(self) fails BadCall {
 inline fn Call.place_of(self, number: Size) -> Size? {
   require number < @block_count()
 
+  claim if result is some(place) {
+    place <= 1 << 48 and @is_on_page(number, place)
+  } else {
+    @is_rest(number)
+  }
+
   packing = @packing else return number
+  proof packed_block_is_found(self, number)
   page_map.find(packing.map, packing.first_block + number)
 }
 
@@ -296,7 +326,7 @@ fn Call.page(self, place: Size) -> [u8] {
 // A header is also impossible if its count doesn't fit the block's place in the call.
 fn Call.header(self, number: Size, place: Size) -> Header fails BadCall {
   require number < @block_count()
-  proved require @place_at(number) == place
+  proved require place <= 1 << 48 and @is_on_page(number, place)
 
   claim fails == not is_playable(@blocks(), number, @sample_count)
   claim if fails bad { bad.block == number and bad.reason == @fault_in(number) }
@@ -322,19 +352,52 @@ pub fn blocks_for(sample_count: Size) -> Size { sample_count.ceil_div(samples_pe
 // A call's blocks in a row. A packed call means the same as a plain one that has a rest in place of
 // each block that was left out.
 pub spec fn Call.blocks(self) -> [u8] {
-  if @packing is none { return @pages }
+  if @packing is none { @pages } else { @unpacked() }
+}
+
+spec fn Call.unpacked(self) -> [u8] {
+  opaque
+
+  require @packing is not none
+
+  claim result.size == 256 * ((@sample_count + 495) / 496)
+
   range_list(0, 256 * ((@sample_count + 495) / 496)).map(at => @byte_of(at / 256, at % 256))
 }
 
 spec fn Call.byte_of(self, number: Int, at: Int) -> u8 {
+  require @packing is not none, 0 <= 496 * number < @sample_count, 0 <= at < 256
+
   place = @place_at(number) else return block.rest_byte(min(@sample_count - 496 * number, 496), at)
   @pages[256 * place + at]
 }
 
 spec fn Call.place_at(self, number: Int) -> Int? {
+  require 0 <= 496 * number < @sample_count
+
   packing = @packing else return number
   if not page_map.is_stored(packing.map, packing.first_block + number) { return none }
   page_map.page_at(packing.map, packing.first_block + number)
+}
+
+// Whether a map covers a packed call's blocks, and the image has the pages that it gives them.
+pub spec fn has_pages(image: [u8], map: [u8], first_block: Int, sample_count: Int) -> Bool {
+  end = first_block + (sample_count + 495) / 496
+  0 <= first_block and 8 * ((end + 31) / 32) <= map.size and every number in first_block..end {
+    if page_map.is_stored(map, number) { 256 * page_map.page_at(map, number) + 256 <= image.size }
+  }
+}
+
+// Whether a block is the page at some place, or else neither is all there.
+spec fn Call.is_on_page(self, number: Int, place: Int) -> Bool {
+  require 0 <= number, 0 <= place
+
+  if 256 * number + 256 > @blocks().size { return 256 * place + 256 > @pages.size }
+  256 * place + 256 <= @pages.size and page_of(@pages, place) == page_of(@blocks(), number)
+}
+
+spec fn Call.is_rest(self, number: Int) -> Bool {
+  is_playable(@blocks(), number, @sample_count) and block.has_only_zeros(page_of(@blocks(), number))
 }
 
 // Whether a block is all there, with a header that's possible at its place in a call of this

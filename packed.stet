@@ -30,6 +30,8 @@ ChipTooSmall is Shown {
 
 // Returns the packed image of a plain one, if it fits the chip.
 pub fn pack(plain: [u8], chip_size: Int) -> List<u8> fails TooLarge | ChipTooSmall {
+  proved require is_book(plain)
+
   call_count = plain.load_le32(8)
   blocks = plain[directory_pages(call_count) * block_size..]
   kept = List.filled_by(blocks.size / block_size, number => {
@@ -56,6 +58,13 @@ pub fn pack(plain: [u8], chip_size: Int) -> List<u8> fails TooLarge | ChipTooSma
 
 // Returns an image's map, if that's possible and all of its pages are there.
 fn checked_map(image: [u8], call_count: u32, block_count: Size) -> [u8] fails BadBook {
+  proved require has_entries(image)
+    and call_count == number_at(image, 8)
+    and block_count == blocks_in(image)
+
+  claim if fails reason { map_fault(image) == reason }
+  claim if succeeds { map_fault(image) is none and result == map_in(image) }
+
   start = entry_at(call_count) + total_size
   map = image.slice(start, start + page_map.size_for(block_count)) else fail :truncated
   total = image.load_le32(entry_at(call_count))
@@ -71,8 +80,15 @@ fn checked_map(image: [u8], call_count: u32, block_count: Size) -> [u8] fails Ba
 fn total_of_lengths(image: [u8], call_count: u32) -> u32 {
   require entry_at(call_count) <= image.size
 
+  claim result == samples_before(image, call_count) % (1 << 32)
+
   var total: u32 = 0
-  for number in 0..call_count { total = total +% Entry.read(image, number).sample_count }
+  for number in 0..call_count {
+    invariant total == samples_before(image, number) % (1 << 32)
+
+    total = total +% Entry.read(image, number).sample_count
+  }
+
   total
 }
 
@@ -84,14 +100,22 @@ fn packed_directory_pages(call_count: u32, block_count: Size) -> Size {
 
 spec fn is_packed(image: [u8]) -> Bool { image.size >= 12 and image[..4] == "MOOP" }
 
+spec fn is_packed_book(image: [u8]) -> Bool { is_packed(image) and packed_fault(image) is none }
+
 // The first thing that's wrong with a packed image, reading from its start.
 spec fn packed_fault(image: [u8]) -> BadBook? {
   require is_packed(image)
 
   if number_at(image, 4) == 0 { return :impossible_directory }
-  count = number_at(image, 8)
-  if pages_to_list(count) * 256 > image.size { return :truncated }
+  if pages_to_list(number_at(image, 8)) * 256 > image.size { return :truncated }
   if not has_calls_in_order(image) { return :impossible_directory }
+  map_fault(image)
+}
+
+spec fn map_fault(image: [u8]) -> BadBook? {
+  require has_entries(image)
+
+  count = number_at(image, 8)
   if map_end(image) > image.size { return :truncated }
   if number_at(image, 12 + 8 * count) != samples_before(image, count) % (1 << 32) {
     return :impossible_directory

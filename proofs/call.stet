@@ -65,3 +65,21 @@ pub proof fn restarting_changes_nothing(encoded: Encoded, at: Int) {
 
   prove played_through(encoded.blocks, at) == state_at(page, at % 496)
 }
+
+proof fn packed_block_is_found(sound: Call, number: Int) {
+  require sound.packing is not none, 0 <= 496 * number < sound.sample_count
+
+  claim if sound.place_at(number) is some(place) {
+    sound.is_on_page(number, place)
+  } else {
+    sound.is_rest(number)
+  }
+
+  page = page_of(sound.blocks(), number)
+  prove every at in 0..256 { page[at] == sound.byte_of(number, at) } by { unfold sound.unpacked() }
+  if sound.place_at(number) is none {
+    prove has_possible_header(page)
+      and count_in(page) == min(sound.sample_count - 496 * number, 496)
+    single.rest_is_silent(page, count_in(page))
+  }
+}

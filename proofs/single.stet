@@ -42,7 +42,7 @@ proof fn keys_give_the_sound(header: Header, page: [u8], all: Keys, out: [i16], 
   }
 }
 
-proof fn rest_is_silent(page: [u8], count: Int) {
+pub proof fn rest_is_silent(page: [u8], count: Int) {
   require page.size == 256, has_possible_header(page), 0 <= count <= 496
   require state_at(page, 0) == adpcm.silence, every at in 8..256 { page[at] == 0x88 }
 

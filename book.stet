@@ -16,10 +16,10 @@ must not panic
 
 import parallel
 import ./adpcm
-import ./block { block_size }
+import ./block { block_size, page_of }
 import ./call { Call, Encoded, blocks_for, is_encoding }
 import ./chorus { blocks_of, bytes_before, most_calls }
-import ./page_map { number_at }
+import ./page_map { kept_before, number_at }
 
 const signature = "MOO1"
 const directory_start = 12
@@ -191,6 +191,7 @@ pub fn Book.open(image: [u8]) -> Book fails BadBook {
 
   claim if succeeds {
     result.image == image
+      and (result.map is not none) == is_packed(image)
       and result.sample_rate == image.load_le32(4)
       and result.call_count == image.load_le32(8)
   }
@@ -224,6 +225,7 @@ pub fn Book.call(self, number: Int) -> Call? {
   claim never allocates
   claim terminates
   claim (result is none) == (number < 0 or number >= @call_count)
+  claim if @map is not none and result is some(found) { is_packed_call(found, @image, number) }
 
   if not (0 <= number < @call_count) { return none }
   entry = Entry.read(@image, number)

@@ -452,6 +452,10 @@ pub spec fn holds_sound(blocks: [u8], samples: [i16]) -> Bool {
   every number in 0..(samples.size + 495) / 496 { holds_block(blocks, number, samples) }
 }
 
+pub spec fn Call.plays(self, samples: [i16]) -> Bool {
+  @sample_count == samples.size and holds_sound(@blocks(), samples)
+}
+
 // Whether the first header starts in silence, and each of the others where the block before ends.
 spec fn carries_on(blocks: [u8]) -> Bool {
   every number in 0..blocks.size / 256 {
@@ -497,4 +501,11 @@ pub spec fn has_encoded(blocks: [u8], start: State, samples: [i16], count: Int) 
 pub spec fn is_encoding(blocks: [u8], start: State, samples: [i16]) -> Bool {
   count = (samples.size + 495) / 496
   blocks.size == 256 * count and has_encoded(blocks, start, samples, count)
+}
+
+pub spec fn Call.is_packed_in(self, image: [u8], map: [u8], first_block: Int) -> Bool {
+  @pages == image
+    and @packing is some(packing)
+    and packing.map == map
+    and packing.first_block == first_block
 }

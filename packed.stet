@@ -30,7 +30,14 @@ ChipTooSmall is Shown {
 
 // Returns the packed image of a plain one, if it fits the chip.
 pub fn pack(plain: [u8], chip_size: Int) -> List<u8> fails TooLarge | ChipTooSmall {
-  proved require is_book(plain)
+  proved require is_whole_book(plain)
+
+  spec size = packed_size_of(plain)
+
+  claim (fails TooLarge) == (size >= 256 << 32)
+  claim succeeds == (size < 256 << 32 and size <= chip_size)
+  claim if fails ChipTooSmall(refusal) { refusal.needed == size and refusal.chip_size == chip_size }
+  claim if succeeds { is_packing_of(result, plain) }
 
   call_count = plain.load_le32(8)
   blocks = plain[directory_pages(call_count) * block_size..]
@@ -38,21 +45,38 @@ pub fn pack(plain: [u8], chip_size: Int) -> List<u8> fails TooLarge | ChipTooSma
     not block.plays_only_zeros(blocks.chunk(number, block_size))
   })
 
+  prove kept == kept_in(plain)
+  proof page_map.kept_are_counted(kept, kept.size)
   first_stored = packed_directory_pages(call_count, kept.size)
   pages = u32.of(first_stored + kept.count(is_kept => is_kept)) else fail TooLarge {}
   needed = Int(pages) * block_size
   if needed > chip_size { fail ChipTooSmall { needed, chip_size } }
 
-  var image = copy packed_signature.bytes
+  var image = packed_directory_of(plain, page_map.of(kept, first_stored))
   image.reserve_exact(needed - image.size)
-  image.extend(plain[image.size..entry_at(call_count)])
-  image.put_le32(total_of_lengths(plain, call_count))
-  image.extend(page_map.of(kept, first_stored))
-  image.grow_to(first_stored * block_size, 0)
+  spec directory = image
   for number, is_kept in kept {
+    invariant image == directory + kept_pages(blocks, kept, number)
+
     if is_kept { image.extend(blocks.chunk(number, block_size)) }
   }
 
+  proof parts_make_the_packing(directory, plain)
+  image
+}
+
+fn packed_directory_of(plain: [u8], map: [u8]) -> List<u8> {
+  proved require has_entries(plain) and is_map_for(map, plain)
+
+  claim result.size == 256 * first_stored_page(plain) and has_packed_directory(result, plain)
+
+  call_count = plain.load_le32(8)
+  var image = copy packed_signature.bytes
+  image.extend(plain[image.size..entry_at(call_count)])
+  image.put_le32(total_of_lengths(plain, call_count))
+  image.extend(map)
+  image.grow_to(image.size.round_up(block_size), 0)
+  prove image[16 + 8 * call_count..map_end(plain)] == map
   image
 }
 
@@ -121,7 +145,7 @@ spec fn map_fault(image: [u8]) -> BadBook? {
     return :impossible_directory
   }
 
-  if not page_map.is_map(map_in(image), blocks_in(image), (map_end(image) + 255) / 256) {
+  if not page_map.is_map(map_in(image), blocks_in(image), first_stored_page(image)) {
     return :impossible_directory
   }
 
@@ -167,4 +191,97 @@ spec fn map_in(image: [u8]) -> [u8] {
   require has_entries(image), map_end(image) <= image.size
 
   image[16 + 8 * number_at(image, 8)..map_end(image)]
+}
+
+spec fn first_stored_page(image: [u8]) -> Int {
+  require has_entries(image)
+
+  (map_end(image) + 255) / 256
+}
+
+// Whether this is a plain image, with nothing after it.
+spec fn is_whole_book(image: [u8]) -> Bool {
+  is_book(image) and image.size == 256 * (pages_to_list(number_at(image, 8)) + blocks_in(image))
+}
+
+spec fn plain_blocks(plain: [u8]) -> [u8] {
+  require is_whole_book(plain)
+
+  plain[256 * pages_to_list(number_at(plain, 8))..]
+}
+
+// Which of a plain image's blocks aren't silent.
+spec fn kept_in(plain: [u8]) -> [Bool] {
+  opaque
+
+  require is_whole_book(plain)
+
+  claim result.size == blocks_in(plain)
+
+  range_list(0, blocks_in(plain))
+    .map(number => not block.has_only_zeros(page_of(plain_blocks(plain), number)))
+}
+
+spec fn packed_size_of(plain: [u8]) -> Int {
+  require is_whole_book(plain)
+
+  256 * (first_stored_page(plain) + kept_before(kept_in(plain), blocks_in(plain)))
+}
+
+spec fn is_map_for(map: [u8], plain: [u8]) -> Bool {
+  is_whole_book(plain) and page_map.is_map_of(map, kept_in(plain), first_stored_page(plain))
+}
+
+spec fn has_packed_directory(image: [u8], plain: [u8]) -> Bool {
+  require is_whole_book(plain)
+
+  count = number_at(plain, 8)
+  256 * first_stored_page(plain) <= image.size
+    and is_packed(image)
+    and (every at in 4..12 + 8 * count { image[at] == plain[at] })
+    and number_at(image, 12 + 8 * count) == samples_before(plain, count) % (1 << 32)
+    and is_map_for(image[16 + 8 * count..map_end(plain)], plain)
+    and every at in map_end(plain)..256 * first_stored_page(plain) { image[at] == 0 }
+}
+
+// The pages of those that are kept among the first few blocks.
+spec fn kept_pages(blocks: [u8], kept: [Bool], count: Int) -> [u8] {
+  require 0 <= count <= kept.size, blocks.size == 256 * kept.size
+
+  claim result.size == 256 * kept_before(kept, count)
+
+  if count == 0 { return [] }
+  before = kept_pages(blocks, kept, count - 1)
+  if kept[count - 1] { before + page_of(blocks, count - 1) } else { before }
+}
+
+spec fn is_packing_of(image: [u8], plain: [u8]) -> Bool {
+  begins_with_packing(image, plain) and image.size == packed_size_of(plain)
+}
+
+spec fn begins_with_packing(chip: [u8], plain: [u8]) -> Bool {
+  is_whole_book(plain)
+    and has_packed_directory(chip, plain)
+    and packed_size_of(plain) <= chip.size
+    and chip[256 * first_stored_page(plain)..packed_size_of(plain)]
+      == kept_pages(plain_blocks(plain), kept_in(plain), blocks_in(plain))
+}
+
+// The number that the map has for a call's first block.
+spec fn first_block_of(image: [u8], number: Int) -> Int {
+  require has_entries(image), 0 <= number < number_at(image, 8)
+
+  start_at(image, number) / 256 - pages_to_list(number_at(image, 8))
+}
+
+// Whether this is the call that a packed image lists under a number.
+spec fn is_packed_call(found: Call, chip: [u8], number: Int) -> Bool {
+  is_packed_book(chip)
+    and 0 <= number < number_at(chip, 8)
+    and found.sample_count == length_at(chip, number)
+    and found.is_packed_in(
+      chip[..256 * page_map.end_page(map_in(chip))],
+      map_in(chip),
+      first_block_of(chip, number),
+    )
 }

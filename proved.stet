@@ -7,7 +7,7 @@ import ./book
 import ./call
 import ./picturebook {
   BadCall, Book, Call, Encoded, SampleRate, block_size, chip_image, decode_block, encode,
-  encode_book, samples_per_block,
+  encode_book, encode_packed_book, samples_per_block,
 }
 
 // Any block of any sound decodes to what the encoder reconstructed, whether it's reached through
@@ -192,4 +192,83 @@ pub fn two_hundred_calls_fit(sample_rate: SampleRate, sounds: [List<i16>]) -> Si
   proof book.pages_hold_the_samples(book.sizes_of(sounds), 200)
   proof book.pages_are_in_order(book.sizes_of(sounds), 200)
   encode_book(sample_rate, sounds).size
+}
+
+// A packed book opens, whatever follows it on the chip, and has the plain book's buttons. Each does
+// the same as the plain one to any buffer, whole or at any block.
+pub fn a_packed_book_plays_as_the_plain_one(
+  sample_rate: SampleRate,
+  sounds: [List<i16>],
+  chip_size: Int,
+  spare: [u8],
+  button: Int,
+  way: Way,
+  buffer: [i16],
+) -> Bool {
+  require way is not :block(_) or buffer.size >= samples_per_block
+
+  claim succeeds and result
+
+  image = encode_packed_book(sample_rate, sounds, chip_size) catch _ { return true }
+  plain = encode_book(sample_rate, sounds)
+  proof book.packing_stays(image, spare, plain)
+  chip = image + spare
+  proof book.packing_opens(chip, plain)
+  (packed_book, plain_book) = (Book.open(chip), Book.open(plain))
+  if packed_book.sample_rate != sample_rate or packed_book.call_count != sounds.size {
+    return false
+  }
+
+  plain_call = plain_book.call(button) else return packed_book.call(button) is none
+  packed_call = packed_book.call(button) else return false
+  encoded = encode(sounds[button])
+  proof book.chip_holds_the_call(plain, [], sample_rate, sounds, button, encoded)
+  prove plain_call == encoded.call()
+  proof book.packing_has_the_call(chip, plain, button, packed_call, encoded)
+  play_alike(packed_call, plain_call, encoded.reconstructed, way, buffer)
+}
+
+pub type Way = whole | in_sequence | block(Int)
+
+// Returns how many samples were played.
+fn Way.play(self, sound: Call, edit out: [i16]) -> Size fails BadCall {
+  require self is not :block(_) or out.size >= samples_per_block
+
+  match self {
+    :whole => sound.decode(edit out)
+    :in_sequence => sound.decode_in_sequence(edit out)
+    :block(number) => return sound.decode_block(number, edit out)
+  }
+
+  sound.sample_count
+}
+
+// Two calls that hold the same samples write the same ones, or else give the same refusal.
+fn play_alike(a: Call, b: Call, samples: [i16], way: Way, buffer: [i16]) -> Bool {
+  require way is not :block(_) or buffer.size >= samples_per_block
+  proved require a.plays(samples) and b.plays(samples)
+
+  claim result
+
+  var a_out = copy buffer, b_out = copy buffer
+  var a_refusal: BadCall? = none, b_refusal: BadCall? = none
+  a_count = way.play(a, edit a_out) catch bad {
+    a_refusal = bad
+    0
+  }
+
+  b_count = way.play(b, edit b_out) catch bad {
+    b_refusal = bad
+    0
+  }
+
+  proof if way is not :block(_) and samples.size <= buffer.size {
+    call.only_one_sound(a.blocks(), a_out[..samples.size], samples)
+    call.only_one_sound(b.blocks(), b_out[..samples.size], samples)
+  }
+
+  a.sample_count == b.sample_count
+    and a_count == b_count
+    and a_out == b_out
+    and a_refusal == b_refusal
 }

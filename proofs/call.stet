@@ -83,3 +83,35 @@ proof fn packed_block_is_found(sound: Call, number: Int) {
     single.rest_is_silent(page, count_in(page))
   }
 }
+
+// Whether a packed image has this page for a block, or else has none and the page is silent.
+pub spec fn stands_for(image: [u8], map: [u8], number: Int, page: [u8]) -> Bool {
+  if number < 0 or 8 * (number / 32) + 8 > map.size or page.size != 256 { return false }
+  if not page_map.is_stored(map, number) { return block.has_only_zeros(page) }
+  place = page_map.page_at(map, number)
+  256 * place + 256 <= image.size and page_of(image, place) == page
+}
+
+pub proof fn packing_keeps_the_sound(
+  sound: Call,
+  image: [u8],
+  map: [u8],
+  first_block: Int,
+  encoded: Encoded,
+) {
+  require sound.is_packed_in(image, map, first_block),
+    sound.sample_count == encoded.reconstructed.size
+  require every number in 0..encoded.blocks.size / 256 {
+    stands_for(image, map, first_block + number, page_of(encoded.blocks, number))
+  }
+
+  claim sound.plays(encoded.reconstructed)
+
+  prove every number in 0..encoded.blocks.size / 256 {
+    holds_block(sound.blocks(), number, encoded.reconstructed)
+  } by {
+    packed_block_is_found(sound, number)
+    prove holds_block(encoded.blocks, number, encoded.reconstructed)
+    prove stands_for(image, map, first_block + number, page_of(encoded.blocks, number))
+  }
+}

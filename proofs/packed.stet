@@ -12,13 +12,6 @@ proof fn calls_are_in_order(image: [u8], count: Int) {
   if count > 0 { calls_are_in_order(image, count - 1) }
 }
 
-// The number that the map has for a call's first block.
-spec fn first_block_of(image: [u8], number: Int) -> Int {
-  require has_entries(image), 0 <= number < number_at(image, 8)
-
-  start_at(image, number) / 256 - pages_to_list(number_at(image, 8))
-}
-
 proof fn call_is_in_the_book(image: [u8], number: Int) {
   require has_calls_in_order(image), 0 <= number < number_at(image, 8)
 
@@ -43,5 +36,120 @@ proof fn packed_call_has_its_pages(image: [u8], number: Int) {
   )
 
   call_is_in_the_book(image, number)
-  page_map.pages_are_in_order(map, blocks_in(image), (map_end(image) + 255) / 256, blocks_in(image))
+  page_map.pages_are_in_order(map, blocks_in(image), first_stored_page(image), blocks_in(image))
+}
+
+proof fn directory_stays(image: [u8], rest: [u8], plain: [u8]) {
+  require is_whole_book(plain), has_packed_directory(image, plain)
+
+  claim has_packed_directory(image + rest, plain)
+
+  start = 16 + 8 * number_at(plain, 8)
+  prove (image + rest)[start..map_end(plain)] == image[start..map_end(plain)]
+}
+
+proof fn parts_make_the_packing(directory: [u8], plain: [u8]) {
+  require is_whole_book(plain),
+    has_packed_directory(directory, plain),
+    directory.size == 256 * first_stored_page(plain)
+
+  spec pages = kept_pages(plain_blocks(plain), kept_in(plain), blocks_in(plain))
+
+  claim is_packing_of(directory + pages, plain)
+
+  directory_stays(directory, pages, plain)
+}
+
+pub proof fn packing_stays(image: [u8], spare: [u8], plain: [u8]) {
+  require is_packing_of(image, plain)
+
+  claim begins_with_packing(image + spare, plain)
+
+  directory_stays(image, spare, plain)
+}
+
+proof fn entries_are_the_same(chip: [u8], plain: [u8], count: Int) {
+  require 0 <= count, 12 + 8 * count <= min(chip.size, plain.size)
+  require every at in 4..12 + 8 * count { chip[at] == plain[at] }
+
+  claim samples_before(chip, count) == samples_before(plain, count)
+  claim every number in 0..count {
+    start_at(chip, number) == start_at(plain, number)
+      and length_at(chip, number) == length_at(plain, number)
+  }
+
+  if count > 0 { entries_are_the_same(chip, plain, count - 1) }
+}
+
+pub proof fn packing_opens(chip: [u8], plain: [u8]) {
+  require begins_with_packing(chip, plain)
+
+  claim number_at(chip, 4) == number_at(plain, 4) and number_at(chip, 8) == number_at(plain, 8)
+  claim is_packed_book(chip) and blocks_in(chip) == blocks_in(plain)
+
+  prove number_at(chip, 8) == number_at(plain, 8)
+
+  entries_are_the_same(chip, plain, number_at(plain, 8))
+  prove has_calls_in_order(chip)
+  prove blocks_in(chip) == blocks_in(plain)
+}
+
+proof fn kept_page_is_there(blocks: [u8], kept: [Bool], count: Int, number: Int) {
+  require 0 <= number < count <= kept.size, blocks.size == 256 * kept.size, kept[number]
+
+  claim kept_before(kept, number) < kept_before(kept, count)
+    and page_of(kept_pages(blocks, kept, count), kept_before(kept, number))
+      == page_of(blocks, number)
+
+  if number < count - 1 { kept_page_is_there(blocks, kept, count - 1, number) }
+}
+
+proof fn packing_has_the_block(chip: [u8], plain: [u8], number: Int) {
+  require begins_with_packing(chip, plain), 0 <= number < blocks_in(plain)
+
+  spec map = chip[16 + 8 * number_at(plain, 8)..map_end(plain)]
+
+  claim call.stands_for(
+    chip[..packed_size_of(plain)],
+    map,
+    number,
+    page_of(plain_blocks(plain), number),
+  )
+
+  prove kept_in(plain)[number]
+      == not block.has_only_zeros(page_of(plain_blocks(plain), number)) by {
+    unfold kept_in(plain)
+  }
+
+  if kept_in(plain)[number] {
+    kept_page_is_there(plain_blocks(plain), kept_in(plain), blocks_in(plain), number)
+  }
+}
+
+pub proof fn packing_has_the_call(
+  chip: [u8],
+  plain: [u8],
+  number: Size,
+  found: Call,
+  encoded: Encoded,
+) {
+  require begins_with_packing(chip, plain),
+    is_packed_call(found, chip, number),
+    holds_call(plain, number, encoded)
+
+  claim found.plays(encoded.reconstructed)
+
+  packing_opens(chip, plain)
+  entries_are_the_same(chip, plain, number_at(plain, 8))
+  call_is_in_the_book(plain, number)
+  (image, map, first) = (chip[..packed_size_of(plain)], map_in(chip), first_block_of(plain, number))
+  prove found.is_packed_in(image, map, first)
+  prove every k in 0..encoded.blocks.size / 256 {
+    call.stands_for(image, map, first + k, page_of(encoded.blocks, k))
+  } by {
+    packing_has_the_block(chip, plain, first + k)
+    prove page_of(encoded.blocks, k) == page_of(plain_blocks(plain), first + k)
+  }
+
+  call.packing_keeps_the_sound(found, image, map, first, encoded)
 }

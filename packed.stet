@@ -255,6 +255,7 @@ spec fn kept_pages(blocks: [u8], kept: [Bool], count: Int) -> [u8] {
   if kept[count - 1] { before + page_of(blocks, count - 1) } else { before }
 }
 
+// Whether this is the packed image of a plain one. That decides every byte of it.
 spec fn is_packing_of(image: [u8], plain: [u8]) -> Bool {
   begins_with_packing(image, plain) and image.size == packed_size_of(plain)
 }
@@ -284,4 +285,36 @@ spec fn is_packed_call(found: Call, chip: [u8], number: Int) -> Bool {
       map_in(chip),
       first_block_of(chip, number),
     )
+}
+
+// The size of the packed image of some calls, going by what the encoder reconstructed.
+pub spec fn packed_size_for(calls: [Encoded]) -> Int {
+  directory = 20 + 8 * calls.size + 8 * ((blocks_before(calls, calls.size) + 31) / 32)
+  256 * ((directory + 255) / 256 + sounding_before(calls, calls.size))
+}
+
+// How many blocks the first few calls have, and how many of those aren't silent.
+pub spec fn blocks_before(calls: [Encoded], number: Int) -> Int {
+  require 0 <= number <= calls.size
+
+  claim result >= 0
+
+  if number == 0 { return 0 }
+  blocks_before(calls, number - 1) + (calls[number - 1].reconstructed.size + 495) / 496
+}
+
+pub spec fn sounding_before(calls: [Encoded], number: Int) -> Int {
+  require 0 <= number <= calls.size
+
+  if number == 0 { return 0 }
+  samples = calls[number - 1].reconstructed
+  sounding_before(calls, number - 1) + sounding_in(samples, (samples.size + 495) / 496)
+}
+
+// How many of a sound's first few blocks have a sample that isn't zero.
+spec fn sounding_in(samples: [i16], count: Int) -> Int {
+  require 0 <= 496 * count < samples.size + 496
+
+  if count == 0 { return 0 }
+  sounding_in(samples, count - 1) + Int(call.part_of(samples, count - 1).any(sample => sample != 0))
 }

@@ -54,7 +54,17 @@ pub fn encode_book(sample_rate: SampleRate, sounds: [List<i16>]) -> List<u8> fai
 // refused if it has more than `chip_size` bytes.
 pub fn packed_chip_image(sample_rate: SampleRate, calls: [Encoded], chip_size: Int) -> List<u8>
     fails TooLarge | ChipTooSmall {
-  book.pack(book.image_of(sample_rate, calls), chip_size)
+  spec size = book.packed_size_for(calls)
+  spec is_countable = book.is_countable(book.lengths_of(calls)) and size < 256 << 32
+
+  claim (fails TooLarge) == not is_countable
+  claim succeeds == (is_countable and size <= chip_size)
+  claim if fails ChipTooSmall(refusal) { refusal.needed == size and refusal.chip_size == chip_size }
+  claim if succeeds { result.size == size }
+
+  plain = book.image_of(sample_rate, calls)
+  proof book.packed_size_follows_the_calls(plain, sample_rate, calls)
+  book.pack(plain, chip_size)
 }
 
 // Returns the same bytes as `packed_chip_image` does for each sound's `encode`, and saves time and

@@ -6,8 +6,8 @@ must not panic
 import ./book
 import ./call
 import ./picturebook {
-  BadCall, Book, Call, Encoded, SampleRate, block_size, chip_image, decode_block, encode,
-  encode_book, encode_packed_book, samples_per_block,
+  BadCall, Book, Call, ChipTooSmall, Encoded, SampleRate, TooLarge, block_size, chip_image,
+  decode_block, encode, encode_book, encode_packed_book, packed_chip_image, samples_per_block,
 }
 
 // Any block of any sound decodes to what the encoder reconstructed, whether it's reached through
@@ -271,4 +271,67 @@ fn play_alike(a: Call, b: Call, samples: [i16], way: Way, buffer: [i16]) -> Bool
     and a_count == b_count
     and a_out == b_out
     and a_refusal == b_refusal
+}
+
+// A packed image is never larger than the chip, or than a page for each block that isn't silent
+// plus the directory's allowance. This returns its size.
+pub fn a_packed_book_fits(sample_rate: SampleRate, calls: [Encoded], chip_size: Int) -> Size {
+  spec allowance = 32 + 24 * calls.size + book.blocks_before(calls, calls.size)
+  spec most = 256 * ((allowance + 255) / 256 + book.sounding_before(calls, calls.size))
+
+  claim if succeeds { result <= chip_size and result <= most }
+  claim if fails ChipTooSmall(_) { chip_size < most }
+
+  packed_chip_image(sample_rate, calls, chip_size).size
+}
+
+type Outcome = packed(List<u8>) | too_large | too_small(ChipTooSmall)
+
+// Packing straight from the sounds gives the same bytes as packing their calls, or the same
+// refusal.
+pub fn both_packers_agree(sample_rate: SampleRate, sounds: [List<i16>], chip_size: Int) -> Bool {
+  claim result
+
+  calls = sounds.map(samples => encode(samples))
+  prove book.lengths_of(calls) == book.sizes_of(sounds)
+  at_once = (Outcome.packed(encode_packed_book(sample_rate, sounds, chip_size))) catch e {
+    match e {
+      TooLarge(_) => Outcome.too_large
+      ChipTooSmall(refusal) => Outcome.too_small(refusal)
+    }
+  }
+
+  one_by_one = (Outcome.packed(packed_chip_image(sample_rate, calls, chip_size))) catch e {
+    match e {
+      TooLarge(_) => Outcome.too_large
+      ChipTooSmall(refusal) => Outcome.too_small(refusal)
+    }
+  }
+
+  proof if book.encode(sample_rate, sounds) returns a
+      and book.image_of(sample_rate, calls) returns b {
+    book.only_one_image(a, b, sample_rate, sounds)
+  }
+
+  at_once == one_by_one
+}
+
+pub fn the_chip_never_changes_the_image(
+  sample_rate: SampleRate,
+  calls: [Encoded],
+  chip_size: Int,
+  other_size: Int,
+) -> Bool {
+  claim result
+
+  image = packed_chip_image(sample_rate, calls, chip_size) catch _ { return true }
+  other = packed_chip_image(sample_rate, calls, other_size) catch _ {
+    return other_size < image.size
+  }
+
+  proof if book.image_of(sample_rate, calls) returns plain {
+    book.only_one_packing(image, other, plain)
+  }
+
+  image == other
 }

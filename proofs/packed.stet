@@ -153,3 +153,90 @@ pub proof fn packing_has_the_call(
 
   call.packing_keeps_the_sound(found, image, map, first, encoded)
 }
+
+proof fn blocks_are_counted(calls: [Encoded], count: Int) {
+  require 0 <= count <= calls.size
+
+  claim first_page(lengths_of(calls), count)
+    == pages_to_list(calls.size) + blocks_before(calls, count)
+
+  if count > 0 { blocks_are_counted(calls, count - 1) }
+}
+
+// A block is kept exactly when the encoder reconstructed a sample of it that isn't zero.
+proof fn sounding_blocks_are_kept(plain: [u8], number: Size, encoded: Encoded, count: Int) {
+  require is_whole_book(plain), number < number_at(plain, 8), holds_call(plain, number, encoded)
+
+  spec first = first_block_of(plain, number)
+
+  require 0 <= 256 * count <= encoded.blocks.size, 0 <= first, first + count <= blocks_in(plain)
+
+  claim kept_before(kept_in(plain), first + count)
+    == kept_before(kept_in(plain), first) + sounding_in(encoded.reconstructed, count)
+
+  if count > 0 {
+    last = count - 1
+    sounding_blocks_are_kept(plain, number, encoded, last)
+    page = page_of(encoded.blocks, last)
+    prove page == page_of(plain_blocks(plain), first + last)
+    prove kept_in(plain)[first + last] == not block.has_only_zeros(page) by {
+      unfold kept_in(plain)
+    }
+
+    prove call.holds_block(encoded.blocks, last, encoded.reconstructed)
+  }
+}
+
+proof fn sounding_calls_are_kept(plain: [u8], sample_rate: u32, calls: [Encoded], count: Int) {
+  require is_whole_book(plain), is_laid_out(plain, sample_rate, lengths_of(calls))
+  require 0 <= count <= calls.size,
+    every number in 0..calls.size { holds_call(plain, number, calls[number]) }
+
+  claim blocks_before(calls, count) <= blocks_in(plain)
+    and kept_before(kept_in(plain), blocks_before(calls, count)) == sounding_before(calls, count)
+
+  if count > 0 {
+    last = count - 1
+    sounding_calls_are_kept(plain, sample_rate, calls, last)
+    blocks_are_counted(calls, last)
+    call_is_in_the_book(plain, last)
+    sounding_blocks_are_kept(plain, last, calls[last], calls[last].blocks.size / 256)
+  }
+}
+
+pub proof fn packed_size_follows_the_calls(plain: [u8], sample_rate: u32, calls: [Encoded]) {
+  require is_whole_book(plain), is_laid_out(plain, sample_rate, lengths_of(calls))
+  require every number in 0..calls.size { holds_call(plain, number, calls[number]) }
+
+  claim packed_size_of(plain) == packed_size_for(calls)
+
+  blocks_are_counted(calls, calls.size)
+  sounding_calls_are_kept(plain, sample_rate, calls, calls.size)
+}
+
+// In any packed image that opens, even one that no packer wrote, each stored block has a page of
+// its own. It's after the directory's, and after those of the blocks before it.
+pub proof fn no_page_is_shared(chip: [u8], earlier: Int, later: Int) {
+  require is_packed_book(chip), 0 <= earlier <= later < blocks_in(chip)
+
+  spec map = map_in(chip)
+
+  require page_map.is_stored(map, earlier), page_map.is_stored(map, later)
+
+  claim map_end(chip) <= 256 * page_map.page_at(map, later)
+  claim earlier == later or page_map.page_at(map, earlier) < page_map.page_at(map, later)
+
+  page_map.pages_are_in_order(map, blocks_in(chip), first_stored_page(chip), later)
+}
+
+pub proof fn only_one_packing(a: [u8], b: [u8], plain: [u8]) {
+  require is_packing_of(a, plain), is_packing_of(b, plain)
+
+  claim a == b
+
+  (start, end) = (16 + 8 * number_at(plain, 8), map_end(plain))
+  page_map.only_one_map(a[start..end], b[start..end], kept_in(plain), first_stored_page(plain))
+  prove a[..start] == b[..start]
+  prove a[..end] == b[..end]
+  prove a[..256 * first_stored_page(plain)] == b[..256 * first_stored_page(plain)]
+}

@@ -125,3 +125,53 @@ pub proof fn pages_are_in_order(map: [u8], block_count: Int, first_page: Int, co
     a_stored_block_takes_a_page(map, block_count, first_page, count - 1)
   }
 }
+
+proof fn bits_are_in_order(flags: u32, from: Int, to: Int) {
+  require 0 <= from <= to <= 32
+
+  claim bits_below(flags, from) <= bits_below(flags, to)
+  claim every bit in from..to {
+    not has_bit(flags, bit) or bits_below(flags, from) < bits_below(flags, to)
+  }
+
+  if from < to { bits_are_in_order(flags, from, to - 1) }
+}
+
+proof fn map_has_the_group(map: [u8], kept: [Bool], first_page: Int, group: Int) {
+  require is_map_of(map, kept, first_page), 0 <= 32 * group < kept.size
+
+  claim has_group(map, kept, first_page, group)
+
+  count = min(kept.size - 32 * group, 32)
+  prove is_group(map, group, count)
+  bits_are_in_order(flags_at(map, group), count, 32)
+  prove page_at(map, 32 * group) == start_at(map, group)
+  prove every bit in 0..count { has_bit(flags_at(map, group), bit) == kept[32 * group + bit] } by {
+    prove is_stored(map, 32 * group + bit) == kept[32 * group + bit]
+  }
+}
+
+proof fn only_one_word(a: u32, b: u32) {
+  require every bit in 0..32 { has_bit(a, bit) == has_bit(b, bit) }
+
+  claim a == b by bits
+}
+
+pub proof fn only_one_map(a: [u8], b: [u8], kept: [Bool], first_page: Int) {
+  require is_map_of(a, kept, first_page), is_map_of(b, kept, first_page)
+
+  claim a == b
+
+  prove every group in 0..(kept.size + 31) / 32 {
+    start_at(a, group) == start_at(b, group) and flags_at(a, group) == flags_at(b, group)
+  } by {
+    map_has_the_group(a, kept, first_page, group)
+    map_has_the_group(b, kept, first_page, group)
+    only_one_word(flags_at(a, group), flags_at(b, group))
+  }
+
+  prove every at in 0..a.size { a[at] == b[at] } by {
+    prove start_at(a, at / 8) == start_at(b, at / 8)
+    prove number_at(a, 4 * (at / 4)) == number_at(b, 4 * (at / 4))
+  }
+}

@@ -12,7 +12,7 @@ cd "$folder/reader"
 stet add "$package" books/picturebook
 rm -f src/main.tests
 cat > src/main.stet <<'END'
-import books/picturebook { Book, CallFault, samples_per_block }
+import books/picturebook { Book, CallFault, ChipTooSmall, samples_per_block }
 
 // A player can tell each refusal from the others without reading its text.
 fn advice_for(reason: CallFault) -> Text {
@@ -27,7 +27,14 @@ fn main() {
   sound = List.filled(Random.below(5000), i16(7))
   image = picturebook.encode_book(22_050, [sound])
   _ = picturebook.chip_image(22_050, [picturebook.encode(sound)])
-  call = Book.open(image).call(0) else return
+  quiet = picturebook.hushed(sound, Random.below(9))
+  _ = picturebook.packed_chip_image(22_050, [picturebook.encode(quiet)], 4096)
+  packed = picturebook.encode_packed_book(22_050, [quiet], 2048) catch ChipTooSmall(refusal) {
+    Console.print("find room for {refusal.needed} bytes, and not {refusal.chip_size}")
+    return
+  }
+
+  call = Book.open(if Random.below(2) == 0 { image[..] } else { packed[..] }).call(0) else return
 
   // Nothing here proves that the buffers are long enough, and a caller shouldn't have to.
   var out = List.filled(Random.below(5000), i16(0)), buffer = [i16(0); samples_per_block]

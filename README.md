@@ -1,5 +1,5 @@
 # picturebook
-A sound codec for a press-and-listen picture book. It stores sixteen-bit samples at four bits each, in blocks that can each be played by themselves. Its demo fits two hundred animal calls, 10,090,289 samples in all, into 5,233,408 bytes, which is 25.9% of their size.
+A sound codec for a press-and-listen picture book. It stores sixteen-bit samples at four bits each, in blocks that can each be played by themselves. Its demo fits two hundred animal calls, 10,090,289 samples in all, into 5,233,408 bytes, which is 25.9% of their size. Packed, without their silence, they take 4,012,288 bytes and fit a 4 MiB chip.
 
 Add it to a program with `stet add PATH/TO/THIS/FOLDER books/picturebook`.
 
@@ -27,7 +27,10 @@ fn main() {
 | `encode_book(sample_rate, sounds)` | Encodes every call, and returns the chip's image. It gives the same bytes as the next two, and for many calls it takes less time and memory. |
 | `encode(samples)` | Encodes one call. The result has its `blocks`, the `reconstructed` samples that they'll decode to, and `call()` to play them. |
 | `chip_image(sample_rate, calls)` | Returns a directory and the calls' blocks, as one image. |
-| `Book.open(image)` | Checks the directory. A book has a `sample_rate` and a `call_count`. |
+| `encode_packed_book(sample_rate, sounds, chip_size)` | Is `encode_book` without the silent blocks. It refuses an image of more than `chip_size` bytes. |
+| `packed_chip_image(sample_rate, calls, chip_size)` | Gives the same bytes from calls that are already encoded. |
+| `hushed(samples, level)` | Returns the sound with its hiss turned into silence. The level is from 0 to 32,767. |
+| `Book.open(image)` | Checks the directory of a plain or a packed image. A book has a `sample_rate` and a `call_count`. |
 | `book.call(number)` | Finds a call in constant time, or returns none. A call has a `sample_count` and a `block_count()`. |
 | `Call.new(blocks, sample_count)` | Makes a call from blocks that you've stored your own way. |
 | `call.decode_block(number, edit out)` | Decodes any one block, and returns how many samples it had. It refuses a `number` that the call has no block for. `out` must have room for `samples_per_block`. |
@@ -48,7 +51,40 @@ Those are the cases of `CallFault`. A lone block is refused with a `BadBlock`, w
 
 There's no checksum, so other damage goes unnoticed. It can turn a block into noise at full volume, or change the book's sample rate, so read a chip back after you write it.
 
-`encode` uses up to four cores for a call of more than about 11,000 samples, and `encode_book` uses one for every thirty-two calls. `STET_CORES` limits that, and the bytes are the same on any number. Decoding stays on the caller's thread.
+`encode` uses up to four cores for a call of more than about 11,000 samples, and `encode_book` and `encode_packed_book` use one for every thirty-two calls. `STET_CORES` limits that, and the bytes are the same on any number. Decoding stays on the caller's thread.
+
+## Leaving the silence off the chip
+A packed image has no page for a silent block, which is one that the encoder reconstructed as all zeros. A recording has hiss in its pauses, so hush it first.
+
+```stet
+import books/picturebook { Book, ChipTooSmall }
+
+fn main() {
+  buzz = List.filled_by(992, i => i16(i % 100 * 200 - 10_000))
+  hiss = List.filled_by(4960, i => i16(if i % 2 == 0 { 20 } else { -20 }))
+
+  // The maker hushes each sound, and packs the book for a chip of 2,048 bytes.
+  sound = picturebook.hushed(buzz + hiss, 20)
+  image = picturebook.encode_packed_book(22_050, [sound], 2048) catch ChipTooSmall(refusal) {
+    Console.print("buy a chip of {refusal.needed} bytes, and not {refusal.chip_size}")
+    return
+  }
+
+  Console.print("{image.size} bytes")  // It's 1,024, and would be 3,328 with the hiss.
+
+  // A player does just what it does with a plain image.
+  call = Book.open(image).call(0) else return
+  var speaker = [i16(0); 6000]
+  call.decode(edit speaker)
+  Console.print("{call.sample_count} samples for the speaker")  // All 5,952 are there.
+}
+```
+
+- **Hushing** takes a sound 496 samples at a time from its start, including a short last part. A part becomes all zeros if none of its samples is further from zero than the level, and otherwise stays as it was. Nothing is hushed unless you ask.
+- **Packing** refuses a book that's larger than the chip with a `ChipTooSmall`, whose text is "the book needs 1792 bytes, but the chip has only 1791". An exact fit is accepted. A book that its directory can't count is refused as `TooLarge` first. A sound that stops dead rings on briefly, so the block after it may keep its page.
+- **Playing** gives the plain book's samples, lengths and block numbers, and finds any block in constant time. A stored page that's been zeroed or erased is refused, and isn't taken for silence. A player that was built before there were packed images refuses one as not a book of sounds.
+
+To build a player of your own, read the layout at the top of packed.stet and page_map.stet.
 
 ## The demo
 It synthesizes twenty animals in ten moods each, from a sleepy cow to a baby lion.
@@ -56,7 +92,10 @@ It synthesizes twenty animals in ten moods each, from a sleepy cow to a baby lio
     stet build demo/main.stet -o tmp/demo
     tmp/demo list                                 # button 61 is the baby cat
     tmp/demo make tmp/book.bin
+    tmp/demo make tmp/book.bin 4194304            # or packed, for a chip of that many bytes
     tmp/demo press tmp/book.bin 61 tmp/kitten.wav
+
+If the book doesn't fit, `make` says so, fails, and leaves the file as it was.
 
 ## How it works
 Each sample is predicted from the two before it, and a four-bit code corrects the guess by a number of steps. Large codes move up a table of 104 steps, and small ones move down it. A block is 256 bytes: a header of 8, and the codes of up to 496 samples. The header holds all of the decoder's state, and says which of 16 predictors suits the block. The arithmetic is in adpcm.stet, and the formats are at the top of block.stet and book.stet.
@@ -95,11 +134,14 @@ These hold for every input, of the calls in the first table. The rules that take
 - **What's played is what was reconstructed.** That holds for `decode`, `decode_in_sequence` and both `decode_block`s, and none of them writes past the last sample.
 - **A block sounds the same alone as in sequence,** even in a call that no encoder wrote, since its samples depend on its own bytes alone. In an encoded call, each header also carries on from the block before, so a decoder that never restarted would give the same samples.
 - **Each button plays its own sound.** An image from `encode_book` opens, whatever follows it on the chip, and each number finds the call that `encode` makes of that sound. One from `chip_image` opens too, and each number finds the call that was stored under it. Any other number finds none.
-- **The same sounds give the same bytes.** `encode` gives the plain encoder's blocks, and `encode_book` gives `chip_image`'s image. A book is refused as `TooLarge` exactly when its directory can't count it.
+- **A packed book plays as the plain one does.** It opens, whatever follows it on the chip, and has the same sample rate and buttons. Each button writes the same samples into any buffer, or gives the same refusal, whole or at any block.
+- **A packed image is never larger than the chip, or than a page for each block that isn't silent plus the directory's allowance.** That's 32 bytes, 24 for each call and 1 for each block, rounded up to whole pages. It's refused as `ChipTooSmall` exactly when it can be counted but is larger than the chip, and the refusal has both sizes.
+- **Hushing zeroes exactly the parts that have no sample beyond the level,** and changes nothing else.
+- **The same sounds give the same bytes.** `encode` gives the plain encoder's blocks, and `encode_book` gives `chip_image`'s image. The two ways to pack give the same image or the same refusal, and every chip that has room gets the same image. A book is refused as `TooLarge` exactly when its directory can't count it.
 - **Each block has the predictor that misses its original samples by the least,** in all. That doesn't say how near the reconstruction comes, which is only tested.
 - **A bad block is refused, and nothing is written.** A lone block is refused exactly when it's cut short or its header is impossible. In a call, it's also refused if the call has no such block or its count doesn't fit its place, and a whole call that fits its buffer is refused exactly when one of its blocks is. The `BadCall` names the block that was asked for, or that call's first bad one. The reason is `no_such_block` exactly when the call's length leaves no place for that block, and otherwise `truncated` exactly when it isn't all there.
 - **A whole call is refused as `too_long` exactly when it doesn't fit its buffer, and nothing is written.** The refusal has the call's length and the buffer's.
-- **An image is refused exactly when it isn't a book, has an impossible directory or is too short for its calls.** The `BadBook` names the first thing that's wrong. Opening reads no block. A good image that's cut short either plays as before or is called `truncated`.
+- **An image is refused exactly when it isn't a book, has an impossible directory or is too short for its calls.** The `BadBook` names the first thing that's wrong. No two blocks of a packed image that opens have the same page, and none is in the directory. Opening reads no block. A good image that's cut short either plays as before or is called `truncated`.
 - **The book fits.** Any two hundred calls, of five million to a billion samples in all, take under 26.5% of their size.
 - **Opening a book, finding a call and decoding allocate nothing, and always end.**
 - **No samples or bytes can make the package index out of range, overflow or panic,** short of running out of memory. That holds whatever buffer a player brings for a whole call, and whichever block it asks for. Giving either `decode_block` a buffer of under `samples_per_block` is the caller's mistake, which is checked on each call, and panics.
@@ -113,4 +155,4 @@ A program that imports the package proves some of this again, so its first `stet
 - That real builds keep the rules. The scripts in test/ encode and play the whole book on this machine's cores and vectors, and again on one to three cores without AVX-512.
 - That the reconstruction sounds like the original, that a steady tone of any length has no click, and that a silent call is stored exactly. Nobody has listened to the animals yet: they were checked by their spectrograms.
 - The text of each refusal.
-- The demo, which is outside the proofs, and that its calls have about ten million samples.
+- The demo, which is outside the proofs, that its calls have about ten million samples, and that its packed book fits 4 MiB.

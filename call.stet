@@ -215,6 +215,7 @@ inline fn Call.play_in_groups(self, edit out: [i16]) fails BadCall {
   }
 
   for at in 0..size {
+    // Each block has been played, or is among the few that are still waiting.
     invariant every done in 0..@block_count() {
       has_block(out, @blocks(), done) or any k in at..size { group[k].number == done }
     }
@@ -236,7 +237,6 @@ fn Call.play_alone(self, number: Size, edit out: [i16]) fails BadCall {
   place = @place_of(number) else {
     out[start..start + @samples_in(number)].fill(0)
     prove holds_block(@blocks(), number, out)
-    proof block_is_heard(@blocks(), number, out)
     return
   }
 

@@ -37,7 +37,6 @@ pub fn of(kept: [Bool], first_page: Size) -> List<u8> {
 
     flags = flags_of(kept.chunk_up_to(group, blocks_per_group))
     proof flags_count_the_kept(flags, kept, group, 32)
-    proof kept_are_in_order(kept, kept.size)
     map.put_le32(u32(page))
     map.put_le32(flags)
     page += ones_below(flags, blocks_per_group)
@@ -55,9 +54,6 @@ fn flags_of(kept: [Bool]) -> u32 {
 
   var flags: u32 = 0
   for k, is_kept in kept {
-    invariant every bit in 0..32 { has_bit(flags, bit) == (bit < k and kept[bit]) }
-
-    proof one_bit_is_set(flags, k)
     if is_kept { flags |= u32(1) << k }
   }
 
@@ -72,8 +68,6 @@ pub fn is_possible(map: [u8], block_count: Size, first_page: Size) -> Bool {
 
   if map.load_le32(0) != first_page { return false }
   for group in 0..block_count.ceil_div(blocks_per_group) {
-    invariant every done in 0..group { is_group(map, done, min(block_count - 32 * done, 32)) }
-
     at = group * group_size
     (page, flags, next) = (map.load_le32(at), map.load_le32(at + 4), map.load_le32(at + 8))
     stored = ones_below(flags, min(block_count - group * blocks_per_group, blocks_per_group))

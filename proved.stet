@@ -211,6 +211,8 @@ pub fn a_packed_book_plays_as_the_plain_one(
 
   image = encode_packed_book(sample_rate, sounds, chip_size) catch _ { return true }
   plain = encode_book(sample_rate, sounds)
+
+  // Spare bytes change neither the packed directory nor its pages.
   proof book.packing_stays(image, spare, plain)
   chip = image + spare
   proof book.packing_opens(chip, plain)

@@ -76,12 +76,8 @@ proof fn packed_block_is_found(sound: Call, number: Int) {
   }
 
   page = page_of(sound.blocks(), number)
-  prove every at in 0..256 { page[at] == sound.byte_of(number, at) } by { unfold sound.unpacked() }
-  if sound.place_at(number) is none {
-    prove has_possible_header(page)
-      and count_in(page) == min(sound.sample_count - 496 * number, 496)
-    single.rest_is_silent(page, count_in(page))
-  }
+  prove every at in 0..256 { page[at] == sound.byte_of(number, at) }
+  if sound.place_at(number) is none { single.rest_is_silent(page, count_in(page)) }
 }
 
 // Whether a packed image has this page for a block, or else has none and the page is silent.
@@ -111,7 +107,5 @@ pub proof fn packing_keeps_the_sound(
     holds_block(sound.blocks(), number, encoded.reconstructed)
   } by {
     packed_block_is_found(sound, number)
-    prove holds_block(encoded.blocks, number, encoded.reconstructed)
-    prove stands_for(image, map, first_block + number, page_of(encoded.blocks, number))
   }
 }

@@ -19,8 +19,6 @@ proof fn call_is_in_the_book(image: [u8], number: Int) {
   claim first_block_of(image, number) + (length_at(image, number) + 495) / 496 <= blocks_in(image)
 
   calls_are_in_order(image, number_at(image, 8))
-  prove due_at(image, 0) <= due_at(image, number)
-  prove due_at(image, number + 1) <= due_at(image, number_at(image, 8))
 }
 
 proof fn packed_call_has_its_pages(image: [u8], number: Int) {
@@ -39,15 +37,6 @@ proof fn packed_call_has_its_pages(image: [u8], number: Int) {
   page_map.pages_are_in_order(map, blocks_in(image), first_stored_page(image), blocks_in(image))
 }
 
-proof fn directory_stays(image: [u8], rest: [u8], plain: [u8]) {
-  require is_whole_book(plain), has_packed_directory(image, plain)
-
-  claim has_packed_directory(image + rest, plain)
-
-  start = 16 + 8 * number_at(plain, 8)
-  prove (image + rest)[start..map_end(plain)] == image[start..map_end(plain)]
-}
-
 proof fn parts_make_the_packing(directory: [u8], plain: [u8]) {
   require is_whole_book(plain),
     has_packed_directory(directory, plain),
@@ -56,16 +45,12 @@ proof fn parts_make_the_packing(directory: [u8], plain: [u8]) {
   spec pages = kept_pages(plain_blocks(plain), kept_in(plain), blocks_in(plain))
 
   claim is_packing_of(directory + pages, plain)
-
-  directory_stays(directory, pages, plain)
 }
 
 pub proof fn packing_stays(image: [u8], spare: [u8], plain: [u8]) {
   require is_packing_of(image, plain)
 
   claim begins_with_packing(image + spare, plain)
-
-  directory_stays(image, spare, plain)
 }
 
 proof fn entries_are_the_same(chip: [u8], plain: [u8], count: Int) {
@@ -87,11 +72,8 @@ pub proof fn packing_opens(chip: [u8], plain: [u8]) {
   claim number_at(chip, 4) == number_at(plain, 4) and number_at(chip, 8) == number_at(plain, 8)
   claim is_packed_book(chip) and blocks_in(chip) == blocks_in(plain)
 
-  prove number_at(chip, 8) == number_at(plain, 8)
-
   entries_are_the_same(chip, plain, number_at(plain, 8))
   prove has_calls_in_order(chip)
-  prove blocks_in(chip) == blocks_in(plain)
 }
 
 proof fn kept_page_is_there(blocks: [u8], kept: [Bool], count: Int, number: Int) {
@@ -116,11 +98,6 @@ proof fn packing_has_the_block(chip: [u8], plain: [u8], number: Int) {
     page_of(plain_blocks(plain), number),
   )
 
-  prove kept_in(plain)[number]
-      == not block.has_only_zeros(page_of(plain_blocks(plain), number)) by {
-    unfold kept_in(plain)
-  }
-
   if kept_in(plain)[number] {
     kept_page_is_there(plain_blocks(plain), kept_in(plain), blocks_in(plain), number)
   }
@@ -140,10 +117,7 @@ pub proof fn packing_has_the_call(
   claim found.plays(encoded.reconstructed)
 
   packing_opens(chip, plain)
-  entries_are_the_same(chip, plain, number_at(plain, 8))
-  call_is_in_the_book(plain, number)
   (image, map, first) = (chip[..packed_size_of(plain)], map_in(chip), first_block_of(plain, number))
-  prove found.is_packed_in(image, map, first)
   prove every k in 0..encoded.blocks.size / 256 {
     call.stands_for(image, map, first + k, page_of(encoded.blocks, k))
   } by {
@@ -179,11 +153,6 @@ proof fn sounding_blocks_are_kept(plain: [u8], number: Size, encoded: Encoded, c
     sounding_blocks_are_kept(plain, number, encoded, last)
     page = page_of(encoded.blocks, last)
     prove page == page_of(plain_blocks(plain), first + last)
-    prove kept_in(plain)[first + last] == not block.has_only_zeros(page) by {
-      unfold kept_in(plain)
-    }
-
-    prove call.holds_block(encoded.blocks, last, encoded.reconstructed)
   }
 }
 
@@ -199,7 +168,6 @@ proof fn sounding_calls_are_kept(plain: [u8], sample_rate: u32, calls: [Encoded]
     last = count - 1
     sounding_calls_are_kept(plain, sample_rate, calls, last)
     blocks_are_counted(calls, last)
-    call_is_in_the_book(plain, last)
     sounding_blocks_are_kept(plain, last, calls[last], calls[last].blocks.size / 256)
   }
 }
@@ -236,7 +204,4 @@ pub proof fn only_one_packing(a: [u8], b: [u8], plain: [u8]) {
 
   (start, end) = (16 + 8 * number_at(plain, 8), map_end(plain))
   page_map.only_one_map(a[start..end], b[start..end], kept_in(plain), first_stored_page(plain))
-  prove a[..start] == b[..start]
-  prove a[..end] == b[..end]
-  prove a[..256 * first_stored_page(plain)] == b[..256 * first_stored_page(plain)]
 }

@@ -2,14 +2,6 @@
 
 part of page_map
 
-proof fn one_bit_is_set(flags: u32, k: Int) {
-  require 0 <= k < 32
-
-  claim every bit in 0..32 {
-    has_bit(flags | (u32(1) << k), bit) == (bit == k or has_bit(flags, bit))
-  } by bits
-}
-
 proof fn one_more_bit(flags: u32, bit: Int) {
   require 1 <= bit <= 32
 
@@ -53,16 +45,6 @@ proof fn flags_count_the_kept(flags: u32, kept: [Bool], group: Int, bit: Int) {
   if bit > 0 { flags_count_the_kept(flags, kept, group, bit - 1) }
 }
 
-pub proof fn kept_are_in_order(kept: [Bool], count: Int) {
-  require 0 <= count <= kept.size
-
-  claim every block in 0..count {
-    kept_before(kept, block) + Int(kept[block]) <= kept_before(kept, count)
-  }
-
-  if count > 0 { kept_are_in_order(kept, count - 1) }
-}
-
 pub proof fn kept_are_counted(kept: [Bool], count: Int) {
   require 0 <= count <= kept.size
 
@@ -82,14 +64,6 @@ proof fn groups_make_the_map(map: [u8], kept: [Bool], first_page: Int) {
 
   prove every group in 0..groups { is_group(map, group, min(kept.size - 32 * group, 32)) } by {
     flags_count_the_kept(flags_at(map, group), kept, group, 32)
-    flags_count_the_kept(flags_at(map, group), kept, group, min(kept.size - 32 * group, 32))
-  }
-
-  prove every block in 0..kept.size {
-    is_stored(map, block) == kept[block]
-      and page_at(map, block) == first_page + kept_before(kept, block)
-  } by {
-    flags_count_the_kept(flags_at(map, block / 32), kept, block / 32, block % 32)
   }
 }
 
@@ -98,16 +72,6 @@ spec fn next_page(map: [u8], block_count: Int, count: Int) -> Int {
   require 0 <= count <= block_count, map.size == 8 * ((block_count + 31) / 32) + 4
 
   if count == block_count { end_page(map) } else { page_at(map, count) }
-}
-
-proof fn a_stored_block_takes_a_page(map: [u8], block_count: Int, first_page: Int, block: Int) {
-  require is_map(map, block_count, first_page), 0 <= block < block_count
-
-  claim next_page(map, block_count, block + 1) == page_at(map, block) + Int(is_stored(map, block))
-
-  prove is_group(map, block / 32, min(block_count - 32 * (block / 32), 32))
-
-  unfold bits_below(flags_at(map, block / 32), block % 32 + 1)
 }
 
 pub proof fn pages_are_in_order(map: [u8], block_count: Int, first_page: Int, count: Int) {
@@ -120,10 +84,7 @@ pub proof fn pages_are_in_order(map: [u8], block_count: Int, first_page: Int, co
     }
   }
 
-  if count > 0 {
-    pages_are_in_order(map, block_count, first_page, count - 1)
-    a_stored_block_takes_a_page(map, block_count, first_page, count - 1)
-  }
+  if count > 0 { pages_are_in_order(map, block_count, first_page, count - 1) }
 }
 
 proof fn bits_are_in_order(flags: u32, from: Int, to: Int) {
@@ -143,18 +104,7 @@ proof fn map_has_the_group(map: [u8], kept: [Bool], first_page: Int, group: Int)
   claim has_group(map, kept, first_page, group)
 
   count = min(kept.size - 32 * group, 32)
-  prove is_group(map, group, count)
   bits_are_in_order(flags_at(map, group), count, 32)
-  prove page_at(map, 32 * group) == start_at(map, group)
-  prove every bit in 0..count { has_bit(flags_at(map, group), bit) == kept[32 * group + bit] } by {
-    prove is_stored(map, 32 * group + bit) == kept[32 * group + bit]
-  }
-}
-
-proof fn only_one_word(a: u32, b: u32) {
-  require every bit in 0..32 { has_bit(a, bit) == has_bit(b, bit) }
-
-  claim a == b by bits
 }
 
 pub proof fn only_one_map(a: [u8], b: [u8], kept: [Bool], first_page: Int) {
@@ -167,11 +117,9 @@ pub proof fn only_one_map(a: [u8], b: [u8], kept: [Bool], first_page: Int) {
   } by {
     map_has_the_group(a, kept, first_page, group)
     map_has_the_group(b, kept, first_page, group)
-    only_one_word(flags_at(a, group), flags_at(b, group))
   }
 
   prove every at in 0..a.size { a[at] == b[at] } by {
     prove start_at(a, at / 8) == start_at(b, at / 8)
-    prove number_at(a, 4 * (at / 4)) == number_at(b, 4 * (at / 4))
   }
 }

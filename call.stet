@@ -191,6 +191,11 @@ inline fn Call.play_in_groups(self, edit out: [i16]) fails BadCall {
       has_block(out, @blocks(), done) or any k in 0..size { group[k].number == done }
     }
 
+    // Each one that's waiting is full, and knows its own page.
+    invariant size < 32 and every k in 0..size {
+      group[k].is_in(@pages, @blocks()) and 496 * group[k].number + 496 <= out.size
+    }
+
     place = @place_of(number) else {
       @play_alone(number, edit out)
       continue

@@ -59,8 +59,9 @@ pub fn a_block_alone_matches_the_sequence(blocks: [u8], sample_count: Size, numb
   var in_sequence = List.filled(sample_count, i16(0)), alone = [i16(0); samples_per_block]
   Call.new(blocks, sample_count).decode(edit in_sequence) catch _ { return true }
 
-  // The sequence has each block's own sound. Saying so saves most of a minute's search.
+  // The sequence has each block's own sound, and so it has this one's.
   prove call.holds_sound(blocks, in_sequence)
+  prove call.holds_block(blocks, number, in_sequence)
   count = decode_block(blocks[number * block_size..(number + 1) * block_size], edit alone)
   start = number * samples_per_block
   alone[..count] == in_sequence[start..min(start + samples_per_block, sample_count)]

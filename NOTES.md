@@ -1,18 +1,19 @@
 # Notes
 
 ## Open questions about the spec
-There are none.
+- What should a held button do on a call that has no samples? The ticket says that filling works on any call, but also that no sample is added, and such a call has nothing to fill a buffer with. For now the fill is refused with "block 0: the call has no such block", unless the buffer is empty too. The other choice is silence.
 
 ## Rules that must always hold
 1. The book plays exactly the samples that the encoder reconstructed as it went.
 2. A block sounds the same whether I start at it or play up to it.
-3. A block that's cut short, or has an impossible header, is refused and nothing of it is played. So is a block that the call doesn't have, and a call that's too long for my buffer. A refusal writes nothing into my buffer. No bytes on a chip, plain or packed, can crash the player, whatever buffer it brings for a whole call, and whichever block it asks for.
+3. A block that's cut short, or has an impossible header, is refused and nothing of it is played. So is a block that the call doesn't have, and a call that's too long for my buffer. A refusal writes nothing into my buffer. No bytes on a chip, plain or packed, can crash the player, whatever buffer it brings for a whole call or a held button, and whichever block or position it asks for.
 4. Opening a book and playing a sound allocate nothing.
 5. The two hundred calls take a little over a quarter of their size: under 26.5%.
 6. Each button plays its own animal, and it still sounds like it: in each of the two hundred calls, the codec's noise is at least 20 dB below the sound. That floor is for those calls alone.
 7. The same sounds always give the same bytes, however they're encoded and on any number of cores.
 8. A packed book plays exactly the samples that the plain book of the same sounds plays, on every button, whole or from any block.
 9. A packed image is never larger than the chip that I named, or than a page for each block that isn't silent plus the directory's allowance. That's 32 bytes, 24 for each call and 1 for each block, rounded up to whole pages.
+10. A held button plays the call's own samples in order, over and over, with none dropped or added, whatever sizes of buffer I use.
 
 ## Other rules
 - A call may be empty, and then it has no blocks. A book may have no calls.
@@ -22,6 +23,8 @@ There are none.
 - A sound that overshoots is clipped.
 - A lone click vanishes.
 - A call's last block is padded to 256 bytes. The decoder ignores the padding.
+- A held button's fill takes time that may grow with its buffer, but not with the position or the call's length. So it checks only the blocks that it takes samples from, and is refused for the first bad one that it would play. An empty buffer is never refused.
+- A held button's position may be any Int from 0 up. It comes from the player and never from the chip, so a negative one is the caller's mistake, and not a refusal.
 - An image is refused as a whole if it's cut short, or if its calls don't follow each other exactly. So is a packed one whose calls' lengths don't add up to its total, or whose directory skips a page, gives one to two blocks, or gives one to a block that the book doesn't have. Bytes after the last call are ignored, since a chip is usually larger than its book.
 - With no checksum, a write that stops partway through a page can play as 22 ms at full volume, and a new book that's half written over an old one can play the old one's sounds. A flipped bit in a plain directory can lose the last calls.
 - The directory's numbers have 32 bits, so `chip_image` and `encode_book` refuse a book whose calls, pages or samples in one call can't be counted in that. A packed directory counts the silent blocks too, so packing refuses those books as well, before it looks at the chip's size.

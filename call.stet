@@ -1,6 +1,6 @@
 // A call is one sound, stored as a row of blocks. Every block but the last is full.
 
-part proofs/call
+part repeat, proofs/call
 
 must not panic
 

@@ -1,11 +1,11 @@
 import random
 import ./call { BadCall }
 import ./picturebook { chip_image, encode_book, encode_packed_book, hushed, packed_chip_image }
-import ./sounds { Decoder, block_refusal, buzz, buzz_with_hiss, decoded, medley, zeros }
+import ./sounds {
+  Decoder, block_refusal, buzz, buzz_with_hiss, decoded, double_buzz, medley, zeros,
+}
 
 const any_chip = 1 << 30
-
-fn double_buzz() -> List<i16> { buzz() + zeros(3760) + buzz() + zeros(1840) }
 
 fn packed_alone(samples: [i16]) -> List<u8> { encode_packed_book(22_050, [samples], any_chip) }
 

@@ -22,6 +22,7 @@ pub type CallFault = call.CallFault
 pub type ChipTooSmall = book.ChipTooSmall
 pub type Encoded = call.Encoded
 pub type HushLevel = hush.HushLevel
+pub type Position = call.Position
 pub type SampleRate = book.SampleRate
 pub type TooLarge = book.TooLarge
 

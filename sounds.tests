@@ -68,6 +68,8 @@ pub fn any_block(count: Size, edit rng: random.Rng) -> List<u8> {
 // README's buzz.
 pub fn buzz() -> List<i16> { List.filled_by(1200, i => i16(i % 100 * 200 - 10_000)) }
 
+pub fn double_buzz() -> List<i16> { buzz() + zeros(3760) + buzz() + zeros(1840) }
+
 pub fn buzz_with_hiss() -> List<i16> {
   buzz()[..992] + List.filled_by(4960, i => i16(if i % 2 == 0 { 20 } else { -20 }))
 }

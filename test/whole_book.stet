@@ -11,6 +11,8 @@ import ../demo/voice
 // encoder's choices do.
 const plain_image_crc = 0x7615_5e78
 
+const speaker_size = 512
+
 fn main() {
   originals = List.filled_by(button_count, button => animals.call_of(button))
   total = originals.sum(samples => samples.size)
@@ -78,6 +80,13 @@ fn check_button(book: Book, button: Button, reconstructed: [i16]) {
     expected = heard[start..min(start + samples_per_block, heard.size)]
     insist(buffer[..count] == expected, "block {number} of the {name} differs when it's alone")
   }
+
+  var speaker = [i16(0); speaker_size]
+  for position in 0..2 * heard.size by speaker_size {
+    call.decode_repeating(position, edit speaker)
+    is_right = every i in 0..speaker_size { speaker[i] == heard[(position + i) % heard.size] }
+    insist(is_right, "the {name} differs at {position} when its button is held")
+  }
 }
 
 fn time_decoding(book: Book, total: Size) {
@@ -92,9 +101,17 @@ fn time_decoding(book: Book, total: Size) {
   halfway = Clock.monotonic()
   for call in calls { call.decode(edit out) }
   ended = Clock.monotonic()
+  for call in calls {
+    for position in 0..call.sample_count by speaker_size {
+      call.decode_repeating(position, edit out[..speaker_size])
+    }
+  }
+
+  released = Clock.monotonic()
 
   report("decoding a block at a time", halfway - started, total)
   report("decoding whole calls", ended - halfway, total)
+  report("filling a speaker's buffers", released - ended, total)
   insist(out.any(sample => sample != 0), "nothing was decoded")
 }
 

@@ -1,13 +1,13 @@
 // A call is one sound, stored as a row of blocks. Every block but the last is full.
 
-part repeat, proofs/call
+part repeat, proofs/call, proofs/repeat
 
 must not panic
 
 import ./adpcm { State }
 import ./block {
-  BadBlock, Header, block_size, code_at, count_in, encodes, end_of, has_possible_header, page_of,
-  samples_per_block, sound_of, start_of, state_at,
+  BadBlock, Header, block_size, code_at, count_in, encodes, end_of, has_possible_header, heard_at,
+  page_of, samples_per_block, sound_of, start_of, state_at,
 }
 import ./lanes { Member, group_size, has_block, is_no_worse }
 import ./page_map

@@ -11,6 +11,14 @@ pub type Position = Int where it >= 0
 pub fn Call.decode_repeating(self, position: Position, edit out: [i16]) fails BadCall {
   claim never allocates
   claim terminates
+  claim fails == not @can_repeat(position, out.size)
+  claim if fails bad { @is_refusal_from(position, out.size, bad) }
+  claim if fails { out == old out }
+  claim if succeeds {
+    every i in 0..out.size {
+      out[i] == heard_at(@blocks(), wrapped(position + i, @sample_count))
+    }
+  }
 
   if out.is_empty() { return }
   if @sample_count == 0 { fail BadCall { block: 0, reason: :no_such_block } }
@@ -18,16 +26,28 @@ pub fn Call.decode_repeating(self, position: Position, edit out: [i16]) fails Ba
   // At most one round is decoded: from `start` to the call's end, and then from its beginning.
   start = position % @sample_count
   (seam, round) = (min(out.size, @sample_count - start), min(out.size, @sample_count))
+  proof rounds_follow(position, @sample_count, out.size)
+  proof span_fault_comes_first(self, position, 0, start, seam)
   @check_span(start, seam)
+  proof span_fault_comes_first(self, position, seam, 0, round - seam)
   @check_span(0, round - seam)
   @play_span(start, edit out[..seam])
   @play_span(0, edit out[seam..round])
-  for at in round..out.size { out[at] = out[at - round] }
+  for at in round..out.size {
+    invariant every i in 0..at {
+      out[i] == heard_at(@blocks(), wrapped(position + i, @sample_count))
+    }
+
+    out[at] = out[at - round]
+  }
 }
 
 // Checks the blocks that have the `count` samples from `start` on.
 fn Call.check_span(self, start: Size, count: Size) fails BadCall {
   require start + count <= @sample_count
+
+  claim fails == not @has_span(start, count)
+  claim if fails bad { @is_first_fault_of_span(start, count, bad) }
 
   if count == 0 { return }
   for number in start / samples_per_block..blocks_for(start + count) {
@@ -38,12 +58,58 @@ fn Call.check_span(self, start: Size, count: Size) fails BadCall {
 // Fills `out` with the samples from `start` on, whose blocks have been checked.
 fn Call.play_span(self, start: Size, edit out: [i16]) fails BadCall {
   require start + out.size <= @sample_count
+  proved require @has_span(start, out.size)
+
+  claim succeeds and every i in 0..out.size { out[i] == heard_at(@blocks(), start + i) }
 
   var samples = [i16(0); samples_per_block], done: Size = 0
   while done < out.size {
+    invariant done <= out.size and every i in 0..done { out[i] == heard_at(@blocks(), start + i) }
+    decreases out.size - done
+
     (number, skipped) = ((start + done) / samples_per_block, (start + done) % samples_per_block)
     count = min(@decode_block(number, edit samples) - skipped, out.size - done)
     out[done..done + count].copy_from(samples[skipped..skipped + count])
     done += count
   }
+}
+
+// The rest of this file says what repeating means, for the claims.
+
+// Which of a call's samples is due at a position. An empty call is still waiting for its first.
+pub spec fn wrapped(position: Int, sample_count: Int) -> Int {
+  opaque
+
+  if sample_count == 0 { 0 } else { position % sample_count }
+}
+
+// Whether each of the `count` samples from a position on is in a block that can be played.
+pub spec fn Call.can_repeat(self, position: Int, count: Int) -> Bool {
+  every i in 0..count {
+    is_playable(@blocks(), wrapped(position + i, @sample_count) / 496, @sample_count)
+  }
+}
+
+// Whether a failure names the first bad block that a fill comes to, and the right reason.
+spec fn Call.is_refusal_from(self, position: Int, count: Int, bad: BadCall) -> Bool {
+  not is_playable(@blocks(), bad.block, @sample_count)
+    and bad.reason == @fault_in(bad.block)
+    and any i in 0..count {
+      bad.block == wrapped(position + i, @sample_count) / 496 and @can_repeat(position, i)
+    }
+}
+
+// The next two say the same of a span, which doesn't go past the call's end.
+spec fn Call.has_span(self, start: Int, count: Int) -> Bool {
+  count == 0 or every number in start / 496..(start + count + 495) / 496 {
+    is_playable(@blocks(), number, @sample_count)
+  }
+}
+
+spec fn Call.is_first_fault_of_span(self, start: Int, count: Int, bad: BadCall) -> Bool {
+  count > 0
+    and start / 496 <= bad.block < (start + count + 495) / 496
+    and not is_playable(@blocks(), bad.block, @sample_count)
+    and bad.reason == @fault_in(bad.block)
+    and every number in start / 496..bad.block { is_playable(@blocks(), number, @sample_count) }
 }

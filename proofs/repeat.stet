@@ -1,0 +1,59 @@
+// How the positions of a held button go with a call's samples.
+
+part of call
+
+// A buffer's samples run to the call's end, start again from its first, and then repeat.
+proof fn rounds_follow(position: Int, sample_count: Int, count: Int) {
+  require position >= 0, sample_count > 0
+
+  spec start = position % sample_count
+
+  claim every i in 0..count {
+    0 <= wrapped(position + i, sample_count) < sample_count
+      and wrapped(position + i, sample_count)
+        == if start + i < sample_count {
+          start + i
+        } else if i < sample_count {
+          start + i - sample_count
+        } else {
+          wrapped(position + i - sample_count, sample_count)
+        }
+  } by {
+    unfold wrapped(position + i, sample_count)
+    unfold wrapped(position + i - sample_count, sample_count)
+    rounds = position / sample_count
+    if start + i < sample_count {
+      division_is_unique(position + i, sample_count, rounds, start + i)
+    } else if i < sample_count {
+      division_is_unique(position + i, sample_count, rounds + 1, start + i - sample_count)
+    } else {
+      before = position + i - sample_count
+      division_is_unique(
+        position + i,
+        sample_count,
+        before / sample_count + 1,
+        before % sample_count,
+      )
+    }
+  }
+}
+
+// A span's first bad block is the whole fill's, if the `done` samples before the span are good.
+proof fn span_fault_comes_first(sound: Call, position: Int, done: Int, start: Int, count: Int) {
+  require 0 <= done, 0 <= start, sound.can_repeat(position, done)
+  require every i in done..done + count {
+    wrapped(position + i, sound.sample_count) == start + i - done
+  }
+
+  claim every bad: BadCall {
+    if sound.is_first_fault_of_span(start, count, bad) {
+      sound.is_refusal_from(position, done + count, bad)
+    }
+  } by {
+    if sound.is_first_fault_of_span(start, count, bad) {
+      first = done + max(496 * bad.block - start, 0)
+      prove bad.block == wrapped(position + first, sound.sample_count) / 496
+      prove sound.can_repeat(position, first)
+    }
+  }
+}

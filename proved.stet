@@ -6,8 +6,9 @@ must not panic
 import ./book
 import ./call
 import ./picturebook {
-  BadCall, Book, Call, ChipTooSmall, Encoded, SampleRate, TooLarge, block_size, chip_image,
-  decode_block, encode, encode_book, encode_packed_book, packed_chip_image, samples_per_block,
+  BadCall, Book, Call, ChipTooSmall, Encoded, Position, SampleRate, TooLarge, block_size,
+  chip_image, decode_block, encode, encode_book, encode_packed_book, packed_chip_image,
+  samples_per_block,
 }
 
 // Any block of any sound decodes to what the encoder reconstructed, whether it's reached through
@@ -110,6 +111,61 @@ pub fn any_block_is_safe_on_any_chip(chip: [u8], button: Int, number: Int, buffe
   0 <= number < found.block_count() and out[count..] == buffer[count..]
 }
 
+// So does one whose button is held, at any position. A refusal writes nothing.
+pub fn any_fill_is_safe_on_any_chip(
+  chip: [u8],
+  button: Int,
+  position: Position,
+  buffer: [i16],
+) -> Bool {
+  claim never panics
+  claim result
+
+  opened = Book.open(chip) catch _ { return true }
+  found = opened.call(button) else return true
+  var out = copy buffer
+  found.decode_repeating(position, edit out) catch _ { return out == buffer }
+  true
+}
+
+// If a call plays whole and has samples, then no fill is refused, and each has the samples that are
+// due from its position on.
+pub fn a_fill_repeats_the_whole_call(sound: Call, position: Position, buffer: [i16]) -> Bool {
+  require sound.sample_count > 0
+
+  claim succeeds and result
+
+  var whole = List.filled(sound.sample_count, i16(0)), out = copy buffer
+  sound.decode(edit whole) catch _ { return true }
+  proof call.repeating_keeps_the_sound(sound, whole, position, out.size)
+  sound.decode_repeating(position, edit out)
+  every i in 0..out.size { out[i] == whole[Int((i128(position) + i) % whole.size)] }
+}
+
+// Whatever sizes of buffer a player uses, one after another, the child hears the call from its
+// first sample to its last, and then the same again. Nothing is dropped or added.
+pub fn a_held_button_drops_and_adds_nothing(sound: Call, sizes: [Size]) -> Bool {
+  require sound.sample_count > 0
+
+  claim succeeds and result
+
+  var whole = List.filled(sound.sample_count, i16(0)), heard = List<i16>()
+  sound.decode(edit whole) catch _ { return true }
+  for size in sizes {
+    invariant every at in 0..heard.size { heard[at] == whole[call.wrapped(at, whole.size)] }
+
+    var buffer = List.filled(size, i16(0))
+    proof call.repeating_keeps_the_sound(sound, whole, heard.size, size)
+    sound.decode_repeating(heard.size, edit buffer)
+    heard.extend(buffer)
+  }
+
+  proof call.rounds_follow(0, whole.size, heard.size)
+  every at in 0..heard.size {
+    heard[at] == if at < whole.size { whole[at] } else { heard[at - whole.size] }
+  }
+}
+
 // A book always opens, and each number finds the very call that was stored under it.
 pub fn a_number_finds_its_own_call(
   sample_rate: SampleRate,
@@ -196,7 +252,7 @@ pub fn two_hundred_calls_fit(sample_rate: SampleRate, sounds: [List<i16>]) -> Si
 }
 
 // A packed book opens, whatever follows it on the chip, and has the plain book's buttons. Each does
-// the same as the plain one to any buffer, whole or at any block.
+// the same as the plain one to any buffer: whole, at any block, or held from any position.
 pub fn a_packed_book_plays_as_the_plain_one(
   sample_rate: SampleRate,
   sounds: [List<i16>],
@@ -231,7 +287,7 @@ pub fn a_packed_book_plays_as_the_plain_one(
   play_alike(packed_call, plain_call, encoded.reconstructed, way, buffer)
 }
 
-pub type Way = whole | in_sequence | block(Int)
+pub type Way = whole | in_sequence | block(Int) | held(Position)
 
 // Returns how many samples were played.
 fn Way.play(self, sound: Call, edit out: [i16]) -> Size fails BadCall {
@@ -241,6 +297,10 @@ fn Way.play(self, sound: Call, edit out: [i16]) -> Size fails BadCall {
     :whole => sound.decode(edit out)
     :in_sequence => sound.decode_in_sequence(edit out)
     :block(number) => return sound.decode_block(number, edit out)
+    :held(position) => {
+      sound.decode_repeating(position, edit out)
+      return out.size
+    }
   }
 
   sound.sample_count
@@ -265,7 +325,10 @@ fn play_alike(a: Call, b: Call, samples: [i16], way: Way, buffer: [i16]) -> Bool
     0
   }
 
-  proof if way is not :block(_) and samples.size <= buffer.size {
+  proof if way is :held(position) {
+    call.repeating_keeps_the_sound(a, samples, position, buffer.size)
+    call.repeating_keeps_the_sound(b, samples, position, buffer.size)
+  } else if way is not :block(_) and samples.size <= buffer.size {
     call.only_one_sound(a.blocks(), a_out[..samples.size], samples)
     call.only_one_sound(b.blocks(), b_out[..samples.size], samples)
   }

@@ -80,11 +80,17 @@ fn Call.play_span(self, start: Size, edit out: [i16]) fails BadCall {
 pub spec fn wrapped(position: Int, sample_count: Int) -> Int {
   opaque
 
+  require position >= 0, sample_count >= 0
+
+  claim 0 <= result < max(sample_count, 1)
+
   if sample_count == 0 { 0 } else { position % sample_count }
 }
 
 // Whether each of the `count` samples from a position on is in a block that can be played.
 pub spec fn Call.can_repeat(self, position: Int, count: Int) -> Bool {
+  require position >= 0
+
   every i in 0..count {
     is_playable(@blocks(), wrapped(position + i, @sample_count) / 496, @sample_count)
   }
@@ -92,6 +98,8 @@ pub spec fn Call.can_repeat(self, position: Int, count: Int) -> Bool {
 
 // Whether a failure names the first bad block that a fill comes to, and the right reason.
 spec fn Call.is_refusal_from(self, position: Int, count: Int, bad: BadCall) -> Bool {
+  require position >= 0
+
   not is_playable(@blocks(), bad.block, @sample_count)
     and bad.reason == @fault_in(bad.block)
     and any i in 0..count {

@@ -3,21 +3,20 @@
 part of call
 
 // A buffer's samples run to the call's end, start again from its first, and then repeat.
-proof fn rounds_follow(position: Int, sample_count: Int, count: Int) {
+pub proof fn rounds_follow(position: Int, sample_count: Int, count: Int) {
   require position >= 0, sample_count > 0
 
   spec start = position % sample_count
 
   claim every i in 0..count {
-    0 <= wrapped(position + i, sample_count) < sample_count
-      and wrapped(position + i, sample_count)
-        == if start + i < sample_count {
-          start + i
-        } else if i < sample_count {
-          start + i - sample_count
-        } else {
-          wrapped(position + i - sample_count, sample_count)
-        }
+    wrapped(position + i, sample_count)
+      == if start + i < sample_count {
+        start + i
+      } else if i < sample_count {
+        start + i - sample_count
+      } else {
+        wrapped(position + i - sample_count, sample_count)
+      }
   } by {
     unfold wrapped(position + i, sample_count)
     unfold wrapped(position + i - sample_count, sample_count)
@@ -40,7 +39,7 @@ proof fn rounds_follow(position: Int, sample_count: Int, count: Int) {
 
 // A span's first bad block is the whole fill's, if the `done` samples before the span are good.
 proof fn span_fault_comes_first(sound: Call, position: Int, done: Int, start: Int, count: Int) {
-  require 0 <= done, 0 <= start, sound.can_repeat(position, done)
+  require 0 <= position, 0 <= done, 0 <= start, sound.can_repeat(position, done)
   require every i in done..done + count {
     wrapped(position + i, sound.sample_count) == start + i - done
   }
@@ -55,5 +54,16 @@ proof fn span_fault_comes_first(sound: Call, position: Int, done: Int, start: In
       prove bad.block == wrapped(position + first, sound.sample_count) / 496
       prove sound.can_repeat(position, first)
     }
+  }
+}
+
+// A call that holds some samples has each of them wherever it's due.
+pub proof fn repeating_keeps_the_sound(sound: Call, samples: [i16], position: Int, count: Int) {
+  require position >= 0, sound.plays(samples)
+
+  claim if samples.size > 0 { sound.can_repeat(position, count) }
+  claim every at in 0..samples.size { heard_at(sound.blocks(), at) == samples[at] } by {
+    prove holds_block(sound.blocks(), at / 496, samples)
+    block_is_heard(sound.blocks(), at / 496, samples)
   }
 }

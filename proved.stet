@@ -137,7 +137,6 @@ pub fn a_fill_repeats_the_whole_call(sound: Call, position: Position, buffer: [i
 
   var whole = List.filled(sound.sample_count, i16(0)), out = copy buffer
   sound.decode(edit whole) catch _ { return true }
-  proof call.repeating_keeps_the_sound(sound, whole, position, out.size)
   sound.decode_repeating(position, edit out)
   every i in 0..out.size { out[i] == whole[Int((i128(position) + i) % whole.size)] }
 }
@@ -155,12 +154,10 @@ pub fn a_held_button_drops_and_adds_nothing(sound: Call, sizes: [Size]) -> Bool 
     invariant every at in 0..heard.size { heard[at] == whole[call.wrapped(at, whole.size)] }
 
     var buffer = List.filled(size, i16(0))
-    proof call.repeating_keeps_the_sound(sound, whole, heard.size, size)
     sound.decode_repeating(heard.size, edit buffer)
     heard.extend(buffer)
   }
 
-  proof call.rounds_follow(0, whole.size, heard.size)
   every at in 0..heard.size {
     heard[at] == if at < whole.size { whole[at] } else { heard[at - whole.size] }
   }

@@ -37,6 +37,7 @@ pub fn Call.decode_repeating(self, position: Position, edit out: [i16]) fails Ba
   @play_span(start, edit out[..seam])
   @play_span(0, edit out[seam..round])
   for at in round..out.size {
+    // Each sample so far is right, and the next is due to be the one from a round before.
     invariant every i in 0..at {
       out[i] == heard_at(@blocks(), wrapped(position + i, @sample_count))
     }
@@ -97,7 +98,7 @@ pub spec fn wrapped(position: Int, sample_count: Int) -> Int {
 }
 
 // Whether each of the `count` samples from a position on is in a block that can be played.
-pub spec fn Call.can_repeat(self, position: Int, count: Int) -> Bool {
+spec fn Call.can_repeat(self, position: Int, count: Int) -> Bool {
   require position >= 0
 
   every i in 0..count {

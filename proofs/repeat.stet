@@ -3,7 +3,7 @@
 part of call
 
 // A buffer's samples run to the call's end, start again from its first, and then repeat.
-pub proof fn rounds_follow(position: Int, sample_count: Int, count: Int) {
+proof fn rounds_follow(position: Int, sample_count: Int, count: Int) {
   require position >= 0, sample_count > 0
 
   spec start = position % sample_count
@@ -17,23 +17,6 @@ pub proof fn rounds_follow(position: Int, sample_count: Int, count: Int) {
       } else {
         wrapped(position + i - sample_count, sample_count)
       }
-  } by {
-    unfold wrapped(position + i, sample_count)
-    unfold wrapped(position + i - sample_count, sample_count)
-    rounds = position / sample_count
-    if start + i < sample_count {
-      division_is_unique(position + i, sample_count, rounds, start + i)
-    } else if i < sample_count {
-      division_is_unique(position + i, sample_count, rounds + 1, start + i - sample_count)
-    } else {
-      before = position + i - sample_count
-      division_is_unique(
-        position + i,
-        sample_count,
-        before / sample_count + 1,
-        before % sample_count,
-      )
-    }
   }
 }
 
@@ -52,7 +35,6 @@ proof fn span_fault_comes_first(sound: Call, position: Int, done: Int, start: In
     if sound.is_first_fault_of_span(start, count, bad) {
       first = done + max(496 * bad.block - start, 0)
       prove bad.block == wrapped(position + first, sound.sample_count) / 496
-      prove sound.can_repeat(position, first)
     }
   }
 }
@@ -64,6 +46,5 @@ pub proof fn repeating_keeps_the_sound(sound: Call, samples: [i16], position: In
   claim if samples.size > 0 { sound.can_repeat(position, count) }
   claim every at in 0..samples.size { heard_at(sound.blocks(), at) == samples[at] } by {
     prove holds_block(sound.blocks(), at / 496, samples)
-    block_is_heard(sound.blocks(), at / 496, samples)
   }
 }

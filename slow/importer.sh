@@ -40,6 +40,7 @@ fn main() {
   var out = List.filled(Random.below(5000), i16(0)), buffer = [i16(0); samples_per_block]
   call.decode(edit out)
   call.decode_in_sequence(edit out)
+  call.decode_repeating(Random.below(1_000_000_000_000), edit out)
   _ = call.decode_block(Random.below(3), edit out)
   _ = call.decode_block(Random.below(9) - 1, edit buffer) catch bad {
     Console.print(advice_for(bad.reason))

@@ -37,6 +37,7 @@ fn main() {
 | `decode_block(bytes, edit out)` | Does the same for a lone block, such as a page that you've read from the chip. |
 | `call.decode(edit out)` | Decodes the whole call, up to thirty-two blocks at a time. It refuses a call that has more samples than `out` has room for. |
 | `call.decode_in_sequence(edit out)` | Does the same a block at a time, which is slower. |
+| `call.decode_repeating(position, edit out)` | Fills all of `out`, whatever its size, with the call played over and over, from `position` samples in. |
 
 A call's methods refuse with a `BadCall`, which has a `block` and a `reason`. They leave `out` untouched, and what's good in the call can still be played.
 
@@ -44,7 +45,7 @@ A call's methods refuse with a `BadCall`, which has a `block` and a `reason`. Th
 |-|-|-|
 | `:truncated` | The block isn't all there. | block 2: the block is cut short |
 | `:impossible_header` | Its header is impossible. | block 2: the block's header is impossible |
-| `:no_such_block` | Its number is negative, or `block_count()` or more, even if the call's bytes go on. | block 2: the call has no such block |
+| `:no_such_block` | Its number is negative, or `block_count()` or more, even if the call's bytes go on. An empty call that's asked to repeat has no block 0. | block 2: the call has no such block |
 | `:too_long(sample_count, room)` | The whole call doesn't fit in `out`, even if it has a bad block too. `block` is the first that doesn't fit. | the call has 3248 samples, but there's room for only 2000 |
 
 Those are the cases of `CallFault`. A lone block is refused with a `BadBlock`, which has only the first two.
@@ -52,6 +53,32 @@ Those are the cases of `CallFault`. A lone block is refused with a `BadBlock`, w
 There's no checksum, so other damage goes unnoticed. It can turn a block into noise at full volume, or change the book's sample rate, so read a chip back after you write it.
 
 `encode` uses up to four cores for a call of more than about 11,000 samples, and `encode_book` and `encode_packed_book` use one for every thirty-two calls. `STET_CORES` limits that, and the bytes are the same on any number. Decoding stays on the caller's thread.
+
+## Repeating a call while its button is held
+Count the samples that you've played since the button went down, and ask for the next buffer from there.
+
+```stet
+import books/picturebook { Book }
+
+fn main() {
+  buzz = List.filled_by(1200, i => i16(i % 100 * 200 - 10_000))
+  image = picturebook.encode_book(22_050, [buzz])
+  call = Book.open(image).call(0) else return
+
+  // This child lets go after ten buffers, which hold the buzz four times and a bit.
+  var speaker = [i16(0); 512], position = 0
+  for _ in 0..10 {
+    call.decode_repeating(position, edit speaker)
+    Console.print("512 samples for the speaker, starting with {speaker[0]}")
+    position += speaker.size
+  }
+}
+```
+
+- **The first sample comes straight after the last,** with no gap, fade or padding, in a call from any source.
+- **A position** is any Int from 0 up. Nothing is remembered between fills, so ask for them in any order.
+- **A fill reads only the blocks that it takes samples from.** If any of those is bad, it's refused for the first that it would play, and nothing is written. A call with no samples is refused as `:no_such_block`. An empty buffer is always accepted.
+- **Its time** doesn't grow with the position or the call's length. It decodes each block that it needs in full, so 512 samples take about 2 µs, and one takes about 1 µs.
 
 ## Leaving the silence off the chip
 A packed image has no page for a silent block, which is one that the encoder reconstructed as all zeros. A recording has hiss in its pauses, so hush it first.
@@ -133,8 +160,11 @@ These hold for every input, of the calls in the first table. The rules that take
 
 - **What's played is what was reconstructed.** That holds for `decode`, `decode_in_sequence` and both `decode_block`s, and none of them writes past the last sample.
 - **A block sounds the same alone as in sequence,** even in a call that no encoder wrote, since its samples depend on its own bytes alone. In an encoded call, each header also carries on from the block before, so a decoder that never restarted would give the same samples.
+- **A held button plays the call's own samples in order, over and over, with none dropped or added,** from any position and through buffers of any sizes. If a call has samples and plays whole, no fill is refused, and each has `decode`'s samples.
+- **A fill is refused exactly when a sample that it needs is in a bad block, or the call has none to give, and nothing is written.** The `BadCall` is what `decode_block` gives for the first such block that it would play.
+- **A fill takes at most 6,000 steps, and 4 more for each sample of its buffer,** whatever the position and the call's length. A step is Stet's measure of work, roughly one pass of a loop.
 - **Each button plays its own sound.** An image from `encode_book` opens, whatever follows it on the chip, and each number finds the call that `encode` makes of that sound. One from `chip_image` opens too, and each number finds the call that was stored under it. Any other number finds none.
-- **A packed book plays as the plain one does.** It opens, whatever follows it on the chip, and has the same sample rate and buttons. Each button writes the same samples into any buffer, or gives the same refusal, whole or at any block.
+- **A packed book plays as the plain one does.** It opens, whatever follows it on the chip, and has the same sample rate and buttons. Each button writes the same samples into any buffer, or gives the same refusal: whole, at any block, or held from any position.
 - **A packed image is never larger than the chip, or than a page for each block that isn't silent plus the directory's allowance.** That's 32 bytes, 24 for each call and 1 for each block, rounded up to whole pages. It's refused as `ChipTooSmall` exactly when it can be counted but is larger than the chip, and the refusal has both sizes.
 - **Hushing zeroes exactly the parts that have no sample beyond the level,** and changes nothing else.
 - **The same sounds give the same bytes.** `encode` gives the plain encoder's blocks, and `encode_book` gives `chip_image`'s image. The two ways to pack give the same image or the same refusal, and every chip that has room gets the same image. A book is refused as `TooLarge` exactly when its directory can't count it.
@@ -144,9 +174,9 @@ These hold for every input, of the calls in the first table. The rules that take
 - **An image is refused exactly when it isn't a book, has an impossible directory or is too short for its calls.** The `BadBook` names the first thing that's wrong. No two blocks of a packed image that opens have the same page, and none is in the directory. Opening reads no block. A good image that's cut short either plays as before or is called `truncated`.
 - **The book fits.** Any two hundred calls, of five million to a billion samples in all, take under 26.5% of their size.
 - **Opening a book, finding a call and decoding allocate nothing, and always end.**
-- **No samples or bytes can make the package index out of range, overflow or panic,** short of running out of memory. That holds whatever buffer a player brings for a whole call, and whichever block it asks for. Giving either `decode_block` a buffer of under `samples_per_block` is the caller's mistake, which is checked on each call, and panics.
+- **No samples or bytes can make the package index out of range, overflow or panic,** short of running out of memory. That holds whatever buffer a player brings for a whole call or a held button, and whichever block or position it asks for. Giving either `decode_block` a buffer of under `samples_per_block` is the caller's mistake, which is checked on each call, and panics. So is giving `decode_repeating` a negative position.
 
-The proofs stop at the source. They take it that the compiler's vector code does what the loops say, and that a parallel loop gives a plain loop's result. The claims also share some definitions with the code: the tables and the arithmetic of one sample in adpcm.stet, and where a code sits in its byte. So every version is proved to agree with those, but not that they're the format described here.
+The proofs stop at the source. They take it that the compiler's vector code does what the loops say, that a parallel loop gives a plain loop's result, and that Stet's count of steps reflects a build's work. The claims also share some definitions with the code: the tables and the arithmetic of one sample in adpcm.stet, and where a code sits in its byte. So every version is proved to agree with those, but not that they're the format described here.
 
 A program that imports the package proves some of this again, so its first `stet prove` takes about a minute. slow/importer.sh checks that it passes. The gate doesn't run that, so run it after you change a claim.
 

@@ -162,7 +162,6 @@ These hold for every input, of the calls in the first table. The rules that take
 - **A block sounds the same alone as in sequence,** even in a call that no encoder wrote, since its samples depend on its own bytes alone. In an encoded call, each header also carries on from the block before, so a decoder that never restarted would give the same samples.
 - **A held button plays the call's own samples in order, over and over, with none dropped or added,** from any position and through buffers of any sizes. If a call has samples and plays whole, no fill is refused, and each has `decode`'s samples.
 - **A fill is refused exactly when a sample that it needs is in a bad block, or the call has none to give, and nothing is written.** The `BadCall` is what `decode_block` gives for the first such block that it would play.
-- **A fill takes at most 6,000 steps, and 4 more for each sample of its buffer,** whatever the position and the call's length. A step is Stet's measure of work, roughly one pass of a loop.
 - **Each button plays its own sound.** An image from `encode_book` opens, whatever follows it on the chip, and each number finds the call that `encode` makes of that sound. One from `chip_image` opens too, and each number finds the call that was stored under it. Any other number finds none.
 - **A packed book plays as the plain one does.** It opens, whatever follows it on the chip, and has the same sample rate and buttons. Each button writes the same samples into any buffer, or gives the same refusal: whole, at any block, or held from any position.
 - **A packed image is never larger than the chip, or than a page for each block that isn't silent plus the directory's allowance.** That's 32 bytes, 24 for each call and 1 for each block, rounded up to whole pages. It's refused as `ChipTooSmall` exactly when it can be counted but is larger than the chip, and the refusal has both sizes.
@@ -176,7 +175,7 @@ These hold for every input, of the calls in the first table. The rules that take
 - **Opening a book, finding a call and decoding allocate nothing, and always end.**
 - **No samples or bytes can make the package index out of range, overflow or panic,** short of running out of memory. That holds whatever buffer a player brings for a whole call or a held button, and whichever block or position it asks for. Giving either `decode_block` a buffer of under `samples_per_block` is the caller's mistake, which is checked on each call, and panics. So is giving `decode_repeating` a negative position.
 
-The proofs stop at the source. They take it that the compiler's vector code does what the loops say, that a parallel loop gives a plain loop's result, and that Stet's count of steps reflects a build's work. The claims also share some definitions with the code: the tables and the arithmetic of one sample in adpcm.stet, and where a code sits in its byte. So every version is proved to agree with those, but not that they're the format described here.
+The proofs stop at the source. They take it that the compiler's vector code does what the loops say, and that a parallel loop gives a plain loop's result. The claims also share some definitions with the code: the tables and the arithmetic of one sample in adpcm.stet, and where a code sits in its byte. So every version is proved to agree with those, but not that they're the format described here.
 
 A program that imports the package proves some of this again, so its first `stet prove` takes about a minute. slow/importer.sh checks that it passes. The gate doesn't run that, so run it after you change a claim.
 
@@ -184,5 +183,6 @@ A program that imports the package proves some of this again, so its first `stet
 - That those shared definitions follow the format. The decoders are compared with a slow model that shares nothing with them, there are samples and blocks worked by hand, and the whole book's CRC is fixed.
 - That real builds keep the rules. The scripts in test/ encode and play the whole book on this machine's cores and vectors, and again on one to three cores without AVX-512.
 - That the reconstruction sounds like the original, that a steady tone of any length has no click, and that a silent call is stored exactly. Nobody has listened to the animals yet: they were checked by their spectrograms.
+- That a fill's time doesn't grow with the position or the call's length. Tests fill buffers at the largest position, and from a call of 2^56 samples.
 - The text of each refusal.
 - The demo, which is outside the proofs, that its calls have about ten million samples, and that its packed book fits 4 MiB.

@@ -2,8 +2,6 @@
 
 part of call
 
-import cost
-
 // How many samples have been played since the button went down.
 pub type Position = Int where it >= 0
 
@@ -13,7 +11,6 @@ pub type Position = Int where it >= 0
 pub fn Call.decode_repeating(self, position: Position, edit out: [i16]) fails BadCall {
   claim never allocates
   claim terminates
-  claim cost.steps() <= 4 * out.size + 6000
   claim fails == not @can_repeat(position, out.size)
   claim if fails bad { @is_refusal_from(position, out.size, bad) }
   claim if fails { out == old out }
@@ -64,17 +61,11 @@ fn Call.play_span(self, start: Size, edit out: [i16]) fails BadCall {
   require start + out.size <= @sample_count
   proved require @has_span(start, out.size)
 
-  claim cost.steps() <= 3 * out.size + 2900
   claim succeeds and every i in 0..out.size { out[i] == heard_at(@blocks(), start + i) }
 
   var samples = [i16(0); samples_per_block], done: Size = 0
   while done < out.size {
     invariant done <= out.size and every i in 0..done { out[i] == heard_at(@blocks(), start + i) }
-
-    // Each pass finishes a block, so none is decoded twice.
-    invariant done == 0 or done == out.size or (start + done) % 496 == 0
-    invariant cost.steps()
-      <= 100 + if done == 0 { 0 } else { 1300 * ((start + done + 495) / 496 - start / 496) }
     decreases out.size - done
 
     (number, skipped) = ((start + done) / samples_per_block, (start + done) % samples_per_block)

@@ -63,15 +63,19 @@ fn Call.play_span(self, start: Size, edit out: [i16]) fails BadCall {
 
   claim succeeds and every i in 0..out.size { out[i] == heard_at(@blocks(), start + i) }
 
-  var samples = [i16(0); samples_per_block], done: Size = 0
-  while done < out.size {
-    invariant done <= out.size and every i in 0..done { out[i] == heard_at(@blocks(), start + i) }
-    decreases out.size - done
+  if out.is_empty() { return }
+  end = start + out.size
+  var samples = [i16(0); samples_per_block]
+  for number in start / samples_per_block..blocks_for(end) {
+    // The samples from the blocks before this one are in place.
+    invariant every i in 0..min(496 * number - start, out.size) {
+      out[i] == heard_at(@blocks(), start + i)
+    }
 
-    (number, skipped) = ((start + done) / samples_per_block, (start + done) % samples_per_block)
-    count = min(@decode_block(number, edit samples) - skipped, out.size - done)
-    out[done..done + count].copy_from(samples[skipped..skipped + count])
-    done += count
+    first = number * samples_per_block
+    count = @decode_block(number, edit samples)
+    (from, to) = (max(first, start), min(first + count, end))
+    out[from - start..to - start].copy_from(samples[from - first..to - first])
   }
 }
 

@@ -156,26 +156,39 @@ bench/book.stet makes the demo's image and presses every button ten times, half 
     stet build bench/unusual.stet -o tmp/unusual && tmp/unusual   # tiny, noisy and clipped sounds
 
 ## What's proved
-These hold for every input, of the calls in the first table. The rules that take several calls to state are in proved.stet, and the longer arguments are in proofs/.
+These rules are about the functions in the first table, and hold for every input. Those that involve several functions are in proved.stet, and the longer arguments are in proofs/.
 
-- **What's played is what was reconstructed.** That holds for `decode`, `decode_in_sequence` and both `decode_block`s, and none of them writes past the last sample.
-- **A block sounds the same alone as in sequence,** even in a call that no encoder wrote, since its samples depend on its own bytes alone. In an encoded call, each header also carries on from the block before, so a decoder that never restarted would give the same samples.
-- **A held button plays the call's own samples in order, over and over, with none dropped or added,** from any position and through buffers of any sizes. If a call has samples and plays whole, no fill is refused, and each has `decode`'s samples.
-- **A fill is refused exactly when a sample that it needs is in a bad block, or the call has none to give, and nothing is written.** The `BadCall` is what `decode_block` gives for the first such block that it would play.
-- **Each button plays its own sound.** An image from `encode_book` opens, whatever follows it on the chip, and each number finds the call that `encode` makes of that sound. One from `chip_image` opens too, and each number finds the call that was stored under it. Any other number finds none.
-- **A packed book plays as the plain one does.** It opens, whatever follows it on the chip, and has the same sample rate and buttons. Each button writes the same samples into any buffer, or gives the same refusal: whole, at any block, or held from any position.
-- **A packed image is never larger than the chip, or than a page for each block that isn't silent plus the directory's allowance.** That's 32 bytes, 24 for each call and 1 for each block, rounded up to whole pages. It's refused as `ChipTooSmall` exactly when it can be counted but is larger than the chip, and the refusal has both sizes.
-- **Hushing zeroes exactly the parts that have no sample beyond the level,** and changes nothing else.
-- **The same sounds give the same bytes.** `encode` gives the plain encoder's blocks, and `encode_book` gives `chip_image`'s image. The two ways to pack give the same image or the same refusal, and every chip that has room gets the same image. A book is refused as `TooLarge` exactly when its directory can't count it.
-- **Each block has the predictor that misses its original samples by the least,** in all. That doesn't say how near the reconstruction comes, which is only tested.
-- **A bad block is refused, and nothing is written.** A lone block is refused exactly when it's cut short or its header is impossible. In a call, it's also refused if the call has no such block or its count doesn't fit its place, and a whole call that fits its buffer is refused exactly when one of its blocks is. The `BadCall` names the block that was asked for, or that call's first bad one. The reason is `no_such_block` exactly when the call's length leaves no place for that block, and otherwise `truncated` exactly when it isn't all there.
-- **A whole call is refused as `too_long` exactly when it doesn't fit its buffer, and nothing is written.** The refusal has the call's length and the buffer's.
-- **An image is refused exactly when it isn't a book, has an impossible directory or is too short for its calls.** The `BadBook` names the first thing that's wrong. No two blocks of a packed image that opens have the same page, and none is in the directory. Opening reads no block. A good image that's cut short either plays as before or is called `truncated`.
-- **The book fits.** Any two hundred calls, of five million to a billion samples in all, take under 26.5% of their size.
+### Playing
+- **What's played is what the encoder reconstructed.** That holds for `decode`, `decode_in_sequence` and both `decode_block`s, and none of them writes past the last sample.
+- **A block sounds the same alone as in sequence,** even in a call that no encoder wrote. In an encoded call, a decoder that never restarted at a header would give the same samples too.
+- **A held button plays the call's own samples in order, over and over, with none dropped or added,** from any position and through buffers of any sizes. If a call has samples and `decode` can play it, every fill succeeds and repeats those samples.
+- **Each button plays its own sound.** An image from `encode_book` or `chip_image` opens, whatever follows it on the chip. Each number finds the call that was stored under it, and any other number finds none.
+- **A packed book plays as the plain one does.** It opens, whatever follows it on the chip, and has the same sample rate and buttons. Each button gives the same samples or the same refusal: whole, at any block, or held from any position.
 - **Opening a book, finding a call and decoding allocate nothing, and always end.**
-- **No samples or bytes can make the package index out of range, overflow or panic,** short of running out of memory. That holds whatever buffer a player brings for a whole call or a held button, and whichever block or position it asks for. Giving either `decode_block` a buffer of under `samples_per_block` is the caller's mistake, which is checked on each call, and panics. So is giving `decode_repeating` a negative position.
 
-The proofs stop at the source. They take it that the compiler's vector code does what the loops say, and that a parallel loop gives a plain loop's result. The claims also share some definitions with the code: the tables and the arithmetic of one sample in adpcm.stet, and where a code sits in its byte. So every version is proved to agree with those, but not that they're the format described here.
+### Making a book
+- **The book fits.** The plain image of any two hundred calls, of five million to a billion samples in all, takes under 26.5% of their size.
+- **A packed image is never larger than the chip,** or than a page for each block that isn't silent plus the directory's allowance. The allowance is 32 bytes, 24 for each call and 1 for each block, rounded up to whole pages.
+- **A book is refused exactly when it's too big.** It's `TooLarge` if the directory's 32-bit numbers can't count it. Otherwise it's `ChipTooSmall`, with both sizes, if its packed image is larger than the chip.
+- **The same sounds give the same bytes.** The fast encoders agree with the plain one, `encode_book` with `chip_image`, and the two ways to pack with each other. Every chip that has room gets the same image.
+- **Hushing zeroes exactly the parts that have no sample beyond the level,** and changes nothing else.
+- **Each block gets the predictor with the least total error on its original samples.** How near the played sound comes to the original is only tested.
+
+### Refusing
+- **A refusal writes nothing into your buffer.**
+- **A block is refused exactly when it's bad, or the call has no such block.** A bad block is one that's cut short or has an impossible header. In a call, that includes a header with the wrong number of samples for its place. The refusal gives the right reason, and in a call, the block's number.
+- **A whole call is refused exactly when it doesn't fit its buffer or has a bad block.** The refusal gives both lengths if it doesn't fit, and otherwise names the first bad block.
+- **A held button's fill is refused exactly when it needs a sample from a bad block or from an empty call.** The refusal names the first block that it needs and can't play.
+- **An image is refused exactly when it isn't a book, has an impossible directory or is cut short.** The `BadBook` names the first thing that's wrong. What's in the blocks makes no difference to whether it opens.
+- **A good image that loses its end is either called `truncated` or plays as before.**
+- **In a packed image that opens, each stored block has a page of its own,** outside the directory.
+- **No samples or bytes can crash the package,** short of running out of memory. That holds whatever buffer a player brings for a whole call or a held button, and whichever block or position it asks for.
+
+### Where the proofs stop
+- **"Cut short" means that the bytes you pass end too soon.** A half-written chip still has its full length. It can open, and a half-written block can play as noise.
+- **A caller's own mistakes panic.** Those are a buffer of under `samples_per_block` for either `decode_block`, a negative position, a sample rate of 0, a hush level outside 0 to 32,767, and a length outside 0 to 2^56 for `Call.new`.
+- **The compiler is trusted** to make vector code and parallel loops give a plain loop's result.
+- **The claims share some definitions with the code:** the tables and the arithmetic of one sample in adpcm.stet, and where a code sits in its byte. Every version is proved to agree with those. That they're the format described here is only tested.
 
 A program that imports the package proves some of this again, so its first `stet prove` takes about a minute. slow/importer.sh checks that it passes. The gate doesn't run that, so run it after you change a claim.
 
@@ -184,5 +197,6 @@ A program that imports the package proves some of this again, so its first `stet
 - That real builds keep the rules. The scripts in test/ encode and play the whole book on this machine's cores and vectors, and again on one to three cores without AVX-512.
 - That the reconstruction sounds like the original, that a steady tone of any length has no click, and that a silent call is stored exactly. Nobody has listened to the animals yet: they were checked by their spectrograms.
 - That a fill's time doesn't grow with the position or the call's length. Tests fill buffers at the largest position, and from a call of 2^56 samples.
+- That `picturebook.hushed` hands its sound and level to the proved function in hush.stet, and returns its answer.
 - The text of each refusal.
 - The demo, which is outside the proofs, that its calls have about ten million samples, and that its packed book fits 4 MiB.

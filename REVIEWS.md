@@ -1,5 +1,51 @@
 # Reviews
 
+## 2027-01-06, a second review, at 95bcb53
+**One bug found.** It stops a caller's release. I saw no wrong sample, lost data or crash.
+
+### Bug: since packed books, a player that says `must not panic` can't be released
+Run `stet new player tool empty`, and in it `stet add PATH/TO/THIS/FOLDER books/picturebook`. Remove any src/main.tests, save this as src/main.stet, and run `stet release`.
+
+```stet
+must not panic
+
+import books/picturebook
+
+fn main() {
+  chip = Random.bytes(1024)
+  var out = [i16(0); 512]
+  call = picturebook.Book.open(chip).call(0) else return
+  _ = call.decode_block(0, edit out)
+}
+```
+
+**It should be released.** It is, by the same toolchain, with the package at e7fc44e, just before the packing ticket. That ticket (0811fb5) says that a player plays both kinds of image "with no change to its code". README.md calls it proved that no bytes can crash the package, and this line is how a player relies on that.
+
+**The release fails,** both now and at 87e67dd, where that ticket closed. Running `stet prove deps` first doesn't help.
+
+    src/main.stet:9:12: error: unproved: `decode_block` may panic, and `must not panic` covers everything that this code calls. It reaches an unproved guard at deps/books.picturebook/call.stet:340.
+
+| Under `must not panic`, a caller of | At e7fc44e | Now |
+|-|-|-|
+| `call.decode_block` or `call.decode` | is released | fails |
+| `encode_book` | fails | fails |
+| `call.decode_repeating`, `encode_packed_book` or `packed_chip_image` | (not there yet) | fails |
+
+A caller of `decode_in_sequence`, the lone `decode_block`, `encode`, `chip_image` or `hushed` is released. So is the player above if it says `must only panic explicitly`, but that doesn't cover the package. slow/importer.sh passes, and its program has neither line.
+
+### What else I tried
+- **The directory's limits.** A call of 4,294,967,295 samples encodes, packs and plays its last samples, and one more sample is `TooLarge`. Images of over 4 GiB, plain and packed, which I built by hand, play their last call.
+- **Other hosts.** Through a wrapper of my own, 60 random books of 1,270 calls gave the same bytes and samples from Python, JavaScript and WebAssembly, by all four ways to make an image and all four to play a call. ARM is untried, since this kit can't build for it.
+- **Several callers.** The answers were the same from eight threads at once, inside a caller's parallel loop, and after its deadline had passed. Changing an image that a call still borrows doesn't compile.
+- **Memory, from C.** Each button of both demo books played from read-only memory, against inaccessible pages and from an odd address. Valgrind saw no bad access and no allocation. Playing one call each way took at most about 4 KB of stack.
+- **Earlier versions.** Builds from before each of the last three tickets write the demo's plain book byte for byte. The benchmark's times are within their drift. The two from before packing refuse a packed book as not a book of sounds.
+- **Sound.** On 31 awkward sounds, such as knocks, sweeps and constant levels, the noise was never 1 dB worse than IMA ADPCM's. A leap to full volume, at any place in a block, came within 5% after at most 13 samples. In a C model of adpcm.stet, 97 million starting states each rang for at most 94 samples.
+
+### For the owner to decide
+1. **Should a held call pause between rounds?** The ticket wants the cat to purr until the child lets go, but each of the demo's calls ends in 49 to 613 ms of silence. The happy cat, button 60, has 5,664 zeros at the end of every round. They're the call's own samples, so the rule holds, but README.md doesn't tell a maker to trim them.
+2. **Is "a lone click vanishes" warning enough?** After silence, eight samples of 20,000 reach only 5,563, and four reach 167. A knock at 1,000 Hz that decays with a time constant of 1 ms has its noise only 3 dB below it. You've settled that sharp sounds stay as they are, but README.md's lowest figure is 5 dB, and only NOTES.md mentions clicks.
+3. **Is the package to be published?** `stet publish` passes, but prints four `malformed-claim` errors, at book.stet:105, coder.stet:113, coder.stet:192 and single.stet:126. It says that even programs that trust the package will have to prove the claims that they rely on. It also notes that there's no LICENSE.
+
 ## 2027-01-06, at 5808f0f
 **No bug found.**
 

@@ -415,7 +415,7 @@ spec fn is_playable(blocks: [u8], number: Int, sample_count: Int) -> Bool {
 }
 
 spec fn Call.is_whole(self) -> Bool {
-  every number in 0..@block_count() { is_playable(@blocks(), number, @sample_count) }
+  every number in 0..(@sample_count + 495) / 496 { is_playable(@blocks(), number, @sample_count) }
 }
 
 // Why a block that isn't playable is refused.

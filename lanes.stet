@@ -147,15 +147,18 @@ inline fn store(
   _blocks: ProofOnly<List<u8>>,
 ) {
   require every k in 0..group_size { targets[k] + at + samples_per_pair <= out.size }
-  proved require every k in 0..32 {
+
+  spec are_right = every k in 0..32 {
     every j in 0..8 { samples[k][j] == heard_at(_blocks, targets[k] + at + j) }
   }
 
-  claim every k in 0..32 {
-    every i in targets[k] + at..targets[k] + at + 8 { out[i] == heard_at(_blocks, i) }
+  claim if are_right {
+    every k in 0..32 {
+      every i in targets[k] + at..targets[k] + at + 8 { out[i] == heard_at(_blocks, i) }
+    }
   }
 
-  claim is_no_worse(out, old out, _blocks)
+  claim if are_right { is_no_worse(out, old out, _blocks) }
 
   for k in 0..group_size {
     for j in 0..samples_per_pair { out[targets[k] + at + j] = samples[k][j] }

@@ -2,6 +2,8 @@
 
 pub module
 
+// A program with this same line can only be released if no `proved require` in the package calls
+// ordinary code, even through a spec function. Where one would, write `claim if` instead.
 must not panic
 
 import ./block

@@ -89,24 +89,26 @@ inline fn play_low_tone(
   bend: fn(Int, Int) -> Int,
 ) -> Size {
   require out.size <= samples_per_block
-  proved require every latest: i16 {
+
+  spec is_its_bend = every latest: i16 {
     every earlier: i16 {
       predictors[header.predictor].predict(latest, earlier)
         == 2 * Int(latest) - earlier + bend(latest, Int(earlier) - latest)
     }
   }
 
-  claim result <= out.size and is_played(header, all, out, result)
+  claim result <= out.size
+  claim if is_its_bend { is_played(header, all, out, result) }
 
   var latest: Int = header.start.latest, fall = Int(header.start.earlier) - header.start.latest
   words = out.size / codes_per_word
   for word in 0..words {
-    invariant is_played(header, all, out, 8 * word)
+    invariant if is_its_bend { is_played(header, all, out, 8 * word) }
     invariant latest == sample_at(header, out, 8 * word - 1)
       and latest + fall == sample_at(header, out, 8 * word - 2)
 
     for j in 0..codes_per_word {
-      invariant is_played(header, all, out, 8 * word + j)
+      invariant if is_its_bend { is_played(header, all, out, 8 * word + j) }
       invariant latest == sample_at(header, out, 8 * word + j - 1)
         and latest + fall == sample_at(header, out, 8 * word + j - 2)
 
@@ -123,9 +125,10 @@ inline fn play_low_tone(
 // Plays the samples that follow those that are done, and clips them.
 inline fn play_the_rest(header: Header, all: Keys, done: Size, edit out: [i16]) {
   require done <= out.size <= samples_per_block
-  proved require is_played(header, all, out, done)
 
-  claim is_played(header, all, out, out.size)
+  spec was_played = is_played(header, all, old out, done)
+
+  claim if was_played { is_played(header, all, out, out.size) }
 
   predictor = predictors[header.predictor]
   var latest = header.start.latest, earlier = header.start.earlier
@@ -134,7 +137,7 @@ inline fn play_the_rest(header: Header, all: Keys, done: Size, edit out: [i16]) 
   }
 
   for i in done..out.size {
-    invariant is_played(header, all, out, i)
+    invariant if was_played { is_played(header, all, out, i) }
     invariant latest == sample_at(header, out, i - 1) and earlier == sample_at(header, out, i - 2)
 
     correction = correction_at(all, i / codes_per_word, i % codes_per_word)

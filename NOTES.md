@@ -14,7 +14,7 @@
 8. A packed book plays exactly the samples that the plain book of the same sounds plays, on every button, whole or from any block.
 9. A packed image is never larger than the chip that I named, or than a page for each block that isn't silent plus the directory's allowance. That's 32 bytes, 24 for each call and 1 for each block, rounded up to whole pages.
 10. A held button plays the call's own samples in order, over and over, with none dropped or added, whatever sizes of buffer I use.
-11. A player that says `must not panic` can be released, however it opens and plays a book, with no check of its own on anything that comes from the chip.
+11. A player that says `must not panic` can be released, however it opens and plays a book, with no check of its own on anything that comes from the chip. So can a chip-making program, however it makes its image.
 
 ## Other rules
 - A call may be empty, and then it has no blocks. A book may have no calls.

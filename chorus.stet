@@ -25,7 +25,7 @@ const fewest_calls = 5
 // Fills `blocks` with the blocks of each sound in turn.
 pub fn encode(sounds: [List<i16>], edit blocks: [u8]) {
   require sounds.size <= most_calls
-  proved require blocks.size == size_of(sounds)
+  proved require blocks.size == bytes_before(sounds, sounds.size)
 
   claim every k in 0..sounds.size {
     is_encoding(blocks_of(blocks, sounds, k), adpcm.silence, sounds[k])
@@ -69,7 +69,7 @@ fn encode_together(
   edit blocks: [u8],
 ) {
   require sounds.size <= most_calls
-  proved require blocks.size == size_of(sounds)
+  proved require blocks.size == bytes_before(sounds, sounds.size)
   proved require every state in states { state == adpcm.silence }
 
   claim every k in 0..sounds.size {

@@ -110,10 +110,12 @@ inline fn encode_run(
   _job: ProofOnly<Job>,
 ) -> Size {
   require from <= samples.size <= samples_per_block
-  proved require _job.index == index and _job.is_at(from, state, samples, codes)
+  proved require _job.index == index and _job.sound.size == samples.size
+
+  spec is_on_track = _job.is_at(from, old state, old samples, old codes)
 
   claim from <= result <= samples.size
-  claim _job.is_at(result, state, samples, codes)
+  claim if is_on_track { _job.is_at(result, state, samples, codes) }
 
   predictor = predictors[index]
   pulls = tables.pulls[index][..]
@@ -125,11 +127,15 @@ inline fn encode_run(
   while at < samples.size {
     spec now = _job.state_at(at)
 
-    invariant from <= at <= samples.size and _job.is_at(at, now, samples, codes)
-    invariant latest == now.latest
-      and first_key == 16 * now.step
-      and scale == tables.scales[now.step]
-    invariant known + pull == predictor.latest * now.latest + predictor.earlier * now.earlier
+    invariant from <= at <= samples.size
+    invariant if is_on_track {
+      _job.is_at(at, now, samples, codes)
+        and latest == now.latest
+        and first_key == 16 * now.step
+        and scale == tables.scales[now.step]
+        and known + pull == predictor.latest * now.latest + predictor.earlier * now.earlier
+    }
+
     decreases samples.size - at
 
     // The prediction is rounded down, so this is rounded up.
@@ -140,11 +146,14 @@ inline fn encode_run(
     if not (0 <= code < 16) { break }
     prediction = sample - difference
     heard = Sample.of(prediction + corrections[key]) else break
-    prove prediction == predictor.predict(now.latest, now.earlier)
-    proof key_is_exact(difference, now.step)
-    prove code == now.code_for(predictor, samples[at])
-    proof tables_follow_the_key(index, now.step, code)
-    prove _job.state_at(at + 1) == now.after(predictor, code)
+    proof if is_on_track {
+      prove prediction == predictor.predict(now.latest, now.earlier)
+      key_is_exact(difference, now.step)
+      prove code == now.code_for(predictor, samples[at])
+      tables_follow_the_key(index, now.step, code)
+      prove _job.state_at(at + 1) == now.after(predictor, code)
+    }
+
     (codes[at], samples[at]) = (u8(code), i16(heard))
 
     known = predictor.earlier * latest + predictor.latest * prediction

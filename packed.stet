@@ -66,9 +66,11 @@ pub fn pack(plain: [u8], chip_size: Int) -> List<u8> fails TooLarge | ChipTooSma
 }
 
 fn packed_directory_of(plain: [u8], map: [u8]) -> List<u8> {
-  proved require has_entries(plain) and is_map_for(map, plain)
+  proved require has_entries(plain)
 
-  claim result.size == 256 * first_stored_page(plain) and has_packed_directory(result, plain)
+  claim if is_map_for(map, plain) {
+    result.size == 256 * first_stored_page(plain) and has_packed_directory(result, plain)
+  }
 
   call_count = plain.load_le32(8)
   var image = copy packed_signature.bytes

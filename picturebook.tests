@@ -1,4 +1,7 @@
-import ./sounds { Decoder, block_refusal, buzz, decoded, medley, signal_to_noise, tone }
+import ./sounds {
+  Decoder, block_refusal, buzz, cosine, decoded, medley, old_buzz_chip, signal_to_noise, tone,
+  worst_miss, zeros,
+}
 
 test "the decoder produces what the encoder reconstructed" (samples: List<i16>) {
   encoded = encode(samples)
@@ -101,6 +104,48 @@ test "no sample of a steady tone is off by a fifth of its loudness, wherever the
 test "a hum that ends one sample into a block doesn't end in a click" {
   heard = encode(List.filled(497, i16(20_000))).reconstructed
   expect 19_900 <= heard[496] <= 20_100
+}
+
+test "a hum that's cut to loop doesn't tick at its join, fresh or from either kind of book" {
+  hum = cosine(22_050, 100.0, 20_000.0)
+  (encoded, plain) = (encode(hum), encode_book(22_050, [hum]))
+  packed = encode_packed_book(22_050, [hum], 16_384)
+  for sound in [encoded.call(), try Book.open(plain).call(0), try Book.open(packed).call(0)] {
+    expect worst_miss(hum, decoded(sound)) <= 600
+
+    var join = [i16(0); 6]
+    sound.decode_repeating(22_048, edit join)
+    expect worst_miss([19_968, 19_992, 20_000, 19_992, 19_968, 19_927], join) <= 600
+  }
+}
+
+test "a whistle that starts at zero is clear from its first sample" {
+  whistle = cosine(22_050, 1000.0, 20_000.0, -0.25)
+  expect whistle[..4] == [0, 5622, 10_791, 15_090]
+  expect worst_miss(whistle, decoded(encode(whistle).call())) <= 650
+}
+
+test "so is a constant level" {
+  level = List.filled(1200, i16(5000))
+  expect worst_miss(level, decoded(encode(level).call())) <= 150
+}
+
+test "a call that opens within 7 of zero still starts from silence" {
+  leap = encode([i16(7), -7] + List.filled(20, i16(20_000)))
+  expect leap.reconstructed[..6] == [7, -6, 14, 61, 169, 428]
+
+  click = encode(zeros(100) + List.filled(8, i16(20_000)) + zeros(300))
+  expect click.reconstructed.max() == 5563
+}
+
+test "an old chip plays as it did" {
+  (chip, join) = (old_buzz_chip(), [i16(9419), 9609, 9785, -8, -35, -107])
+  sound = try Book.open(chip).call(0)
+  expect decoded(sound)[..3] == [-8, -35, -107]
+
+  var out = [i16(0); 6]
+  sound.decode_repeating(1197, edit out)
+  expect out == join
 }
 
 test "a failure says what went wrong, and where" {

@@ -1,5 +1,6 @@
 // Sounds and measurements that several modules' tests share.
 
+import codec
 import math { tau }
 import random
 import ./block { samples_per_block }
@@ -68,6 +69,39 @@ pub fn any_block(count: Size, edit rng: random.Rng) -> List<u8> {
 // README's buzz.
 pub fn buzz() -> List<i16> { List.filled_by(1200, i => i16(i % 100 * 200 - 10_000)) }
 
+// The buzz's plain image, as it was written when every call started from silence.
+pub fn old_buzz_chip() -> List<u8> {
+  blocks = """
+    f001030000000000000000308f68888677878676586867767674666675566776
+    6798b8bbcdbddcbbadbdbbadbcbbadcbdacadabacbdabadaaaad0000b9787868
+    6869687877677766776566665666667575757788b9dcdbdbccdbbbcccbccdabb
+    cbbbcbcbcbbbbccbcbcabbac0000e77868697878878686868676767657577665
+    756576758678abcbcddcdbbbbdcbdbcaacadbcdacabbacccbbcbaccbcbba0000
+    e77868697878878686868666686776667656676666777698a8cbbdbddcbbdcca
+    bcccbbadcbbbbccbcbbbbccbcbcabbac0000e778686978788786868667675858
+    67665766666676768697b8bbdcdbccdbbbcccbccdabbcbbbcbcbcbbbbccbcbca
+    f001032a1f235322bbac0000e778686978788786868686767676575776657565
+    76758678abcbcddcdbbbbdcbdbcaacadbcdacabbacccbbcbaccbcbba0000e778
+    68697878878686868666686776667656676666777698a8cbbdbddcbbdccabccc
+    bbadcbbbbccbcbbbbccbcbcabbac0000e7786869787887868686676758586766
+    5766666676768697b8bbdcdbccdbbbcccbccdabbcbbbcbcbcbbbbccbcbcabbac
+    0000e77868697878878686868676767657577665756576758678abcbcddcdbbb
+    bdcbdbcaacadbcdacabbacccbbcbaccbcbba0000e77868697878878686868666
+    686776667656676666777698a8cbbdbddcbbdccabcccbbadcbbbbccbcbbbbccb
+    d000032904203c1fcbcabbac0000e77868697878878686866767585867665766
+    666676768697b8bbdcdbccdbbbcccbccdabbcbbbcbcbcbbbbccbcbcabbac0000
+    e77868697878878686868676767657577665756576758678abcbcddcdbbbbdcb
+    dbcaacadbcdacabbacccbbcbaccbcbba00000000000000000000000000000000
+    """
+  var chip = from_hex("4d4f4f31225600000100000001000000b0040000")
+  chip.grow_to(256, 0)
+  chip.append(from_hex(blocks.replace("\n", "")))
+  chip.grow_to(1024, 0)
+  chip
+}
+
+fn from_hex(text: Str) -> List<u8> { codec.from_hex(text) else panic("it's hex") }
+
 pub fn double_buzz() -> List<i16> { buzz() + zeros(3760) + buzz() + zeros(1840) }
 
 pub fn buzz_with_hiss() -> List<i16> {
@@ -79,6 +113,14 @@ pub fn zeros(size: Size) -> List<i16> { List.filled(size, i16(0)) }
 pub fn tone(size: Size, cycles_per_sample: F64, amplitude: F64) -> List<i16> {
   List.filled_by(size, i => {
     i16((amplitude * (tau * cycles_per_sample * F64(i)).sin()).to_int_clamped(-32_768, 32_767))
+  })
+}
+
+// A cosine at 22,050 samples a second, rounded to the nearest. It starts `turns` into its cycle.
+pub fn cosine(size: Size, hertz: F64, height: F64, turns: F64 = 0.0) -> List<i16> {
+  List.filled_by(size, i => {
+    sample = height * (tau * (hertz * F64(i) / 22_050.0 + turns)).cos()
+    i16(sample.round().to_int_clamped(-32_768, 32_767))
   })
 }
 
@@ -98,6 +140,12 @@ pub fn medley(size: Size, seed: Int) -> List<i16> {
 
   samples.truncate(size)
   samples
+}
+
+pub fn worst_miss(original: [i16], heard: [i16]) -> Int {
+  var worst = 0
+  for i, sample in original { worst = max(worst, (Int(sample) - heard[i]).abs()) }
+  worst
 }
 
 // How far the error is below the sound, in decibels.

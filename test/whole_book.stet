@@ -6,10 +6,11 @@ import picturebook { Book, Encoded, samples_per_block }
 import ../demo/animals { Button, button_count }
 import ../demo/voice
 
-// The CRC-32 of the image that the plain encoder makes. Only a built program gives the real encoder
-// threads, so this is what checks it on them. It has to change if an animal does, or if that
-// encoder's choices do.
+// The CRC-32s of the images that the plain encoder makes. Only a built program gives the real
+// encoder threads, so this is what checks it on them. They have to change if an animal does, or if
+// that encoder's choices do.
 const plain_image_crc = 0x7615_5e78
+const packed_image_crc = 0xbec2_9ccc
 
 const speaker_size = 512
 
@@ -57,6 +58,7 @@ fn check_packed(originals: [List<i16>], calls: [Encoded], total: Size) {
   one_by_one = picturebook.packed_chip_image(voice.sample_rate, calls, image.size)
   insist(image == one_by_one, "the packed book differs when it's encoded at once")
   insist(image.size <= 4_030_720, "the packed book takes {image.size} bytes")
+  insist(crc.crc32(0, image) == packed_image_crc, "the packed image isn't the plain encoder's")
 
   stored = image.size / 256 - image.load_le32(16 + 8 * button_count)
   insist(stored == 15_646, "the packed book has pages for {stored} blocks")

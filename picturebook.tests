@@ -130,6 +130,31 @@ test "so is a constant level" {
   expect worst_miss(level, decoded(encode(level).call())) <= 150
 }
 
+type Height = Int where 100 <= it <= 32_767
+
+fn expect_clear_opening(wave: [i16], height: Height, heard: [i16]) {
+  (opening, rest) = (worst_miss(wave[..100], heard[..100]), worst_miss(wave[100..], heard[100..]))
+  expect 50 * opening <= 200 * rest + height
+}
+
+// Five calls are enough for a book to encode them side by side.
+test "a steady tone opens as clearly as it goes on, however it's encoded" (
+  pitch: Hertz,
+  height: Height,
+  phase: u8,
+  extra: u8,
+) {
+  wave = cosine(1000 + Int(extra), F64(pitch), F64(height), F64(phase) / 256.0)
+
+  // One that opens within 7 of zero has to keep its bytes instead.
+  if wave[..2].all(sample => -7 <= sample <= 7) { return }
+  expect_clear_opening(wave, height, decoded(encode(wave).call()))
+  sounds = List.filled(5, wave)
+  for image in [encode_book(22_050, sounds), encode_packed_book(22_050, sounds, 8192)] {
+    expect_clear_opening(wave, height, decoded(try Book.open(image).call(4)))
+  }
+}
+
 test "a call that opens within 7 of zero still starts from silence" {
   leap = encode([i16(7), -7] + List.filled(20, i16(20_000)))
   expect leap.reconstructed[..6] == [7, -6, 14, 61, 169, 428]

@@ -15,9 +15,8 @@ part packed, proofs/book, proofs/packed
 must not panic
 
 import parallel
-import ./adpcm
 import ./block { block_size, page_of }
-import ./call { Call, Encoded, blocks_for, is_encoding }
+import ./call { Call, Encoded, blocks_for, is_encoding, opening_of }
 import ./chorus { blocks_of, bytes_before, most_calls }
 import ./page_map { kept_before, number_at }
 
@@ -336,7 +335,7 @@ spec fn has_call(image: [u8], sounds: [List<i16>], number: Int) -> Bool {
 
   start = 256 * first_page(sizes_of(sounds), number)
   end = 256 * first_page(sizes_of(sounds), number + 1)
-  end <= image.size and is_encoding(image[start..end], adpcm.silence, sounds[number])
+  end <= image.size and is_encoding(image[start..end], opening_of(sounds[number]), sounds[number])
 }
 
 // Whether an image has the directory for calls of these lengths, and just enough room for them.

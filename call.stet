@@ -10,6 +10,7 @@ import ./block {
   page_of, samples_per_block, sound_of, start_of, state_at,
 }
 import ./lanes { Member, group_size, has_block, is_no_worse }
+import ./opening
 import ./page_map
 import ./single
 import ./stretches
@@ -59,14 +60,15 @@ pub type Encoded {
 
 pub fn Encoded.of(samples: [i16]) -> Encoded {
   claim result.reconstructed.size == samples.size
-  claim is_encoding(result.blocks, adpcm.silence, samples)
+  claim is_encoding(result.blocks, opening_of(samples), samples)
   claim same as Encoded.in_sequence
 
   var blocks = List.filled(blocks_for(samples.size) * block_size, u8(0))
   var reconstructed = List.filled(samples.size, i16(0))
-  stretches.encode(samples, edit blocks, edit reconstructed)
+  start = opening.state_for(samples)
+  stretches.encode(start, samples, edit blocks, edit reconstructed)
   spec plain = Encoded.in_sequence(samples)
-  proof only_one_encoding(blocks, plain.blocks, adpcm.silence, samples, blocks_for(samples.size))
+  proof only_one_encoding(blocks, plain.blocks, start, samples, blocks_for(samples.size))
   proof only_one_sound(blocks, reconstructed, plain.reconstructed)
   Encoded { blocks, reconstructed }
 }
@@ -74,15 +76,15 @@ pub fn Encoded.of(samples: [i16]) -> Encoded {
 // The plain version of `of`, which says what stretches.stet has to do.
 fn Encoded.in_sequence(samples: [i16]) -> Encoded {
   claim result.reconstructed.size == samples.size
-  claim is_encoding(result.blocks, adpcm.silence, samples)
+  claim is_encoding(result.blocks, opening_of(samples), samples)
 
-  var blocks = List<u8>(), reconstructed = copy samples, state = adpcm.silence
+  var blocks = List<u8>(), reconstructed = copy samples, state = opening.state_for(samples)
   for number in 0..blocks_for(samples.size) {
     // Encoding a block disturbs none of those before it.
     invariant blocks.size == 256 * number and reconstructed.size == samples.size
     invariant every done in 0..number { holds_block(blocks, done, reconstructed) }
-    invariant has_encoded(blocks, adpcm.silence, samples, number)
-      and state == state_after(blocks, adpcm.silence, number)
+    invariant has_encoded(blocks, opening_of(samples), samples, number)
+      and state == state_after(blocks, opening_of(samples), number)
     invariant every at in 496 * number..samples.size { reconstructed[at] == samples[at] }
 
     start = number * samples_per_block
@@ -461,19 +463,19 @@ pub spec fn Call.plays(self, samples: [i16]) -> Bool {
   @sample_count == samples.size and holds_sound(@blocks(), samples)
 }
 
-// Whether the first header starts in silence, and each of the others where the block before ends.
+// Whether each header but the first starts where the block before ends.
 spec fn carries_on(blocks: [u8]) -> Bool {
-  every number in 0..blocks.size / 256 {
-    start_of(page_of(blocks, number)) == state_after(blocks, adpcm.silence, number)
+  every number in 1..blocks.size / 256 {
+    start_of(page_of(blocks, number)) == end_of(page_of(blocks, number - 1))
   }
 }
 
-// The state of a decoder that starts in silence and never restarts, once it has played a call's
-// first few codes. It takes nothing from a header but the predictor.
+// The state of a decoder that starts at the first header and never restarts, once it has played a
+// call's first few codes. It takes nothing from the other headers but the predictor.
 pub spec fn played_through(blocks: [u8], played: Int) -> State {
   require 0 <= played <= 496 * (blocks.size / 256)
 
-  if played == 0 { return adpcm.silence }
+  if played == 0 { return start_of(blocks) }
   page = page_of(blocks, (played - 1) / 496)
   played_through(blocks, played - 1)
     .after(adpcm.predictors[page[2] % 16], code_at(page, (played - 1) % 496))
@@ -485,6 +487,9 @@ pub spec fn part_of(samples: [i16], number: Int) -> [i16] {
 
   samples[496 * number..min(496 * number + 496, samples.size)]
 }
+
+// The state that a call starts in, which depends on nothing but its first block's samples.
+pub spec fn opening_of(samples: [i16]) -> State { opening.state_for(part_of(samples, 0)) }
 
 // Where the first few blocks leave off.
 pub spec fn state_after(blocks: [u8], start: State, count: Int) -> State {

@@ -12,10 +12,11 @@ import ./block {
   Header, block_size, chosen_code, code_at, encoder_at, encodes, end_of, has_possible_header,
   header_size, is_best, samples_per_block,
 }
-import ./call { blocks_for, has_encoded, is_encoding, part_of, state_after }
+import ./call { blocks_for, has_encoded, is_encoding, opening_of, part_of, state_after }
 import ./coder
 import ./fit
 import ./lanes { transposed }
+import ./opening
 
 pub const most_calls = 32
 
@@ -28,12 +29,13 @@ pub fn encode(sounds: [List<i16>], edit blocks: [u8]) {
   proved require blocks.size == bytes_before(sounds, sounds.size)
 
   claim every k in 0..sounds.size {
-    is_encoding(blocks_of(blocks, sounds, k), adpcm.silence, sounds[k])
+    is_encoding(blocks_of(blocks, sounds, k), opening_of(sounds[k]), sounds[k])
   }
 
   lengths = sounds.map(samples => full_blocks(samples)).sorted()
   together = lengths.get(lengths.size - fewest_calls) else 0
   var states = [adpcm.silence; most_calls]
+  for k, samples in sounds { states[k] = opening.state_for(samples) }
   if together > 0 { encode_together(sounds, together, edit states, edit blocks) }
 
   // What's left is each call's last part of a block, and the ends of the few longest.
@@ -70,14 +72,17 @@ fn encode_together(
 ) {
   require sounds.size <= most_calls
   proved require blocks.size == bytes_before(sounds, sounds.size)
-  proved require every state in states { state == adpcm.silence }
 
-  claim every k in 0..sounds.size {
-    has_reached(blocks, sounds, k, min(count, sounds[k].size / 496), states[k])
+  spec are_openings = every k in 0..sounds.size { (old states)[k] == opening_of(sounds[k]) }
+
+  claim if are_openings {
+    every k in 0..sounds.size {
+      has_reached(blocks, sounds, k, min(count, sounds[k].size / 496), states[k])
+    }
   }
 
   starts = starts_of(sounds)
-  var lanes = Lanes {}
+  var lanes = Lanes.starting_in(states)
   for number in 0..count {
     invariant every k in 0..sounds.size {
       number > sounds[k].size / 496 or lanes.state(k) == states[k]
@@ -170,7 +175,7 @@ type Weight = i32 where -128 <= it <= 128
 type Sample = i32 where -32_768 <= it <= 32_767
 type Step = i32 where 0 <= it < step_count
 
-// Each lane's current block, its codes, and the state of its encoder, which starts in silence.
+// Each lane's current block, its codes, and the state of its encoder.
 type Lanes {
   samples: [[i16; samples_per_block]; most_calls] = [[0; samples_per_block]; most_calls],
   predictor: [PredictorIndex; most_calls] = [0; most_calls],
@@ -180,6 +185,18 @@ type Lanes {
   latest: [Sample; most_calls] = [0; most_calls],
   earlier: [Sample; most_calls] = [0; most_calls],
   step: [Step; most_calls] = [0; most_calls],
+}
+
+fn Lanes.starting_in(states: [State; most_calls]) -> Lanes {
+  claim every k in 0..32 { result.state(k) == states[k] }
+
+  var lanes = Lanes {}
+  for k, state in states {
+    (lanes.latest[k], lanes.earlier[k]) = (state.latest, state.earlier)
+    lanes.step[k] = i32(state.step)
+  }
+
+  lanes
 }
 
 fn Lanes.load(edit self, k: Size, start: State, samples: [i16]) {

@@ -78,15 +78,13 @@ test "silence is stored exactly, and comes back after a loud sound" {
 
 test "tones of any pitch and loudness stay clear" {
   samples = tone(5000, each(0.002, 0.02, 0.1, 0.2, 0.3, 0.4, 0.48), each(50.0, 2000.0, 32_767.0))
-
-  // The first samples are left out, since the step has to grow from silence.
-  expect signal_to_noise(samples[50..], encode(samples).reconstructed[50..]) > 30.0
+  expect signal_to_noise(samples, encode(samples).reconstructed) > 30.0
 }
 
 type Hertz = Int where 0 <= it <= 11_025
 type Loudness = Int where 0 <= it <= 32_767
 
-// An average hides a click, so this looks at each sample, once the step has grown from silence.
+// An average hides a click, so this looks at each sample after the opening.
 // The codec's ordinary noise can reach an eighth of the loudness, or a few units in a faint tone.
 test "no sample of a steady tone is off by a fifth of its loudness, wherever the tone ends" (
   pitch: Hertz,

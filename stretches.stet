@@ -23,16 +23,16 @@ const most_stretches = 4
 const fewest_blocks = 12
 
 // Fills in a call's blocks, which must be blank, and the samples that they'll decode to.
-pub fn encode(samples: [i16], edit blocks: [u8], edit heard: [i16]) {
+pub fn encode(start: State, samples: [i16], edit blocks: [u8], edit heard: [i16]) {
   require heard.size == samples.size
   require blocks.size == samples.size.ceil_div(samples_per_block) * block_size
   proved require is_blank(blocks)
 
-  claim is_encoding(blocks, adpcm.silence, samples) and holds_sound(blocks, heard)
+  claim is_encoding(blocks, start, samples) and holds_sound(blocks, heard)
 
   block_count = blocks.size / block_size
   if block_count < 2 * fewest_blocks {
-    _ = encode_from(adpcm.silence, samples, edit blocks, edit heard)
+    _ = encode_from(start, samples, edit blocks, edit heard)
     return
   }
 
@@ -52,7 +52,7 @@ pub fn encode(samples: [i16], edit blocks: [u8], edit heard: [i16]) {
       if _round == 0 { is_blank(cut.blocks(blocks, k)) } else { cut.has(blocks, heard, k, ends[k]) }
     }
 
-    invariant _round == 0 or first_state(cut.blocks(blocks, 0)) == adpcm.silence
+    invariant _round == 0 or first_state(cut.blocks(blocks, 0)) == start
 
     before = copy ends
     parallel.each_index(count, k => {
@@ -65,10 +65,10 @@ pub fn encode(samples: [i16], edit blocks: [u8], edit heard: [i16]) {
         }
       }
 
-      invariant k == 0 or first_state(cut.blocks(blocks, 0)) == adpcm.silence
+      invariant k == 0 or first_state(cut.blocks(blocks, 0)) == start
 
       ends[k] = encode_from(
-        if k == 0 { adpcm.silence } else { before[k - 1] },
+        if k == 0 { start } else { before[k - 1] },
         samples.chunk_up_to(k, sample_count),
         edit blocks.chunk_up_to(k, byte_count),
         edit heard.chunk_up_to(k, sample_count),
@@ -82,7 +82,7 @@ pub fn encode(samples: [i16], edit blocks: [u8], edit heard: [i16]) {
 
     // Those before this one start from their true states.
     invariant every j in 0..k {
-      first_state(cut.blocks(blocks, j)) == if j == 0 { adpcm.silence } else { ends[j - 1] }
+      first_state(cut.blocks(blocks, j)) == if j == 0 { start } else { ends[j - 1] }
     }
 
     ends[k] = encode_from(
@@ -94,7 +94,7 @@ pub fn encode(samples: [i16], edit blocks: [u8], edit heard: [i16]) {
   }
 
   proof stretches_join(cut, blocks, heard, ends)
-  proof stretch_is_an_encoding(blocks, heard, samples, adpcm.silence)
+  proof stretch_is_an_encoding(blocks, heard, samples, start)
 }
 
 fn guess_after(samples: [i16]) -> State {

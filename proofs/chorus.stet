@@ -103,8 +103,8 @@ spec fn has_reached(blocks: [u8], sounds: [List<i16>], k: Int, count: Int, state
   require 0 <= k < sounds.size
 
   own = blocks_of(blocks, sounds, k)
-  has_encoded(own, adpcm.silence, sounds[k], count)
-    and state == state_after(own, adpcm.silence, count)
+  has_encoded(own, opening_of(sounds[k]), sounds[k], count)
+    and state == state_after(own, opening_of(sounds[k]), count)
 }
 
 pub proof fn sounds_are_in_order(sounds: [List<i16>], count: Int) {
@@ -142,7 +142,7 @@ proof fn block_is_added(
   call.one_more_block(
     blocks_of(before, sounds, k),
     blocks_of(blocks, sounds, k),
-    adpcm.silence,
+    opening_of(sounds[k]),
     sounds[k],
     number,
   )

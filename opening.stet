@@ -1,0 +1,53 @@
+// Chooses the state that a call's first block starts in. From silence, a call that opens loudly
+// would take a dozen samples to catch up, and a held one would tick at every round. So it starts as
+// if it had been sounding all along. The header holds the state, so a player needs none of this.
+
+must not panic
+
+import ./adpcm { Predictor, State, StepIndex, clipped, predictors, step_count, steps }
+import ./block { samples_per_block }
+import ./fit
+
+// A call whose first two samples are no further from zero than this starts from silence.
+const quiet = 7
+
+// A call's first few samples, and zeros if it hasn't that many.
+const first_size = 4
+type First = [i16; first_size]
+
+pub fn state_for(samples: [i16]) -> State {
+  claim never panics
+  claim terminates
+  claim if every i in 0..min(samples.size, 2) { -7 <= samples[i] <= 7 } { result == adpcm.silence }
+
+  var first: First = [0; first_size]
+  for i in 0..min(samples.size, first_size) { first[i] = samples[i] }
+  if -quiet <= first[0] <= quiet and -quiet <= first[1] <= quiet { return adpcm.silence }
+
+  start = led_up_to(first)
+
+  // The step makes no difference to the choice, so this is the predictor that the block will get.
+  predictor = predictors[fit.best_predictor(start, samples.first_items(samples_per_block))]
+  State { ..start, step: step_for(predictor, start, first) }
+}
+
+// Continues a tone backward. In a tone, the sum of each sample's two neighbors is the same multiple
+// of that sample, from -2 to 2. Here that's `sides / middles`, which fits the samples best.
+fn led_up_to(first: First) -> State {
+  (a, b, c, d) = (Int(first[0]), Int(first[1]), Int(first[2]), Int(first[3]))
+  middles = max(b * b + c * c, 1)
+  sides = (b * (a + c) + c * (b + d)).clamp(-2 * middles, 2 * middles)
+  latest = clipped(sides * a / middles - b)
+  State { latest, earlier: clipped(sides * latest / middles - a), step: 0 }
+}
+
+// The step at which the predictor's average miss is 3.5 steps, since that code keeps it steady.
+fn step_for(predictor: Predictor, start: State, first: First) -> StepIndex {
+  var latest = start.latest, earlier = start.earlier, missed = 0
+  for sample in first {
+    missed += (sample - predictor.predict(latest, earlier)).abs()
+    (latest, earlier) = (sample, latest)
+  }
+
+  steps[..step_count - 1].partition_point(size => 7 * size * first_size < 16 * missed)
+}

@@ -15,6 +15,13 @@ const quiet = 7
 const first_size = 4
 type First = [i16; first_size]
 
+// From this predictor on, the codec's ordinary noise can be over 2% of a tone's height. If such a
+// tone repeats itself every few samples, the encoder can also settle into a cycle with almost no
+// noise, and then the samples before that stand out. So these openings are tried first.
+const first_shrill = 13
+const opening_size = 100
+const trial_size = 120
+
 pub fn state_for(samples: [i16]) -> State {
   claim never panics
   claim terminates
@@ -27,8 +34,16 @@ pub fn state_for(samples: [i16]) -> State {
   start = led_up_to(first)
 
   // The step makes no difference to the choice, so this is the predictor that the block will get.
-  predictor = predictors[fit.best_predictor(start, samples.first_items(samples_per_block))]
-  State { ..start, step: step_for(predictor, start, first) }
+  index = fit.best_predictor(start, samples.first_items(samples_per_block))
+  fitted = State { ..start, step: step_for(predictors[index], start, first) }
+  if index < first_shrill or samples.size < trial_size { return fitted }
+
+  for nudge in [0, -1, 1, -2, 2, -3, 3, -4, 4] {
+    nudged = State { ..start, step: StepIndex.of(fitted.step + nudge) else continue }
+    if opens_clearly(predictors[index], nudged, samples[..trial_size]) { return nudged }
+  }
+
+  fitted
 }
 
 // Continues a tone backward. In a tone, the sum of each sample's two neighbors is the same multiple
@@ -50,4 +65,18 @@ fn step_for(predictor: Predictor, start: State, first: First) -> StepIndex {
   }
 
   steps[..step_count - 1].partition_point(size => 7 * size * first_size < 16 * missed)
+}
+
+// Whether no miss in the opening is over four times the worst one after it, plus 2% of the height.
+// More samples could only make that easier to meet. Rounding can put the peak above the height.
+fn opens_clearly(predictor: Predictor, start: State, samples: [i16]) -> Bool {
+  var state = start, in_opening = 0, after = 0, peak = 0
+  for i, sample in samples {
+    state = state.after(predictor, state.code_for(predictor, sample))
+    miss = (Int(sample) - state.latest).abs()
+    if i < opening_size { in_opening = max(in_opening, miss) } else { after = max(after, miss) }
+    peak = max(peak, Int(sample).abs())
+  }
+
+  50 * (in_opening - 4 * after) < peak
 }

@@ -1,3 +1,4 @@
+import math { tau }
 import ./sounds {
   Decoder, block_refusal, buzz, cosine, decoded, medley, old_buzz_chip, signal_to_noise, tone,
   worst_miss, zeros,
@@ -151,6 +152,19 @@ test "a steady tone opens as clearly as it goes on, however it's encoded" (
   for image in [encode_book(22_050, sounds), encode_packed_book(22_050, sounds, 8192)] {
     expect_clear_opening(wave, height, decoded(try Book.open(image).call(4)))
   }
+}
+
+test "so does a shrill one that the encoder settles into a cycle on" {
+  (pitch, height, radians) = each(
+    (11_025.0, 1793, 3.1416),
+    (7350.0, 110, 1.4428),
+    (7350.0, 1760, 2.4799),
+    (7350.0, 12_627, -0.657_014),
+    (8820.0, 203, 1.2878),
+  )
+
+  wave = cosine(1000, pitch, F64(height), radians / tau)
+  expect_clear_opening(wave, height, encode(wave).reconstructed)
 }
 
 test "a call that opens within 7 of zero still starts from silence" {

@@ -16,8 +16,9 @@ must not panic
 
 import parallel
 import ./block { block_size, page_of }
-import ./call { Call, Encoded, blocks_for, is_encoding, opening_of }
+import ./call { Call, Encoded, blocks_for, is_encoding }
 import ./chorus { blocks_of, bytes_before, most_calls }
+import ./opening { opening_of }
 import ./page_map { kept_before, number_at }
 
 const signature = "MOO1"

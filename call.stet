@@ -10,7 +10,7 @@ import ./block {
   page_of, samples_per_block, sound_of, start_of, state_at,
 }
 import ./lanes { Member, group_size, has_block, is_no_worse }
-import ./opening
+import ./opening { opening_of }
 import ./page_map
 import ./single
 import ./stretches
@@ -487,9 +487,6 @@ pub spec fn part_of(samples: [i16], number: Int) -> [i16] {
 
   samples[496 * number..min(496 * number + 496, samples.size)]
 }
-
-// The state that a call starts in, which depends on nothing but its first block's samples.
-pub spec fn opening_of(samples: [i16]) -> State { opening.state_for(part_of(samples, 0)) }
 
 // Where the first few blocks leave off.
 pub spec fn state_after(blocks: [u8], start: State, count: Int) -> State {

@@ -12,11 +12,11 @@ import ./block {
   Header, block_size, chosen_code, code_at, encoder_at, encodes, end_of, has_possible_header,
   header_size, is_best, samples_per_block,
 }
-import ./call { blocks_for, has_encoded, is_encoding, opening_of, part_of, state_after }
+import ./call { blocks_for, has_encoded, is_encoding, part_of, state_after }
 import ./coder
 import ./fit
 import ./lanes { transposed }
-import ./opening
+import ./opening { opening_of }
 
 pub const most_calls = 32
 
@@ -34,9 +34,7 @@ pub fn encode(sounds: [List<i16>], edit blocks: [u8]) {
 
   lengths = sounds.map(samples => full_blocks(samples)).sorted()
   together = lengths.get(lengths.size - fewest_calls) else 0
-  var states = [adpcm.silence; most_calls]
-  for k, samples in sounds { states[k] = opening.state_for(samples) }
-  if together > 0 { encode_together(sounds, together, edit states, edit blocks) }
+  var states = encode_together(sounds, together, edit blocks)
 
   // What's left is each call's last part of a block, and the ends of the few longest.
   starts = starts_of(sounds)
@@ -63,24 +61,24 @@ pub fn encode(sounds: [List<i16>], edit blocks: [u8]) {
   }
 }
 
-// Encodes each sound's first few blocks, or as many of them as are full.
-fn encode_together(
-  sounds: [List<i16>],
-  count: Size,
-  edit states: [State; most_calls],
-  edit blocks: [u8],
-) {
+// Encodes each sound's first few blocks, or as many of them as are full, and returns the states
+// that they end in.
+fn encode_together(sounds: [List<i16>], count: Size, edit blocks: [u8]) -> [State; most_calls] {
   require sounds.size <= most_calls
   proved require blocks.size == bytes_before(sounds, sounds.size)
 
-  spec are_openings = every k in 0..sounds.size { (old states)[k] == opening_of(sounds[k]) }
-
-  claim if are_openings {
-    every k in 0..sounds.size {
-      has_reached(blocks, sounds, k, min(count, sounds[k].size / 496), states[k])
-    }
+  claim every k in 0..sounds.size {
+    has_reached(blocks, sounds, k, min(count, sounds[k].size / 496), result[k])
   }
 
+  var states = [adpcm.silence; most_calls]
+  for k, samples in sounds {
+    invariant every j in 0..k { states[j] == opening_of(sounds[j]) }
+
+    states[k] = opening.state_for(samples)
+  }
+
+  if count == 0 { return states }
   starts = starts_of(sounds)
   var lanes = Lanes.starting_in(states)
   for number in 0..count {
@@ -136,6 +134,8 @@ fn encode_together(
       }
     }
   }
+
+  states
 }
 
 // How many bytes the sounds' blocks take.

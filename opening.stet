@@ -23,6 +23,14 @@ const opening_size = 100
 const trial_size = 120
 
 pub fn state_for(samples: [i16]) -> State {
+  claim result == opening_of(samples)
+
+  state_for_block(samples.first_items(samples_per_block))
+}
+
+fn state_for_block(samples: [i16]) -> State {
+  require samples.size <= samples_per_block
+
   claim never panics
   claim terminates
   claim if every i in 0..min(samples.size, 2) { -7 <= samples[i] <= 7 } { result == adpcm.silence }
@@ -34,7 +42,7 @@ pub fn state_for(samples: [i16]) -> State {
   start = led_up_to(first)
 
   // The step makes no difference to the choice, so this is the predictor that the block will get.
-  index = fit.best_predictor(start, samples.first_items(samples_per_block))
+  index = fit.best_predictor(start, samples)
   fitted = State { ..start, step: step_for(predictors[index], start, first) }
   if index < first_shrill or samples.size < trial_size { return fitted }
 
@@ -79,4 +87,11 @@ fn opens_clearly(predictor: Predictor, start: State, samples: [i16]) -> Bool {
   }
 
   50 * (in_opening - 4 * after) < peak
+}
+
+// For the claims, which only need every encoder to start a call in the same state.
+pub spec fn opening_of(samples: [i16]) -> State {
+  opaque
+
+  state_for_block(samples[..min(samples.size, 496)])
 }

@@ -15,3 +15,10 @@ expect_buffers() {
 
 expect_buffers 10 ''
 expect_buffers 0 's/buzz = .*/buzz = List<i16>()/'
+
+# A chip may be damaged anywhere: in a call's first block, in a later one, or in its directory.
+expect_buffers 0 's/image = .*/var &; image[259] = 0xff/'
+expect_buffers 1 's/image = .*/var &; image[771] = 0xff/'
+expect_buffers 0 's/image = .*/var &; image[12] = 0xff/'
+
+release < example.txt

@@ -1,7 +1,7 @@
 # Notes
 
 ## Open questions about the spec
-- What should a held button do on a call that has no samples? The ticket says that filling works on any call, but also that no sample is added, and such a call has nothing to fill a buffer with. For now the fill is refused with "block 0: the call has no such block", unless the buffer is empty too. The other choice is silence.
+None.
 
 ## Rules that must always hold
 1. The book plays exactly the samples that the encoder reconstructed as it went.

@@ -58,17 +58,25 @@ There's no checksum, so other damage goes unnoticed. It can turn a block into no
 Count the samples that you've played since the button went down, and ask for the next buffer from there.
 
 ```stet
-import books/picturebook { Book }
+import books/picturebook { Book, Call }
 
 fn main() {
   buzz = List.filled_by(1200, i => i16(i % 100 * 200 - 10_000))
   image = picturebook.encode_book(22_050, [buzz])
-  call = Book.open(image).call(0) else return
 
-  // This child lets go after ten buffers, which hold the buzz four times and a bit.
+  // If the whole chip is refused, there's nothing to play.
+  book = Book.open(image) catch _ { return }
+  for button in 0..book.call_count {
+    if book.call(button) is some(call) { hold(call) }
+  }
+}
+
+// This child lets go after ten buffers, which hold the buzz four times and a bit.
+fn hold(call: Call) {
   var speaker = [i16(0); 512], position = 0
   for _ in 0..10 {
-    call.decode_repeating(position, edit speaker)
+    // An empty or damaged call is refused. Its button stays quiet, and the others still play.
+    call.decode_repeating(position, edit speaker) catch _ { return }
     Console.print("512 samples for the speaker, starting with {speaker[0]}")
     position += speaker.size
   }

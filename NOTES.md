@@ -24,7 +24,6 @@ None.
 - A steady sound stays clear to its last sample, whatever its length.
 - A silent call is stored exactly. A sound that stops dead can ring for about a hundred samples, and the silence after that is exact.
 - A sound that overshoots is clipped.
-- A lone click vanishes.
 - A call's last block is padded to 256 bytes. The decoder ignores the padding.
 - A held button's fill takes time that may grow with its buffer, but not with the position or the call's length. So it checks only the blocks that it takes samples from, and is refused for the first bad one that it would play. An empty buffer is never refused.
 - A held button's position may be any Int from 0 up. It comes from the player and never from the chip, so a negative one is the caller's mistake, and not a refusal.

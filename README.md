@@ -84,6 +84,7 @@ fn hold(call: Call) {
 ```
 
 - **The first sample comes straight after the last,** with no gap, fade or padding, in a call from any source.
+- **Trim a call's silence if it's to repeat without a pause,** since its zeros are played like any other samples. Each of the demo's calls ends in 49 to 613 ms of silence, so a held one pauses between rounds.
 - **A position** is any Int from 0 up. Nothing is remembered between fills, so ask for them in any order.
 - **A fill reads only the blocks that it takes samples from.** If any of those is bad, it's refused for the first that it would play, and nothing is written. A call with no samples is refused as `:no_such_block`. An empty buffer is always accepted.
 - **Its time** doesn't grow with the position or the call's length. It decodes each block that it needs in full, so 512 samples take about 2 µs, and one takes about 1 µs.
@@ -135,7 +136,7 @@ If the book doesn't fit, `make` says so, fails, and leaves the file as it was.
 ## How it works
 Each sample is predicted from the two before it, and a four-bit code corrects the guess by a number of steps. Large codes move up a table of 104 steps, and small ones move down it. A block is 256 bytes: a header of 8, and the codes of up to 496 samples. The header holds all of the decoder's state, and says which of 16 predictors suits the block. The arithmetic is in adpcm.stet, and the formats are at the top of block.stet and book.stet.
 
-On the demo's calls, the codec's noise is 46 dB below the sound at the median, and 25 dB at worst. test/whole_book.stet measures that. Sounds with sharp edges do much worse, since the step takes a few samples to grow: for a square wave or a sawtooth it's 5 to 14 dB.
+On the demo's calls, the codec's noise is 46 dB below the sound at the median, and 25 dB at worst. test/whole_book.stet measures that. Sounds with sharp edges do much worse, since the step takes a few samples to grow: for a square wave or a sawtooth it's 5 to 14 dB. Short ones do worse still. A knock of a millisecond may get only 3 dB, and a click of a few samples all but vanishes.
 
 ## Speed
 Each job has a plain version that says what it has to do, and a fast one that gives the same answers.

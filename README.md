@@ -50,6 +50,8 @@ A call's methods refuse with a `BadCall`, which has a `block` and a `reason`. Th
 
 Those are the cases of `CallFault`. A lone block is refused with a `BadBlock`, which has only the first two.
 
+A player or a chip-making program that says `must not panic` can be released, whichever of these it calls. It needs no check of its own on anything that comes from the chip.
+
 There's no checksum, so other damage goes unnoticed. It can turn a block into noise at full volume, or change the book's sample rate, so read a chip back after you write it.
 
 `encode` uses up to four cores for a call of more than about 11,000 samples, and `encode_book` and `encode_packed_book` use one for every thirty-two calls. `STET_CORES` limits that, and the bytes are the same on any number. Decoding stays on the caller's thread.
@@ -83,7 +85,7 @@ fn hold(call: Call) {
 }
 ```
 
-- **The first sample comes straight after the last,** with no gap, fade or padding, in a call from any source.
+- **The first sample comes straight after the last,** with no gap, fade or padding, in a call from any source. A call opens as clearly as it goes on, so a sound that's cut to loop doesn't tick at its join.
 - **Trim a call's silence if it's to repeat without a pause,** since its zeros are played like any other samples. Each of the demo's calls ends in 49 to 613 ms of silence, so a held one pauses between rounds.
 - **A position** is any Int from 0 up. Nothing is remembered between fills, so ask for them in any order.
 - **A fill reads only the blocks that it takes samples from.** If any of those is bad, it's refused for the first that it would play, and nothing is written. A call with no samples is refused as `:no_such_block`. An empty buffer is always accepted.
@@ -136,6 +138,8 @@ If the book doesn't fit, `make` says so, fails, and leaves the file as it was.
 ## How it works
 Each sample is predicted from the two before it, and a four-bit code corrects the guess by a number of steps. Large codes move up a table of 104 steps, and small ones move down it. A block is 256 bytes: a header of 8, and the codes of up to 496 samples. The header holds all of the decoder's state, and says which of 16 predictors suits the block. The arithmetic is in adpcm.stet, and the formats are at the top of block.stet and book.stet.
 
+A call's first header has a state that suits its opening, as if it had been sounding all along, and opening.stet chooses that. So in a steady tone of at least 1,000 samples and a height of at least 100, none of the first hundred samples misses by more than four times the worst miss after them, plus 2% of the height. The exception is a call whose first two samples are each within 7 of zero, which starts from silence. A faint tone that opens like that can miss by up to about 9.
+
 On the demo's calls, the codec's noise is 46 dB below the sound at the median, and 25 dB at worst. test/whole_book.stet measures that. Sounds with sharp edges do much worse, since the step takes a few samples to grow: for a square wave or a sawtooth it's 5 to 14 dB. Short ones do worse still. A knock of a millisecond may get only 3 dB, and a click of a few samples all but vanishes.
 
 ## Speed
@@ -150,7 +154,7 @@ Each job has a plain version that says what it has to do, and a fast one that gi
 | Decoding a block | `block.play` | single.stet, keys.stet | Vectors work out all the steps first. |
 | Decoding a call | `Call.decode_in_sequence` | lanes.stet | Each block has a lane of a vector. |
 
-The tables take 13 KB for decoding, and 130 KB more for encoding.
+The tables take 13 KB for decoding, and 130 KB more for encoding. Choosing a call's opening takes a few tenths of a microsecond, or about 2 µs if it's shrill.
 
 bench/book.stet makes the demo's image and presses every button ten times, half by blocks and half as whole calls. These are its times for one round, on a shared Intel Xeon with AVX-512, where they drift by a third. Its memory peaks at 33 MB, of which the sounds are 20, or at 58 MB by `encode` and `chip_image`.
 
@@ -169,7 +173,7 @@ These rules are about the functions in the first table, and hold for every input
 
 ### Playing
 - **What's played is what the encoder reconstructed.** That holds for `decode`, `decode_in_sequence` and both `decode_block`s, and none of them writes past the last sample.
-- **A block sounds the same alone as in sequence,** even in a call that no encoder wrote. In an encoded call, a decoder that never restarted at a header would give the same samples too.
+- **A block sounds the same alone as in sequence,** even in a call that no encoder wrote. In an encoded call, a decoder that started at the first header and never restarted would give the same samples too.
 - **A held button plays the call's own samples in order, over and over, with none dropped or added,** from any position and through buffers of any sizes. If a call has samples and `decode` can play it, every fill succeeds and repeats those samples.
 - **Each button plays its own sound.** An image from `encode_book` or `chip_image` opens, whatever follows it on the chip. Each number finds the call that was stored under it, and any other number finds none.
 - **A packed book plays as the plain one does.** It opens, whatever follows it on the chip, and has the same sample rate and buttons. Each button gives the same samples or the same refusal: whole, at any block, or held from any position.
@@ -180,6 +184,7 @@ These rules are about the functions in the first table, and hold for every input
 - **A packed image is never larger than the chip,** or than a page for each block that isn't silent plus the directory's allowance. The allowance is 32 bytes, 24 for each call and 1 for each block, rounded up to whole pages.
 - **A book is refused exactly when it's too big.** It's `TooLarge` if the directory's 32-bit numbers can't count it. Otherwise it's `ChipTooSmall`, with both sizes, if its packed image is larger than the chip.
 - **The same sounds give the same bytes.** The fast encoders agree with the plain one, `encode_book` with `chip_image`, and the two ways to pack with each other. Every chip that has room gets the same image.
+- **A call whose first two samples are each within 7 of zero starts from silence.** How clearly any other opens is only tested.
 - **Hushing zeroes exactly the parts that have no sample beyond the level,** and changes nothing else.
 - **Each block gets the predictor with the least total error on its original samples.** How near the played sound comes to the original is only tested.
 
@@ -197,7 +202,7 @@ These rules are about the functions in the first table, and hold for every input
 - **"Cut short" means that the bytes you pass end too soon.** A half-written chip still has its full length. It can open, and a half-written block can play as noise.
 - **A caller's own mistakes panic.** Those are a buffer of under `samples_per_block` for either `decode_block`, a negative position, a sample rate of 0, a hush level outside 0 to 32,767, and a length outside 0 to 2^56 for `Call.new`.
 - **The compiler is trusted** to make vector code and parallel loops give a plain loop's result.
-- **The claims share some definitions with the code:** the tables and the arithmetic of one sample in adpcm.stet, and where a code sits in its byte. Every version is proved to agree with those. That they're the format described here is only tested.
+- **The claims share some definitions with the code:** the tables and the arithmetic of one sample in adpcm.stet, and where a code sits in its byte. Every version is proved to agree with those. That they're the format described here is only tested. They also share opening.stet's choice of a first state, which every encoder is proved to start from.
 
 A program that imports the package proves some of this again, so its first `stet prove` takes about a minute. slow/importer.sh checks that it passes. The gate doesn't run that, so run it after you change a claim.
 
@@ -205,6 +210,8 @@ A program that imports the package proves some of this again, so its first `stet
 - That those shared definitions follow the format. The decoders are compared with a slow model that shares nothing with them, there are samples and blocks worked by hand, and the whole book's CRC is fixed.
 - That real builds keep the rules. The scripts in test/ encode and play the whole book on this machine's cores and vectors, and again on one to three cores without AVX-512.
 - That the reconstruction sounds like the original, that a steady tone of any length has no click, and that a silent call is stored exactly. Nobody has listened to the animals yet: they were checked by their spectrograms.
+- That a steady tone opens as clearly as it goes on. test/tones.stet tries half a million.
+- That programs that say `must not panic` are released. test/player.sh and test/maker.sh release one for each way to play a book or make one, and test/readme.sh runs the held-button example on empty and damaged calls.
 - That a fill's time doesn't grow with the position or the call's length. Tests fill buffers at the largest position, and from a call of 2^56 samples.
 - That `picturebook.hushed` hands its sound and level to the proved function in hush.stet, and returns its answer.
 - The text of each refusal.

@@ -72,11 +72,7 @@ fn encode_together(sounds: [List<i16>], count: Size, edit blocks: [u8]) -> [Stat
   }
 
   var states = [adpcm.silence; most_calls]
-  for k, samples in sounds {
-    invariant every j in 0..k { states[j] == opening_of(sounds[j]) }
-
-    states[k] = opening.state_for(samples)
-  }
+  for k, samples in sounds { states[k] = opening.state_for(samples) }
 
   if count == 0 { return states }
   starts = starts_of(sounds)

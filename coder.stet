@@ -127,7 +127,6 @@ inline fn encode_run(
   while at < samples.size {
     spec now = _job.state_at(at)
 
-    invariant from <= at <= samples.size
     invariant if is_on_track {
       _job.is_at(at, now, samples, codes)
         and latest == now.latest

@@ -104,8 +104,6 @@ inline fn play_low_tone(
   words = out.size / codes_per_word
   for word in 0..words {
     invariant if is_its_bend { is_played(header, all, out, 8 * word) }
-    invariant latest == sample_at(header, out, 8 * word - 1)
-      and latest + fall == sample_at(header, out, 8 * word - 2)
 
     for j in 0..codes_per_word {
       invariant if is_its_bend { is_played(header, all, out, 8 * word + j) }

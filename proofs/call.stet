@@ -57,11 +57,7 @@ pub proof fn restarting_changes_nothing(encoded: Encoded, at: Int) {
     and played_through(encoded.blocks, at + 1) == state_at(page, at % 496 + 1)
   claim played_through(encoded.blocks, at + 1).latest == encoded.reconstructed[at]
 
-  if at > 0 {
-    restarting_changes_nothing(encoded, at - 1)
-    prove holds_block(encoded.blocks, (at - 1) / 496, encoded.reconstructed)
-    unfold end_of(page_of(encoded.blocks, (at - 1) / 496))
-  }
+  if at > 0 { restarting_changes_nothing(encoded, at - 1) }
 
   prove played_through(encoded.blocks, at) == state_at(page, at % 496)
 }

@@ -2,6 +2,7 @@
 
 ## Open questions about the spec
 - Which rule wins for a faint tone whose first two samples are each within 7 of zero? It's to keep its bytes, and also to open as clearly as it goes on, and some can't do both. At 394 Hz and a height of 119, one that begins -6, 7, 20 misses by 9 and is exact after its opening, so it's allowed 2. For now it keeps its bytes. A search found such tones only below a height of 250, and none that missed by more than 9.
+- Is one unit over the opening's limit acceptable in a freak case? A tone of height 110, within 0.01 Hz of 7,350, can be stored exactly but for one spot where its rounding changes. If that's in its first hundred samples, it misses by 3 and is allowed 2, at every first step that was tried. For now that stays, since mending it means choosing codes another way.
 
 ## Rules that must always hold
 1. The book plays exactly the samples that the encoder reconstructed as it went.
@@ -15,7 +16,7 @@
 9. A packed image is never larger than the chip that I named, or than a page for each block that isn't silent plus the directory's allowance. That's 32 bytes, 24 for each call and 1 for each block, rounded up to whole pages.
 10. A held button plays the call's own samples in order, over and over, with none dropped or added, whatever sizes of buffer I use.
 11. A player that says `must not panic` can be released, however it opens and plays a book, with no check of its own on anything that comes from the chip. So can a chip-making program, however it makes its image.
-12. A steady tone opens as clearly as it goes on, however it's encoded. If it has at least 1,000 samples and a height of at least 100, none of its first hundred samples misses by more than four times the worst miss after them, plus 2% of its height. The open question above has the one exception.
+12. A steady tone opens as clearly as it goes on, however it's encoded. If it has at least 1,000 samples and a height of at least 100, none of its first hundred samples misses by more than four times the worst miss after them, plus 2% of its height. The open questions above have the exceptions.
 
 ## Other rules
 - A call may be empty, and then it has no blocks. A book may have no calls.

@@ -15,10 +15,9 @@ const quiet = 7
 const first_size = 4
 type First = [i16; first_size]
 
-// From this predictor on, the codec's ordinary noise can be over 2% of a tone's height. If such a
-// tone repeats itself every few samples, the encoder can also settle into a cycle with almost no
-// noise, and then the samples before that stand out. So these openings are tried first.
-const first_shrill = 13
+// If a tone repeats itself every few samples, the encoder can settle into a cycle with almost no
+// noise, and then the ordinary noise before that stands out. So such an opening is tried first.
+const longest_period = 16
 const opening_size = 100
 const trial_size = 120
 
@@ -42,13 +41,13 @@ fn state_for_block(samples: [i16]) -> State {
   start = led_up_to(first)
 
   // The step makes no difference to the choice, so this is the predictor that the block will get.
-  index = fit.best_predictor(start, samples)
-  fitted = State { ..start, step: step_for(predictors[index], start, first) }
-  if index < first_shrill or samples.size < trial_size { return fitted }
+  predictor = predictors[fit.best_predictor(start, samples)]
+  fitted = State { ..start, step: step_for(predictor, start, first) }
+  if samples.size < trial_size or not repeats_soon(samples, fitted.step) { return fitted }
 
   for nudge in [0, -1, 1, -2, 2, -3, 3, -4, 4] {
     nudged = State { ..start, step: StepIndex.of(fitted.step + nudge) else continue }
-    if opens_clearly(predictors[index], nudged, samples[..trial_size]) { return nudged }
+    if opens_clearly(predictor, nudged, samples[..trial_size]) { return nudged }
   }
 
   fitted
@@ -73,6 +72,17 @@ fn step_for(predictor: Predictor, start: State, first: First) -> StepIndex {
   }
 
   steps[..step_count - 1].partition_point(size => 7 * size * first_size < 16 * missed)
+}
+
+// Whether the first two samples come round again, but for rounding and a sixteenth of a step.
+fn repeats_soon(samples: [i16], step: StepIndex) -> Bool {
+  require samples.size >= longest_period + 2
+
+  slack = 2 + steps[step] / 128
+  any period in 2..=longest_period {
+    (Int(samples[period]) - samples[0]).abs() <= slack
+      and (Int(samples[period + 1]) - samples[1]).abs() <= slack
+  }
 }
 
 // Whether no miss in the opening is over four times the worst one after it, plus 2% of the height.

@@ -161,6 +161,7 @@ test "so does a shrill one that the encoder settles into a cycle on" {
     (7350.0, 1760, 2.4799),
     (7350.0, 12_627, -0.657_014),
     (8820.0, 203, 1.2878),
+    (9800.0, 106, -0.3205),
   )
 
   wave = cosine(1000, pitch, F64(height), radians / tau)

@@ -210,7 +210,7 @@ A program that imports the package proves some of this again, so its first `stet
 - That those shared definitions follow the format. The decoders are compared with a slow model that shares nothing with them, there are samples and blocks worked by hand, and the whole book's CRC is fixed.
 - That real builds keep the rules. The scripts in test/ encode and play the whole book on this machine's cores and vectors, and again on one to three cores without AVX-512.
 - That the reconstruction sounds like the original, that a steady tone of any length has no click, and that a silent call is stored exactly. Nobody has listened to the animals yet: they were checked by their spectrograms.
-- That a steady tone opens as clearly as it goes on. test/tones.stet tries half a million. Beyond the exception above, a search of about a hundred million in a model found one that doesn't, by a single unit. NOTES.md has it.
+- That a steady tone opens as clearly as it goes on. test/tones.stet tries half a million. Beyond the exception above, searches of tens of millions in a model found one kind that's over the limit, by a single unit. NOTES.md describes it.
 - That programs that say `must not panic` are released. test/player.sh and test/maker.sh release one for each way to play a book or make one, and test/readme.sh runs the held-button example on empty and damaged calls.
 - That a fill's time doesn't grow with the position or the call's length. Tests fill buffers at the largest position, and from a call of 2^56 samples.
 - That `picturebook.hushed` hands its sound and level to the proved function in hush.stet, and returns its answer.

@@ -15,6 +15,9 @@ const quiet = 7
 const first_size = 4
 type First = [i16; first_size]
 
+// A high tone swells and fades from one sample to the next, so fewer can suggest too small a step.
+const samples_for_step = 8
+
 // If a tone repeats itself every few samples, the encoder can settle into a cycle with almost no
 // noise, and then the ordinary noise before that stands out. So such an opening is tried first.
 const longest_period = 16
@@ -42,7 +45,7 @@ fn state_for_block(samples: [i16]) -> State {
 
   // The step makes no difference to the choice, so this is the predictor that the block will get.
   predictor = predictors[fit.best_predictor(start, samples)]
-  fitted = State { ..start, step: step_for(predictor, start, first) }
+  fitted = State { ..start, step: step_for(predictor, start, samples) }
   if samples.size < trial_size or not repeats_soon(samples, fitted.step) { return fitted }
 
   for nudge in [0, -1, 1, -2, 2, -3, 3, -4, 4] {
@@ -64,14 +67,15 @@ fn led_up_to(first: First) -> State {
 }
 
 // The step at which the predictor's average miss is 3.5 steps, since that code keeps it steady.
-fn step_for(predictor: Predictor, start: State, first: First) -> StepIndex {
+fn step_for(predictor: Predictor, start: State, samples: [i16]) -> StepIndex {
+  first = samples.first_items(samples_for_step)
   var latest = start.latest, earlier = start.earlier, missed = 0
   for sample in first {
     missed += (sample - predictor.predict(latest, earlier)).abs()
     (latest, earlier) = (sample, latest)
   }
 
-  steps[..step_count - 1].partition_point(size => 7 * size * first_size < 16 * missed)
+  steps[..step_count - 1].partition_point(size => 7 * size * first.size < 16 * missed)
 }
 
 // Whether the first two samples come round again, but for rounding and a sixteenth of a step.

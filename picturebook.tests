@@ -168,6 +168,12 @@ test "so does a shrill one that the encoder settles into a cycle on" {
   expect_clear_opening(wave, height, encode(wave).reconstructed)
 }
 
+test "so does a high one whose first few samples happen to be small" {
+  wave = cosine(1000, 22_050.0 * 14.0 / 31.0, 222.282, 2.0497 / tau)
+  expect wave[..3] == [-102, 39, 29]
+  expect_clear_opening(wave, 222, encode(wave).reconstructed)
+}
+
 test "a call that opens within 7 of zero still starts from silence" {
   leap = encode([i16(7), -7] + List.filled(20, i16(20_000)))
   expect leap.reconstructed[..6] == [7, -6, 14, 61, 169, 428]

@@ -57,7 +57,7 @@ test "a position may be a million million, or the largest Int" {
 }
 
 test "a short call goes round many times in one buffer" {
-  expect held(encode([10, -20, 30]).call(), 2, 8) == [29, 11, -20, 29, 11, -20, 29, 11]
+  expect held(encode([10, -20, 30]).call(), 2, 8) == [30, 10, -20, 30, 10, -20, 30, 10]
   expect held(encode([5]).call(), 0, 1000) == List.filled(1000, i16(5))
 }
 

@@ -52,7 +52,7 @@ Those are the cases of `CallFault`. A lone block is refused with a `BadBlock`, w
 
 A player or a chip-making program that says `must not panic` can be released, whichever of these it calls. It needs no check of its own on anything that comes from the chip.
 
-There's no checksum, so other damage goes unnoticed. It can turn a block into noise at full volume, or change the book's sample rate, so read a chip back after you write it.
+There's no checksum, so other damage goes unnoticed. It can turn a block into noise at full volume, or change the book's sample rate, and a flipped bit in a plain directory can lose the last calls. A write that stops partway through a page can play as 22 ms at full volume, and a new book that's half written over an old one can play the old one's sounds. So read a chip back after you write it.
 
 `encode` uses up to four cores for a call of more than about 11,000 samples, and `encode_book` and `encode_packed_book` use one for every thirty-two calls. `STET_CORES` limits that, and the bytes are the same on any number. Decoding stays on the caller's thread.
 
@@ -133,7 +133,7 @@ It synthesizes twenty animals in ten moods each, from a sleepy cow to a baby lio
     tmp/demo make tmp/book.bin 4194304            # or packed, for a chip of that many bytes
     tmp/demo press tmp/book.bin 61 tmp/kitten.wav
 
-If the book doesn't fit, `make` says so, fails, and leaves the file as it was.
+If the book doesn't fit, `make` says so, fails, and leaves the file as it was. `press` writes to whichever file you name as its WAV, even the chip's own.
 
 ## How it works
 Each sample is predicted from the two before it, and a four-bit code corrects the guess by a number of steps. Large codes move up a table of 104 steps, and small ones move down it. A block is 256 bytes: a header of 8, and the codes of up to 496 samples. The header holds all of the decoder's state, and says which of 16 predictors suits the block. The arithmetic is in adpcm.stet, and the formats are at the top of block.stet and book.stet.

@@ -1,4 +1,4 @@
-import ./sounds { decoded, medley }
+import ./sounds { buzz, decoded, medley }
 
 // Generated calls try this helper too, and would otherwise ask it for enormous sounds.
 type Length = Int where 0 <= it <= 1000
@@ -61,6 +61,26 @@ test "a damaged directory is refused" {
   var image = image_with([600, 3])
   image.store_le32(at, u32(word))
   expect Book.open(image) fails reason
+}
+
+fn refusal_text(image: [u8]) -> Text? {
+  _ = Book.open(image) catch reason { return "{reason}" }
+  none
+}
+
+test "an image that's refused says why" {
+  expect refusal_text(List.filled(4096, u8(0xff))) == "this isn't a book of sounds"
+  expect refusal_text(List.filled(4096, u8(0))) == "this isn't a book of sounds"
+  expect refusal_text(List.filled(11, u8(0xff))) == "the book is cut short"
+
+  var image = encode(22_050, [buzz()])
+  image[4..8].fill(0)
+  expect refusal_text(image) == "the book's directory is impossible"
+}
+
+test "a book that's too large says what its directory can't count" {
+  expect "{TooLarge {}}"
+    == "a book can't count past 4,294,967,295 calls, pages or samples in a call"
 }
 
 test "a book that's encoded at once is the same, at each edge of a chorus" {

@@ -159,6 +159,13 @@ test "a book with no calls packs into a page, and opens" {
   expect image.size == 256 and Book.open(image).call_count == 0
 }
 
+test "a book with no calls doesn't fit a chip of no bytes" {
+  expect encode_packed_book(22_050, [], 0) fails ChipTooSmall { needed: 256, chip_size: 0 }
+  expect packed_chip_image(22_050, [], 0) fails ChipTooSmall { needed: 256, chip_size: 0 }
+  expect "{ChipTooSmall { needed: 256, chip_size: 0 }}"
+    == "the book needs 256 bytes, but the chip has only 0"
+}
+
 test "ten million zeros take only their part of the directory" {
   set_time_limit(120s)
   image = encode_packed_book(22_050, [[], zeros(10_000_000), double_buzz()], 22_016)

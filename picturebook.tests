@@ -1,3 +1,4 @@
+import crc
 import math { tau }
 import ./sounds {
   Decoder, block_refusal, buzz, cosine, decoded, medley, old_buzz_chip, signal_to_noise, tone,
@@ -180,6 +181,18 @@ test "a call that opens within 7 of zero still starts from silence" {
 
   click = encode(zeros(100) + List.filled(8, i16(20_000)) + zeros(300))
   expect click.reconstructed.max() == 5563
+}
+
+test "five buzzes that open at different places keep their bytes, however their image is made" {
+  sounds = [0, 10, 20, 30, 50].map(skipped => copy buzz()[skipped..])
+  calls = sounds.map(samples => encode(samples))
+  for plain in [encode_book(22_050, sounds), chip_image(22_050, calls)] {
+    expect plain.size == 4096 and crc.crc32(0, plain) == 0xadda_aaaf
+  }
+
+  for packed in [encode_packed_book(22_050, sounds, 4096), packed_chip_image(22_050, calls, 4096)] {
+    expect packed.size == 4096 and crc.crc32(0, packed) == 0x81e0_b02a
+  }
 }
 
 test "an old chip plays as it did" {

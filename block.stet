@@ -26,6 +26,8 @@ const silent_codes: u8 = 0x11 * adpcm.silent_code
 pub type SampleCount = Int where 1 <= it <= samples_per_block
 pub data Header { count: SampleCount, predictor: PredictorIndex, start: State }
 
+pub fn blocks_for(sample_count: Size) -> Size { sample_count.ceil_div(samples_per_block) }
+
 pub type BadBlock = truncated | impossible_header
 
 BadBlock is Shown {

@@ -15,9 +15,11 @@ part packed, proofs/book, proofs/packed
 must not panic
 
 import parallel
-import ./block { block_size, page_of }
-import ./call { Call, Encoded, blocks_for, is_encoding }
+import ./block { block_size, blocks_for, page_of }
+import ./call { Call }
 import ./chorus { blocks_of, bytes_before, most_calls }
+import ./encoded { Encoded }
+import ./encoding_spec { is_encoding, only_one_encoding, part_of }
 import ./opening { opening_of }
 import ./page_map { kept_before, number_at }
 

@@ -1,19 +1,17 @@
-// A call is one sound, stored as a row of blocks. Every block but the last is full.
+// Plays a call, which is one sound, stored as a row of blocks. Every block but the last is full.
+// encoded.stet makes those blocks.
 
 part repeat, proofs/call, proofs/repeat
 
 must not panic
 
-import ./adpcm { State }
 import ./block {
-  BadBlock, Header, block_size, code_at, count_in, encodes, end_of, has_possible_header, heard_at,
-  page_of, samples_per_block, sound_of, start_of, state_at,
+  BadBlock, Header, block_size, blocks_for, count_in, has_possible_header, heard_at, page_of,
+  samples_per_block, sound_of,
 }
 import ./lanes { Member, group_size, has_block, is_no_worse }
-import ./opening { opening_of }
 import ./page_map
 import ./single
-import ./stretches
 
 // Says which of a call's blocks was refused, counting from 0. In a call that's too long for its
 // buffer, that's the first one that doesn't fit.
@@ -48,54 +46,6 @@ table fault_of(reason: BadBlock) -> CallFault {
   :truncated         => :truncated
   :impossible_header => :impossible_header
 }
-
-// A call as the encoder made it.
-pub type Encoded {
-  pub readonly blocks: List<u8>,
-  pub readonly reconstructed: List<i16>,  // These are the samples that the decoder will produce.
-}
-  claim @blocks.size == blocks_for(@reconstructed.size) * block_size
-  claim holds_sound(@blocks, @reconstructed)
-  claim carries_on(@blocks)
-
-pub fn Encoded.of(samples: [i16]) -> Encoded {
-  claim result.reconstructed.size == samples.size
-  claim is_encoding(result.blocks, opening_of(samples), samples)
-  claim same as Encoded.in_sequence
-
-  var blocks = List.filled(blocks_for(samples.size) * block_size, u8(0))
-  var reconstructed = List.filled(samples.size, i16(0))
-  start = opening.state_for(samples)
-  stretches.encode(start, samples, edit blocks, edit reconstructed)
-  spec plain = Encoded.in_sequence(samples)
-  proof only_one_encoding(blocks, plain.blocks, start, samples, blocks_for(samples.size))
-  proof only_one_sound(blocks, reconstructed, plain.reconstructed)
-  Encoded { blocks, reconstructed }
-}
-
-// The plain version of `of`, which says what stretches.stet has to do.
-fn Encoded.in_sequence(samples: [i16]) -> Encoded {
-  claim result.reconstructed.size == samples.size
-  claim is_encoding(result.blocks, opening_of(samples), samples)
-
-  var blocks = List<u8>(), reconstructed = copy samples, state = opening.state_for(samples)
-  for number in 0..blocks_for(samples.size) {
-    // Encoding a block disturbs none of those before it.
-    invariant blocks.size == 256 * number and reconstructed.size == samples.size
-    invariant every done in 0..number { holds_block(blocks, done, reconstructed) }
-    invariant has_encoded(blocks, opening_of(samples), samples, number)
-      and state == state_after(blocks, opening_of(samples), number)
-    invariant every at in 496 * number..samples.size { reconstructed[at] == samples[at] }
-
-    start = number * samples_per_block
-    end = min(start + samples_per_block, samples.size)
-    blocks.extend(block.encode(edit state, edit reconstructed[start..end]))
-  }
-
-  Encoded { blocks, reconstructed }
-}
-
-pub fn Encoded.call(self) -> Call { Call.new(@blocks, @reconstructed.size) }
 
 // A call that can be played. It borrows its pages, and checks each one as it's decoded.
 pub type Call { pages: [u8], packing: Packing?, pub readonly sample_count: Size }
@@ -352,8 +302,6 @@ fn Call.header(self, number: Size, place: Size) -> Header fails BadCall {
   header
 }
 
-pub fn blocks_for(sample_count: Size) -> Size { sample_count.ceil_div(samples_per_block) }
-
 // The rest of this file says what a call means, for the claims.
 
 // A call's blocks in a row. A packed call means the same as a plain one that has a rest in place of
@@ -461,53 +409,6 @@ pub spec fn holds_sound(blocks: [u8], samples: [i16]) -> Bool {
 
 pub spec fn Call.plays(self, samples: [i16]) -> Bool {
   @sample_count == samples.size and holds_sound(@blocks(), samples)
-}
-
-// Whether each header but the first starts where the block before ends.
-spec fn carries_on(blocks: [u8]) -> Bool {
-  every number in 1..blocks.size / 256 {
-    start_of(page_of(blocks, number)) == end_of(page_of(blocks, number - 1))
-  }
-}
-
-// The state of a decoder that starts at the first header and never restarts, once it has played a
-// call's first few codes. It takes nothing from the other headers but the predictor.
-pub spec fn played_through(blocks: [u8], played: Int) -> State {
-  require 0 <= played <= 496 * (blocks.size / 256)
-
-  if played == 0 { return start_of(blocks) }
-  page = page_of(blocks, (played - 1) / 496)
-  played_through(blocks, played - 1)
-    .after(adpcm.predictors[page[2] % 16], code_at(page, (played - 1) % 496))
-}
-
-// A block's part of a call's samples.
-pub spec fn part_of(samples: [i16], number: Int) -> [i16] {
-  require 0 <= 496 * number <= samples.size
-
-  samples[496 * number..min(496 * number + 496, samples.size)]
-}
-
-// Where the first few blocks leave off.
-pub spec fn state_after(blocks: [u8], start: State, count: Int) -> State {
-  require 0 <= 256 * count <= blocks.size
-
-  if count == 0 { start } else { end_of(page_of(blocks, count - 1)) }
-}
-
-// Whether each of the first few blocks encodes its part, from where the one before it left off.
-pub spec fn has_encoded(blocks: [u8], start: State, samples: [i16], count: Int) -> Bool {
-  0 <= 256 * count <= blocks.size
-    and 496 * count < samples.size + 496
-    and every number in 0..count {
-      encodes(page_of(blocks, number), state_after(blocks, start, number), part_of(samples, number))
-    }
-}
-
-// Whether these are the blocks for some samples. That decides every byte of them.
-pub spec fn is_encoding(blocks: [u8], start: State, samples: [i16]) -> Bool {
-  count = (samples.size + 495) / 496
-  blocks.size == 256 * count and has_encoded(blocks, start, samples, count)
 }
 
 pub spec fn Call.is_packed_in(self, image: [u8], map: [u8], first_block: Int) -> Bool {

@@ -1,5 +1,6 @@
 import random
-import ./sounds { any_block, decoded, medley, tone }
+import ./encoded { Encoded }
+import ./sounds { any_block, decoded, medley }
 
 // Blocks that no encoder would write: any header that's possible, and random codes. The codes in
 // some blocks are only small ones, so that steps reach both ends of their table.
@@ -100,22 +101,4 @@ test "a long call with one bad block writes nothing" {
 
   Call.new(blocks, 9000).decode(edit out)
   expect out[9000] == 77
-}
-
-fn expect_plain_call(samples: [i16]) {
-  (fast, plain) = (Encoded.of(samples), Encoded.in_sequence(samples))
-  expect fast.blocks == plain.blocks and fast.reconstructed == plain.reconstructed
-}
-
-test "a call in stretches is what the plain encoder writes, at each edge of a stretch" {
-  size = each(23, 24, 36, 48) * 496 + each(0, 1)
-  expect_plain_call(medley(size, size))
-}
-
-test "so is a generated one" (seed: u32, extra: u16) {
-  expect_plain_call(medley(24 * 496 + extra % 15_000, seed))
-}
-
-test "so is one whose stretches fall into step at once, or late, or never" {
-  expect_plain_call(tone(50 * 496, 0.013, each(0.0, 300.0, 3000.0, 32_000.0)))
 }

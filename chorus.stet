@@ -9,11 +9,11 @@ import ./adpcm {
   Code, Predictor, PredictorIndex, State, moves, predictors, step_count, weight_bits,
 }
 import ./block {
-  Header, block_size, chosen_code, code_at, encoder_at, encodes, end_of, has_possible_header,
-  header_size, is_best, samples_per_block,
+  Header, block_size, blocks_for, chosen_code, code_at, encoder_at, encodes, end_of,
+  has_possible_header, header_size, is_best, samples_per_block,
 }
-import ./call { blocks_for, has_encoded, is_encoding, part_of, state_after }
 import ./coder
+import ./encoding_spec { has_encoded, is_encoding, part_of, state_after }
 import ./fit
 import ./lanes { transposed }
 import ./opening { opening_of }

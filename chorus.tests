@@ -1,6 +1,6 @@
 import random
 import ./adpcm { steps }
-import ./call { Encoded }
+import ./encoded { Encoded }
 import ./sounds { medley, tone }
 
 fn expect_same_as_alone(sounds: [List<i16>]) {

@@ -2,8 +2,7 @@
 
 must not panic
 
-import ./block { samples_per_block }
-import ./call { blocks_for }
+import ./block { blocks_for, samples_per_block }
 
 pub type HushLevel = Int where 0 <= it <= 32_767
 

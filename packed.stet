@@ -313,5 +313,5 @@ spec fn sounding_in(samples: [i16], count: Int) -> Int {
   require 0 <= 496 * count < samples.size + 496
 
   if count == 0 { return 0 }
-  sounding_in(samples, count - 1) + Int(call.part_of(samples, count - 1).any(sample => sample != 0))
+  sounding_in(samples, count - 1) + Int(part_of(samples, count - 1).any(sample => sample != 0))
 }

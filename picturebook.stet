@@ -9,6 +9,7 @@ must not panic
 import ./block
 import ./book
 import ./call
+import ./encoded
 import ./hush
 import ./single
 
@@ -22,7 +23,7 @@ pub type Book = book.Book
 pub type Call = call.Call
 pub type CallFault = call.CallFault
 pub type ChipTooSmall = book.ChipTooSmall
-pub type Encoded = call.Encoded
+pub type Encoded = encoded.Encoded
 pub type HushLevel = hush.HushLevel
 pub type Position = call.Position
 pub type SampleRate = book.SampleRate

@@ -5,6 +5,8 @@ must not panic
 
 import ./book
 import ./call
+import ./encoded { restarting_changes_nothing }
+import ./encoding_spec { played_through }
 import ./picturebook {
   BadCall, Book, Call, ChipTooSmall, Encoded, Position, SampleRate, TooLarge, block_size,
   chip_image, decode_block, encode, encode_book, encode_packed_book, packed_chip_image,
@@ -45,9 +47,9 @@ pub proof fn playing_straight_through_sounds_the_same(samples: [i16]) {
   spec encoded = encode(samples)
 
   claim every at in 0..samples.size {
-    call.played_through(encoded.blocks, at + 1).latest == encoded.reconstructed[at]
+    played_through(encoded.blocks, at + 1).latest == encoded.reconstructed[at]
   } by {
-    call.restarting_changes_nothing(encoded, at)
+    restarting_changes_nothing(encoded, at)
   }
 }
 

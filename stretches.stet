@@ -15,8 +15,9 @@ import ./block {
   Header, block_size, encodes, end_of, has_possible_header, page_of, samples_per_block, sound_of,
   start_of,
 }
-import ./call { holds_sound, is_encoding, part_of, state_after }
+import ./call { holds_sound }
 import ./coder
+import ./encoding_spec { is_encoding, part_of, state_after }
 
 // More stretches than this, or shorter ones, spend more in being redone than they save.
 const most_stretches = 4

@@ -94,7 +94,7 @@ proof fn first_calls_are_the_same(
   } else {
     first_calls_are_the_same(a, b, sample_rate, sounds, count - 1)
     start = 256 * first_page(lengths, count - 1)
-    call.only_one_encoding(
+    only_one_encoding(
       a[start..end],
       b[start..end],
       opening_of(sounds[count - 1]),
@@ -132,13 +132,7 @@ pub proof fn chip_holds_the_call(
 
   lengths = sizes_of(sounds)
   own = image[256 * first_page(lengths, number)..256 * first_page(lengths, number + 1)]
-  call.only_one_encoding(
-    own,
-    encoded.blocks,
-    opening_of(sounds[number]),
-    sounds[number],
-    own.size / 256,
-  )
+  only_one_encoding(own, encoded.blocks, opening_of(sounds[number]), sounds[number], own.size / 256)
 }
 
 // Each call wastes less than a block.

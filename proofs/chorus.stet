@@ -139,7 +139,7 @@ proof fn block_is_added(
   }
 
   sounds_are_in_order(sounds, k)
-  call.one_more_block(
+  encoding_spec.one_more_block(
     blocks_of(before, sounds, k),
     blocks_of(blocks, sounds, k),
     opening_of(sounds[k]),

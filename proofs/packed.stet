@@ -125,7 +125,7 @@ pub proof fn packing_has_the_call(
     prove page_of(encoded.blocks, k) == page_of(plain_blocks(plain), first + k)
   }
 
-  call.packing_keeps_the_sound(found, image, map, first, encoded)
+  call.packing_keeps_the_sound(found, image, map, first, encoded.blocks, encoded.reconstructed)
 }
 
 proof fn blocks_are_counted(calls: [Encoded], count: Int) {

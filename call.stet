@@ -114,7 +114,7 @@ pub fn Call.decode(self, edit out: [i16]) fails BadCall {
   claim if succeeds { @is_played_into(out, old out) }
 
   @check_room(out.size)
-  @check_headers()
+  @check_span(0, @sample_count)
   @play_in_groups(edit out[..@sample_count])
   prove every number in 0..@block_count() {
     holds_block(@blocks(), number, out[..@sample_count])
@@ -211,7 +211,7 @@ pub fn Call.decode_in_sequence(self, edit out: [i16]) fails BadCall {
   claim if succeeds { @is_played_into(out, old out) }
 
   @check_room(out.size)
-  @check_headers()
+  @check_span(0, @sample_count)
   for number in 0..@block_count() {
     invariant every done in 0..number { holds_block(@blocks(), done, out[..@sample_count]) }
     invariant out[@sample_count..] == (old out)[@sample_count..]
@@ -244,11 +244,16 @@ fn Call.check_room(self, room: Size) fails BadCall {
   }
 }
 
-fn Call.check_headers(self) fails BadCall {
-  claim fails == not @is_whole()
-  claim if fails bad { @is_first_fault(bad) }
+// Checks the headers of the blocks that have the `count` samples from `start` on. Without `inline`,
+// a short call or fill pays for the calls to this.
+inline fn Call.check_span(self, start: Size, count: Size) fails BadCall {
+  require start + count <= @sample_count
 
-  for number in 0..@block_count() {
+  claim fails == not @has_span(start, count)
+  claim if fails bad { @is_first_fault_of_span(start, count, bad) }
+
+  if count == 0 { return }
+  for number in start / samples_per_block..blocks_for(start + count) {
     if @place_of(number) is some(place) { _ = @header(number, place) }
   }
 }
@@ -368,23 +373,31 @@ spec fn Call.is_whole(self) -> Bool {
   every number in 0..(@sample_count + 495) / 496 { is_playable(@blocks(), number, @sample_count) }
 }
 
+// Whether the `count` samples from `start` on are all in playable blocks.
+spec fn Call.has_span(self, start: Int, count: Int) -> Bool {
+  count == 0 or every number in start / 496..(start + count + 495) / 496 {
+    is_playable(@blocks(), number, @sample_count)
+  }
+}
+
 // Why a block that isn't playable is refused.
 spec fn Call.fault_in(self, number: Int) -> CallFault {
   if number < 0 or 496 * number >= @sample_count { return :no_such_block }
   if @blocks().size < 256 * number + 256 { :truncated } else { :impossible_header }
 }
 
-// Whether a failure names the first block that isn't playable, and the right reason.
-spec fn Call.is_first_fault(self, bad: BadCall) -> Bool {
-  0 <= bad.block < @block_count()
+// Whether a failure names a span's first block that isn't playable, and the right reason.
+spec fn Call.is_first_fault_of_span(self, start: Int, count: Int, bad: BadCall) -> Bool {
+  count > 0
+    and start / 496 <= bad.block < (start + count + 495) / 496
     and not is_playable(@blocks(), bad.block, @sample_count)
     and bad.reason == @fault_in(bad.block)
-    and every number in 0..bad.block { is_playable(@blocks(), number, @sample_count) }
+    and every number in start / 496..bad.block { is_playable(@blocks(), number, @sample_count) }
 }
 
 // Whether a failure is the right one for a whole call. Being too long comes before any bad block.
 spec fn Call.is_refusal_for(self, room: Size, bad: BadCall) -> Bool {
-  if @sample_count <= room { return @is_first_fault(bad) }
+  if @sample_count <= room { return @is_first_fault_of_span(0, @sample_count, bad) }
   bad.reason == :too_long(@sample_count, room) and 496 * bad.block <= room < 496 * bad.block + 496
 }
 

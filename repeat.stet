@@ -43,19 +43,6 @@ pub fn Call.decode_repeating(self, position: Position, edit out: [i16]) fails Ba
   }
 }
 
-// Checks the blocks that have the `count` samples from `start` on.
-fn Call.check_span(self, start: Size, count: Size) fails BadCall {
-  require start + count <= @sample_count
-
-  claim fails == not @has_span(start, count)
-  claim if fails bad { @is_first_fault_of_span(start, count, bad) }
-
-  if count == 0 { return }
-  for number in start / samples_per_block..blocks_for(start + count) {
-    if @place_of(number) is some(place) { _ = @header(number, place) }
-  }
-}
-
 // Fills `out` with the samples from `start` on, whose blocks have been checked.
 fn Call.play_span(self, start: Size, edit out: [i16]) fails BadCall {
   require start + out.size <= @sample_count
@@ -110,19 +97,4 @@ spec fn Call.is_refusal_from(self, position: Int, count: Int, bad: BadCall) -> B
     and any i in 0..count {
       bad.block == wrapped(position + i, @sample_count) / 496 and @can_repeat(position, i)
     }
-}
-
-// The next two say the same of a span, which doesn't go past the call's end.
-spec fn Call.has_span(self, start: Int, count: Int) -> Bool {
-  count == 0 or every number in start / 496..(start + count + 495) / 496 {
-    is_playable(@blocks(), number, @sample_count)
-  }
-}
-
-spec fn Call.is_first_fault_of_span(self, start: Int, count: Int, bad: BadCall) -> Bool {
-  count > 0
-    and start / 496 <= bad.block < (start + count + 495) / 496
-    and not is_playable(@blocks(), bad.block, @sample_count)
-    and bad.reason == @fault_in(bad.block)
-    and every number in start / 496..bad.block { is_playable(@blocks(), number, @sample_count) }
 }

@@ -10,6 +10,9 @@
 //
 // Numbers are little-endian. A page of zeros and an erased page of 0xff both have impossible
 // headers.
+//
+// A block is silent if it plays only zeros. A rest is the plainest kind of silent block: it starts
+// in silence, and has only the code that adds nothing.
 
 part proofs/block
 
@@ -94,8 +97,8 @@ pub fn play(header: Header, page: [u8], edit out: [i16]) {
   }
 }
 
-// Whether a block starts in silence and has only the code that adds nothing, as a rest does.
-pub inline fn is_silent(header: Header, page: [u8]) -> Bool {
+// Whether a block is a rest, which can be told from its bytes without playing it.
+pub inline fn is_rest(header: Header, page: [u8]) -> Bool {
   require page.size == block_size
 
   claim if result {
@@ -122,12 +125,12 @@ pub inline fn is_silent(header: Header, page: [u8]) -> Bool {
   any == 0
 }
 
-// Whether a block can be played, and all of its samples are zero. Unlike `is_silent`, this finds
-// every such block, even one that's short or that starts from the end of a sound.
-pub fn plays_only_zeros(page: [u8]) -> Bool {
+// Whether a block can be played, and all of its samples are zero. Unlike `is_rest`, this finds
+// every silent block, even one that's short or that starts from the end of a sound.
+pub fn is_silent(page: [u8]) -> Bool {
   require page.size == block_size
 
-  claim result == has_only_zeros(page)
+  claim result == has_silent_sound(page)
 
   header = Header.read(page) catch _ { return false }
   var state = header.start
@@ -287,13 +290,14 @@ pub spec fn sound_of(block: [u8]) -> [i16] {
   range_list(0, count_in(block)).map(i => state_at(block, i + 1).latest)
 }
 
-pub spec fn has_only_zeros(block: [u8]) -> Bool {
+// Whether a block has a sound, and every sample of that is zero. `is_silent` has to agree.
+pub spec fn has_silent_sound(block: [u8]) -> Bool {
   require block.size == 256
 
   has_possible_header(block) and every i in 0..count_in(block) { sound_of(block)[i] == 0 }
 }
 
-// A byte of a rest, which is the plainest block that plays this many zeros.
+// A byte of the rest that plays this many zeros.
 pub spec fn rest_byte(count: Int, at: Int) -> u8 {
   require 1 <= count <= 496
 

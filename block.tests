@@ -30,9 +30,9 @@ test "the header's two samples start the prediction" {
 test "a block decodes to what the encoder reconstructed" (
   start: State,
   first: i16,
-  rest: List<i16>,
+  others: List<i16>,
 ) {
-  var state = start, samples = [first] + rest.first_items(samples_per_block - 1)
+  var state = start, samples = [first] + others.first_items(samples_per_block - 1)
   block = encode(edit state, edit samples)
   expect decoded(block) == samples
   expect samples.last() == state.latest

@@ -154,7 +154,7 @@ inline fn Call.play_in_groups(self, edit out: [i16]) fails BadCall {
     }
 
     header = @header(number, place)
-    if header.count < samples_per_block or block.is_silent(header, @page(place)) {
+    if header.count < samples_per_block or block.is_rest(header, @page(place)) {
       @play_alone(number, edit out)
       continue
     }
@@ -265,7 +265,7 @@ inline fn Call.place_of(self, number: Size) -> Size? {
   claim if result is some(place) {
     place <= 1 << 48 and @is_on_page(number, place)
   } else {
-    @is_rest(number)
+    @has_silent_block(number)
   }
 
   packing = @packing else return number
@@ -356,8 +356,10 @@ spec fn Call.is_on_page(self, number: Int, place: Int) -> Bool {
   256 * place + 256 <= @pages.size and page_of(@pages, place) == page_of(@blocks(), number)
 }
 
-spec fn Call.is_rest(self, number: Int) -> Bool {
-  is_playable(@blocks(), number, @sample_count) and block.has_only_zeros(page_of(@blocks(), number))
+// Whether a block is playable and silent. It needn't be a rest.
+spec fn Call.has_silent_block(self, number: Int) -> Bool {
+  is_playable(@blocks(), number, @sample_count)
+    and block.has_silent_sound(page_of(@blocks(), number))
 }
 
 // Whether a block is all there, with a header that's possible at its place in a call of this

@@ -42,7 +42,7 @@ pub fn pack(plain: [u8], chip_size: Int) -> List<u8> fails TooLarge | ChipTooSma
   call_count = plain.load_le32(8)
   blocks = plain[directory_pages(call_count) * block_size..]
   kept = List.filled_by(blocks.size / block_size, number => {
-    not block.plays_only_zeros(blocks.chunk(number, block_size))
+    not block.is_silent(blocks.chunk(number, block_size))
   })
 
   prove kept == kept_in(plain)
@@ -216,7 +216,7 @@ spec fn kept_in(plain: [u8]) -> [Bool] {
   claim result.size == blocks_in(plain)
 
   range_list(0, blocks_in(plain))
-    .map(number => not block.has_only_zeros(page_of(plain_blocks(plain), number)))
+    .map(number => not block.has_silent_sound(page_of(plain_blocks(plain), number)))
 }
 
 spec fn packed_size_of(plain: [u8]) -> Int {

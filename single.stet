@@ -32,7 +32,7 @@ simd fn play_by_keys(header: Header, page: [u8], edit out: [i16]) {
 
   claim out == sound_of(page)
 
-  if block.is_silent(header, page) {
+  if block.is_rest(header, page) {
     proof rest_is_silent(page, out.size)
     return out.fill(0)
   }
@@ -47,7 +47,7 @@ simd fn play_by_keys(header: Header, page: [u8], edit out: [i16]) {
     else => play_unclipped(header, all, edit out)
   }
 
-  play_the_rest(header, all, done, edit out)
+  play_clipped(header, all, done, edit out)
   proof keys_give_the_sound(header, page, all, out, out.size)
 }
 
@@ -121,7 +121,7 @@ inline fn play_low_tone(
 }
 
 // Plays the samples that follow those that are done, and clips them.
-inline fn play_the_rest(header: Header, all: Keys, done: Size, edit out: [i16]) {
+inline fn play_clipped(header: Header, all: Keys, done: Size, edit out: [i16]) {
   require done <= out.size <= samples_per_block
 
   spec was_played = is_played(header, all, old out, done)

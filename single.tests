@@ -21,12 +21,12 @@ test "generated blocks sound as the plain decoder says" (seed: u32) {
 
 test "a block that's silent but for one bit isn't taken for a rest" {
   rest: List<u8> = [0xf0, 1, 3, 0, 0, 0, 0, 0] + List.filled(248, u8(0x88))
-  expect block.is_silent(Header.read(rest), rest)
+  expect block.is_rest(Header.read(rest), rest)
   expect_plain_sound(rest)
   for at in 3..256 {
     var page = copy rest
     page[at] ^= 0x10
-    expect not block.is_silent(Header.read(page), page)
+    expect not block.is_rest(Header.read(page), page)
     expect_plain_sound(page)
   }
 }

@@ -24,7 +24,7 @@ proof fn packed_block_is_found(sound: Call, number: Int) {
   claim if sound.place_at(number) is some(place) {
     sound.is_on_page(number, place)
   } else {
-    sound.is_rest(number)
+    sound.has_silent_block(number)
   }
 
   page = page_of(sound.blocks(), number)
@@ -35,7 +35,7 @@ proof fn packed_block_is_found(sound: Call, number: Int) {
 // Whether a packed image has this page for a block, or else has none and the page is silent.
 pub spec fn stands_for(image: [u8], map: [u8], number: Int, page: [u8]) -> Bool {
   if number < 0 or 8 * (number / 32) + 8 > map.size or page.size != 256 { return false }
-  if not page_map.is_stored(map, number) { return block.has_only_zeros(page) }
+  if not page_map.is_stored(map, number) { return block.has_silent_sound(page) }
   place = page_map.page_at(map, number)
   256 * place + 256 <= image.size and page_of(image, place) == page
 }

@@ -214,7 +214,7 @@ pub simd fn best_predictor(start: State, samples: [i16]) -> PredictorIndex {
     }
 
     predictor = predictors[index]
-    var error = opening_error(index, start, samples)
+    var error = error_of_first_two(index, start, samples)
     for i in 2..samples.size {
       invariant error == error_of(index, start, samples, min(i, samples.size))
 
@@ -229,7 +229,7 @@ pub simd fn best_predictor(start: State, samples: [i16]) -> PredictorIndex {
 
 // How far a predictor misses a block's first two samples by. Those are predicted from the state
 // that it starts in, and they may be all that a call's last block has.
-pub inline fn opening_error(index: PredictorIndex, start: State, samples: [i16]) -> Int {
+pub inline fn error_of_first_two(index: PredictorIndex, start: State, samples: [i16]) -> Int {
   claim result == error_of(index, start, samples, min(samples.size, 2))
 
   predictor = predictors[index]

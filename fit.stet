@@ -9,7 +9,7 @@ part proofs/fit
 must not panic
 
 import ./adpcm { PredictorIndex, State, predictor_count, predictors, weight_bits }
-import ./block { error_of, is_best, opening_error, rank, samples_per_block }
+import ./block { error_of, error_of_first_two, is_best, rank, samples_per_block }
 
 // Each sample but the first two is predicted from within the block. Those are taken in rows, and
 // the last row is moved back to end with the block, so its first few are repeats that mustn't
@@ -79,10 +79,10 @@ inline fn rank_of(index: PredictorIndex, start: State, samples: [i16]) -> Rank {
 
   on_latest = i16(predictors[index].latest)
   on_earlier = i16(predictors[index].earlier)
-  opening = opening_error(index, start, samples)
+  first_two = error_of_first_two(index, start, samples)
   var errors: [LaneError; lanes] = [0; lanes]
   for row in 0..rows {
-    invariant opening + errors.sum() == error_of(index, start, samples, 2 + covered(row, 0))
+    invariant first_two + errors.sum() == error_of(index, start, samples, 2 + covered(row, 0))
 
     var misses: [[Miss; lanes]; 2] = [[0; lanes]; 2]
     for j in 0..2 {
@@ -106,7 +106,7 @@ inline fn rank_of(index: PredictorIndex, start: State, samples: [i16]) -> Rank {
     }
 
     for k in 0..lanes {
-      invariant opening + errors.sum() == error_of(index, start, samples, 2 + covered(row, k))
+      invariant first_two + errors.sum() == error_of(index, start, samples, 2 + covered(row, k))
 
       errors[k] += misses[0][k] + misses[1][k]
     }
@@ -114,7 +114,7 @@ inline fn rank_of(index: PredictorIndex, start: State, samples: [i16]) -> Rank {
 
   var error: u32 = 0
   for k in 0..lanes { error += errors[k] }
-  16 * (u32(opening) + error) + u32(index)
+  16 * (u32(first_two) + error) + u32(index)
 }
 
 inline fn least_possible_ranks(

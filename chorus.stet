@@ -34,19 +34,24 @@ pub fn encode(sounds: [List<i16>], edit blocks: [u8]) {
 
   lengths = sounds.map(samples => full_blocks(samples)).sorted()
   together = lengths.get(lengths.size - fewest_calls) else 0
-  var states = encode_together(sounds, together, edit blocks)
+  var states = [adpcm.silence; most_calls]
+  for k, samples in sounds { states[k] = opening.state_for(samples) }
+
+  spec openings = states
+  if together > 0 { encode_together(sounds, together, edit states, edit blocks) }
 
   // What's left is each call's last part of a block, and the ends of the few longest.
   starts = starts_of(sounds)
   for k, samples in sounds {
     for number in min(together, full_blocks(samples))..blocks_for(samples.size) {
-      invariant has_reached(blocks, sounds, k, number, states[k])
+      invariant has_reached(blocks, sounds, k, openings[k], number, states[k])
       invariant every j in 0..sounds.size {
         j == k
           or has_reached(
             blocks,
             sounds,
             j,
+            openings[j],
             if j < k { blocks_for(sounds[j].size) } else { min(together, sounds[j].size / 496) },
             states[j],
           )
@@ -56,25 +61,26 @@ pub fn encode(sounds: [List<i16>], edit blocks: [u8]) {
       var part = copy samples.chunk_up_to(number, samples_per_block)
       at = starts[k] + number * block_size
       blocks[at..at + block_size].copy_from(coder.encode(edit states[k], edit part))
-      proof block_is_added(before, blocks, sounds, k, number, start)
+      proof block_is_added(before, blocks, sounds, k, openings[k], number, start)
     }
   }
 }
 
-// Encodes each sound's first few blocks, or as many of them as are full, and returns the states
-// that they end in.
-fn encode_together(sounds: [List<i16>], count: Size, edit blocks: [u8]) -> [State; most_calls] {
+// Encodes each sound's first few blocks, or as many of them as are full. Each starts in its own one
+// of the states, which is moved on to where those blocks end.
+fn encode_together(
+  sounds: [List<i16>],
+  count: Size,
+  edit states: [State; most_calls],
+  edit blocks: [u8],
+) {
   require sounds.size <= most_calls
   proved require blocks.size == bytes_before(sounds, sounds.size)
 
   claim every k in 0..sounds.size {
-    has_reached(blocks, sounds, k, min(count, sounds[k].size / 496), result[k])
+    has_reached(blocks, sounds, k, (old states)[k], min(count, sounds[k].size / 496), states[k])
   }
 
-  var states = [adpcm.silence; most_calls]
-  for k, samples in sounds { states[k] = opening.state_for(samples) }
-
-  if count == 0 { return states }
   starts = starts_of(sounds)
   var lanes = Lanes.starting_in(states)
   for number in 0..count {
@@ -112,6 +118,7 @@ fn encode_together(sounds: [List<i16>], count: Size, edit blocks: [u8]) -> [Stat
           blocks,
           sounds,
           j,
+          (old states)[j],
           min(if j < k { number + 1 } else { number }, sounds[j].size / 496),
           states[j],
         )
@@ -126,12 +133,10 @@ fn encode_together(sounds: [List<i16>], count: Size, edit blocks: [u8]) -> [Stat
         at = starts[k] + number * block_size
         spec before = blocks
         lanes.unload(k, edit states[k], edit blocks[at..at + block_size])
-        proof block_is_added(before, blocks, sounds, k, number, block_starts[k])
+        proof block_is_added(before, blocks, sounds, k, (old states)[k], number, block_starts[k])
       }
     }
   }
-
-  states
 }
 
 // How many bytes the sounds' blocks take.

@@ -98,13 +98,19 @@ proof fn word_has_the_code(page: [u8], word: Int, j: Int) {
   claim code_at(page, 8 * word + j) == code_in(page.load_le32(8 + 4 * word), j)
 }
 
-// Whether a sound's first few blocks are written, and leave off in this state.
-spec fn has_reached(blocks: [u8], sounds: [List<i16>], k: Int, count: Int, state: State) -> Bool {
+// Whether a sound's first few blocks are written from the `first` state, and leave off in `state`.
+spec fn has_reached(
+  blocks: [u8],
+  sounds: [List<i16>],
+  k: Int,
+  first: State,
+  count: Int,
+  state: State,
+) -> Bool {
   require 0 <= k < sounds.size
 
   own = blocks_of(blocks, sounds, k)
-  has_encoded(own, opening_of(sounds[k]), sounds[k], count)
-    and state == state_after(own, opening_of(sounds[k]), count)
+  has_encoded(own, first, sounds[k], count) and state == state_after(own, first, count)
 }
 
 pub proof fn sounds_are_in_order(sounds: [List<i16>], count: Int) {
@@ -121,19 +127,20 @@ proof fn block_is_added(
   blocks: [u8],
   sounds: [List<i16>],
   k: Int,
+  first: State,
   number: Int,
   start: State,
 ) {
   require 0 <= k < sounds.size, 0 <= 496 * number < sounds[k].size
   require before.size == blocks.size == bytes_before(sounds, sounds.size)
-  require has_reached(before, sounds, k, number, start)
+  require has_reached(before, sounds, k, first, number, start)
 
   spec at = bytes_before(sounds, k) + 256 * number
 
   require at + 256 <= blocks.size, encodes(blocks[at..at + 256], start, part_of(sounds[k], number))
   require blocks[..at] == before[..at], blocks[at + 256..] == before[at + 256..]
 
-  claim has_reached(blocks, sounds, k, number + 1, end_of(blocks[at..at + 256]))
+  claim has_reached(blocks, sounds, k, first, number + 1, end_of(blocks[at..at + 256]))
   claim every j in 0..sounds.size {
     j == k or blocks_of(blocks, sounds, j) == blocks_of(before, sounds, j)
   }
@@ -142,7 +149,7 @@ proof fn block_is_added(
   encoding_spec.one_more_block(
     blocks_of(before, sounds, k),
     blocks_of(blocks, sounds, k),
-    opening_of(sounds[k]),
+    first,
     sounds[k],
     number,
   )

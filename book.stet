@@ -20,7 +20,7 @@ import ./call { Call }
 import ./chorus { blocks_of, bytes_before, most_calls }
 import ./encoded { Encoded }
 import ./encoding_spec { is_encoding, only_one_encoding, part_of }
-import ./opening { opening_of }
+import ./opening
 import ./page_map { kept_before, number_at }
 
 const signature = "MOO1"
@@ -338,7 +338,11 @@ spec fn has_call(image: [u8], sounds: [List<i16>], number: Int) -> Bool {
 
   start = 256 * first_page(sizes_of(sounds), number)
   end = 256 * first_page(sizes_of(sounds), number + 1)
-  end <= image.size and is_encoding(image[start..end], opening_of(sounds[number]), sounds[number])
+
+  // `state_for` is ordinary code, so an importer's proof needs this limit on the sound's size.
+  end <= image.size
+    and sounds[number].size <= Size.max_items()
+    and is_encoding(image[start..end], opening.state_for(sounds[number]), sounds[number])
 }
 
 // Whether an image has the directory for calls of these lengths, and just enough room for them.

@@ -16,7 +16,7 @@ import ./coder
 import ./encoding_spec { has_encoded, is_encoding, part_of, state_after }
 import ./fit
 import ./lanes { transposed }
-import ./opening { opening_of }
+import ./opening
 
 pub const most_calls = 32
 
@@ -29,7 +29,7 @@ pub fn encode(sounds: [List<i16>], edit blocks: [u8]) {
   proved require blocks.size == bytes_before(sounds, sounds.size)
 
   claim every k in 0..sounds.size {
-    is_encoding(blocks_of(blocks, sounds, k), opening_of(sounds[k]), sounds[k])
+    is_encoding(blocks_of(blocks, sounds, k), opening.state_for(sounds[k]), sounds[k])
   }
 
   lengths = sounds.map(samples => full_blocks(samples)).sorted()

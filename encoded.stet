@@ -9,7 +9,7 @@ import ./call { Call, holds_block, holds_sound, only_one_sound }
 import ./encoding_spec {
   carries_on, has_encoded, is_encoding, only_one_encoding, played_through, state_after,
 }
-import ./opening { opening_of }
+import ./opening
 import ./stretches
 
 // A call as the encoder made it.
@@ -23,7 +23,7 @@ pub type Encoded {
 
 pub fn Encoded.of(samples: [i16]) -> Encoded {
   claim result.reconstructed.size == samples.size
-  claim is_encoding(result.blocks, opening_of(samples), samples)
+  claim is_encoding(result.blocks, opening.state_for(samples), samples)
   claim same as Encoded.in_sequence
 
   var blocks = List.filled(blocks_for(samples.size) * block_size, u8(0))
@@ -39,15 +39,15 @@ pub fn Encoded.of(samples: [i16]) -> Encoded {
 // The plain version of `of`, which says what stretches.stet has to do.
 fn Encoded.in_sequence(samples: [i16]) -> Encoded {
   claim result.reconstructed.size == samples.size
-  claim is_encoding(result.blocks, opening_of(samples), samples)
+  claim is_encoding(result.blocks, opening.state_for(samples), samples)
 
   var blocks = List<u8>(), reconstructed = copy samples, state = opening.state_for(samples)
   for number in 0..blocks_for(samples.size) {
     // Encoding a block disturbs none of those before it.
     invariant blocks.size == 256 * number and reconstructed.size == samples.size
     invariant every done in 0..number { holds_block(blocks, done, reconstructed) }
-    invariant has_encoded(blocks, opening_of(samples), samples, number)
-      and state == state_after(blocks, opening_of(samples), number)
+    invariant has_encoded(blocks, opening.state_for(samples), samples, number)
+      and state == state_after(blocks, opening.state_for(samples), number)
     invariant every at in 496 * number..samples.size { reconstructed[at] == samples[at] }
 
     start = number * samples_per_block

@@ -24,37 +24,37 @@ const longest_period = 16
 const opening_size = 100
 const trial_size = 120
 
+// The trial moves up to four places along the step table, which is half an octave, nearest first.
+// That's a margin, and not a proved bound: of twenty million tones that repeat exactly, none needed
+// more than two. It stops there because a sound that no step suits pays for every try. Another
+// reach or order would change some chips' bytes.
+const nudges = [0, -1, 1, -2, 2, -3, 3, -4, 4]
+
+// Every encoder starts a call in this state, and the claims name it too. They can only do that
+// because it's proved to return.
 pub fn state_for(samples: [i16]) -> State {
-  claim result == opening_of(samples)
-
-  state_for_block(samples.first_items(samples_per_block))
-}
-
-fn state_for_block(samples: [i16]) -> State {
-  require samples.size <= samples_per_block
-
   claim never panics
   claim terminates
   claim if every i in 0..min(samples.size, 2) { -7 <= samples[i] <= 7 } { result == adpcm.silence }
 
-  var first: First = [0; first_size]
-  for i in 0..min(samples.size, first_size) { first[i] = samples[i] }
-  if -quiet <= first[0] <= quiet and -quiet <= first[1] <= quiet { return adpcm.silence }
-
+  first = first_of(samples)
+  if is_quiet(first) { return adpcm.silence }
   start = led_up_to(first)
 
   // The step makes no difference to the choice, so this is the predictor that the block will get.
-  predictor = predictors[fit.best_predictor(start, samples)]
+  predictor = predictors[fit.best_predictor(start, samples.first_items(samples_per_block))]
   fitted = State { ..start, step: step_for(predictor, start, samples) }
   if samples.size < trial_size or not repeats_soon(samples, fitted.step) { return fitted }
-
-  for nudge in [0, -1, 1, -2, 2, -3, 3, -4, 4] {
-    nudged = State { ..start, step: StepIndex.of(fitted.step + nudge) else continue }
-    if opens_clearly(predictor, nudged, samples[..trial_size]) { return nudged }
-  }
-
-  fitted
+  nudged_until_clear(predictor, fitted, samples[..trial_size])
 }
+
+fn first_of(samples: [i16]) -> First {
+  var first: First = [0; first_size]
+  for i in 0..min(samples.size, first_size) { first[i] = samples[i] }
+  first
+}
+
+fn is_quiet(first: First) -> Bool { -quiet <= first[0] <= quiet and -quiet <= first[1] <= quiet }
 
 // Continues a tone backward. In a tone, the sum of each sample's two neighbors is the same multiple
 // of that sample, from -2 to 2. Here that's `sides / middles`, which fits the samples best.
@@ -89,6 +89,16 @@ fn repeats_soon(samples: [i16], step: StepIndex) -> Bool {
   }
 }
 
+// Tries the steps around the fitted one until one opens clearly, and otherwise keeps that one.
+fn nudged_until_clear(predictor: Predictor, fitted: State, samples: [i16]) -> State {
+  for nudge in nudges {
+    nudged = State { ..fitted, step: StepIndex.of(fitted.step + nudge) else continue }
+    if opens_clearly(predictor, nudged, samples) { return nudged }
+  }
+
+  fitted
+}
+
 // Whether no miss in the opening is over four times the worst one after it, plus 2% of the height.
 // More samples could only make that easier to meet. Rounding can put the peak above the height.
 fn opens_clearly(predictor: Predictor, start: State, samples: [i16]) -> Bool {
@@ -101,11 +111,4 @@ fn opens_clearly(predictor: Predictor, start: State, samples: [i16]) -> Bool {
   }
 
   50 * (in_opening - 4 * after) < peak
-}
-
-// For the claims, which only need every encoder to start a call in the same state.
-pub spec fn opening_of(samples: [i16]) -> State {
-  opaque
-
-  state_for_block(samples[..min(samples.size, 496)])
 }

@@ -45,7 +45,8 @@ proof fn chorus_is_added(before: [u8], blocks: [u8], sounds: [List<i16>], k: Int
   require start <= end <= before.size, blocks.size == end - start
   require every number in 0..32 * k { has_call(before, sounds, number) }
   require every j in 0..own.size {
-    is_encoding(blocks_of(blocks, own, j), opening_of(own[j]), own[j])
+    own[j].size <= Size.max_items()
+      and is_encoding(blocks_of(blocks, own, j), opening.state_for(own[j]), own[j])
   }
 
   spec image = before[..start] + blocks + before[end..]
@@ -97,7 +98,7 @@ proof fn first_calls_are_the_same(
     only_one_encoding(
       a[start..end],
       b[start..end],
-      opening_of(sounds[count - 1]),
+      opening.state_for(sounds[count - 1]),
       sounds[count - 1],
       (end - start) / 256,
     )
@@ -124,7 +125,7 @@ pub proof fn chip_holds_the_call(
   require is_image_of(image, sample_rate, sounds),
     number < sounds.size,
     image.size + spare.size <= 1 << 48
-  require is_encoding(encoded.blocks, opening_of(sounds[number]), sounds[number]),
+  require is_encoding(encoded.blocks, opening.state_for(sounds[number]), sounds[number]),
     encoded.reconstructed.size == sounds[number].size
 
   claim is_book(image + spare) and has_preamble(image + spare, sample_rate, sounds.size)
@@ -132,7 +133,13 @@ pub proof fn chip_holds_the_call(
 
   lengths = sizes_of(sounds)
   own = image[256 * first_page(lengths, number)..256 * first_page(lengths, number + 1)]
-  only_one_encoding(own, encoded.blocks, opening_of(sounds[number]), sounds[number], own.size / 256)
+  only_one_encoding(
+    own,
+    encoded.blocks,
+    opening.state_for(sounds[number]),
+    sounds[number],
+    own.size / 256,
+  )
 }
 
 // Each call wastes less than a block.

@@ -16,13 +16,13 @@ pub type StepIndex = Int where 0 <= it < step_count
 pub type PredictorIndex = Int where 0 <= it < predictor_count
 
 // The distance between the corrections of neighboring codes, in eighths of a sample's unit.
-type Step = Int where 8 <= it <= 61_440
+type StepSize = Int where 8 <= it <= 61_440
 
 // The step table has eight steps to the octave: 8, 9, … 15, then 16, 18, … 30, up to 61,440.
-pub const steps: [Step; step_count] = step_table()
+pub const steps: [StepSize; step_count] = step_table()
 
-fn step_table() -> [Step; step_count] {
-  var sizes: [Step; step_count] = [8; step_count]
+fn step_table() -> [StepSize; step_count] {
+  var sizes: [StepSize; step_count] = [8; step_count]
   for i in 0..step_count { sizes[i] = (8 + i % 8) << (i / 8) }
   sizes
 }
@@ -91,16 +91,16 @@ pub inline fn clipped(sample: Int) -> i16 {
 
 // The codes stand for -7.5, -6.5, … 7.5 steps, rounded down. At the smallest step that's each whole
 // number from -8 to 7, so silence stays silent.
-pub fn correction(code: Code, step: Step) -> Int { ((2 * code - 15) * step) >> 4 }
+pub fn correction(code: Code, size: StepSize) -> Int { ((2 * code - 15) * size) >> 4 }
 
-fn nearest_code(difference: Int, step: Step) -> Code {
+fn nearest_code(difference: Int, size: StepSize) -> Code {
   require -(1 << 20) <= difference <= 1 << 20
 
   // No other code comes nearer, but for the one unit that rounding down can cost.
   claim every other: Code {
-    (correction(result, step) - difference).abs()
-      <= (correction(other, step) - difference).abs() + 1
+    (correction(result, size) - difference).abs()
+      <= (correction(other, size) - difference).abs() + 1
   }
 
-  ((8 * difference + 4).floor_div(step) + 8).clamp(0, 15)
+  ((8 * difference + 4).floor_div(size) + 8).clamp(0, 15)
 }

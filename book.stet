@@ -20,8 +20,9 @@ import ./call { Call }
 import ./chorus { blocks_of, bytes_before, most_calls }
 import ./encoded { Encoded }
 import ./encoding_spec { is_encoding, only_one_encoding, part_of }
+import ./little_endian { number_at }
 import ./opening
-import ./page_map { kept_before, number_at }
+import ./page_map { kept_before }
 
 const signature = "MOO1"
 const directory_start = 12
@@ -208,8 +209,8 @@ pub fn Book.open(image: [u8]) -> Book fails BadBook {
 
   // Each call has to start where the one before it ends, so none can play another's blocks.
   for number in 0..call_count {
-    invariant end == due_at(image, number) and end >= 256 * pages_to_list(call_count)
-    invariant every done in 0..number { start_at(image, done) == due_at(image, done) }
+    invariant end == due_byte_at(image, number) and end >= 256 * pages_to_list(call_count)
+    invariant every done in 0..number { start_byte_at(image, done) == due_byte_at(image, done) }
 
     entry = Entry.read(image, number)
     if entry.start() != end { fail :impossible_directory }
@@ -271,7 +272,7 @@ spec fn is_first_fault(image: [u8], reason: BadBook) -> Bool {
   count = number_at(image, 8)
   if pages_to_list(count) * 256 > image.size { return reason is :truncated }
   any number in 0..count {
-    is_misplaced = start_at(image, number) != due_at(image, number)
+    is_misplaced = start_byte_at(image, number) != due_byte_at(image, number)
     (every before in 0..number { is_in_place(image, before) })
       and not is_in_place(image, number)
       and if is_misplaced { reason is :impossible_directory } else { reason is :truncated }
@@ -281,18 +282,23 @@ spec fn is_first_fault(image: [u8], reason: BadBook) -> Bool {
 spec fn is_in_place(image: [u8], number: Int) -> Bool {
   require 0 <= number, 20 + 8 * number <= image.size
 
-  start_at(image, number) == due_at(image, number) and end_at(image, number) <= image.size
+  start_byte_at(image, number) == due_byte_at(image, number)
+    and end_byte_at(image, number) <= image.size
 }
 
 // Where a call has to start, which is at the end of the directory or of the call before it.
-spec fn due_at(image: [u8], number: Int) -> Int {
+spec fn due_byte_at(image: [u8], number: Int) -> Int {
   require 0 <= number, 12 + 8 * number <= image.size
 
-  if number == 0 { pages_to_list(number_at(image, 8)) * 256 } else { end_at(image, number - 1) }
+  if number == 0 {
+    pages_to_list(number_at(image, 8)) * 256
+  } else {
+    end_byte_at(image, number - 1)
+  }
 }
 
 // What the directory says of a call: where it starts, how many samples it has, and where it ends.
-spec fn start_at(image: [u8], number: Int) -> Int {
+spec fn start_byte_at(image: [u8], number: Int) -> Int {
   require 0 <= number, 20 + 8 * number <= image.size
 
   256 * number_at(image, 12 + 8 * number)
@@ -304,10 +310,10 @@ spec fn length_at(image: [u8], number: Int) -> Int {
   number_at(image, 16 + 8 * number)
 }
 
-spec fn end_at(image: [u8], number: Int) -> Int {
+spec fn end_byte_at(image: [u8], number: Int) -> Int {
   require 0 <= number, 20 + 8 * number <= image.size
 
-  start_at(image, number) + 256 * ((length_at(image, number) + 495) / 496)
+  start_byte_at(image, number) + 256 * ((length_at(image, number) + 495) / 496)
 }
 
 spec fn pages_to_list(call_count: Int) -> Int { (12 + 8 * call_count + 255) / 256 }
@@ -315,8 +321,8 @@ spec fn pages_to_list(call_count: Int) -> Int { (12 + 8 * call_count + 255) / 25
 spec fn holds_call(image: [u8], number: Size, encoded: Encoded) -> Bool {
   if 20 + 8 * number > image.size { return false }
   length_at(image, number) == encoded.reconstructed.size
-    and end_at(image, number) <= image.size
-    and image[start_at(image, number)..end_at(image, number)] == encoded.blocks
+    and end_byte_at(image, number) <= image.size
+    and image[start_byte_at(image, number)..end_byte_at(image, number)] == encoded.blocks
 }
 
 pub spec fn sizes_of(sounds: [List<i16>]) -> [Int] { sounds.map(samples => samples.size) }
@@ -369,7 +375,7 @@ spec fn has_preamble(image: [u8], sample_rate: u32, count: Int) -> Bool {
 // Whether the directory's first few entries are right, for calls with these numbers of samples.
 spec fn lists_calls(image: [u8], lengths: [Int], count: Int) -> Bool {
   count <= lengths.size and 12 + 8 * count <= image.size and every number in 0..count {
-    start_at(image, number) == 256 * first_page(lengths, number)
+    start_byte_at(image, number) == 256 * first_page(lengths, number)
       and length_at(image, number) == lengths[number]
   }
 }

@@ -9,7 +9,7 @@ import ./block {
   BadBlock, Header, block_size, blocks_for, count_in, has_possible_header, heard_at, page_of,
   samples_per_block, sound_of,
 }
-import ./lanes { Member, group_size, has_block, is_no_worse }
+import ./lanes { Member, has_block, is_no_worse, lane_count }
 import ./page_map
 import ./single
 
@@ -136,7 +136,7 @@ inline fn Call.play_in_groups(self, edit out: [i16]) fails BadCall {
   }
 
   // Full blocks wait for a group, but a rest is quicker alone.
-  var group = [lanes.no_member; group_size], size: Size = 0
+  var group = [lanes.no_member; lane_count], size: Size = 0
   for number in 0..@block_count() {
     // Each block so far has been played, or is waiting.
     invariant every done in 0..number {
@@ -161,7 +161,7 @@ inline fn Call.play_in_groups(self, edit out: [i16]) fails BadCall {
 
     group[size] = Member { number, place, header }
     size += 1
-    if size == group_size {
+    if size == lane_count {
       lanes.play(group, @pages, edit out, proof_only(@blocks()))
       size = 0
     }

@@ -174,7 +174,7 @@ const words_per_block = samples_per_block / codes_per_word
 
 type Weight = i32 where -128 <= it <= 128
 type Sample = i32 where -32_768 <= it <= 32_767
-type Step = i32 where 0 <= it < step_count
+type LaneStepIndex = i32 where 0 <= it < step_count
 
 // Each lane's current block, its codes, and the state of its encoder.
 type Lanes {
@@ -185,7 +185,7 @@ type Lanes {
   words: [[u32; most_calls]; words_per_block] = [[0; most_calls]; words_per_block],
   latest: [Sample; most_calls] = [0; most_calls],
   earlier: [Sample; most_calls] = [0; most_calls],
-  step: [Step; most_calls] = [0; most_calls],
+  step: [LaneStepIndex; most_calls] = [0; most_calls],
 }
 
 fn Lanes.starting_in(states: [State; most_calls]) -> Lanes {
@@ -318,7 +318,7 @@ inline fn Lanes.encode_row(
   j: Size,
   edit latest: [Sample; most_calls],
   edit earlier: [Sample; most_calls],
-  edit step: [Step; most_calls],
+  edit step: [LaneStepIndex; most_calls],
   edit codes: [u32; most_calls],
 ) {
   require j < codes_per_word
@@ -360,7 +360,7 @@ inline fn Lanes.encode_row(
 
 // A step's size is a number from 8 to 15 times a power of two, so dividing by it takes a shift and
 // one of eight reciprocals. Twelve bits of those are exact for any quotient that's a code.
-inline fn nearest_code(difference: i32, step: Step) -> i32 {
+inline fn nearest_code(difference: i32, step: LaneStepIndex) -> i32 {
   require -(1 << 18) <= difference <= 1 << 18
 
   claim result == ((8 * Int(difference) + 4).floor_div(adpcm.steps[step]) + 8).clamp(0, 15)

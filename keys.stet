@@ -37,14 +37,14 @@ pub inline fn correction_at(keys: Keys, word: Size, j: Size) -> Correction {
   corrections[keys[j][header_words + word]]
 }
 
-type Step = i8 where 0 <= it < step_count
-const last_step: Step = step_count - 1
+type LaneStepIndex = i8 where 0 <= it < step_count
+const last_step: LaneStepIndex = step_count - 1
 
 // Row j has each word's code j.
 type Codes = [[Nibble; words]; codes_per_word]
 
 // The three numbers for the run of codes that ends with each word.
-type Runs { total: [i8; words], low: [Step; words], high: [Step; words] }
+type Runs { total: [i8; words], low: [LaneStepIndex; words], high: [LaneStepIndex; words] }
 
 pub inline fn of(first_step: StepIndex, block: [u8]) -> Keys {
   require block.size == block_size
@@ -94,8 +94,8 @@ inline fn Runs.of_words(first_step: StepIndex, codes: Codes) -> Runs {
   }
 
   var total = [i8(0); words]
-  var low: [Step; words] = [0; words]
-  var high: [Step; words] = [last_step; words]
+  var low: [LaneStepIndex; words] = [0; words]
+  var high: [LaneStepIndex; words] = [last_step; words]
   for j in 0..codes_per_word {
     invariant every k in 0..words {
       total[k] == total_of(codes, k, j)
@@ -141,7 +141,7 @@ inline fn Runs.join(edit self, length: Size) {
 }
 
 // Follows each word's codes from the step that it starts at.
-inline fn keys_from(starts: [Step; words], codes: Codes) -> Keys {
+inline fn keys_from(starts: [LaneStepIndex; words], codes: Codes) -> Keys {
   claim every j in 0..codes_per_word {
     every k in 0..words {
       result[j][k] == 16 * moved(starts[k], codes, k, j) + codes[j][k]

@@ -11,7 +11,8 @@ import ./block {
   samples_per_block, state_at,
 }
 
-pub const group_size = 32
+// A group has at most this many blocks.
+pub const lane_count = 32
 
 // A group takes as long however few of its lanes are used, so fewer blocks are quicker alone.
 pub const fewest_blocks = 5
@@ -32,26 +33,26 @@ const words_per_tile = 8
 const samples_per_pair = 2 * codes_per_word
 
 type Weight = i16 where -128 <= it <= 128
-type Step = i16 where 0 <= it < step_count
+type LaneStepIndex = i16 where 0 <= it < step_count
 
 // Where each lane's block is, or where its samples go.
-type Places = [Size; group_size]
+type Places = [Size; lane_count]
 
 // Row j has word j of each lane's tile.
-type Tile = [[u16; group_size]; words_per_tile]
+type Tile = [[u16; lane_count]; words_per_tile]
 
 // The state of each lane's decoder, and its predictor.
 type Lanes {
-  on_latest: [Weight; group_size] = [0; group_size],
-  on_earlier: [Weight; group_size] = [0; group_size],
-  latest: [i16; group_size] = [0; group_size],
-  earlier: [i16; group_size] = [0; group_size],
-  step: [Step; group_size] = [0; group_size],
+  on_latest: [Weight; lane_count] = [0; lane_count],
+  on_earlier: [Weight; lane_count] = [0; lane_count],
+  latest: [i16; lane_count] = [0; lane_count],
+  earlier: [i16; lane_count] = [0; lane_count],
+  step: [LaneStepIndex; lane_count] = [0; lane_count],
 }
 
 // Decodes some of a call's blocks, each into its own part of the call's samples.
 pub simd fn play(group: [Member], pages: [u8], edit out: [i16], blocks: ProofOnly<List<u8>>) {
-  require 1 <= group.size <= group_size
+  require 1 <= group.size <= lane_count
   require every k in 0..group.size { (group[k].place + 1) * block_size <= pages.size }
   require every k in 0..group.size { (group[k].number + 1) * samples_per_block <= out.size }
   proved require every member in group { member.is_in(pages, blocks) }
@@ -60,10 +61,10 @@ pub simd fn play(group: [Member], pages: [u8], edit out: [i16], blocks: ProofOnl
   claim is_no_worse(out, old out, blocks)
 
   // Lanes that are left over repeat the last block.
-  var lanes = Lanes {}, sources: Places = [0; group_size], targets: Places = [0; group_size]
+  var lanes = Lanes {}, sources: Places = [0; lane_count], targets: Places = [0; lane_count]
   spec numbers = range_list(0, 32).map(k => Int(group[min(k, group.size - 1)].number))
   spec places = range_list(0, 32).map(k => Int(group[min(k, group.size - 1)].place))
-  for k in 0..group_size {
+  for k in 0..lane_count {
     // Each lane so far starts where its block's header says.
     invariant every done in 0..k { lanes.is_at(done, blocks, numbers[done], 0) }
     invariant every done in 0..k {
@@ -78,7 +79,7 @@ pub simd fn play(group: [Member], pages: [u8], edit out: [i16], blocks: ProofOnl
     lanes.step[k] = i16(header.start.step)
   }
 
-  var words: Tile = [[0; group_size]; words_per_tile]
+  var words: Tile = [[0; lane_count]; words_per_tile]
   for pair in 0..samples_per_block / samples_per_pair {
     // Each lane is where the plain decoder would be in its block.
     invariant every k in 0..32 { lanes.is_at(k, blocks, numbers[k], 8 * pair) }
@@ -95,7 +96,7 @@ pub simd fn play(group: [Member], pages: [u8], edit out: [i16], blocks: ProofOnl
 
     prove is_tile(words, pages, sources, word / 8)
 
-    var rows = [[i16(0); group_size]; samples_per_pair]
+    var rows = [[i16(0); lane_count]; samples_per_pair]
     for j in 0..samples_per_pair {
       invariant every k in 0..32 { lanes.is_at(k, blocks, numbers[k], at + j) }
       invariant every done in 0..j {
@@ -125,12 +126,12 @@ pub simd fn play(group: [Member], pages: [u8], edit out: [i16], blocks: ProofOnl
 
 // Reads eight words of each lane's block.
 inline fn tile_of(blocks: [u8], sources: Places, tile: Size) -> Tile {
-  require tile < 16, every k in 0..group_size { sources[k] + block_size <= blocks.size }
+  require tile < 16, every k in 0..lane_count { sources[k] + block_size <= blocks.size }
 
   claim is_tile(result, blocks, sources, tile)
 
-  var by_block = [[u16(0); words_per_tile]; group_size]
-  for k in 0..group_size {
+  var by_block = [[u16(0); words_per_tile]; lane_count]
+  for k in 0..lane_count {
     start = sources[k] + tile * 2 * words_per_tile
     for j in 0..words_per_tile { by_block[k][j] = blocks.load_le16(start + 2 * j) }
   }
@@ -140,13 +141,13 @@ inline fn tile_of(blocks: [u8], sources: Places, tile: Size) -> Tile {
 
 // Writes eight samples of each lane's block. Spare lanes write the last block's samples again.
 inline fn store(
-  samples: [[i16; samples_per_pair]; group_size],
+  samples: [[i16; samples_per_pair]; lane_count],
   targets: Places,
   at: Size,
   edit out: [i16],
   _blocks: ProofOnly<List<u8>>,
 ) {
-  require every k in 0..group_size { targets[k] + at + samples_per_pair <= out.size }
+  require every k in 0..lane_count { targets[k] + at + samples_per_pair <= out.size }
 
   spec are_right = every k in 0..32 {
     every j in 0..8 { samples[k][j] == heard_at(_blocks, targets[k] + at + j) }
@@ -160,13 +161,13 @@ inline fn store(
 
   claim if are_right { is_no_worse(out, old out, _blocks) }
 
-  for k in 0..group_size {
+  for k in 0..lane_count {
     for j in 0..samples_per_pair { out[targets[k] + at + j] = samples[k][j] }
   }
 }
 
 // This is `State.after` for one code of each lane's word.
-inline fn Lanes.advance(edit self, words: [u16; group_size], place: Size) {
+inline fn Lanes.advance(edit self, words: [u16; lane_count], place: Size) {
   require place < codes_per_word
 
   claim every k in 0..32 {
@@ -175,14 +176,14 @@ inline fn Lanes.advance(edit self, words: [u16; group_size], place: Size) {
 
   claim @on_latest == old @on_latest and @on_earlier == old @on_earlier
 
-  var signs: [Sign; group_size] = [0; group_size], low_bits = [u16(0); group_size]
-  for k in 0..group_size {
+  var signs: [Sign; lane_count] = [0; lane_count], low_bits = [u16(0); lane_count]
+  for k in 0..lane_count {
     code_on_top = words[k] <<% (12 - 4 * place)
     (signs[k], low_bits[k]) = split_correction(code_on_top, @step[k])
     @step[k] = (@step[k] + wide_moves[code_on_top >> 12]).clamp(0, step_count - 1)
   }
 
-  for k in 0..group_size {
+  for k in 0..lane_count {
     weighted = i32(@on_latest[k]) * i32(@latest[k]) + i32(@on_earlier[k]) * i32(@earlier[k])
     sample = (weighted >> weight_bits) + joined(signs[k], low_bits[k])
     (@latest[k], @earlier[k]) = (i16(sample.clamp(-32_768, 32_767)), @latest[k])
@@ -191,7 +192,7 @@ inline fn Lanes.advance(edit self, words: [u16; group_size], place: Size) {
 
 // A correction is `(2 * code - 15) / 16` of the step's size. It needs 17 bits, so it's worked out
 // as a sign and the 16 bits below it. The sign is that ratio's whole part, which is -1 or 0.
-inline fn split_correction(code_on_top: u16, step: Step) -> (Sign, u16) {
+inline fn split_correction(code_on_top: u16, step: LaneStepIndex) -> (Sign, u16) {
   claim 65_536 * result.0 + result.1 == adpcm.correction(code_on_top >> 12, adpcm.steps[step])
 
   sign = ~(i16.wrap(code_on_top) >> 15)

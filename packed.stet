@@ -154,8 +154,9 @@ spec fn has_entries(image: [u8]) -> Bool {
 }
 
 spec fn has_calls_in_order(image: [u8]) -> Bool {
-  has_entries(image)
-    and every number in 0..number_at(image, 8) { start_at(image, number) == due_at(image, number) }
+  has_entries(image) and every number in 0..number_at(image, 8) {
+    start_byte_at(image, number) == due_byte_at(image, number)
+  }
 }
 
 spec fn samples_before(image: [u8], number: Int) -> Int {
@@ -175,7 +176,7 @@ spec fn blocks_in(image: [u8]) -> Int {
   require has_entries(image)
 
   count = number_at(image, 8)
-  max(due_at(image, count) / 256 - pages_to_list(count), 0)
+  max(due_byte_at(image, count) / 256 - pages_to_list(count), 0)
 }
 
 spec fn map_end(image: [u8]) -> Int {
@@ -269,7 +270,7 @@ spec fn begins_with_packing(chip: [u8], plain: [u8]) -> Bool {
 spec fn first_block_of(image: [u8], number: Int) -> Int {
   require has_entries(image), 0 <= number < number_at(image, 8)
 
-  start_at(image, number) / 256 - pages_to_list(number_at(image, 8))
+  start_byte_at(image, number) / 256 - pages_to_list(number_at(image, 8))
 }
 
 // Whether this is the call that a packed image lists under a number.

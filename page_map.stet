@@ -15,12 +15,14 @@ part proofs/page_map
 
 must not panic
 
+import ./little_endian { number_at }
+
 const blocks_per_group = 32
-const group_size = 8
+const bytes_per_group = 8
 const end_size = 4
 
 pub fn size_for(block_count: Size) -> Size {
-  block_count.ceil_div(blocks_per_group) * group_size + end_size
+  block_count.ceil_div(blocks_per_group) * bytes_per_group + end_size
 }
 
 // Returns the map that gives each kept block the next page, from `first_page` on.
@@ -68,7 +70,7 @@ pub fn is_possible(map: [u8], block_count: Size, first_page: Size) -> Bool {
 
   if map.load_le32(0) != first_page { return false }
   for group in 0..block_count.ceil_div(blocks_per_group) {
-    at = group * group_size
+    at = group * bytes_per_group
     (page, flags, next) = (map.load_le32(at), map.load_le32(at + 4), map.load_le32(at + 8))
     stored = ones_below(flags, min(block_count - group * blocks_per_group, blocks_per_group))
     if stored != ones_below(flags, blocks_per_group) or next != page + stored { return false }
@@ -79,12 +81,12 @@ pub fn is_possible(map: [u8], block_count: Size, first_page: Size) -> Bool {
 
 // Finds a block's page in constant time. It's none if the block is silent.
 pub inline fn find(map: [u8], block: Size) -> Size? {
-  require (block / blocks_per_group + 1) * group_size <= map.size
+  require (block / blocks_per_group + 1) * bytes_per_group <= map.size
 
   claim (result is not none) == is_stored(map, block)
   claim if result is some(page) { page == page_at(map, block) }
 
-  (at, k) = (block / blocks_per_group * group_size, block % blocks_per_group)
+  (at, k) = (block / blocks_per_group * bytes_per_group, block % blocks_per_group)
   flags = map.load_le32(at + 4)
   if ((flags >> k) & 1) == 0 { return none }
   map.load_le32(at) + ones_below(flags, k)
@@ -128,10 +130,10 @@ pub spec fn is_stored(map: [u8], block: Int) -> Bool {
 pub spec fn page_at(map: [u8], block: Int) -> Int {
   require 0 <= block, 8 * (block / 32) + 8 <= map.size
 
-  start_at(map, block / 32) + bits_below(flags_at(map, block / 32), block % 32)
+  start_page_at(map, block / 32) + bits_below(flags_at(map, block / 32), block % 32)
 }
 
-spec fn start_at(map: [u8], group: Int) -> Int {
+spec fn start_page_at(map: [u8], group: Int) -> Int {
   require 0 <= group, 8 * group + 4 <= map.size
 
   number_at(map, 8 * group)
@@ -162,7 +164,7 @@ pub spec fn is_map(map: [u8], block_count: Int, first_page: Int) -> Bool {
   groups = (block_count + 31) / 32
   block_count >= 0
     and map.size == 8 * groups + 4
-    and start_at(map, 0) == first_page
+    and start_page_at(map, 0) == first_page
     and every group in 0..groups { is_group(map, group, min(block_count - 32 * group, 32)) }
 }
 
@@ -171,7 +173,7 @@ spec fn is_group(map: [u8], group: Int, block_count: Int) -> Bool {
 
   stored = bits_below(flags_at(map, group), block_count)
   stored == bits_below(flags_at(map, group), 32)
-    and start_at(map, group + 1) == start_at(map, group) + stored
+    and start_page_at(map, group + 1) == start_page_at(map, group) + stored
 }
 
 // Whether a map gives each kept block the next page, and the others none.
@@ -188,13 +190,4 @@ pub spec fn end_page(map: [u8]) -> Int {
   require map.size >= 4
 
   number_at(map, map.size - 4)
-}
-
-pub spec fn number_at(image: [u8], at: Int) -> Int {
-  require 0 <= at, at + 4 <= image.size
-
-  Int(image[at])
-    + 0x100 * Int(image[at + 1])
-    + 0x1_0000 * Int(image[at + 2])
-    + 0x100_0000 * Int(image[at + 3])
 }

@@ -2,7 +2,12 @@
 
 part of chorus
 
-spec fn state_in(latest: [Sample; 32], earlier: [Sample; 32], step: [Step; 32], k: Int) -> State {
+spec fn state_in(
+  latest: [Sample; 32],
+  earlier: [Sample; 32],
+  step: [LaneStepIndex; 32],
+  k: Int,
+) -> State {
   require 0 <= k < 32
 
   State { latest: i16(latest[k]), earlier: i16(earlier[k]), step: step[k] }

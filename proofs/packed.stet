@@ -6,7 +6,7 @@ proof fn calls_are_in_order(image: [u8], count: Int) {
   require has_calls_in_order(image), 0 <= count <= number_at(image, 8)
 
   claim every number in 0..=count {
-    due_at(image, 0) <= due_at(image, number) <= due_at(image, count)
+    due_byte_at(image, 0) <= due_byte_at(image, number) <= due_byte_at(image, count)
   }
 
   if count > 0 { calls_are_in_order(image, count - 1) }
@@ -59,7 +59,7 @@ proof fn entries_are_the_same(chip: [u8], plain: [u8], count: Int) {
 
   claim samples_before(chip, count) == samples_before(plain, count)
   claim every number in 0..count {
-    start_at(chip, number) == start_at(plain, number)
+    start_byte_at(chip, number) == start_byte_at(plain, number)
       and length_at(chip, number) == length_at(plain, number)
   }
 

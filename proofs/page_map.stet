@@ -32,7 +32,7 @@ spec fn are_flags_of(flags: u32, kept: [Bool], group: Int) -> Bool {
 spec fn has_group(map: [u8], kept: [Bool], first_page: Int, group: Int) -> Bool {
   0 <= 32 * group < kept.size
     and 8 * group + 8 <= map.size
-    and start_at(map, group) == first_page + kept_before(kept, 32 * group)
+    and start_page_at(map, group) == first_page + kept_before(kept, 32 * group)
     and are_flags_of(flags_at(map, group), kept, group)
 }
 
@@ -57,7 +57,7 @@ proof fn groups_make_the_map(map: [u8], kept: [Bool], first_page: Int) {
   spec groups = (kept.size + 31) / 32
 
   require map.size == 8 * groups + 4,
-    start_at(map, groups) == first_page + kept_before(kept, kept.size)
+    start_page_at(map, groups) == first_page + kept_before(kept, kept.size)
   require every group in 0..groups { has_group(map, kept, first_page, group) }
 
   claim is_map_of(map, kept, first_page)
@@ -113,13 +113,13 @@ pub proof fn only_one_map(a: [u8], b: [u8], kept: [Bool], first_page: Int) {
   claim a == b
 
   prove every group in 0..(kept.size + 31) / 32 {
-    start_at(a, group) == start_at(b, group) and flags_at(a, group) == flags_at(b, group)
+    start_page_at(a, group) == start_page_at(b, group) and flags_at(a, group) == flags_at(b, group)
   } by {
     map_has_the_group(a, kept, first_page, group)
     map_has_the_group(b, kept, first_page, group)
   }
 
   prove every at in 0..a.size { a[at] == b[at] } by {
-    prove start_at(a, at / 8) == start_at(b, at / 8)
+    prove start_page_at(a, at / 8) == start_page_at(b, at / 8)
   }
 }

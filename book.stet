@@ -52,23 +52,23 @@ TooLarge is Shown {
 
 // Returns the image of a book whose calls are numbered from 0, in the order given.
 pub fn image_of(sample_rate: SampleRate, calls: [Encoded]) -> List<u8> fails TooLarge {
-  claim succeeds == is_countable(lengths_of(calls))
+  claim succeeds == is_countable(lengths_of_calls(calls))
   claim if succeeds {
     is_book(result) and result.load_le32(4) == sample_rate and result.load_le32(8) == calls.size
   }
 
   claim if succeeds {
-    every number in 0..calls.size { holds_call(result, number, calls[number]) }
+    every number in 0..calls.size { entry_finds_call(result, number, calls[number]) }
   }
 
-  claim if succeeds { is_laid_out(result, sample_rate, lengths_of(calls)) }
+  claim if succeeds { is_laid_out(result, sample_rate, lengths_of_calls(calls)) }
 
   lengths: List<Size> = calls.map(encoded => encoded.reconstructed.size)
   var image = directory_of(sample_rate, lengths)
   for at, encoded in calls {
     invariant image.size == first_page(lengths, at) * block_size
     invariant has_directory(image, sample_rate, lengths)
-    invariant every done in 0..at { holds_call(image, done, calls[done]) }
+    invariant every done in 0..at { entry_finds_call(image, done, calls[done]) }
 
     image.extend(encoded.blocks)
   }
@@ -78,7 +78,7 @@ pub fn image_of(sample_rate: SampleRate, calls: [Encoded]) -> List<u8> fails Too
 
 // Encodes sounds straight into the image of their book, with a chorus of them on each core.
 pub fn encode(sample_rate: SampleRate, sounds: [List<i16>]) -> List<u8> fails TooLarge {
-  claim succeeds == is_countable(sizes_of(sounds))
+  claim succeeds == is_countable(lengths_of_sounds(sounds))
   claim if succeeds { is_book(result) and is_image_of(result, sample_rate, sounds) }
   claim same as encode_one_by_one
 
@@ -108,7 +108,7 @@ inline fn encode_choruses(sounds: [List<i16>], bounds: [Int], edit image: [u8]) 
   proved require are_bounds_of(bounds, sounds) and bounds[bounds.size - 1] == image.size
 
   claim every at in 0..bounds[0] { image[at] == (old image)[at] }
-  claim every number in 0..sounds.size { has_call(image, sounds, number) }
+  claim every number in 0..sounds.size { has_encoded_sound(image, sounds, number) }
 
   // The parts are in order, since the calls are.
   prove every k in 1..bounds.size { 0 <= bounds[k - 1] <= bounds[k] <= image.size }
@@ -118,7 +118,9 @@ inline fn encode_choruses(sounds: [List<i16>], bounds: [Int], edit image: [u8]) 
     invariant every at in 0..bounds[0] { image[at] == (old image)[at] }
 
     // Nor the calls before its own.
-    invariant every number in 0..min(32 * k, sounds.size) { has_call(image, sounds, number) }
+    invariant every number in 0..min(32 * k, sounds.size) {
+      has_encoded_sound(image, sounds, number)
+    }
 
     spec before = image
     proof chorus_has_its_pages(sounds, k, min(32, sounds.size - 32 * k))
@@ -131,11 +133,11 @@ inline fn encode_choruses(sounds: [List<i16>], bounds: [Int], edit image: [u8]) 
 
 // The plain version of `encode`.
 fn encode_one_by_one(sample_rate: SampleRate, sounds: [List<i16>]) -> List<u8> fails TooLarge {
-  claim succeeds == is_countable(sizes_of(sounds))
+  claim succeeds == is_countable(lengths_of_sounds(sounds))
   claim if succeeds { is_image_of(result, sample_rate, sounds) }
 
   calls = sounds.map(samples => Encoded.of(samples))
-  prove lengths_of(calls) == sizes_of(sounds)
+  prove lengths_of_calls(calls) == lengths_of_sounds(sounds)
   image_of(sample_rate, calls)
 }
 
@@ -318,32 +320,35 @@ spec fn end_byte_at(image: [u8], number: Int) -> Int {
 
 spec fn pages_to_list(call_count: Int) -> Int { (12 + 8 * call_count + 255) / 256 }
 
-spec fn holds_call(image: [u8], number: Size, encoded: Encoded) -> Bool {
+// Whether the directory's entry for a number has a call's length, and leads to its very blocks.
+spec fn entry_finds_call(image: [u8], number: Size, encoded: Encoded) -> Bool {
   if 20 + 8 * number > image.size { return false }
   length_at(image, number) == encoded.reconstructed.size
     and end_byte_at(image, number) <= image.size
     and image[start_byte_at(image, number)..end_byte_at(image, number)] == encoded.blocks
 }
 
-pub spec fn sizes_of(sounds: [List<i16>]) -> [Int] { sounds.map(samples => samples.size) }
+pub spec fn lengths_of_sounds(sounds: [List<i16>]) -> [Int] { sounds.map(samples => samples.size) }
 
-pub spec fn lengths_of(calls: [Encoded]) -> [Int] {
+pub spec fn lengths_of_calls(calls: [Encoded]) -> [Int] {
   calls.map(encoded => encoded.reconstructed.size)
 }
 
 // Whether this is the image for some sounds. That decides every byte of it.
 pub spec fn is_image_of(image: [u8], sample_rate: u32, sounds: [List<i16>]) -> Bool {
-  is_laid_out(image, sample_rate, sizes_of(sounds))
-    and every number in 0..sounds.size { has_call(image, sounds, number) }
+  is_laid_out(image, sample_rate, lengths_of_sounds(sounds))
+    and every number in 0..sounds.size { has_encoded_sound(image, sounds, number) }
 }
 
-spec fn has_call(image: [u8], sounds: [List<i16>], number: Int) -> Bool {
+// Whether a sound's encoding is on the pages that the sounds' lengths give it. This doesn't read
+// the directory.
+spec fn has_encoded_sound(image: [u8], sounds: [List<i16>], number: Int) -> Bool {
   opaque
 
   require 0 <= number < sounds.size
 
-  start = 256 * first_page(sizes_of(sounds), number)
-  end = 256 * first_page(sizes_of(sounds), number + 1)
+  start = 256 * first_page(lengths_of_sounds(sounds), number)
+  end = 256 * first_page(lengths_of_sounds(sounds), number + 1)
 
   // `state_for` is ordinary code, so an importer's proof needs this limit on the sound's size.
   end <= image.size

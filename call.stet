@@ -9,7 +9,7 @@ import ./block {
   BadBlock, Header, block_size, blocks_for, count_in, has_possible_header, heard_at, page_of,
   samples_per_block, sound_of,
 }
-import ./lanes { Member, has_block, is_no_worse, lane_count }
+import ./lanes { Member, is_no_worse, is_part_filled, lane_count }
 import ./page_map
 import ./single
 
@@ -108,7 +108,7 @@ pub fn Call.decode_block(self, number: Int, edit out: [i16]) -> Size fails BadCa
 pub fn Call.decode(self, edit out: [i16]) fails BadCall {
   claim never allocates
   claim terminates
-  claim fails == (@sample_count > out.size or not @is_whole())
+  claim fails == (@sample_count > out.size or not @has_no_bad_block())
   claim if fails bad { @is_refusal_for(out.size, bad) }
   claim if fails { out == old out }
   claim if succeeds { @is_played_into(out, old out) }
@@ -117,7 +117,7 @@ pub fn Call.decode(self, edit out: [i16]) fails BadCall {
   @check_span(0, @sample_count)
   @play_in_groups(edit out[..@sample_count])
   prove every number in 0..@block_count() {
-    holds_block(@blocks(), number, out[..@sample_count])
+    block_plays_its_part(@blocks(), number, out[..@sample_count])
   } by {
     block_is_heard(@blocks(), number, out[..@sample_count])
   }
@@ -126,9 +126,9 @@ pub fn Call.decode(self, edit out: [i16]) fails BadCall {
 // Decodes a call whose headers have all been checked, into exactly as many samples as it has.
 inline fn Call.play_in_groups(self, edit out: [i16]) fails BadCall {
   require out.size == @sample_count
-  proved require @is_whole()
+  proved require @has_no_bad_block()
 
-  claim succeeds and every number in 0..@block_count() { has_block(out, @blocks(), number) }
+  claim succeeds and every number in 0..@block_count() { is_part_filled(out, @blocks(), number) }
 
   if @block_count() < lanes.fewest_blocks {
     for number in 0..@block_count() { @play_alone(number, edit out) }
@@ -140,7 +140,7 @@ inline fn Call.play_in_groups(self, edit out: [i16]) fails BadCall {
   for number in 0..@block_count() {
     // Each block so far has been played, or is waiting.
     invariant every done in 0..number {
-      has_block(out, @blocks(), done) or any k in 0..size { group[k].number == done }
+      is_part_filled(out, @blocks(), done) or any k in 0..size { group[k].number == done }
     }
 
     // Each one that's waiting is full, and knows its own page.
@@ -174,7 +174,7 @@ inline fn Call.play_in_groups(self, edit out: [i16]) fails BadCall {
   for at in 0..size {
     // Each block has been played, or is among the few that are still waiting.
     invariant every done in 0..@block_count() {
-      has_block(out, @blocks(), done) or any k in at..size { group[k].number == done }
+      is_part_filled(out, @blocks(), done) or any k in at..size { group[k].number == done }
     }
 
     @play_alone(group[at].number, edit out)
@@ -187,13 +187,13 @@ fn Call.play_alone(self, number: Size, edit out: [i16]) fails BadCall {
 
   claim fails == not is_playable(@blocks(), number, @sample_count)
   claim if succeeds {
-    has_block(out, @blocks(), number) and is_no_worse(out, old out, @blocks())
+    is_part_filled(out, @blocks(), number) and is_no_worse(out, old out, @blocks())
   }
 
   start = number * samples_per_block
   place = @place_of(number) else {
     out[start..start + @samples_in(number)].fill(0)
-    prove holds_block(@blocks(), number, out)
+    prove block_plays_its_part(@blocks(), number, out)
     return
   }
 
@@ -205,7 +205,7 @@ fn Call.play_alone(self, number: Size, edit out: [i16]) fails BadCall {
 pub fn Call.decode_in_sequence(self, edit out: [i16]) fails BadCall {
   claim never allocates
   claim terminates
-  claim fails == (@sample_count > out.size or not @is_whole())
+  claim fails == (@sample_count > out.size or not @has_no_bad_block())
   claim if fails bad { @is_refusal_for(out.size, bad) }
   claim if fails { out == old out }
   claim if succeeds { @is_played_into(out, old out) }
@@ -213,7 +213,10 @@ pub fn Call.decode_in_sequence(self, edit out: [i16]) fails BadCall {
   @check_room(out.size)
   @check_span(0, @sample_count)
   for number in 0..@block_count() {
-    invariant every done in 0..number { holds_block(@blocks(), done, out[..@sample_count]) }
+    invariant every done in 0..number {
+      block_plays_its_part(@blocks(), done, out[..@sample_count])
+    }
+
     invariant out[@sample_count..] == (old out)[@sample_count..]
 
     @play_in_place(number, edit out)
@@ -371,7 +374,7 @@ spec fn is_playable(blocks: [u8], number: Int, sample_count: Int) -> Bool {
     and count_in(page_of(blocks, number)) == min(sample_count - 496 * number, 496)
 }
 
-spec fn Call.is_whole(self) -> Bool {
+spec fn Call.has_no_bad_block(self) -> Bool {
   every number in 0..(@sample_count + 495) / 496 { is_playable(@blocks(), number, @sample_count) }
 }
 
@@ -410,8 +413,8 @@ spec fn Call.is_played_into(self, out: [i16], before: [i16]) -> Bool {
   holds_sound(@blocks(), out[..@sample_count]) and out[@sample_count..] == before[@sample_count..]
 }
 
-// Whether a block, taken by itself, stands for its own part of a call's samples.
-pub spec fn holds_block(blocks: [u8], number: Int, samples: [i16]) -> Bool {
+// Whether a block is playable, and taken by itself plays its own part of a call's samples.
+pub spec fn block_plays_its_part(blocks: [u8], number: Int, samples: [i16]) -> Bool {
   is_playable(blocks, number, samples.size)
     and sound_of(page_of(blocks, number))
       == samples[496 * number..min(496 * number + 496, samples.size)]
@@ -419,7 +422,7 @@ pub spec fn holds_block(blocks: [u8], number: Int, samples: [i16]) -> Bool {
 
 // Whether every block does.
 pub spec fn holds_sound(blocks: [u8], samples: [i16]) -> Bool {
-  every number in 0..(samples.size + 495) / 496 { holds_block(blocks, number, samples) }
+  every number in 0..(samples.size + 495) / 496 { block_plays_its_part(blocks, number, samples) }
 }
 
 pub spec fn Call.plays(self, samples: [i16]) -> Bool {

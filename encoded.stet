@@ -5,7 +5,7 @@ part proofs/encoded
 must not panic
 
 import ./block { block_size, blocks_for, has_possible_header, page_of, samples_per_block, state_at }
-import ./call { Call, holds_block, holds_sound, only_one_sound }
+import ./call { Call, block_plays_its_part, holds_sound, only_one_sound }
 import ./encoding_spec {
   carries_on, has_encoded, is_encoding, only_one_encoding, played_through, state_after,
 }
@@ -45,7 +45,7 @@ fn Encoded.in_sequence(samples: [i16]) -> Encoded {
   for number in 0..blocks_for(samples.size) {
     // Encoding a block disturbs none of those before it.
     invariant blocks.size == 256 * number and reconstructed.size == samples.size
-    invariant every done in 0..number { holds_block(blocks, done, reconstructed) }
+    invariant every done in 0..number { block_plays_its_part(blocks, done, reconstructed) }
     invariant has_encoded(blocks, opening.state_for(samples), samples, number)
       and state == state_after(blocks, opening.state_for(samples), number)
     invariant every at in 496 * number..samples.size { reconstructed[at] == samples[at] }

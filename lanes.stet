@@ -57,7 +57,7 @@ pub simd fn play(group: [Member], pages: [u8], edit out: [i16], blocks: ProofOnl
   require every k in 0..group.size { (group[k].number + 1) * samples_per_block <= out.size }
   proved require every member in group { member.is_in(pages, blocks) }
 
-  claim every member in group { has_block(out, blocks, member.number) }
+  claim every member in group { is_part_filled(out, blocks, member.number) }
   claim is_no_worse(out, old out, blocks)
 
   // Lanes that are left over repeat the last block.
@@ -119,7 +119,7 @@ pub simd fn play(group: [Member], pages: [u8], edit out: [i16], blocks: ProofOnl
     store(transposed(rows, 0), targets, at, edit out, blocks)
   }
 
-  prove every k in 0..group.size { has_block(out, blocks, group[k].number) } by {
+  prove every k in 0..group.size { is_part_filled(out, blocks, group[k].number) } by {
     prove targets[k] == 496 * group[k].number
   }
 }
@@ -247,8 +247,8 @@ pub spec fn Member.is_in(self, pages: [u8], blocks: [u8]) -> Bool {
     and @header.is_header_of(page_of(blocks, @number))
 }
 
-// Whether a block's part of a call's samples is right.
-pub spec fn has_block(out: [i16], blocks: [u8], number: Int) -> Bool {
+// Whether a block's part of a buffer has what's heard there. This doesn't check the block itself.
+pub spec fn is_part_filled(out: [i16], blocks: [u8], number: Int) -> Bool {
   require 0 <= number
 
   every i in 496 * number..min(496 * number + 496, out.size) { out[i] == heard_at(blocks, i) }

@@ -30,7 +30,7 @@ ChipTooSmall is Shown {
 
 // Returns the packed image of a plain one, if it fits the chip.
 pub fn pack(plain: [u8], chip_size: Int) -> List<u8> fails TooLarge | ChipTooSmall {
-  proved require is_whole_book(plain)
+  proved require is_book_without_spare(plain)
 
   spec size = packed_size_of(plain)
 
@@ -197,13 +197,13 @@ spec fn first_stored_page(image: [u8]) -> Int {
   (map_end(image) + 255) / 256
 }
 
-// Whether this is a plain image, with nothing after it.
-spec fn is_whole_book(image: [u8]) -> Bool {
+// Whether this is a plain image, with no spare bytes after it.
+spec fn is_book_without_spare(image: [u8]) -> Bool {
   is_book(image) and image.size == 256 * (pages_to_list(number_at(image, 8)) + blocks_in(image))
 }
 
 spec fn plain_blocks(plain: [u8]) -> [u8] {
-  require is_whole_book(plain)
+  require is_book_without_spare(plain)
 
   plain[256 * pages_to_list(number_at(plain, 8))..]
 }
@@ -212,7 +212,7 @@ spec fn plain_blocks(plain: [u8]) -> [u8] {
 spec fn kept_in(plain: [u8]) -> [Bool] {
   opaque
 
-  require is_whole_book(plain)
+  require is_book_without_spare(plain)
 
   claim result.size == blocks_in(plain)
 
@@ -221,17 +221,17 @@ spec fn kept_in(plain: [u8]) -> [Bool] {
 }
 
 spec fn packed_size_of(plain: [u8]) -> Int {
-  require is_whole_book(plain)
+  require is_book_without_spare(plain)
 
   256 * (first_stored_page(plain) + kept_before(kept_in(plain), blocks_in(plain)))
 }
 
 spec fn is_map_for(map: [u8], plain: [u8]) -> Bool {
-  is_whole_book(plain) and page_map.is_map_of(map, kept_in(plain), first_stored_page(plain))
+  is_book_without_spare(plain) and page_map.is_map_of(map, kept_in(plain), first_stored_page(plain))
 }
 
 spec fn has_packed_directory(image: [u8], plain: [u8]) -> Bool {
-  require is_whole_book(plain)
+  require is_book_without_spare(plain)
 
   count = number_at(plain, 8)
   256 * first_stored_page(plain) <= image.size
@@ -259,7 +259,7 @@ spec fn is_packing_of(image: [u8], plain: [u8]) -> Bool {
 }
 
 spec fn begins_with_packing(chip: [u8], plain: [u8]) -> Bool {
-  is_whole_book(plain)
+  is_book_without_spare(plain)
     and has_packed_directory(chip, plain)
     and packed_size_of(plain) <= chip.size
     and chip[256 * first_stored_page(plain)..packed_size_of(plain)]

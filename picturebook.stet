@@ -38,7 +38,7 @@ pub fn encode(samples: [i16]) -> Encoded { Encoded.of(samples) }
 
 // Returns the bytes to write to the chip, which `Book.open` reads. The calls are numbered from 0.
 pub fn chip_image(sample_rate: SampleRate, calls: [Encoded]) -> List<u8> fails TooLarge {
-  claim succeeds == book.is_countable(book.lengths_of(calls))
+  claim succeeds == book.is_countable(book.lengths_of_calls(calls))
 
   book.image_of(sample_rate, calls)
 }
@@ -46,7 +46,7 @@ pub fn chip_image(sample_rate: SampleRate, calls: [Encoded]) -> List<u8> fails T
 // Returns the same bytes as `chip_image` does for each sound's `encode`. It's several times as fast
 // for many sounds, and needs no memory for their reconstructed samples.
 pub fn encode_book(sample_rate: SampleRate, sounds: [List<i16>]) -> List<u8> fails TooLarge {
-  claim succeeds == book.is_countable(book.sizes_of(sounds))
+  claim succeeds == book.is_countable(book.lengths_of_sounds(sounds))
   claim never panics
   claim terminates
   claim if succeeds { book.is_image_of(result, sample_rate, sounds) }
@@ -59,7 +59,7 @@ pub fn encode_book(sample_rate: SampleRate, sounds: [List<i16>]) -> List<u8> fai
 pub fn packed_chip_image(sample_rate: SampleRate, calls: [Encoded], chip_size: Int) -> List<u8>
     fails TooLarge | ChipTooSmall {
   spec size = book.packed_size_for(calls)
-  spec is_countable = book.is_countable(book.lengths_of(calls)) and size < 256 << 32
+  spec is_countable = book.is_countable(book.lengths_of_calls(calls)) and size < 256 << 32
 
   claim (fails TooLarge) == not is_countable
   claim succeeds == (is_countable and size <= chip_size)

@@ -64,7 +64,7 @@ pub fn a_block_alone_matches_the_sequence(blocks: [u8], sample_count: Size, numb
 
   // The sequence has each block's own sound, and so it has this one's.
   prove call.holds_sound(blocks, in_sequence)
-  prove call.holds_block(blocks, number, in_sequence)
+  prove call.block_plays_its_part(blocks, number, in_sequence)
   count = decode_block(blocks[number * block_size..(number + 1) * block_size], edit alone)
   start = number * samples_per_block
   alone[..count] == in_sequence[start..min(start + samples_per_block, sample_count)]
@@ -185,7 +185,7 @@ pub fn both_encoders_agree(sample_rate: SampleRate, sounds: [List<i16>]) -> Bool
   claim succeeds and result
 
   calls = sounds.map(samples => encode(samples))
-  prove book.lengths_of(calls) == book.sizes_of(sounds)
+  prove book.lengths_of_calls(calls) == book.lengths_of_sounds(sounds)
   at_once = encode_book(sample_rate, sounds) catch _ {
     _ = chip_image(sample_rate, calls) catch _ { return true }
     return false
@@ -239,14 +239,14 @@ pub fn a_cut_book_is_called_truncated(image: [u8], size: Size, number: Int) -> B
 // Any two hundred calls, of five million to a billion samples in all, are accepted and take under
 // 26.5% of their size. This returns the size of their image.
 pub fn two_hundred_calls_fit(sample_rate: SampleRate, sounds: [List<i16>]) -> Size {
-  spec total = book.sizes_of(sounds).sum()
+  spec total = book.lengths_of_sounds(sounds).sum()
 
   require sounds.size == 200
 
   claim if 5_000_000 <= total <= 1_000_000_000 { succeeds and 1000 * result < 265 * 2 * total }
 
-  proof book.pages_hold_the_samples(book.sizes_of(sounds), 200)
-  proof book.pages_are_in_order(book.sizes_of(sounds), 200)
+  proof book.pages_hold_the_samples(book.lengths_of_sounds(sounds), 200)
+  proof book.pages_are_in_order(book.lengths_of_sounds(sounds), 200)
   encode_book(sample_rate, sounds).size
 }
 
@@ -358,7 +358,7 @@ pub fn both_packers_agree(sample_rate: SampleRate, sounds: [List<i16>], chip_siz
   claim result
 
   calls = sounds.map(samples => encode(samples))
-  prove book.lengths_of(calls) == book.sizes_of(sounds)
+  prove book.lengths_of_calls(calls) == book.lengths_of_sounds(sounds)
   at_once = (Outcome.packed(encode_packed_book(sample_rate, sounds, chip_size))) catch e {
     match e {
       TooLarge(_) => Outcome.too_large

@@ -13,7 +13,7 @@ pub proof fn pages_are_in_order(lengths: [Int], count: Int) {
 // Whether these are the places where each chorus starts, and then where the last one ends.
 spec fn are_bounds_of(bounds: [Int], sounds: [List<i16>]) -> Bool {
   bounds.size == (sounds.size + 31) / 32 + 1 and every k in 0..bounds.size {
-    bounds[k] == 256 * first_page(sizes_of(sounds), min(32 * k, sounds.size))
+    bounds[k] == 256 * first_page(lengths_of_sounds(sounds), min(32 * k, sounds.size))
   }
 }
 
@@ -21,7 +21,7 @@ spec fn are_bounds_of(bounds: [Int], sounds: [List<i16>]) -> Bool {
 proof fn chorus_has_its_pages(sounds: [List<i16>], k: Int, count: Int) {
   require 0 <= 32 * k < sounds.size, 0 <= count <= min(32, sounds.size - 32 * k)
 
-  spec lengths = sizes_of(sounds)
+  spec lengths = lengths_of_sounds(sounds)
   spec own = sounds[32 * k..min(32 * k + 32, sounds.size)]
 
   claim every j in 0..=count {
@@ -36,14 +36,14 @@ proof fn chorus_has_its_pages(sounds: [List<i16>], k: Int, count: Int) {
 proof fn chorus_is_added(before: [u8], blocks: [u8], sounds: [List<i16>], k: Int) {
   require 0 <= 32 * k < sounds.size
 
-  spec lengths = sizes_of(sounds)
+  spec lengths = lengths_of_sounds(sounds)
   spec next = min(32 * k + 32, sounds.size)
   spec own = sounds[32 * k..next]
   spec start = 256 * first_page(lengths, 32 * k)
   spec end = 256 * first_page(lengths, next)
 
   require start <= end <= before.size, blocks.size == end - start
-  require every number in 0..32 * k { has_call(before, sounds, number) }
+  require every number in 0..32 * k { has_encoded_sound(before, sounds, number) }
   require every j in 0..own.size {
     own[j].size <= Size.max_items()
       and is_encoding(blocks_of(blocks, own, j), opening.state_for(own[j]), own[j])
@@ -51,11 +51,11 @@ proof fn chorus_is_added(before: [u8], blocks: [u8], sounds: [List<i16>], k: Int
 
   spec image = before[..start] + blocks + before[end..]
 
-  claim every number in 0..next { has_call(image, sounds, number) }
+  claim every number in 0..next { has_encoded_sound(image, sounds, number) }
 
   chorus_has_its_pages(sounds, k, own.size)
 
-  prove every number in 32 * k..next { has_call(image, sounds, number) }
+  prove every number in 32 * k..next { has_encoded_sound(image, sounds, number) }
 }
 
 proof fn laid_out_is_a_book(image: [u8], sample_rate: SampleRate, lengths: [Int]) {
@@ -85,7 +85,7 @@ proof fn first_calls_are_the_same(
     is_image_of(b, sample_rate, sounds),
     0 <= count <= sounds.size
 
-  spec lengths = sizes_of(sounds)
+  spec lengths = lengths_of_sounds(sounds)
   spec end = 256 * first_page(lengths, count)
 
   claim end <= a.size and a[..end] == b[..end]
@@ -129,9 +129,9 @@ pub proof fn chip_holds_the_call(
     encoded.reconstructed.size == sounds[number].size
 
   claim is_book(image + spare) and has_preamble(image + spare, sample_rate, sounds.size)
-  claim holds_call(image + spare, number, encoded)
+  claim entry_finds_call(image + spare, number, encoded)
 
-  lengths = sizes_of(sounds)
+  lengths = lengths_of_sounds(sounds)
   own = image[256 * first_page(lengths, number)..256 * first_page(lengths, number + 1)]
   only_one_encoding(
     own,

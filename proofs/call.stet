@@ -5,7 +5,7 @@ part of call
 proof fn block_is_heard(blocks: [u8], number: Int, out: [i16]) {
   require is_playable(blocks, number, out.size)
 
-  claim has_block(out, blocks, number) == holds_block(blocks, number, out)
+  claim is_part_filled(out, blocks, number) == block_plays_its_part(blocks, number, out)
 }
 
 pub proof fn only_one_sound(blocks: [u8], a: [i16], b: [i16]) {
@@ -14,7 +14,7 @@ pub proof fn only_one_sound(blocks: [u8], a: [i16], b: [i16]) {
   claim a == b
 
   prove every at in 0..a.size { a[at] == b[at] } by {
-    prove holds_block(blocks, at / 496, a) and holds_block(blocks, at / 496, b)
+    prove block_plays_its_part(blocks, at / 496, a) and block_plays_its_part(blocks, at / 496, b)
   }
 }
 
@@ -56,7 +56,9 @@ pub proof fn packing_keeps_the_sound(
 
   claim sound.plays(samples)
 
-  prove every number in 0..blocks.size / 256 { holds_block(sound.blocks(), number, samples) } by {
+  prove every number in 0..blocks.size / 256 {
+    block_plays_its_part(sound.blocks(), number, samples)
+  } by {
     packed_block_is_found(sound, number)
   }
 }

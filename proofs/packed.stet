@@ -38,7 +38,7 @@ proof fn packed_call_has_its_pages(image: [u8], number: Int) {
 }
 
 proof fn parts_make_the_packing(directory: [u8], plain: [u8]) {
-  require is_whole_book(plain),
+  require is_book_without_spare(plain),
     has_packed_directory(directory, plain),
     directory.size == 256 * first_stored_page(plain)
 
@@ -112,7 +112,7 @@ pub proof fn packing_has_the_call(
 ) {
   require begins_with_packing(chip, plain),
     is_packed_call(found, chip, number),
-    holds_call(plain, number, encoded)
+    entry_finds_call(plain, number, encoded)
 
   claim found.plays(encoded.reconstructed)
 
@@ -131,7 +131,7 @@ pub proof fn packing_has_the_call(
 proof fn blocks_are_counted(calls: [Encoded], count: Int) {
   require 0 <= count <= calls.size
 
-  claim first_page(lengths_of(calls), count)
+  claim first_page(lengths_of_calls(calls), count)
     == pages_to_list(calls.size) + blocks_before(calls, count)
 
   if count > 0 { blocks_are_counted(calls, count - 1) }
@@ -139,7 +139,9 @@ proof fn blocks_are_counted(calls: [Encoded], count: Int) {
 
 // A block is kept exactly when the encoder reconstructed a sample of it that isn't zero.
 proof fn sounding_blocks_are_kept(plain: [u8], number: Size, encoded: Encoded, count: Int) {
-  require is_whole_book(plain), number < number_at(plain, 8), holds_call(plain, number, encoded)
+  require is_book_without_spare(plain),
+    number < number_at(plain, 8),
+    entry_finds_call(plain, number, encoded)
 
   spec first = first_block_of(plain, number)
 
@@ -157,9 +159,9 @@ proof fn sounding_blocks_are_kept(plain: [u8], number: Size, encoded: Encoded, c
 }
 
 proof fn sounding_calls_are_kept(plain: [u8], sample_rate: u32, calls: [Encoded], count: Int) {
-  require is_whole_book(plain), is_laid_out(plain, sample_rate, lengths_of(calls))
+  require is_book_without_spare(plain), is_laid_out(plain, sample_rate, lengths_of_calls(calls))
   require 0 <= count <= calls.size,
-    every number in 0..calls.size { holds_call(plain, number, calls[number]) }
+    every number in 0..calls.size { entry_finds_call(plain, number, calls[number]) }
 
   claim blocks_before(calls, count) <= blocks_in(plain)
     and kept_before(kept_in(plain), blocks_before(calls, count)) == sounding_before(calls, count)
@@ -173,8 +175,8 @@ proof fn sounding_calls_are_kept(plain: [u8], sample_rate: u32, calls: [Encoded]
 }
 
 pub proof fn packed_size_follows_the_calls(plain: [u8], sample_rate: u32, calls: [Encoded]) {
-  require is_whole_book(plain), is_laid_out(plain, sample_rate, lengths_of(calls))
-  require every number in 0..calls.size { holds_call(plain, number, calls[number]) }
+  require is_book_without_spare(plain), is_laid_out(plain, sample_rate, lengths_of_calls(calls))
+  require every number in 0..calls.size { entry_finds_call(plain, number, calls[number]) }
 
   claim packed_size_of(plain) == packed_size_for(calls)
 

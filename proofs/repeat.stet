@@ -45,6 +45,6 @@ pub proof fn repeating_keeps_the_sound(sound: Call, samples: [i16], position: In
 
   claim if samples.size > 0 { sound.can_repeat(position, count) }
   claim every at in 0..samples.size { heard_at(sound.blocks(), at) == samples[at] } by {
-    prove holds_block(sound.blocks(), at / 496, samples)
+    prove block_plays_its_part(sound.blocks(), at / 496, samples)
   }
 }

@@ -374,6 +374,9 @@ spec fn is_playable(blocks: [u8], number: Int, sample_count: Int) -> Bool {
     and count_in(page_of(blocks, number)) == min(sample_count - 496 * number, 496)
 }
 
+// This and `has_span` count their own blocks. Each is in a `proved require`, where a call of
+// `block_count` or `blocks_for` would stop a player's release. The top of picturebook.stet says
+// why.
 spec fn Call.has_no_bad_block(self) -> Bool {
   every number in 0..(@sample_count + 495) / 496 { is_playable(@blocks(), number, @sample_count) }
 }

@@ -26,6 +26,8 @@ const fewest_calls = 5
 // Fills `blocks` with the blocks of each sound in turn.
 pub fn encode(sounds: [List<i16>], edit blocks: [u8]) {
   require sounds.size <= most_calls
+
+  // A call of `size_of` here would stop a maker's release. The top of picturebook.stet says why.
   proved require blocks.size == bytes_before(sounds, sounds.size)
 
   claim every k in 0..sounds.size {

@@ -112,6 +112,8 @@ inline fn encode_run(
   require from <= samples.size <= samples_per_block
   proved require _job.index == index and _job.sound.size == samples.size
 
+  // This calls `State.after`, by way of `is_at`, so as a `proved require` it would stop a maker's
+  // release. The top of picturebook.stet says why.
   spec is_on_track = _job.is_at(from, old state, old samples, old codes)
 
   claim from <= result <= samples.size

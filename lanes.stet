@@ -149,6 +149,8 @@ inline fn store(
 ) {
   require every k in 0..lane_count { targets[k] + at + samples_per_pair <= out.size }
 
+  // This calls `State.after`, by way of `heard_at`, so as a `proved require` it would stop a
+  // player's release. The top of picturebook.stet says why.
   spec are_right = every k in 0..32 {
     every j in 0..8 { samples[k][j] == heard_at(_blocks, targets[k] + at + j) }
   }

@@ -68,6 +68,8 @@ pub fn pack(plain: [u8], chip_size: Int) -> List<u8> fails TooLarge | ChipTooSma
 fn packed_directory_of(plain: [u8], map: [u8]) -> List<u8> {
   proved require has_entries(plain)
 
+  // The condition calls `State.after`, to find the silent blocks, so as a `proved require` it would
+  // stop a maker's release. The top of picturebook.stet says why.
   claim if is_map_for(map, plain) {
     result.size == 256 * first_stored_page(plain) and has_packed_directory(result, plain)
   }

@@ -2,8 +2,12 @@
 
 pub module
 
-// A program with this same line can only be released if no `proved require` in the package calls
-// ordinary code, even through a spec function. Where one would, write `claim if` instead.
+// A player or a maker with this same line has to be releasable. Its release proves our guards
+// again, but can only assume that our ordinary code returns, and no guard may rest on that. So no
+// `proved require` in the package may call ordinary code, even through a spec function. Where one
+// would, use a spec version of that code, or make it the condition of a `claim if`.
+//
+// `stet prove` doesn't notice a slip here, but test/player.sh and test/maker.sh do.
 must not panic
 
 import ./block

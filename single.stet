@@ -90,6 +90,8 @@ inline fn play_low_tone(
 ) -> Size {
   require out.size <= samples_per_block
 
+  // This calls `predict` and `bend`, so as a `proved require` it would stop a player's release. The
+  // top of picturebook.stet says why.
   spec is_its_bend = every latest: i16 {
     every earlier: i16 {
       predictors[header.predictor].predict(latest, earlier)
@@ -124,6 +126,8 @@ inline fn play_low_tone(
 inline fn play_clipped(header: Header, all: Keys, done: Size, edit out: [i16]) {
   require done <= out.size <= samples_per_block
 
+  // This calls `predict`, by way of `is_played`, so as a `proved require` it would stop a player's
+  // release. The top of picturebook.stet says why.
   spec was_played = is_played(header, all, old out, done)
 
   claim if was_played { is_played(header, all, out, out.size) }

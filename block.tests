@@ -1,4 +1,4 @@
-import ./sounds { tone }
+import ./test/support/signals { tone }
 
 fn decoded(block: [u8]) -> List<i16> {
   header = Header.read(block)

@@ -1,7 +1,8 @@
 import random
 import ./adpcm { steps }
 import ./encoded { Encoded }
-import ./sounds { medley, tone }
+import ./sounds { medley }
+import ./test/support/signals { tone }
 
 fn expect_same_as_alone(sounds: [List<i16>]) {
   var blocks = List.filled(size_of(sounds), u8(77))

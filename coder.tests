@@ -1,4 +1,5 @@
-import ./sounds { medley, tone }
+import ./sounds { medley }
+import ./test/support/signals { tone }
 
 fn expect_plain_block(start: State, original: [i16]) {
   var state = start, samples = copy original, plain_state = start, plain_samples = copy original

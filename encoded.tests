@@ -1,4 +1,5 @@
-import ./sounds { medley, tone }
+import ./sounds { medley }
+import ./test/support/signals { tone }
 
 fn expect_plain_call(samples: [i16]) {
   (fast, plain) = (Encoded.of(samples), Encoded.in_sequence(samples))
@@ -15,5 +16,5 @@ test "so is a generated one" (seed: u32, extra: u16) {
 }
 
 test "so is one whose stretches fall into step at once, or late, or never" {
-  expect_plain_call(tone(50 * 496, 0.013, each(0.0, 300.0, 3000.0, 32_000.0)))
+  expect_plain_call(tone(50 * 496, 0.013, each(0.0, 300.0, 3000.0, 28_000.0, 32_000.0)))
 }

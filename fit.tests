@@ -1,5 +1,6 @@
 import random
-import ./sounds { medley, tone }
+import ./sounds { medley }
+import ./test/support/signals { tone }
 
 fn expect_plain_choice(samples: [i16], start: State = adpcm.silence) {
   expect best_predictor(start, samples) == block.best_predictor(start, samples)
@@ -10,7 +11,7 @@ test "generated sounds get the predictor that trying them all finds" (start: Sta
 }
 
 test "so do tones of every pitch, down to ones that rounding decides" {
-  amplitude = each(1.5, 4.0, 30.0, 2000.0, 90_000.0)
+  amplitude = each(0.75, 1.5, 4.0, 30.0, 2000.0, 90_000.0)
   for pitch in 0..=100 {
     expect_plain_choice(tone(496, F64(pitch) / 200.0, amplitude))
   }

@@ -1,6 +1,7 @@
 import ./block { Header }
 import ./picturebook { encode }
-import ./sounds { buzz, decoded, worst_miss }
+import ./sounds { buzz, decoded }
+import ./test/support/signals { rising, tone, worst_miss }
 
 // A call's first header: its predictor, its step, the sample before its first, and the one before
 // that.
@@ -37,7 +38,8 @@ test "a repeating sound's first step is nudged only if it has the 120 samples fo
 }
 
 test "a faint tone that opens within 7 of zero starts from silence, and misses by at most 9" {
-  faint = sounds.cosine(1000, 400.0, 100.0, -0.25 - 0.4 * 400.0 / 22_050.0)
+  pitch = 400.0 / 22_050.0
+  faint = tone(1000, pitch, 100.0, rising - 0.4 * pitch)
   expect faint[..4] == [-5, 7, 18, 29]
   expect first_header(faint)[1..] == [0, 0, 0]
   heard = played(faint)

@@ -1,9 +1,7 @@
 import crc
 import math { tau }
-import ./sounds {
-  Decoder, block_refusal, buzz, cosine, decoded, medley, old_buzz_chip, signal_to_noise, tone,
-  worst_miss, zeros,
-}
+import ./sounds { Decoder, block_refusal, buzz, decoded, medley, old_buzz_chip, zeros }
+import ./test/support/signals { signal_to_noise, tone, worst_miss }
 
 test "the decoder produces what the encoder reconstructed" (samples: List<i16>) {
   encoded = encode(samples)
@@ -107,7 +105,7 @@ test "a hum that ends one sample into a block doesn't end in a click" {
 }
 
 test "a hum that's cut to loop doesn't tick at its join, fresh or from either kind of book" {
-  hum = cosine(22_050, 100.0, 20_000.0)
+  hum = tone(22_050, 100.0 / 22_050.0, 20_000.0, phase: 0.0)
   (encoded, plain) = (encode(hum), encode_book(22_050, [hum]))
   packed = encode_packed_book(22_050, [hum], 16_384)
   for sound in [encoded.call(), try Book.open(plain).call(0), try Book.open(packed).call(0)] {
@@ -120,7 +118,7 @@ test "a hum that's cut to loop doesn't tick at its join, fresh or from either ki
 }
 
 test "a whistle that starts at zero is clear from its first sample" {
-  whistle = cosine(22_050, 1000.0, 20_000.0, -0.25)
+  whistle = tone(22_050, 1000.0 / 22_050.0, 20_000.0)
   expect whistle[..4] == [0, 5622, 10_791, 15_090]
   expect worst_miss(whistle, decoded(encode(whistle).call())) <= 650
 }
@@ -144,7 +142,7 @@ test "a steady tone opens as clearly as it goes on, however it's encoded" (
   phase: u8,
   extra: u8,
 ) {
-  wave = cosine(1000 + Int(extra), F64(pitch), F64(height), F64(phase) / 256.0)
+  wave = tone(1000 + Int(extra), F64(pitch) / 22_050.0, F64(height), F64(phase) / 256.0)
 
   // One that opens within 7 of zero has to keep its bytes instead.
   if wave[..2].all(sample => -7 <= sample <= 7) { return }
@@ -165,12 +163,12 @@ test "so does a shrill one that the encoder settles into a cycle on" {
     (9800.0, 106, -0.3205),
   )
 
-  wave = cosine(1000, pitch, F64(height), radians / tau)
+  wave = tone(1000, pitch / 22_050.0, F64(height), radians / tau)
   expect_clear_opening(wave, height, encode(wave).reconstructed)
 }
 
 test "so does a high one whose first few samples happen to be small" {
-  wave = cosine(1000, 22_050.0 * 14.0 / 31.0, 222.282, 2.0497 / tau)
+  wave = tone(1000, 14.0 / 31.0, 222.282, 2.0497 / tau)
   expect wave[..3] == [-102, 39, 29]
   expect_clear_opening(wave, 222, encode(wave).reconstructed)
 }

@@ -1,10 +1,10 @@
-// Sounds and measurements that several modules' tests share.
+// Sounds, and ways to play them, that several modules' tests share.
 
 import codec
-import math { tau }
 import random
 import ./block { samples_per_block }
 import ./call { BadCall, Call }
+import ./test/support/signals { tone }
 
 pub fn decoded(sound: Call) -> List<i16> {
   var out = List.filled(sound.sample_count, i16(0))
@@ -110,20 +110,6 @@ pub fn buzz_with_hiss() -> List<i16> {
 
 pub fn zeros(size: Size) -> List<i16> { List.filled(size, i16(0)) }
 
-pub fn tone(size: Size, cycles_per_sample: F64, amplitude: F64) -> List<i16> {
-  List.filled_by(size, i => {
-    i16((amplitude * (tau * cycles_per_sample * F64(i)).sin()).to_int_clamped(-32_768, 32_767))
-  })
-}
-
-// A cosine at 22,050 samples a second, rounded to the nearest. It starts `turns` into its cycle.
-pub fn cosine(size: Size, hertz: F64, height: F64, turns: F64 = 0.0) -> List<i16> {
-  List.filled_by(size, i => {
-    sample = height * (tau * (hertz * F64(i) / 22_050.0 + turns)).cos()
-    i16(sample.round().to_int_clamped(-32_768, 32_767))
-  })
-}
-
 // Stretches of tones, noise, clipping and silence, so that the step and the predictor keep
 // changing.
 pub fn medley(size: Size, seed: Int) -> List<i16> {
@@ -140,21 +126,4 @@ pub fn medley(size: Size, seed: Int) -> List<i16> {
 
   samples.truncate(size)
   samples
-}
-
-pub fn worst_miss(original: [i16], heard: [i16]) -> Int {
-  var worst = 0
-  for i, sample in original { worst = max(worst, (Int(sample) - heard[i]).abs()) }
-  worst
-}
-
-// How far the error is below the sound, in decibels.
-pub fn signal_to_noise(original: [i16], heard: [i16]) -> F64 {
-  var signal = 0, noise = 0
-  for i, sample in original {
-    signal += Int(sample).pow(2)
-    noise += (Int(sample) - heard[i]).pow(2)
-  }
-
-  10.0 * (F64(signal) / F64(noise)).log10()
 }

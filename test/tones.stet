@@ -2,22 +2,22 @@
 // too rare for a generated test to draw.
 
 import error
-import math { tau }
 import picturebook { Book }
 import random
+import ./support/signals { worst_miss }
 
 const books = 2500
 const tones_per_book = 200
 const length = 1000
 
-// Its pitch is in cycles a sample, and its phase in cycles.
+// The arguments of `signals.tone`, which a failure prints.
 data Tone { pitch: F64, height: F64, phase: F64 }
 
 fn main() {
   var rng = random.new(1), heard = [i16(0); length]
   for _ in 0..books {
     tones = List.filled_by(tones_per_book, _ => any_tone(edit rng))
-    waves = tones.map(tone => tone.samples())
+    waves = tones.map(tone => signals.tone(length, tone.pitch, tone.height, tone.phase))
     image = picturebook.encode_book(22_050, waves)
     book = Book.open(image)
     for number, wave in waves {
@@ -46,18 +46,4 @@ fn any_tone(edit rng: random.Rng) -> Tone {
 
   height = if rng.chance(0.1) { 32_767.0 } else { 100.0 * 327.67.pow(rng.float().powi(2)) }
   Tone { pitch, height, phase: rng.float() }
-}
-
-fn Tone.samples(self) -> List<i16> {
-  List.filled_by(length, i => {
-    i16(
-      (@height * (tau * (@pitch * F64(i) + @phase)).cos()).round().to_int_clamped(-32_768, 32_767)
-    )
-  })
-}
-
-fn worst_miss(original: [i16], heard: [i16]) -> Int {
-  var worst = 0
-  for i, sample in original { worst = max(worst, (Int(sample) - heard[i]).abs()) }
-  worst
 }

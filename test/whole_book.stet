@@ -5,6 +5,7 @@ import error
 import picturebook { Book, Encoded, samples_per_block }
 import ../demo/animals { Button, button_count }
 import ../demo/voice
+import ./support/signals { signal_to_noise }
 
 // The CRC-32s of the images that the plain encoder makes. Only a built program gives the real
 // encoder threads, so this is what checks it on them. They have to change if an animal does, or if
@@ -120,16 +121,6 @@ fn time_decoding(book: Book, total: Size) {
 fn report(work: Str, took: Duration, samples: Size) {
   each_sample = 1e9 * took.float_seconds() / F64(samples)
   Console.print("{work}: {took.ms()} ms, {each_sample.to_fixed(2)} ns a sample")
-}
-
-fn signal_to_noise(original: [i16], heard: [i16]) -> F64 {
-  var signal = 0, noise = 0
-  for i, sample in original {
-    signal += Int(sample).pow(2)
-    noise += (Int(sample) - heard[i]).pow(2)
-  }
-
-  10.0 * (F64(signal) / F64(noise)).log10()
 }
 
 fn insist(holds: Bool, problem: LogLine) {

@@ -1,38 +1,32 @@
 import random
 import ./picturebook { Book, encode, encode_book, encode_packed_book }
 import ./sounds {
-  any_block, block_refusal, buzz, decoded, double_buzz, medley, old_buzz_chip, zeros,
+  any_block, block_refusal, buzz, decoded, double_buzz, medley, old_buzz_chip, played_into, zeros,
 }
 
 // Tests that name the buzz's samples use these, which don't depend on the encoder's choices.
-fn buzz_blocks() -> List<u8> { copy old_buzz_chip()[256..] }
+fn old_buzz_blocks() -> List<u8> { copy old_buzz_chip()[256..] }
 
-// What a held button fills a buffer with. A refusal has to leave the buffer as it was.
+// What a held button fills a buffer with.
 fn held(sound: Call, position: Position, size: Size) -> List<i16> {
-  var out = List.filled(size, i16(77))
-  sound.decode_repeating(position, edit out) catch bad {
-    expect out.all(sample => sample == 77)
-    fail bad
-  }
-
-  out
+  played_into(size, out => sound.decode_repeating(position, edit out))
 }
 
 test "each round of a held button is the whole call" {
-  blocks = buzz_blocks()
+  blocks = old_buzz_blocks()
   sound = Call.new(blocks, 1200)
   heard = held(sound, each(0, 1200), 1200)
   expect heard == decoded(sound) and heard[..3] == [-8, -35, -107]
 }
 
 test "a fill may start inside a block and end in the next, or be empty" {
-  blocks = buzz_blocks()
+  blocks = old_buzz_blocks()
   expect held(Call.new(blocks, 1200), 494, 4) == [8787, 8991, 9191, 9384]
   expect held(Call.new(blocks, 1200), 494, 0) == []
 }
 
 test "the first sample comes straight after the last" {
-  expect held(Call.new(buzz_blocks(), 1200), 1197, 6) == [9419, 9609, 9785, -8, -35, -107]
+  expect held(Call.new(old_buzz_blocks(), 1200), 1197, 6) == [9419, 9609, 9785, -8, -35, -107]
 }
 
 test "ten buffers in any order hold what one long one does" (seed: u32) {
@@ -50,7 +44,7 @@ test "ten buffers in any order hold what one long one does" (seed: u32) {
 }
 
 test "a position may be a million million, or the largest Int" {
-  blocks = buzz_blocks()
+  blocks = old_buzz_blocks()
   sound = Call.new(blocks, 1200)
   expect held(sound, 1_000_000_000_000, 3) == [9516, 8374, 5439]
   expect held(sound, Int.max_value(), 2000) == decoded(sound).repeat(3)[607..2607]
@@ -89,7 +83,7 @@ test "a fill is refused for the first bad block that it would play, and for no o
 }
 
 test "nothing is written when the bad block comes after the call's end" {
-  var blocks = buzz_blocks()
+  var blocks = old_buzz_blocks()
   blocks[3] = 104
   damaged = Call.new(blocks, 1200)
   expect held(damaged, 1197, 3) == [9419, 9609, 9785]

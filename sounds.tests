@@ -2,7 +2,6 @@
 
 import codec
 import random
-import ./block { samples_per_block }
 import ./call { BadCall, Call }
 import ./test/support/signals { tone }
 
@@ -21,24 +20,26 @@ pub fn Decoder.play(self, sound: Call, edit out: [i16]) {
   }
 }
 
-// Why a call isn't played into a buffer of this size, which has to be left as it was.
-pub fn Decoder.refusal(self, sound: Call, room: u16) -> BadCall? {
+// Returns a buffer of this size once it's been played into. A refusal has to leave it as it was.
+pub fn played_into(room: Size, play: fn(edit [i16]) fails BadCall) -> List<i16> {
   var out = List.filled(room, i16(77))
-  @play(sound, edit out) catch bad {
+  play(edit out) catch bad {
     expect out.all(sample => sample == 77)
-    return bad
+    fail bad
   }
 
+  out
+}
+
+// Why a call isn't played into a buffer of this size.
+pub fn Decoder.refusal(self, sound: Call, room: u16) -> BadCall? {
+  _ = played_into(room, out => @play(sound, edit out)) catch bad { return bad }
   none
 }
 
-// Why a block isn't played into a buffer, which has to be left as it was.
+// Why a block isn't played.
 pub fn block_refusal(sound: Call, number: Int) -> BadCall? {
-  var out = [i16(77); samples_per_block]
-  _ = sound.decode_block(number, edit out) catch bad {
-    expect out.all(sample => sample == 77)
-    return bad
-  }
+  _ = played_into(496, out => { _ = sound.decode_block(number, edit out) }) catch bad { return bad }
 
   none
 }

@@ -3,14 +3,8 @@
 # the package's own proof has. This checks that it can. Run it from the project's top.
 set -e
 
-package=$PWD
-folder=$(mktemp -d)
-trap 'rm -rf "$folder"' EXIT
+. test/support/importer.sh
 
-stet new "$folder/reader" tool empty
-cd "$folder/reader"
-stet add "$package" books/picturebook
-rm -f src/main.tests
 cat > src/main.stet <<'END'
 import books/picturebook { Book, CallFault, ChipTooSmall, samples_per_block }
 

@@ -1,7 +1,8 @@
 import crc
-import math { tau }
-import ./sounds { Decoder, block_refusal, buzz, decoded, medley, old_buzz_chip, zeros }
-import ./test/support/signals { signal_to_noise, tone, worst_miss }
+import ./sounds { Decoder, Hertz, block_refusal, buzz, decoded, medley, old_buzz_chip }
+import ./test/support/signals { signal_to_noise, tone }
+
+// These test that a call plays what the encoder reconstructed.
 
 test "the decoder produces what the encoder reconstructed" (samples: List<i16>) {
   encoded = encode(samples)
@@ -41,6 +42,67 @@ test "nothing is written past the last sample" {
   expect out[5..].all(sample => sample == 77)
 }
 
+// These test how near that comes to the original. opening.tests does so for a call's first samples.
+
+test "silence is stored exactly, and comes back after a loud sound" {
+  quiet = List.filled(1000, i16(0))
+  expect encode(quiet).reconstructed == quiet
+  expect encode(tone(700, 0.03, 30_000.0) + quiet).reconstructed[1000..] == quiet[300..]
+}
+
+test "tones of any pitch and loudness stay clear" {
+  samples = tone(5000, each(0.002, 0.02, 0.1, 0.2, 0.3, 0.4, 0.48), each(50.0, 2000.0, 32_767.0))
+  expect signal_to_noise(samples, encode(samples).reconstructed) > 30.0
+}
+
+type Loudness = Int where 0 <= it <= 32_767
+
+// An average hides a click, so this looks at each sample after the opening.
+// The codec's ordinary noise can reach an eighth of the loudness, or a few units in a faint tone.
+test "no sample of a steady tone is off by a fifth of its loudness, wherever the tone ends" (
+  pitch: Hertz,
+  loudness: Loudness,
+  delay: u8,
+  tail: u8,
+) {
+  wave = tone(256 + 2 * 496, F64(pitch) / 22_050.0, F64(loudness))[delay..]
+  for size in [497, 498, 499, 500, 501 + Int(tail), 992] {
+    heard = encode(wave[..size]).reconstructed
+    for at in 100..size { expect (Int(heard[at]) - wave[at]).abs() <= loudness / 5 + 3 }
+  }
+}
+
+test "a hum that ends one sample into a block doesn't end in a click" {
+  heard = encode(List.filled(497, i16(20_000))).reconstructed
+  expect 19_900 <= heard[496] <= 20_100
+}
+
+// These test that chips keep their bytes and their sound.
+
+test "five buzzes that open at different places keep their bytes, however their image is made" {
+  sounds = [0, 10, 20, 30, 50].map(skipped => copy buzz()[skipped..])
+  calls = sounds.map(samples => encode(samples))
+  for plain in [encode_book(22_050, sounds), chip_image(22_050, calls)] {
+    expect plain.size == 4096 and crc.crc32(0, plain) == 0xadda_aaaf
+  }
+
+  for packed in [encode_packed_book(22_050, sounds, 4096), packed_chip_image(22_050, calls, 4096)] {
+    expect packed.size == 4096 and crc.crc32(0, packed) == 0x81e0_b02a
+  }
+}
+
+test "an old chip plays as it did" {
+  (chip, join) = (old_buzz_chip(), [i16(9419), 9609, 9785, -8, -35, -107])
+  sound = try Book.open(chip).call(0)
+  expect decoded(sound)[..3] == [-8, -35, -107]
+
+  var out = [i16(0); 6]
+  sound.decode_repeating(1197, edit out)
+  expect out == join
+}
+
+// The rest are tests of refusals.
+
 test "a call that's cut short anywhere is refused, and nothing is played" {
   blocks = encode(medley(1000, 1)).blocks
   var out = [i16(77); 1000]
@@ -70,145 +132,12 @@ test "an impossible header is refused, and the other blocks still play" {
   expect out[..8] == encoded.reconstructed[992..]
 }
 
-test "silence is stored exactly, and comes back after a loud sound" {
-  quiet = List.filled(1000, i16(0))
-  expect encode(quiet).reconstructed == quiet
-  expect encode(tone(700, 0.03, 30_000.0) + quiet).reconstructed[1000..] == quiet[300..]
-}
-
-test "tones of any pitch and loudness stay clear" {
-  samples = tone(5000, each(0.002, 0.02, 0.1, 0.2, 0.3, 0.4, 0.48), each(50.0, 2000.0, 32_767.0))
-  expect signal_to_noise(samples, encode(samples).reconstructed) > 30.0
-}
-
-type Hertz = Int where 0 <= it <= 11_025
-type Loudness = Int where 0 <= it <= 32_767
-
-// An average hides a click, so this looks at each sample after the opening.
-// The codec's ordinary noise can reach an eighth of the loudness, or a few units in a faint tone.
-test "no sample of a steady tone is off by a fifth of its loudness, wherever the tone ends" (
-  pitch: Hertz,
-  loudness: Loudness,
-  delay: u8,
-  tail: u8,
-) {
-  wave = tone(256 + 2 * 496, F64(pitch) / 22_050.0, F64(loudness))[delay..]
-  for size in [497, 498, 499, 500, 501 + Int(tail), 992] {
-    heard = encode(wave[..size]).reconstructed
-    for at in 100..size { expect (Int(heard[at]) - wave[at]).abs() <= loudness / 5 + 3 }
-  }
-}
-
-test "a hum that ends one sample into a block doesn't end in a click" {
-  heard = encode(List.filled(497, i16(20_000))).reconstructed
-  expect 19_900 <= heard[496] <= 20_100
-}
-
-test "a hum that's cut to loop doesn't tick at its join, fresh or from either kind of book" {
-  hum = tone(22_050, 100.0 / 22_050.0, 20_000.0, phase: 0.0)
-  (encoded, plain) = (encode(hum), encode_book(22_050, [hum]))
-  packed = encode_packed_book(22_050, [hum], 16_384)
-  for sound in [encoded.call(), try Book.open(plain).call(0), try Book.open(packed).call(0)] {
-    expect worst_miss(hum, decoded(sound)) <= 600
-
-    var join = [i16(0); 6]
-    sound.decode_repeating(22_048, edit join)
-    expect worst_miss([19_968, 19_992, 20_000, 19_992, 19_968, 19_927], join) <= 600
-  }
-}
-
-test "a whistle that starts at zero is clear from its first sample" {
-  whistle = tone(22_050, 1000.0 / 22_050.0, 20_000.0)
-  expect whistle[..4] == [0, 5622, 10_791, 15_090]
-  expect worst_miss(whistle, decoded(encode(whistle).call())) <= 650
-}
-
-test "so is a constant level" {
-  level = List.filled(1200, i16(5000))
-  expect worst_miss(level, decoded(encode(level).call())) <= 150
-}
-
-type Height = Int where 100 <= it <= 32_767
-
-fn expect_clear_opening(wave: [i16], height: Height, heard: [i16]) {
-  (opening, rest) = (worst_miss(wave[..100], heard[..100]), worst_miss(wave[100..], heard[100..]))
-  expect 50 * opening <= 200 * rest + height
-}
-
-// Five calls are enough for a book to encode them side by side.
-test "a steady tone opens as clearly as it goes on, however it's encoded" (
-  pitch: Hertz,
-  height: Height,
-  phase: u8,
-  extra: u8,
-) {
-  wave = tone(1000 + Int(extra), F64(pitch) / 22_050.0, F64(height), F64(phase) / 256.0)
-
-  // One that opens within 7 of zero has to keep its bytes instead.
-  if wave[..2].all(sample => -7 <= sample <= 7) { return }
-  expect_clear_opening(wave, height, decoded(encode(wave).call()))
-  sounds = List.filled(5, wave)
-  for image in [encode_book(22_050, sounds), encode_packed_book(22_050, sounds, 8192)] {
-    expect_clear_opening(wave, height, decoded(try Book.open(image).call(4)))
-  }
-}
-
-test "so does a shrill one that the encoder settles into a cycle on" {
-  (pitch, height, radians) = each(
-    (11_025.0, 1793, 3.1416),
-    (7350.0, 110, 1.4428),
-    (7350.0, 1760, 2.4799),
-    (7350.0, 12_627, -0.657_014),
-    (8820.0, 203, 1.2878),
-    (9800.0, 106, -0.3205),
-  )
-
-  wave = tone(1000, pitch / 22_050.0, F64(height), radians / tau)
-  expect_clear_opening(wave, height, encode(wave).reconstructed)
-}
-
-test "so does a high one whose first few samples happen to be small" {
-  wave = tone(1000, 14.0 / 31.0, 222.282, 2.0497 / tau)
-  expect wave[..3] == [-102, 39, 29]
-  expect_clear_opening(wave, 222, encode(wave).reconstructed)
-}
-
-test "a call that opens within 7 of zero still starts from silence" {
-  leap = encode([i16(7), -7] + List.filled(20, i16(20_000)))
-  expect leap.reconstructed[..6] == [7, -6, 14, 61, 169, 428]
-
-  click = encode(zeros(100) + List.filled(8, i16(20_000)) + zeros(300))
-  expect click.reconstructed.max() == 5563
-}
-
-test "five buzzes that open at different places keep their bytes, however their image is made" {
-  sounds = [0, 10, 20, 30, 50].map(skipped => copy buzz()[skipped..])
-  calls = sounds.map(samples => encode(samples))
-  for plain in [encode_book(22_050, sounds), chip_image(22_050, calls)] {
-    expect plain.size == 4096 and crc.crc32(0, plain) == 0xadda_aaaf
-  }
-
-  for packed in [encode_packed_book(22_050, sounds, 4096), packed_chip_image(22_050, calls, 4096)] {
-    expect packed.size == 4096 and crc.crc32(0, packed) == 0x81e0_b02a
-  }
-}
-
-test "an old chip plays as it did" {
-  (chip, join) = (old_buzz_chip(), [i16(9419), 9609, 9785, -8, -35, -107])
-  sound = try Book.open(chip).call(0)
-  expect decoded(sound)[..3] == [-8, -35, -107]
-
-  var out = [i16(0); 6]
-  sound.decode_repeating(1197, edit out)
-  expect out == join
-}
-
 test "a failure says what went wrong, and where" {
   expect "{BadCall { block: 3, reason: :truncated }}" == "block 3: the block is cut short"
 }
 
-// A chip whose only call is the buzz, and is otherwise erased. Byte 17 is part of the call's
-// length.
+// A chip whose only call is the buzz, as it's encoded today, and is otherwise erased. Byte 17 is
+// part of the call's length.
 fn buzz_chip(byte_17: u8? = none) -> List<u8> {
   var chip = encode_book(22_050, [buzz()])
   chip.grow_to(4096, 0xff)

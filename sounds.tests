@@ -111,6 +111,9 @@ pub fn buzz_with_hiss() -> List<i16> {
 
 pub fn zeros(size: Size) -> List<i16> { List.filled(size, i16(0)) }
 
+// The pitches that fit 22,050 samples a second.
+pub type Hertz = Int where 0 <= it <= 11_025
+
 // Stretches of tones, noise, clipping and silence, so that the step and the predictor keep
 // changing.
 pub fn medley(size: Size, seed: Int) -> List<i16> {

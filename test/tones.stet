@@ -21,14 +21,14 @@ fn main() {
     image = picturebook.encode_book(22_050, waves)
     book = Book.open(image)
     for number, wave in waves {
-      // One that opens within 7 of zero has to keep its bytes instead.
+      // One that opens within 7 of zero starts from silence instead.
       if wave[..2].all(sample => -7 <= sample <= 7) { continue }
       call = book.call(number) else fail error.other("call {number} is missing")
       call.decode(edit heard)
       opening = worst_miss(wave[..100], heard[..100])
-      rest = worst_miss(wave[100..], heard[100..])
-      if F64(opening - 4 * rest) > 0.02 * tones[number].height {
-        fail error.other("{tones[number]} opens with a miss of {opening}, and then only {rest}")
+      later = worst_miss(wave[100..], heard[100..])
+      if F64(opening - 4 * later) > 0.02 * tones[number].height {
+        fail error.other("{tones[number]} opens with a miss of {opening}, and then only {later}")
       }
     }
   }

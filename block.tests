@@ -13,7 +13,7 @@ fn block_from(first_bytes: [u8]) -> List<u8> {
   block
 }
 
-test "the format, worked by hand" {
+test "a block's format, worked by hand" {
   // Predictor 0 always guesses 0, and the steps are 8, 20 and 16 eighths. So the codes 15, 8 and 6
   // stand for 7.5, 1.25 and -3, which are rounded down.
   expect decoded(block_from([3, 0, 0, 0, 0xfe, 0xff, 0x34, 0x12, 0x8f, 0x06])) == [7, 1, -3]

@@ -7,7 +7,7 @@ fn image_with(sizes: [Length]) -> List<u8> {
   image_of(22_050, sizes.map(size => Encoded.of(medley(size, size))))
 }
 
-test "the format, worked by hand" {
+test "a plain image's format, worked by hand" {
   image = image_with([497, 0, 1])
   expect image[..12] == ['M', 'O', 'O', '1', 0x22, 0x56, 0, 0, 3, 0, 0, 0]
   expect image[12..36].load_le32s(word => word) == [1, 497, 3, 0, 3, 1]
@@ -28,7 +28,7 @@ test "each number finds its own call" (sounds: List<List<i16>>, sample_rate: Sam
 }
 
 // The first page has room for 30 entries.
-test "a directory that takes more than a page" {
+test "a directory that takes more than a page finds every call" {
   (count, pages) = each((0, 1), (30, 1), (31, 2))
   image = image_with(List.filled_by(count, number => number + 1))
   expect image.size == (pages + count) * 256

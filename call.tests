@@ -59,7 +59,7 @@ test "generated blocks decode as the model says" (seed: u32, extra: u8) {
   expect decoded(Call.new(blocks, sample_count)) == model(blocks, restarts: true)
 }
 
-test "so do quieter ones, with rests among them" (seed: u32, count: u8) {
+test "quieter blocks, with rests among them, decode as the model says" (seed: u32, count: u8) {
   var rng = random.new(seed), blocks = List<u8>()
   for _ in 0..count % 80 {
     rest: List<u8> = [0xf0, 1, u8(rng.below(16)), 0, 0, 0, 0, 0] + List.filled(248, u8(0x88))
@@ -69,7 +69,7 @@ test "so do quieter ones, with rests among them" (seed: u32, count: u8) {
   expect decoded(Call.new(blocks, blocks.size / 256 * 496)) == model(blocks, restarts: true)
 }
 
-test "the plain decoder follows the model too" (seed: u32, extra: u8) {
+test "the plain decoder plays generated blocks as the model says" (seed: u32, extra: u8) {
   sample_count = 7 * Int(extra)
   blocks = wild_blocks(sample_count, seed)
   var out = List.filled(sample_count, i16(77))

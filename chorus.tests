@@ -17,12 +17,12 @@ test "calls of any lengths get the blocks that they would alone" (seed: u32) {
   }))
 }
 
-test "so does a full chorus of tones, clipped or not" {
+test "a full chorus of tones, clipped or not, gets the blocks that they would alone" {
   amplitude = each(3.0, 30_000.0, 90_000.0)
   expect_same_as_alone(List.filled_by(32, k => tone(1000, F64(k) / 63.0, amplitude)))
 }
 
-test "so do calls that only jump between the extremes" {
+test "calls that only jump between the extremes get the blocks that they would alone" {
   var rng = random.new(1)
   expect_same_as_alone(List.filled_by(32, k => {
     var sample = i16(32_767)
@@ -34,7 +34,7 @@ test "so do calls that only jump between the extremes" {
 }
 
 // Codes never fall as the difference rises, so this covers the differences in between too.
-test "multiplying finds the same code as dividing, on each side of every edge between codes" {
+test "a lane finds the same code as dividing does, on each side of every edge between codes" {
   for step, size in steps {
     for edge in -8..=8 {
       for difference in edge * size / 8 - 2..=edge * size / 8 + 2 {

@@ -11,10 +11,10 @@ test "a call in stretches is what the plain encoder writes, at each edge of a st
   expect_plain_call(medley(size, size))
 }
 
-test "so is a generated one" (seed: u32, extra: u16) {
+test "a generated call in stretches is what the plain encoder writes" (seed: u32, extra: u16) {
   expect_plain_call(medley(24 * 496 + extra % 15_000, seed))
 }
 
-test "so is one whose stretches fall into step at once, or late, or never" {
+test "stretches give the plain encoder's call, whether they fall into step at once, late or never" {
   expect_plain_call(tone(50 * 496, 0.013, each(0.0, 300.0, 3000.0, 28_000.0, 32_000.0)))
 }

@@ -10,14 +10,14 @@ test "generated sounds get the predictor that trying them all finds" (start: Sta
   expect_plain_choice(medley(496, seed), start)
 }
 
-test "so do tones of every pitch, down to ones that rounding decides" {
+test "tones of every pitch get the best predictor, down to ones that rounding decides" {
   amplitude = each(0.75, 1.5, 4.0, 30.0, 2000.0, 90_000.0)
   for pitch in 0..=100 {
     expect_plain_choice(tone(496, F64(pitch) / 200.0, amplitude))
   }
 }
 
-test "so does a lone click, wherever it is" {
+test "a lone click gets the best predictor, wherever it is" {
   for at in 0..496 {
     var samples = List.filled(496, i16(0))
     samples[at..min(at + 2, 496)].fill(1000)
@@ -25,7 +25,7 @@ test "so does a lone click, wherever it is" {
   }
 }
 
-test "so do sounds that only jump between the extremes" (seed: u32, odds: u8) {
+test "sounds that only jump between the extremes get the best predictor" (seed: u32, odds: u8) {
   var rng = random.new(seed), sample = i16(32_767)
   expect_plain_choice(List.filled_by(496, _ => {
     if rng.below(255) < odds { sample = -1 - sample }

@@ -16,7 +16,7 @@ test "each code gets the step that the codes before it lead to" (seed: u32) {
   expect_steps_in_order(any_block(496, edit rng))
 }
 
-test "long runs that push past each end of the step table" {
+test "each code gets its step in long runs that push past each end of the step table" {
   (first, then) = each((u8(0xff), u8(0x88)), (0x88, 0xff), (0xcc, 0x99), (0x99, 0xcc))
   step = each(u8(0), u8(103))
   for length in 0..=248 by 7 {

@@ -44,7 +44,7 @@ test "a whistle that starts at zero is clear from its first sample" {
   expect worst_miss(whistle, played(whistle)) <= 650
 }
 
-test "so is a constant level" {
+test "a constant level is clear from its first sample" {
   level = List.filled(1200, i16(5000))
   expect worst_miss(level, played(level)) <= 150
 }
@@ -76,7 +76,7 @@ test "a steady tone opens as clearly as it goes on, however it's encoded" (
   }
 }
 
-test "so does a shrill one that the encoder settles into a cycle on" {
+test "a shrill tone that the encoder settles into a cycle on opens as clearly as it goes on" {
   (pitch, height, radians) = each(
     (11_025.0, 1793, 3.1416),
     (7350.0, 110, 1.4428),
@@ -90,7 +90,7 @@ test "so does a shrill one that the encoder settles into a cycle on" {
   expect_clear_opening(wave, height, encode(wave).reconstructed)
 }
 
-test "so does a high one whose first few samples happen to be small" {
+test "a high tone whose first few samples happen to be small opens as clearly as it goes on" {
   wave = tone(1000, 14.0 / 31.0, 222.282, 2.0497 / tau)
   expect wave[..3] == [-102, 39, 29]
   expect_clear_opening(wave, 222, encode(wave).reconstructed)

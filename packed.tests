@@ -124,7 +124,7 @@ fn expect_block(sound: Call, number: Int, samples: [i16]) {
   expect out[..count] == samples and out[count..].all(sample => sample == 77)
 }
 
-test "the double buzz plays as it does from the plain book" {
+test "the double buzz plays from a packed book as it does from the plain one" {
   (image, plain) = (packed_alone(double_buzz()), encode_book(22_050, [double_buzz()]))
   sound = try Book.open(image).call(0)
   expect_to_play(sound, decoded(try Book.open(plain).call(0)))
@@ -132,7 +132,7 @@ test "the double buzz plays as it does from the plain book" {
   expect_block(sound, 16, zeros(64))
 }
 
-test "so does each call of a generated book, whatever follows it" (
+test "each call of a generated packed book plays as the plain one does, whatever follows it" (
   count: u8,
   seed: u32,
   spare: List<u8>,
@@ -147,7 +147,7 @@ test "so does each call of a generated book, whatever follows it" (
   }
 }
 
-test "so does a call with pauses among several groups of lanes" {
+test "a packed call with pauses among several groups of lanes plays what was reconstructed" {
   sound = sounds_with_pauses(60, 1).flat_map(samples => samples)
   image = packed_alone(sound)
   expect image.size > 100 * 256
@@ -222,7 +222,7 @@ test "a packed directory that disagrees with itself is refused" {
   expect Book.open(image) fails :impossible_directory
 }
 
-test "so is one with any bit flipped, from its count of calls to the end of its map" {
+test "a packed book is refused with any bit flipped, from its count of calls to its map's end" {
   var chip = encode_packed_book(22_050, List.filled(each(1, 3), double_buzz()), any_chip)
   end = 20 + 8 * Int(chip[8]) + 8 * (17 * Int(chip[8])).ceil_div(32)
   chip.grow_to(8192, 0xff)

@@ -3,7 +3,7 @@ import random
 // Forty blocks, of which 0, 2, 31 and 33 are kept, after a directory of seven pages.
 fn sample_map() -> List<u8> { of(List.filled_by(40, block => block is 0 | 2 | 31 | 33), 7) }
 
-test "the format, worked by hand" {
+test "a map's format, worked by hand" {
   expect sample_map() == [7, 0, 0, 0, 5, 0, 0, 0x80, 10, 0, 0, 0, 2, 0, 0, 0, 11, 0, 0, 0]
   expect of([], 1) == [1, 0, 0, 0]
 }
@@ -28,10 +28,10 @@ test "a map with any one bit flipped is impossible" {
   expect not is_possible(map, 40, 7)
 }
 
-test "so is one that's been zeroed or erased" {
+test "a map that's been zeroed or erased is impossible" {
   expect not is_possible(List.filled(20, u8(each(0, 0xff))), 40, 7)
 }
 
-test "so is one that gives a page to a block past the book's last" {
+test "a map that gives a page to a block past the book's last is impossible" {
   expect is_possible(sample_map(), 34, 7) and not is_possible(sample_map(), 33, 7)
 }

@@ -10,7 +10,7 @@ test "the decoder produces what the encoder reconstructed" (samples: List<i16>) 
   expect decoded(encoded.call()) == encoded.reconstructed
 }
 
-test "calls that end at each side of a block's edge" {
+test "calls that end at each side of a block's edge play what was reconstructed" {
   (size, blocks) = each((0, 0), (1, 1), (495, 1), (496, 1), (497, 2), (992, 2), (993, 3))
   encoded = encode(medley(size, size))
   expect encoded.blocks.size == 256 * blocks and encoded.call().block_count() == blocks

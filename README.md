@@ -1,17 +1,23 @@
 # picturebook
-A sound codec for a press-and-listen picture book. It stores sixteen-bit samples at four bits each, in blocks that can each be played by themselves. Its demo fits two hundred animal calls, 10,090,289 samples in all, into 5,233,408 bytes, which is 25.9% of their size. Packed, without their silence, they take 4,012,288 bytes and fit a 4 MiB chip.
+This package stores the sounds of a press-and-listen picture book on one small memory chip, and plays them back. The book's maker uses it to turn sixteen-bit sounds into an image for the chip, which takes a little over a quarter of their size. The book's player uses it to find the sound for a button and decode it, without allocating any memory.
 
-Add it to a program with `stet add PATH/TO/THIS/FOLDER books/picturebook`.
+Each sound is a *call*, as in an animal's call. A call is stored as a row of *blocks*, each of which has up to 496 samples and can be played by itself. The codec is lossy, so what's played is near the original, but isn't the same.
+
+It's [proved](#whats-proved) that a player gets exactly the samples that the encoder reconstructed, and that no bytes on a chip can crash it. How near those samples come to the original is [only tested](#whats-only-tested).
+
+## Making a chip and playing it
+Add the package to your program with `stet add PATH/TO/THIS/FOLDER books/picturebook`. Then save this as src/main.stet, and run it with `stet run`.
 
 ```stet
 import books/picturebook { Book, samples_per_block }
 
 fn main() {
-  // The maker encodes the calls, and writes the image to the chip.
+  // The maker encodes a list of sounds, at 22,050 samples a second. This book has only a buzz.
   buzz = List.filled_by(1200, i => i16(i % 100 * 200 - 10_000))
   image = picturebook.encode_book(22_050, [buzz])
+  Console.print("{image.size} bytes for the chip")
 
-  // The book finds a call by its number, and plays it through one small buffer.
+  // The player opens the chip's bytes, finds a call by its number, and plays it a block at a time.
   book = Book.open(image)
   call = book.call(0) else return
   var buffer = [i16(0); samples_per_block]
@@ -22,39 +28,29 @@ fn main() {
 }
 ```
 
-| Call | What it does |
-|-|-|
-| `encode_book(sample_rate, sounds)` | Encodes every call, and returns the chip's image. It gives the same bytes as the next two, and for many calls it takes less time and memory. |
-| `encode(samples)` | Encodes one call. The result has its `blocks`, the `reconstructed` samples that they'll decode to, and `call()` to play them. |
-| `chip_image(sample_rate, calls)` | Returns a directory and the calls' blocks, as one image. |
-| `encode_packed_book(sample_rate, sounds, chip_size)` | Is `encode_book` without the silent blocks. It refuses an image of more than `chip_size` bytes. |
-| `packed_chip_image(sample_rate, calls, chip_size)` | Gives the same bytes from calls that are already encoded. |
-| `hushed(samples, level)` | Returns the sound with its hiss turned into silence. The level is from 0 to 32,767. |
-| `Book.open(image)` | Checks the directory of a plain or a packed image. A book has a `sample_rate` and a `call_count`. |
-| `book.call(number)` | Finds a call in constant time, or returns none. A call has a `sample_count` and a `block_count()`. |
-| `Call.new(blocks, sample_count)` | Makes a call from blocks that you've stored your own way. |
-| `call.decode_block(number, edit out)` | Decodes any one block, and returns how many samples it had. It refuses a `number` that the call has no block for. `out` must have room for `samples_per_block`. |
-| `decode_block(bytes, edit out)` | Does the same for a lone block, such as a page that you've read from the chip. |
-| `call.decode(edit out)` | Decodes the whole call, up to thirty-two blocks at a time. It refuses a call that has more samples than `out` has room for. |
-| `call.decode_in_sequence(edit out)` | Does the same a block at a time, which is slower. |
-| `call.decode_repeating(position, edit out)` | Fills all of `out`, whatever its size, with the call played over and over, from `position` samples in. |
+It prints this:
 
-A call's methods refuse with a `BadCall`, which has a `block` and a `reason`. They leave `out` untouched, and what's good in the call can still be played.
+```text
+1024 bytes for the chip
+496 samples for the speaker
+496 samples for the speaker
+208 samples for the speaker
+```
 
-| `reason` | When | Example of its text |
-|-|-|-|
-| `:truncated` | The block isn't all there. | block 2: the block is cut short |
-| `:impossible_header` | Its header is impossible. | block 2: the block's header is impossible |
-| `:no_such_block` | Its number is negative, or `block_count()` or more, even if the call's bytes go on. An empty call that's asked to repeat has no block 0. | block 2: the call has no such block |
-| `:too_long(sample_count, room)` | The whole call doesn't fit in `out`, even if it has a bad block too. `block` is the first that doesn't fit. | the call has 3248 samples, but there's room for only 2000 |
+In a real book, the maker writes `image` to the chip, and the player passes the chip's bytes to `Book.open`. A damaged chip may be [refused](#refusals), which would stop this example, so a real player should catch that as the held-button example does.
 
-Those are the cases of `CallFault`. A lone block is refused with a `BadBlock`, which has only the first two.
+## The demo
+The demo is a whole book. It synthesizes twenty animals in ten moods each, from a sleepy cow to a baby lion. Run it from this folder:
 
-A player or a chip-making program that says `must not panic` can be released, whichever of these it calls. It needs no check of its own on anything that comes from the chip.
+    stet build demo/main.stet -o tmp/demo
+    tmp/demo list                                 # button 61 is the baby cat
+    tmp/demo make tmp/book.bin
+    tmp/demo make tmp/book.bin 4194304            # or packed, for a chip of that many bytes
+    tmp/demo press tmp/book.bin 61 tmp/kitten.wav
 
-There's no checksum, so other damage goes unnoticed. It can turn a block into noise at full volume, or change the book's sample rate, and a flipped bit in a plain directory can lose the last calls. A write that stops partway through a page can play as 22 ms at full volume, and a new book that's half written over an old one can play the old one's sounds. So read a chip back after you write it.
+Its two hundred calls have 10,090,289 samples in all, and take 5,233,408 bytes, which is 25.9% of their size. When they're packed, without their silence, they take 4,012,288 bytes and fit a 4 MiB chip.
 
-`encode` uses up to four cores for a call of more than about 11,000 samples, and `encode_book` and `encode_packed_book` use one for every thirty-two calls. `STET_CORES` limits that, and the bytes are the same on any number. Decoding stays on the caller's thread.
+If the book doesn't fit, `make` says so, fails, and leaves the file as it was. `press` writes to whichever file you name as its WAV, even the chip's own.
 
 ## Repeating a call while its button is held
 Count the samples that you've played since the button went down, and ask for the next buffer from there.
@@ -85,7 +81,7 @@ fn hold(call: Call) {
 }
 ```
 
-- **The first sample comes straight after the last,** with no gap, fade or padding, in a call from any source. A call opens as clearly as it goes on, so a sound that's cut to loop doesn't tick at its join.
+- **The first sample comes straight after the last,** with no gap, fade or padding, in a call from any source. Whether the join ticks depends on [how the call opens](#how-a-call-opens).
 - **Trim a call's silence if it's to repeat without a pause,** since its zeros are played like any other samples. Each of the demo's calls ends in 49 to 613 ms of silence, so a held one pauses between rounds.
 - **A position** is any Int from 0 up. Nothing is remembered between fills, so ask for them in any order.
 - **A fill reads only the blocks that it takes samples from.** If any of those is bad, it's refused for the first that it would play, and nothing is written. A call with no samples is refused as `:no_such_block`. An empty buffer is always accepted.
@@ -124,52 +120,59 @@ fn main() {
 
 To build a player of your own, read the layout at the top of packed.stet and page_map.stet.
 
-## The demo
-It synthesizes twenty animals in ten moods each, from a sleepy cow to a baby lion.
+## How it sounds
+On the demo's calls, the codec's noise is 46 dB below the sound at the median, and 25 dB at worst. A steady sound stays clear to its last sample, whatever its length, and a silent call is stored exactly.
 
-    stet build demo/main.stet -o tmp/demo
-    tmp/demo list                                 # button 61 is the baby cat
-    tmp/demo make tmp/book.bin
-    tmp/demo make tmp/book.bin 4194304            # or packed, for a chip of that many bytes
-    tmp/demo press tmp/book.bin 61 tmp/kitten.wav
+Sounds with sharp edges do much worse, since the codec takes a few samples to catch up with a leap. For a square wave or a sawtooth, the noise is only 5 to 14 dB below the sound. Short ones do worse still. A knock of a millisecond may get only 3 dB, and a click of a few samples all but vanishes.
 
-If the book doesn't fit, `make` says so, fails, and leaves the file as it was. `press` writes to whichever file you name as its WAV, even the chip's own.
+### How a call opens
+The encoder starts a call as if it had been sounding all along, so that its first samples have no leap to catch up with. A steady tone therefore opens as clearly as it goes on, and one that's cut to loop doesn't tick at its join. If the tone has at least 1,000 samples and a height of at least 100, none of its first hundred samples misses by more than four times the worst miss after them, plus 2% of its height. There are two exceptions:
 
-## How it works
-Each sample is predicted from the two before it, and a four-bit code corrects the guess by a number of steps. Large codes move up a table of 104 steps, and small ones move down it. A block is 256 bytes: a header of 8, and the codes of up to 496 samples. The header holds all of the decoder's state, and says which of 16 predictors suits the block. The arithmetic is in adpcm.stet, and the formats are at the top of block.stet and book.stet.
+- A call whose first two samples are each within 7 of zero starts from silence. A faint tone that opens like that can miss by up to about 9.
+- A tone of height 110, within 0.01 Hz of 7,350, can miss by one unit more than the limit.
 
-A call's first header has a state that suits its opening, as if it had been sounding all along, and opening.stet chooses that. So in a steady tone of at least 1,000 samples and a height of at least 100, none of the first hundred samples misses by more than four times the worst miss after them, plus 2% of the height. The exception is a call whose first two samples are each within 7 of zero, which starts from silence. A faint tone that opens like that can miss by up to about 9.
+**That limit is only promised of a single steady tone.** Any other sound can open worse, and can then tick at every round when its button is held. Of 4,000 chords of four tones, 7 opened beyond the limit, and one of those missed by 13,586.
 
-On the demo's calls, the codec's noise is 46 dB below the sound at the median, and 25 dB at worst. test/whole_book.stet measures that. Sounds with sharp edges do much worse, since the step takes a few samples to grow: for a square wave or a sawtooth it's 5 to 14 dB. Short ones do worse still. A knock of a millisecond may get only 3 dB, and a click of a few samples all but vanishes.
+It's proved that every encoder starts a call in the same state, and that one which opens within 7 of zero starts from silence. The limit is only tested, on half a million tones, by test/tones.stet. The choice is made in opening.stet, and takes a few tenths of a microsecond, or about 3 µs if the sound repeats itself within sixteen samples.
 
-## Speed
-Each job has a plain version that says what it has to do, and a fast one that gives the same answers.
+## The functions
+| Function | What it does |
+|-|-|
+| `encode_book(sample_rate, sounds)` | Encodes every call, and returns the chip's image. It gives the same bytes as the next two, and for many calls it takes less time and memory. |
+| `encode(samples)` | Encodes one call. The result has its `blocks`, the `reconstructed` samples that they'll decode to, and `call()` to play them. |
+| `chip_image(sample_rate, calls)` | Returns a directory and the calls' blocks, as one image. |
+| `encode_packed_book(sample_rate, sounds, chip_size)` | Does what `encode_book` does, but leaves out the silent blocks. It refuses an image of more than `chip_size` bytes. |
+| `packed_chip_image(sample_rate, calls, chip_size)` | Gives the same bytes from calls that are already encoded. |
+| `hushed(samples, level)` | Returns the sound with its hiss turned into silence. The level is from 0 to 32,767. |
+| `Book.open(image)` | Checks the directory of a plain or a packed image. A book has a `sample_rate` and a `call_count`. |
+| `book.call(number)` | Finds a call in constant time, or returns none. A call has a `sample_count` and a `block_count()`. |
+| `Call.new(blocks, sample_count)` | Makes a call from blocks that you've stored your own way. |
+| `call.decode_block(number, edit out)` | Decodes any one block, and returns how many samples it had. It refuses a `number` that the call has no block for. `out` must have room for `samples_per_block`. |
+| `decode_block(bytes, edit out)` | Does the same for a lone block, such as a page that you've read from the chip. |
+| `call.decode(edit out)` | Decodes the whole call, up to thirty-two blocks at a time. It refuses a call that has more samples than `out` has room for. |
+| `call.decode_in_sequence(edit out)` | Does the same a block at a time, which is slower. |
+| `call.decode_repeating(position, edit out)` | Fills all of `out`, whatever its size, with the call played over and over, from `position` samples in. |
 
-| Job | Plain | Fast | How |
-|-|-|-|-|
-| Choosing a predictor | `block.best_predictor` | fit.stet | A floor on each one's error rules most of them out. |
-| Encoding a block | `block.encode` | coder.stet | Tables take the place of the division. |
-| Encoding a call | `Encoded.in_sequence` | stretches.stet | Four stretches start from guesses, and are mended where they join. |
-| Encoding a book | `book.encode_one_by_one` | chorus.stet | Each call has a lane of a vector. |
-| Decoding a block | `block.play` | single.stet, keys.stet | Vectors work out all the steps first. |
-| Decoding a call | `Call.decode_in_sequence` | lanes.stet | Each block has a lane of a vector. |
+A player or a chip-making program that says `must not panic` can be released, whichever of these it calls. It needs no check of its own on anything that comes from the chip.
 
-The tables take 13 KB for decoding, and 130 KB more for encoding. Choosing a call's opening takes a few tenths of a microsecond, or about 3 µs if the sound repeats itself within sixteen samples.
+### Refusals
+`Book.open` refuses a whole image with a `BadBook`, if it isn't a book of sounds, is cut short or has an impossible directory. Any way of making an image fails with `TooLarge` if the book has more calls, pages or samples in one call than the directory's 32-bit numbers can count.
 
-bench/book.stet makes the demo's image and presses every button ten times, half by blocks and half as whole calls. These are its times for one round, on a shared Intel Xeon with AVX-512, where they drift by a third. Its memory peaks at 33 MB, of which the sounds are 20, or at 58 MB by `encode` and `chip_image`.
+A call's methods refuse with a `BadCall`, which has a `block` and a `reason`. They leave `out` untouched, and what's good in the call can still be played.
 
-| Work | Four cores | One core |
+| `reason` | When | Example of its text |
 |-|-|-|
-| Making the image by `encode_book` | 9 ms | 25 ms |
-| Making it by `encode` and `chip_image` | 35 ms | 80 ms |
-| A thousand presses, a block at a time | 83 ms | 83 ms |
-| A thousand presses, as whole calls | 24 ms | 24 ms |
+| `:truncated` | The block isn't all there. | block 2: the block is cut short |
+| `:impossible_header` | Its header is impossible. | block 2: the block's header is impossible |
+| `:no_such_block` | Its number is negative, or `block_count()` or more, even if the call's bytes go on. An empty call that's asked to repeat has no block 0. | block 2: the call has no such block |
+| `:too_long(sample_count, room)` | The whole call doesn't fit in `out`, even if it has a bad block too. `block` is the first that doesn't fit. | the call has 3248 samples, but there's room for only 2000 |
 
-    stet build bench/book.stet -o tmp/book && tmp/book            # or tmp/book --one-by-one
-    stet build bench/unusual.stet -o tmp/unusual && tmp/unusual   # tiny, noisy and clipped sounds
+Those are the cases of `CallFault`. A lone block is refused with a `BadBlock`, which has only the first two.
+
+There's no checksum, so other damage goes unnoticed. It can turn a block into noise at full volume, or change the book's sample rate, and a flipped bit in a plain directory can lose the last calls. A write that stops partway through a page can play as 22 ms at full volume, and a new book that's half written over an old one can play the old one's sounds. So read a chip back after you write it.
 
 ## What's proved
-These rules are about the functions in the first table, and hold for every input. Those that involve several functions are in proved.stet, and the longer arguments are in proofs/.
+The compiler proves these rules for every input to [the package's functions](#the-functions). Those that involve several functions are in proved.stet, and the longer arguments are in proofs/.
 
 ### Playing
 - **What's played is what the encoder reconstructed.** That holds for `decode`, `decode_in_sequence` and both `decode_block`s, and none of them writes past the last sample.
@@ -184,7 +187,6 @@ These rules are about the functions in the first table, and hold for every input
 - **A packed image is never larger than the chip,** or than a page for each block that isn't silent plus the directory's allowance. The allowance is 32 bytes, 24 for each call and 1 for each block, rounded up to whole pages.
 - **A book is refused exactly when it's too big.** It's `TooLarge` if the directory's 32-bit numbers can't count it. Otherwise it's `ChipTooSmall`, with both sizes, if its packed image is larger than the chip.
 - **The same sounds give the same bytes.** The fast encoders agree with the plain one, `encode_book` with `chip_image`, and the two ways to pack with each other. Every chip that has room gets the same image.
-- **A call whose first two samples are each within 7 of zero starts from silence.** How clearly any other opens is only tested.
 - **Hushing zeroes exactly the parts that have no sample beyond the level,** and changes nothing else.
 - **Each block gets the predictor with the least total error on its original samples.** How near the played sound comes to the original is only tested.
 
@@ -202,17 +204,50 @@ These rules are about the functions in the first table, and hold for every input
 - **"Cut short" means that the bytes you pass end too soon.** A half-written chip still has its full length. It can open, and a half-written block can play as noise.
 - **A caller's own mistakes panic.** Those are a buffer of under `samples_per_block` for either `decode_block`, a negative position, a sample rate of 0, a hush level outside 0 to 32,767, and a length outside 0 to 2^56 for `Call.new`.
 - **The compiler is trusted** to make vector code and parallel loops give a plain loop's result.
-- **The claims share some definitions with the code:** the tables and the arithmetic of one sample in adpcm.stet, and where a code sits in its byte. Every version is proved to agree with those. That they're the format described here is only tested. They also share opening.stet's choice of a first state, which every encoder is proved to start from.
-
-A program that imports the package proves some of this again, so its first `stet prove` takes about a minute. slow/importer.sh checks that it passes. The gate doesn't run that, so run it after you change a claim.
+- **The claims share some definitions with the code:** the tables and the arithmetic of one sample in adpcm.stet, and where a code sits in its byte. Every version is proved to agree with those. That they're the format described here is only tested. They also share opening.stet's choice of a first state.
 
 ## What's only tested
-- That those shared definitions follow the format. The decoders are compared with a slow model that shares nothing with them, there are samples and blocks worked by hand, and the whole book's CRC is fixed.
-- That real builds keep the rules. The scripts in test/ encode and play the whole book on this machine's cores and vectors, and again on one to three cores without AVX-512.
-- That the reconstruction sounds like the original, that a steady tone of any length has no click, and that a silent call is stored exactly. Nobody has listened to the animals yet: they were checked by their spectrograms.
-- That a steady tone opens as clearly as it goes on. test/tones.stet tries half a million. Beyond the exception above, searches of tens of millions in a model found one kind that's over the limit, by a single unit. NOTES.md describes it.
-- That programs that say `must not panic` are released. test/player.sh and test/maker.sh release one for each way to play a book or make one, and test/readme.sh runs the held-button example on empty and damaged calls.
-- That a fill's time doesn't grow with the position or the call's length. Tests fill buffers at the largest position, and from a call of 2^56 samples.
-- That `picturebook.hushed` hands its sound and level to the proved function in hush.stet, and returns its answer.
-- The text of each refusal.
-- The demo, which is outside the proofs, that its calls have about ten million samples, and that its packed book fits 4 MiB.
+- **The shared definitions follow the format.** The decoders are compared with a slow model that shares nothing with them, there are samples and blocks worked by hand, and the whole book's CRC is fixed.
+- **Real builds keep the rules.** The scripts in test/ encode and play the whole book on this machine's cores and vectors, and again on one to three cores without AVX-512.
+- **What's played sounds like the original.** Tests cover the demo's calls, steady tones and silence. The other figures in [How it sounds](#how-it-sounds) were measured by hand. Nobody has listened to the animals yet: they were checked by their spectrograms.
+- **Programs that say `must not panic` are released.** test/player.sh and test/maker.sh release one for each way to play a book or make one.
+- **The three examples above run as shown.** test/readme.sh runs them, and also tries the held-button one on empty and damaged calls.
+- **A fill's time doesn't grow with the position or the call's length.** Tests fill buffers at the largest position, and from a call of 2^56 samples.
+- **`picturebook.hushed` returns the answer of the proved function in hush.stet,** for the same sound and level.
+- **Each refusal has the right text.**
+- **The demo works.** It's outside the proofs, so tests check that its calls have about ten million samples, and that its packed book fits 4 MiB.
+
+## How it works
+Each sample is predicted from the two before it, and a four-bit code corrects the guess by a number of steps. Large codes move up a table of 104 steps, and small ones move down it. A block is 256 bytes: a header of 8, and the codes of up to 496 samples. The header holds all of the decoder's state, and says which of 16 predictors suits the block. The arithmetic is in adpcm.stet, and the formats are at the top of block.stet and book.stet.
+
+encoded.stet encodes a call, call.stet and repeat.stet play one, and book.stet and packed.stet lay calls out on a chip. Callers import only picturebook.stet. Read the comment at its top before you add a `proved require` anywhere.
+
+A program that imports the package proves some of its claims again, so its first `stet prove` takes about a minute. slow/importer.sh checks that it passes. The gate doesn't run that, so run it after you change a claim.
+
+## Speed
+Each job has a plain version that says what it has to do, and a fast one that gives the same answers.
+
+| Job | Plain | Fast | How |
+|-|-|-|-|
+| Choosing a predictor | `block.best_predictor` | fit.stet | A floor on each one's error rules most of them out. |
+| Encoding a block | `block.encode` | coder.stet | Tables take the place of the division. |
+| Encoding a call | `Encoded.in_sequence` | stretches.stet | Four stretches start from guesses, and are mended where they join. |
+| Encoding a book | `book.encode_one_by_one` | chorus.stet | Each call has a lane of a vector. |
+| Decoding a block | `block.play` | single.stet, keys.stet | Vectors work out all the steps first. |
+| Decoding a call | `Call.decode_in_sequence` | lanes.stet | Each block has a lane of a vector. |
+
+The tables take 13 KB for decoding, and 130 KB more for encoding.
+
+`encode` uses up to four cores for a call of more than about 11,000 samples, and `encode_book` and `encode_packed_book` use one for every thirty-two calls. `STET_CORES` limits that, and the bytes are the same on any number. Decoding stays on the caller's thread.
+
+bench/book.stet makes the demo's image and presses every button ten times, half by blocks and half as whole calls. These are its times for one round, on a shared Intel Xeon with AVX-512, where they drift by a third. Its memory peaks at 33 MB, of which the sounds are 20, or at 58 MB by `encode` and `chip_image`.
+
+| Work | Four cores | One core |
+|-|-|-|
+| Making the image by `encode_book` | 9 ms | 25 ms |
+| Making it by `encode` and `chip_image` | 35 ms | 80 ms |
+| A thousand presses, a block at a time | 83 ms | 83 ms |
+| A thousand presses, as whole calls | 24 ms | 24 ms |
+
+    stet build bench/book.stet -o tmp/book && tmp/book            # or tmp/book --one-by-one
+    stet build bench/unusual.stet -o tmp/unusual && tmp/unusual   # tiny, noisy and clipped sounds

@@ -1,10 +1,24 @@
 #!/bin/sh
-# A player that's copied from README.md's held-button example stays quiet when it's refused.
+# README.md's examples run as shown, and a player that's copied from the held-button one stays quiet
+# when it's refused.
 set -e
 
 . test/support/importer.sh
 
-sed -n '/^## Repeating a call/,/^```$/p' "$package/README.md" | sed '1,/^```stet$/d;$d' > example.txt
+# Prints the first fenced block in some language after the heading that begins with some words.
+block_after() {
+  sed "1,/^## $1/d" "$package/README.md" | sed '1,/^```'"$2"'$/d' | sed '/^```$/,$d'
+}
+
+block_after 'Making a chip' stet > src/main.stet
+stet run > printed.txt
+block_after 'Making a chip' text | diff - printed.txt
+
+block_after 'Leaving the silence' stet > src/main.stet
+stet run > printed.txt
+printf '1024 bytes\n5952 samples for the speaker\n' | diff - printed.txt
+
+block_after 'Repeating a call' stet > example.txt
 
 # Runs the example after a sed script has edited it. It has to succeed, and send that many buffers.
 expect_buffers() {

@@ -87,6 +87,8 @@ pub fn encode(sample_rate: SampleRate, sounds: [List<i16>]) -> List<u8> fails To
   var bounds: List<Int> = [image.size]
   for k in 0..sounds.size.ceil_div(most_calls) {
     invariant bounds.size == k + 1 and bounds[k] == image.size
+
+    // Making room for a chorus doesn't disturb the directory.
     invariant has_directory(image, sample_rate, lengths)
 
     proof chorus_has_its_pages(sounds, k, min(32, sounds.size - 32 * k))

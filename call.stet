@@ -119,6 +119,7 @@ pub fn Call.decode(self, edit out: [i16]) fails BadCall {
   prove every number in 0..@block_count() {
     block_plays_its_part(@blocks(), number, out[..@sample_count])
   } by {
+    // Once a block is known to be playable, filling its part is the same as playing it.
     block_is_heard(@blocks(), number, out[..@sample_count])
   }
 }

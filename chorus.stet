@@ -106,6 +106,8 @@ fn encode_together(
 
     lanes.encode()
     spec block_starts = states
+
+    // Each lane that was loaded now has the plain encoder's codes for its block.
     prove every j in 0..sounds.size {
       if number < sounds[j].size / 496 {
         lanes.samples[j] == part_of(sounds[j], number)
